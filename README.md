@@ -1,0 +1,3 @@
+# behave
+
+Stress-tests a text formatter by disturbing whitespace and planting comments between tokens.
