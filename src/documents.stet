@@ -1,0 +1,126 @@
+// A text together with its tokens, which is the form that every check works on.
+
+import unicode
+
+// What a token counts as. Only `code` is meaningful. A tokenizer may leave whitespace out, so
+// `space` is only needed for other filler, such as a backslash that continues a line.
+pub type Role = code | comment | space
+
+// What the user's tokenizer returns. The token is the bytes `start..end` of the text, and may be
+// empty, as a dedent is. Reports and allowances call it by its `kind`.
+pub data Token { kind: Text, start: Int, end: Int, role: Role = :code }
+
+// A token apart from its position.
+pub data Lexeme { kind: Text, text: Text }
+
+pub data Span { start: Size, end: Size }
+
+// `place` is the number of meaningful tokens before the comment.
+pub data Comment { lexeme: Lexeme, span: Span, place: Size }
+
+// The kinds of the meaningful tokens around something. None stands for the edge of the text.
+pub data Sides { left: Text?, right: Text? }
+
+pub type Document {
+  pub readonly text: Text,
+  pub readonly code: List<Lexeme> = [],
+  pub readonly code_spans: List<Span> = [],
+  pub readonly comments: List<Comment> = [],
+
+  // The space before each meaningful token or comment, and after the last. A gap may be empty.
+  pub readonly gaps: List<Span> = [],
+}
+
+pub table Flaw | wording: Str {
+  out_of_order | "gave a token that's out of order or overlaps another"
+  bad_range    | "gave a token that isn't a run of the text's characters"
+  skipped_text | "skipped something other than whitespace"
+}
+
+// The tokens don't describe the text, so a loss could go unseen.
+pub data BadTokens { flaw: Flaw, offset: Int, text: Text }
+
+// The user's tokenizer or formatter failed.
+pub data Refusal { reason: Text }
+
+pub fn Document.new(text: Str, tokens: [Token]) -> Document fails BadTokens {
+  check_tokens(text, tokens)
+
+  var document = Document { text }, gap_start = 0
+  for token in tokens {
+    written = text[token.start..token.end]
+    spelling = match token.role {
+      :space => continue
+      :code => written
+      // Tokenizers differ on whether a line comment includes its line ending.
+      :comment => written.trim_end()
+    }
+
+    lexeme = Lexeme { kind: token.kind, text: spelling }
+    span = Span { start: token.start, end: token.start + spelling.size }
+    if token.role == :comment {
+      document.comments.push(Comment { lexeme, span, place: document.code.size })
+    } else {
+      document.code.push(lexeme)
+      document.code_spans.push(span)
+    }
+
+    document.gaps.push(Span { start: gap_start, end: span.start })
+    gap_start = span.end
+  }
+
+  document.gaps.push(Span { start: gap_start, end: text.size })
+  document
+}
+
+fn check_tokens(text: Str, tokens: [Token]) fails BadTokens {
+  var covered = 0
+  for token in tokens {
+    offset = token.start
+    if text.slice(offset, token.end) is none { fail BadTokens { flaw: :bad_range, offset, text } }
+    if offset < covered { fail BadTokens { flaw: :out_of_order, offset, text } }
+    check_blank(text, covered, offset)
+    covered = token.end
+  }
+
+  check_blank(text, covered, text.size)
+}
+
+fn check_blank(text: Str, start: Int, end: Int) fails BadTokens {
+  if not unicode.trim(text[start..end]).is_empty() {
+    fail BadTokens { flaw: :skipped_text, offset: start, text }
+  }
+}
+
+// Returns the kinds on either side of the meaningful tokens `start..end`.
+pub fn Document.sides_around(self, start: Int, end: Int) -> Sides {
+  Sides { left: @code.get(start - 1)?.kind, right: @code.get(end)?.kind }
+}
+
+// Returns the kinds on either side of the point that follows `place` meaningful tokens.
+pub fn Document.sides_at(self, place: Int) -> Sides { @sides_around(place, place) }
+
+// Returns where the meaningful token at `place` starts, or the text's end if it's past the last.
+pub fn Document.offset_of(self, place: Int) -> Size {
+  if place == @code_spans.size { @text.size } else { @code_spans[place].start }
+}
+
+// Returns whether only whitespace comes before `offset` on its line.
+pub fn Document.starts_line(self, offset: Size) -> Bool {
+  @text[..offset].trim_end().size <= @line_start(offset)
+}
+
+// Returns whether only whitespace comes after `offset` on its line.
+pub fn Document.ends_line(self, offset: Size) -> Bool { @text[offset..].cut('\n').0.is_blank() }
+
+// Returns the spaces and tabs that begin the line that `offset` is on.
+pub fn Document.indentation(self, offset: Size) -> Str {
+  start = @line_start(offset)
+  @text[start..@text.skip(start, blanks)]
+}
+
+const blanks = ascii_set(" \t")
+
+fn Document.line_start(self, offset: Size) -> Size {
+  if @text[..offset].find_last('\n') is some(newline) { newline + 1 } else { 0 }
+}
