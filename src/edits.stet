@@ -1,0 +1,76 @@
+// Rewrites the gaps of a sample, and lets the user's tokenizer decide whether that was legal.
+
+import ./documents { BadTokens, Document, Refusal }
+
+// Replaces a gap with `filler`. If that holds a planted comment, `comment` is its text.
+pub data Edit { gap: Size, filler: Text, comment: Text? = none }
+
+// Makes all of the edits, or returns none if the sample would then mean something else. The edits
+// must be in the order of their gaps, with at most one for each.
+pub fn apply_all(
+  original: Document,
+  edits: [Edit],
+  read: fn(Str) -> Document fails Refusal | BadTokens,
+) -> Document? {
+  claim if succeeds and result is some(disturbed) { disturbed.code == original.code }
+
+  disturbed = read(rewrite(original, edits)) catch Refusal(_) { return none }
+  if disturbed.code != original.code or not has_comments(disturbed, original, edits) { return none }
+  disturbed
+}
+
+// Makes the edits that are legal together, or returns none if none of them is.
+pub fn apply_most(
+  original: Document,
+  edits: [Edit],
+  read: fn(Str) -> Document fails Refusal | BadTokens,
+) -> Document? {
+  claim if succeeds and result is some(disturbed) { disturbed.code == original.code }
+
+  var legal = List<Edit>()
+  add_legal(edit legal, original, edits, read)
+  if legal.is_empty() { none } else { apply_all(original, legal, read) }
+}
+
+// Most edits are legal, so they're tried together, and only split in half when that fails.
+fn add_legal(
+  edit legal: List<Edit>,
+  original: Document,
+  candidates: [Edit],
+  read: fn(Str) -> Document fails Refusal | BadTokens,
+) fails BadTokens {
+  known = legal.size
+  legal.extend(candidates)
+  if apply_all(original, legal, read) is not none { return }
+
+  legal.truncate(known)
+  if candidates.size > 1 {
+    half = candidates.size / 2
+    add_legal(edit legal, original, candidates[..half], read)
+    add_legal(edit legal, original, candidates[half..], read)
+  }
+}
+
+fn rewrite(original: Document, edits: [Edit]) -> Text {
+  var text = "", copied = 0
+  for change in edits {
+    gap = original.gaps[change.gap]
+    text.add(original.text[copied..gap.start])
+    text.add(change.filler)
+    copied = gap.end
+  }
+
+  text.add(original.text[copied..])
+  text
+}
+
+// Returns whether the comments are just the original's and the planted ones, each of them whole.
+// One comment can swallow another without changing any meaningful token.
+fn has_comments(disturbed: Document, original: Document, edits: [Edit]) -> Bool {
+  planted = edits.filter_map(change => change.comment)
+  planted_set = Set.of(planted)
+  found = disturbed.comments.map(comment => comment.lexeme.text)
+  own = original.comments.map(comment => comment.lexeme.text)
+  found.filter(text => planted_set.has(text)) == planted
+    and found.filter(text => not planted_set.has(text)) == own
+}

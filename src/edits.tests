@@ -1,0 +1,34 @@
+import ./toy { read_free, read_lines }
+
+fn filled(sample: Str, gap: Size, filler: Str) -> Text? {
+  apply_all(read_lines(sample), [Edit { gap, filler }], read_lines)?.text
+}
+
+test "an edit is used if the tokens stay the same" {
+  expect filled("a = b", 1, "") == "a= b"
+  expect filled("a\nb", 2, "\n\t") == "a\n\n\tb"
+}
+
+test "an edit that joins, adds or hides a token isn't used" {
+  expect filled("a b", 1, "") is none
+  expect filled("a = b", 2, "\n") is none
+  expect filled("# why\na", 1, " ") is none
+  expect filled("# one\n# two", 1, " ") is none
+}
+
+test "an edit that the tokenizer refuses isn't used" { expect filled("a / * b", 2, "") is none }
+
+test "a planted comment has to be read as one whole comment" {
+  sample = read_free("a # own")
+  before = Edit { gap: 0, filler: "# new\n", comment: "# new" }
+  swallowed = Edit { gap: 2, filler: " # new", comment: "# new" }
+  expect apply_all(sample, [before], read_free)?.text == "# new\na # own"
+  expect apply_all(sample, [swallowed], read_free) is none
+}
+
+test "illegal edits are left out, and the rest are kept" {
+  sample = read_free("a b = [ c , d e ]")
+  edits = List.filled_by(sample.gaps.size, gap => Edit { gap, filler: "" })
+  expect apply_most(sample, edits, read_free)?.text == "a b=[c,d e]"
+  expect apply_most(sample, edits[1..2], read_free) is none
+}
