@@ -1,0 +1,46 @@
+// Proposes other whitespace for a sample's gaps.
+
+import random
+import ./documents { Document }
+import ./edits { Edit }
+
+pub type Spacing = tight | one_line | wide | tabs | own_lines | blank_lines | trailing_spaces | crlf
+
+// Returns what this spacing makes of a gap. Those that widen a gap keep its line breaks, so that
+// they're legal in more languages.
+fn Spacing.fill(self, gap: Str) -> Text {
+  match self {
+    :tight => ""
+    :one_line => " "
+    :wide => "{gap}   "
+    :tabs => "{gap.replace(" ", "")}\t"
+    :own_lines => "\n"
+    :blank_lines => "\n\n\n{gap}"
+    :trailing_spaces => "  {gap}"
+    :crlf => gap.replace("\r", "").replace("\n", "\r\n")
+  }
+}
+
+// Gives every gap the same spacing.
+pub fn respace(sample: Document, spacing: Spacing) -> List<Edit> {
+  respace_by(sample, () => spacing)
+}
+
+// Gives some of the gaps a spacing of their own. The share that it changes varies from call to
+// call, since some bugs need the rest of the text to be tidy.
+pub fn respace_randomly(sample: Document, edit rng: random.Rng) -> List<Edit> {
+  share = rng.float()
+  respace_by(sample, () => if rng.chance(share) { rng.choice(Spacing.all) } else { none })
+}
+
+fn respace_by(sample: Document, next_spacing: fn() -> Spacing?) -> List<Edit> {
+  var changes = List<Edit>()
+  for gap, span in sample.gaps {
+    spacing = next_spacing() else continue
+    current = sample.text[span.start..span.end]
+    filler = spacing.fill(current)
+    if filler != current { changes.push(Edit { gap, filler }) }
+  }
+
+  changes
+}
