@@ -1,0 +1,105 @@
+// Proposes numbered comments for a sample's gaps, and recognizes them again afterward.
+
+import random
+import ./documents { Document }
+import ./edits { Edit }
+
+// How the language writes a comment, as in `:line("#")` or `:block("/*", "*/")`.
+pub type CommentStyle = line(Text) | block(Text, Text)
+
+pub type Placement = end_of_line | own_line | against_left | against_right
+
+// A marker is the word in a planted comment, such as "probe12x". It has only letters and digits, so
+// that it can't close a comment. The "x" ends the number even if the comment swallows a digit.
+pub type Markers { prefix: Text }
+
+// Chooses a prefix that isn't in the sample, which may have been pasted from an earlier report.
+pub fn Markers.new(sample: Str) -> Markers {
+  lowered = sample.lower_ascii()
+  var prefix = "probe"
+  while lowered.contains(prefix) { prefix.add("z") }
+  Markers { prefix }
+}
+
+// Returns each marker in a comment, even if the formatter has changed its case.
+pub fn Markers.found_in(self, comment: Str) -> List<Text> {
+  lowered = comment.lower_ascii()
+  var found = List<Text>(), rest = lowered[..]
+  while rest.cut_text(@prefix).1 is some(after) {
+    number_end = after.skip(0, digits)
+    if number_end > 0 and after.get(number_end) == 'x' {
+      found.push("{@prefix}{after[..number_end]}x")
+    }
+
+    rest = after
+  }
+
+  found
+}
+
+const digits = ascii_set("0123456789")
+
+// A comment that the code continues after has to have an end.
+pub fn CommentStyle.placements(self) -> List<Placement> {
+  match self {
+    :line(_) => [:end_of_line, :own_line]
+    :block(_, _) => [:end_of_line, :own_line, :against_left, :against_right]
+  }
+}
+
+// Puts a comment in a gap, and numbers it by that gap. The next token keeps its line's indentation,
+// and no line break is added where there's one already, since both matter in some languages.
+pub fn Markers.plant(
+  self,
+  sample: Document,
+  gap: Size,
+  style: CommentStyle,
+  placement: Placement,
+) -> Edit {
+  comment = match style {
+    :line(open) => "{open} {@prefix}{gap}x"
+    :block(open, close) => "{open} {@prefix}{gap}x {close}"
+  }
+
+  span = sample.gaps[gap]
+  space = sample.text[span.start..span.end]
+  indentation = sample.indentation(span.end)
+  break_before = if sample.starts_line(span.start) { "" } else { "\n" }
+  break_after: Text = if sample.ends_line(span.start) { space } else { "\n{indentation}" }
+  filler = match placement {
+    :end_of_line => " {comment}{break_after}"
+    :own_line => "{break_before}{indentation}{comment}{break_after}"
+    :against_left => "{comment}{space}"
+    :against_right => "{space}{comment}"
+  }
+
+  Edit { gap, filler, comment }
+}
+
+pub fn Markers.plant_everywhere(
+  self,
+  sample: Document,
+  style: CommentStyle,
+  placement: Placement,
+) -> List<Edit> {
+  List.filled_by(sample.gaps.size, gap => @plant(sample, gap, style, placement))
+}
+
+// Plants comments of mixed styles and placements in some of the gaps.
+pub fn Markers.plant_randomly(
+  self,
+  sample: Document,
+  styles: [CommentStyle],
+  edit rng: random.Rng,
+) -> List<Edit> {
+  share = rng.float()
+  choices = styles.flat_map(style => style.placements().map(placement => (style, placement)))
+  var planted = List<Edit>()
+  for gap in 0..sample.gaps.size {
+    if rng.chance(share) and rng.choice(choices) is some((style, placement)) {
+      planted.push(@plant(sample, gap, style, placement))
+    }
+  }
+
+  planted
+}

@@ -1,0 +1,46 @@
+import ./toy { read_free, read_lines }
+
+const hash = CommentStyle.line("#")
+const block = CommentStyle.block("/*", "*/")
+
+fn planted(text: Text, gap: Size, style: CommentStyle, placement: Placement) -> Text? {
+  sample = read_lines(text)
+  edits.apply_all(sample, [Markers(text).plant(sample, gap, style, placement)], read_lines)?.text
+}
+
+test planted {
+  "a b", 1, block, :against_left  => "a/* probe1x */ b"
+  "a b", 1, block, :against_right => "a /* probe1x */b"
+  "a b", 0, hash, :own_line       => "# probe0x\na b"
+  "a b", 2, hash, :end_of_line    => "a b # probe2x"
+  "a\n  b", 1, hash, :end_of_line => "a # probe1x\n  b"
+  "a\n  b", 2, hash, :own_line    => "a\n  # probe2x\n  b"
+  "", 0, hash, :own_line          => "# probe0x"
+  "# probe0x", 0, hash, :own_line => "# probez0x\n# probe0x"
+
+  // This would end the statement early.
+  "a b", 1, hash, :end_of_line    => none
+}
+
+test "every gap gets a comment with its own number" {
+  sample = read_free("a=b")
+  comments = Markers(sample.text).plant_everywhere(sample, hash, :end_of_line)
+  expect edits.apply_all(sample, comments, read_free)?.text
+    == " # probe0x\na # probe1x\n= # probe2x\nb # probe3x"
+}
+
+test "markers are found whole, in any case" {
+  markers = Markers("")
+  expect markers.found_in("# probe1x2 /*PROBE12X*/ probe1x") == ["probe1x", "probe12x", "probe1x"]
+  expect markers.found_in("# probe probex probe3 probé").is_empty()
+}
+
+test "no two randomly planted comments share a marker" (seed: u32) {
+  sample = read_free("a = [b, c] # probe1x")
+  markers = Markers(sample.text)
+  var rng = random.new(seed)
+  comments = markers.plant_randomly(sample, [hash, block], edit rng)
+  disturbed = edits.apply_most(sample, comments, read_free) else return
+  found = markers.found_in(disturbed.text)
+  expect Set.of(found).size == found.size == disturbed.comments.size - 1
+}
