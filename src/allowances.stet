@@ -1,0 +1,72 @@
+// The changes that the user lets her formatter make.
+
+import unicode
+import ./documents { Lexeme }
+
+// Each Text is a kind of token, as the tokenizer names it. None of these lets a comment be lost or
+// repeated.
+pub type Allowance =
+  // Tokens of this kind may change case, as SQL's keywords do.
+  | any_case(Text)
+  // A token or a comment may become any other for which this function gives the same result.
+  // Kinds that may have any case are passed to it in lower case.
+  | same_after(fn(Lexeme) -> Lexeme)
+  // Tokens of this kind may be added or removed anywhere.
+  | optional(Text)
+  // The first kind may be added or removed just before the second, as a trailing comma is.
+  | optional_before(Text, Text)
+  // This kind may be added or removed as the text's last token.
+  | optional_at_end(Text)
+  // A comment may move past tokens of this kind.
+  | comments_cross(Text)
+  // The formatter may fail on a disturbed sample, though not on its own output.
+  | refusal
+
+// Returns the form in which a token is compared.
+pub fn canonical(lexeme: Lexeme, allowed: [Allowance]) -> Lexeme {
+  claim if allowed.is_empty() { result == lexeme }
+
+  // Case is folded again after each function, since it may have changed the token's kind.
+  var form = fold_case(lexeme, allowed)
+  for allowance in allowed {
+    if allowance is :same_after(normalize) { form = fold_case(normalize(form), allowed) }
+  }
+
+  form
+}
+
+fn fold_case(lexeme: Lexeme, allowed: [Allowance]) -> Lexeme {
+  if allowed.any(allowance => allowance is :any_case(kind) and kind == lexeme.kind) {
+    Lexeme { kind: lexeme.kind, text: unicode.fold_full(lexeme.text) }
+  } else {
+    lexeme
+  }
+}
+
+// Returns whether the formatter is free to add or remove the token at this position.
+pub fn is_optional(code: [Lexeme], at: Size, allowed: [Allowance]) -> Bool {
+  allowed.any(allowance => match allowance {
+    :optional(kind) => code[at].kind == kind
+    :optional_before(kind, next) => code[at].kind == kind and code.get(at + 1)?.kind == next
+    :optional_at_end(kind) => code[at].kind == kind and at == code.size - 1
+    :any_case(_) | :same_after(_) | :comments_cross(_) | :refusal => false
+  })
+}
+
+// The tokens that have to survive, in their canonical forms, and the position of each in the code.
+pub data Essentials { forms: List<Lexeme> = [], positions: List<Size> = [] }
+
+pub fn essentials(code: [Lexeme], allowed: [Allowance]) -> Essentials {
+  claim if allowed.is_empty() { result.forms == code }
+
+  var found = Essentials {}
+  for at, lexeme in code {
+    invariant if allowed.is_empty() { found.forms == code[..at] }
+
+    if is_optional(code, at, allowed) { continue }
+    found.forms.push(canonical(lexeme, allowed))
+    found.positions.push(at)
+  }
+
+  found
+}
