@@ -2,6 +2,7 @@
 
 import scan
 import ./documents { BadTokens, Document, Refusal, Token }
+import ./faults { Sighting }
 
 pub data Unclosed { what: Text }
 
@@ -61,4 +62,10 @@ pub fn read_free(text: Str) -> Document fails Refusal | BadTokens {
 pub fn read_lines(text: Str) -> Document fails Refusal | BadTokens {
   tokens = tokenize_lines(text) catch problem { fail Refusal { reason: "{problem}" } }
   Document(text, tokens)
+}
+
+// Shows a sighting in one line, with ^ and $ for the edges of the text.
+pub fn summarize(sighting: Sighting) -> Text {
+  sides = "{sighting.sides.left else "^"} {sighting.sides.right else "$"}"
+  "{sighting.fault.title} ({sides}): {sighting.detail}"
 }

@@ -1,0 +1,111 @@
+// Lines up the meaningful tokens of a formatter's input and output, and finds what changed.
+
+import diff
+import ./allowances { Allowance, essentials }
+import ./documents { Document, Lexeme, Span }
+import ./faults { Fault, Sighting, quoted }
+
+// The positions of one token in the input and in the output.
+pub data Pair { input: Size, output: Size }
+
+// A run of the input's tokens, and the run that replaced it. One of them may be empty.
+data Hunk { input: Span, output: Span }
+
+data Alignment { pairs: List<Pair> = [], hunks: List<Hunk> = [] }
+
+// `survivors` has the tokens that are in both texts, apart from optional ones.
+pub data Comparison { survivors: List<Pair>, sightings: List<Sighting> }
+
+pub fn compare(input: Document, output: Document, allowed: [Allowance]) -> Comparison {
+  claim result.sightings.is_empty()
+    == (essentials(input.code, allowed).forms == essentials(output.code, allowed).forms)
+
+  // With nothing allowed, no change to any token goes unreported.
+  claim if allowed.is_empty() { result.sightings.is_empty() == (input.code == output.code) }
+
+  before = essentials(input.code, allowed)
+  after = essentials(output.code, allowed)
+  alignment = align(before.forms, after.forms)
+  survivors = alignment.pairs.map(pair => {
+    Pair { input: before.positions[pair.input], output: after.positions[pair.output] }
+  })
+
+  sightings = alignment.hunks.map(hunk => {
+    removed = span_in_code(hunk.input, before.positions, input.code.size)
+    added = span_in_code(hunk.output, after.positions, output.code.size)
+    describe(input, removed, output, added)
+  })
+
+  Comparison { survivors, sightings }
+}
+
+// The diff only proposes pairs. Whatever lies between two that really match is a hunk.
+fn align(before: [Lexeme], after: [Lexeme]) -> Alignment {
+  claim result.hunks.is_empty() == (before == after)
+
+  if before == after {
+    return Alignment { pairs: List.filled_by(before.size, at => Pair { input: at, output: at }) }
+  }
+
+  var alignment = Alignment {}, next = Pair { input: 0, output: 0 }
+  for change in diff.items(before, after) {
+    invariant next.input <= before.size and next.output <= after.size
+    invariant if alignment.hunks.is_empty() { before[..next.input] == after[..next.output] }
+
+    if change is :same(input, output) and before[input] == after[output] {
+      alignment.add_hunk(next, Pair { input, output })
+      alignment.pairs.push(Pair { input, output })
+      next = Pair { input: input + 1, output: output + 1 }
+    }
+  }
+
+  alignment.add_hunk(next, Pair { input: before.size, output: after.size })
+  alignment
+}
+
+fn Alignment.add_hunk(edit self, start: Pair, end: Pair) {
+  claim @hunks.is_empty() == ((old @hunks).is_empty() and start == end)
+
+  if start == end { return }
+  @hunks.push(Hunk {
+    input: Span { start: start.input, end: end.input },
+    output: Span { start: start.output, end: end.output },
+  })
+
+  // Tokens that were replaced one for one still show whether a comment has moved.
+  size = end.input - start.input
+  if size == end.output - start.output {
+    for at in 0..size {
+      @pairs.push(Pair { input: start.input + at, output: start.output + at })
+    }
+  }
+}
+
+// Converts a run of essential tokens to a run of all the meaningful ones.
+fn span_in_code(run: Span, positions: [Size], code_size: Size) -> Span {
+  start = if run.start == positions.size { code_size } else { positions[run.start] }
+  Span { start, end: if run.start == run.end { start } else { positions[run.end - 1] + 1 } }
+}
+
+fn describe(input: Document, removed: Span, output: Document, added: Span) -> Sighting {
+  was = spell(input.code[removed.start..removed.end])
+  now = spell(output.code[added.start..added.end])
+  (fault, sides, detail) = if removed.start == removed.end {
+    (Fault.token_added, output.sides_around(added.start, added.end), "{now} is new")
+  } else if added.start == added.end {
+    (Fault.token_lost, input.sides_around(removed.start, removed.end), "{was} is gone")
+  } else {
+    (Fault.token_changed, input.sides_around(removed.start, removed.end), "{was} became {now}")
+  }
+
+  input_offset = input.offset_of(removed.start)
+  Sighting { fault, sides, detail, input_offset, output_offset: output.offset_of(added.start) }
+}
+
+const tokens_spelled = 3
+
+fn spell(run: [Lexeme]) -> Text {
+  first =
+    run.first_items(tokens_spelled).map(token => "{token.kind} {quoted(token.text)}").join(", ")
+  if run.size <= tokens_spelled { first } else { "{first} (and {run.size - tokens_spelled} more)" }
+}

@@ -1,0 +1,53 @@
+import ./toy { read_free, summarize }
+
+fn changes(input: Text, output: Text) -> List<Text> {
+  allowed: List<Allowance> = [:optional_before(",", "]")]
+  compare(read_free(input), read_free(output), allowed).sightings.map(summarize)
+}
+
+test changes {
+  "a = [b,] # c", "a=[b]" => []
+  "a = b;", "a = ;"       => ["token lost (= ;): word `b` is gone"]
+  "a", "a;"               => ["token added (word $): ; `;` is new"]
+  "= 'a  b'", "= 'a b'"   => ["token changed (= $): string `'a  b'` became string `'a b'`"]
+  "a b;", "ab;"           => ["token changed (^ ;): word `a`, word `b` became word `ab`"]
+  "[a,] b c", "[a] c"     => ["token lost (] word): word `b` is gone"]
+  "a b c d e", ""         => ["token lost (^ $): word `a`, word `b`, word `c` (and 2 more) is gone"]
+  "a # c\nb", "a # c b"   => ["token lost (word $): word `b` is gone"]
+}
+
+test "separate changes are reported separately" {
+  expect changes("a = b; c = d;", "= b; c = ;")
+    == ["token lost (^ =): word `a` is gone", "token lost (= ;): word `d` is gone"]
+}
+
+test "survivors include respelled tokens, and leave out optional ones" {
+  comparison = compare(read_free("a ; b c"), read_free("a B ; c"), [:optional(";")])
+  expect comparison.survivors.map(pair => (pair.input, pair.output)) == [(0, 0), (2, 1), (3, 3)]
+}
+
+table Piece | text: Str {
+  lower     | "a"
+  upper     | "A"
+  other     | "b"
+  comma     | ","
+  close     | "]"
+}
+
+test "agrees with comparing tidied strings" (before: List<Piece>, changes: List<(u8, Piece?)>) {
+  var after = copy before
+  for (position, piece) in changes.first_items(2) {
+    at = Int(position) % (after.size + 1)
+    if piece is some(added) {
+      after.insert(at, added)
+    } else if at < after.size {
+      _ = after.remove(at)
+    }
+  }
+
+  input = before.map(piece => piece.text).join(" ")
+  output = after.map(piece => piece.text).join(" ")
+  allowed: List<Allowance> = [:any_case("word"), :optional_before(",", "]")]
+  expect compare(read_free(input), read_free(output), allowed).sightings.is_empty()
+    == (input.lower_ascii().replace(", ]", "]") == output.lower_ascii().replace(", ]", "]"))
+}
