@@ -21,6 +21,12 @@ pub data Comment { lexeme: Lexeme, span: Span, place: Size }
 // The kinds of the meaningful tokens around something. None stands for the edge of the text.
 pub data Sides { left: Text?, right: Text? }
 
+Sides is Shown {
+  fn text(self) -> Text {
+    "between {@left else "the start"} and {@right else "the end"}"
+  }
+}
+
 pub type Document {
   pub readonly text: Text,
   pub readonly code: List<Lexeme> = [],

@@ -1,6 +1,7 @@
 import ./toy { read_free, read_lines }
 
-fn filled(sample: Str, gap: Size, filler: Str) -> Text? {
+// The sample is a Text so that it isn't damaged, which could leave it without this gap.
+fn filled(sample: Text, gap: Size, filler: Str) -> Text? {
   apply_all(read_lines(sample), [Edit { gap, filler }], read_lines)?.text
 }
 

@@ -2,10 +2,15 @@
 
 import ./documents { Sides }
 
-pub table Fault | title: Str {
-  token_lost    | "token lost"
-  token_added   | "token added"
-  token_changed | "token changed"
+pub table Fault    | title: Str {
+  token_lost       | "token lost"
+  token_added      | "token added"
+  token_changed    | "token changed"
+  comment_lost     | "comment lost"
+  comment_repeated | "comment repeated"
+  comment_added    | "comment added"
+  comment_changed  | "comment changed"
+  comment_moved    | "comment moved"
 }
 
 // One fault in one pass of the formatter. The offsets say where to look in its input and output.

@@ -1,0 +1,166 @@
+// Follows each comment from a formatter's input to its output.
+
+import diff
+import ./allowances { Allowance, canonical }
+import ./documents { Comment, Document, Lexeme }
+import ./faults { Fault, Sighting, quoted }
+import ./planting { Markers }
+import ./token_changes { Pair }
+
+pub data CommentRules { markers: Markers, allowed: List<Allowance>, pins_to_lines: Bool }
+
+// A planted comment is known by its marker, and one of the sample's own by its text.
+type Name = planted(Text) | own(Lexeme)
+
+// What has to stay the same. Landmarks are the tokens that are in both texts, and that a comment
+// may not cross. `starts_line` is none unless comments are pinned to their lines.
+data Standing { name: Name, landmarks_before: Size, starts_line: Bool? }
+
+// One appearance of a name. A comment that was merged with others has several.
+data Mention { standing: Standing, comment: Comment, form: Lexeme }
+
+pub fn compare(
+  input: Document,
+  output: Document,
+  survivors: [Pair],
+  rules: CommentRules,
+) -> List<Sighting> {
+  landmarks = survivors.filter(pair => not may_cross(input.code[pair.input].kind, rules.allowed))
+  before = mentions(input, landmarks.map(pair => pair.input), rules)
+  after = mentions(output, landmarks.map(pair => pair.output), rules)
+
+  var sightings = List<Sighting>(), missing = List<Mention>(), extra = List<Mention>()
+  for change in diff.items(before.map(each => each.standing), after.map(each => each.standing)) {
+    match change {
+      :same(was, now) => if before[was].form != after[now].form {
+        sightings.push(changed(input, before[was], after[now]))
+      }
+      :removed(was) => missing.push(before[was])
+      :added(now) => extra.push(after[now])
+    }
+  }
+
+  known = Set.of(before.map(was => was.standing.name))
+  for was in missing {
+    if extra.find_where(now => now.standing.name == was.standing.name) is some(at) {
+      now = extra.remove(at)
+      sightings.push(moved(input, was, output, now))
+      if was.form != now.form { sightings.push(changed(input, was, now)) }
+    } else if extra.find_where(now => is_reworded(was, now, known)) is some(at) {
+      sightings.push(changed(input, was, extra.remove(at)))
+    } else if after.first_where(now => is_merged(was, now, known)) is some(now) {
+      sightings.push(changed(input, was, now))
+    } else {
+      sightings.push(lost(input, was, output, landmarks))
+    }
+  }
+
+  sightings + extra.map(now => unexpected(input, before, output, now, landmarks))
+}
+
+fn may_cross(kind: Str, allowed: [Allowance]) -> Bool {
+  allowed.any(allowance => allowance is :comments_cross(crossed) and crossed == kind)
+}
+
+fn mentions(document: Document, landmarks: [Size], rules: CommentRules) -> List<Mention> {
+  var found = List<Mention>()
+  for comment in document.comments {
+    // The indentation and line endings inside a comment are layout, like those around it.
+    text = comment.lexeme.text.lines().map(line => line.trim()).join("\n")
+    form = canonical(Lexeme { kind: comment.lexeme.kind, text }, rules.allowed)
+    var names = rules.markers.found_in(text).map(marker => Name.planted(marker))
+    if names.is_empty() { names.push(:own(form)) }
+
+    landmarks_before = landmarks.partition_point(position => position < comment.place)
+    starts_line = if rules.pins_to_lines { document.starts_line(comment.span.start) } else { none }
+    for name in names {
+      found.push(Mention {
+        standing: Standing { name, landmarks_before, starts_line },
+        comment,
+        form,
+      })
+    }
+  }
+
+  found
+}
+
+// Returns whether an unknown comment stands where one of the sample's own stood.
+fn is_reworded(was: Mention, now: Mention, known: Set<Name>) -> Bool {
+  was.standing.name is :own(_)
+    and now.standing.name is :own(_)
+    and now.standing.landmarks_before == was.standing.landmarks_before
+    and not known.has(now.standing.name)
+}
+
+// Returns whether one of the sample's own comments has become part of a neighbor.
+fn is_merged(was: Mention, now: Mention, known: Set<Name>) -> Bool {
+  was.standing.name is :own(_)
+    and now.standing.landmarks_before == was.standing.landmarks_before
+    and now.form.text.contains(was.form.text)
+    and (now.standing.name is :planted(_) or not known.has(now.standing.name))
+}
+
+fn changed(input: Document, was: Mention, now: Mention) -> Sighting {
+  was.sighting(input, :comment_changed, "became {now.quoted()}", now.comment.span.start)
+}
+
+fn moved(input: Document, was: Mention, output: Document, now: Mention) -> Sighting {
+  how = if now.standing.landmarks_before != was.standing.landmarks_before {
+    "is now {output.sides_at(now.comment.place)}"
+  } else if now.standing.starts_line == was.standing.starts_line {
+    "changed places with another comment"
+  } else if now.standing.starts_line == true {
+    "now starts a line"
+  } else {
+    "no longer starts a line"
+  }
+
+  was.sighting(input, :comment_moved, how, now.comment.span.start)
+}
+
+fn lost(input: Document, was: Mention, output: Document, landmarks: [Pair]) -> Sighting {
+  place = landmarks.get(was.standing.landmarks_before)?.output else output.code.size
+  was.sighting(input, :comment_lost, "is gone", output.offset_of(place))
+}
+
+// Describes a comment of the output that none in the input accounts for.
+fn unexpected(
+  input: Document,
+  before: [Mention],
+  output: Document,
+  now: Mention,
+  landmarks: [Pair],
+) -> Sighting {
+  if before.first_where(each => each.standing.name == now.standing.name) is some(was) {
+    return was.sighting(input, :comment_repeated, "has an extra copy", now.comment.span.start)
+  }
+
+  place = landmarks.get(now.standing.landmarks_before)?.input else input.code.size
+  Sighting {
+    fault: :comment_added,
+    sides: output.sides_at(now.comment.place),
+    detail: "{now.quoted()} is new",
+    input_offset: input.offset_of(place),
+    output_offset: now.comment.span.start,
+  }
+}
+
+// A fault belongs to the gap that the comment came from, since that's the one that's mishandled.
+fn Mention.sighting(
+  self,
+  input: Document,
+  fault: Fault,
+  how: Str,
+  output_offset: Size,
+) -> Sighting {
+  Sighting {
+    fault,
+    sides: input.sides_at(@comment.place),
+    detail: "{@quoted()} {how}",
+    input_offset: @comment.span.start,
+    output_offset,
+  }
+}
+
+fn Mention.quoted(self) -> Text { quoted(@comment.lexeme.text) }

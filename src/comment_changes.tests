@@ -1,0 +1,97 @@
+import ./toy { read_free, summarize }
+
+fn sightings(
+  before: Str,
+  after: Str,
+  allowed: List<Allowance> = [],
+  pins_to_lines: Bool = false,
+) -> List<Sighting> {
+  input = read_free(before)
+  output = read_free(after)
+  survivors = token_changes.compare(input, output, allowed).survivors
+  compare(input, output, survivors, CommentRules { markers: Markers(""), allowed, pins_to_lines })
+}
+
+fn faults_of(before: Text, after: Text) -> List<Fault> {
+  sightings(before, after).map(sighting => sighting.fault)
+}
+
+test faults_of {
+  "a # probe1x\nb", "a\n  # probe1x  \r\nb"      => []
+  "/* one\n two */", "  /* one\r\n     two */"   => []
+  "a # probe1x\nb", "a b"                        => [:comment_lost]
+  "a # probe1x", "a probe1x"                     => [:comment_lost]
+  "a # probe1x", "a # probe12x"                  => [:comment_lost, :comment_added]
+  "a # probe1x", "# probe1x\na # probe1x"        => [:comment_repeated]
+  "a # probe1x", "a # probe1x probe1x"           => [:comment_changed, :comment_repeated]
+  "a # probe1x", "a /* probe1x */"               => [:comment_changed]
+  "a # probe1x\n2", "a # probe1x2"               => [:comment_changed]
+  "a # probe1x\n, b", "a, #probe1x\nb"           => [:comment_moved, :comment_changed]
+  "# probe1x\n# probe2x", "# probe2x\n# probe1x" => [:comment_moved]
+  "# probe1x\n# probe2x", "# probe1x # probe2x"  => [:comment_changed, :comment_changed]
+  "# own\n# probe2x", "# own # probe2x"          => [:comment_changed, :comment_changed]
+  "# same\n# same\na", "# same\na"               => [:comment_lost]
+  "# one\n# two\na", "# two\n# two\na"           => [:comment_lost, :comment_repeated]
+  "#own\na", "# own\na"                          => [:comment_changed]
+  "a", "# generated\na"                          => [:comment_added]
+
+  // A comment hasn't moved just because the tokens around it changed.
+  "a b c # probe1x\nd", "c # probe1x\nd"         => []
+  "a # probe1x\nb", "A B # probe1x"              => [:comment_moved]
+}
+
+test "a fault is filed under the gap that the comment came from" {
+  expect sightings("[a /* probe2x */, b]", "[a, /* probe2x */ b]").map(summarize)
+    == ["comment moved (word ,): `/* probe2x */` is now between , and word"]
+  expect sightings("# same\n[ # same\n] # same", "# same\n[] # same").map(summarize)
+    == ["comment lost ([ ]): `# same` is gone"]
+}
+
+test "a comment may cross only the kinds that are allowed" {
+  allowed: List<Allowance> = [:comments_cross(",")]
+  expect sightings("a /* probe1x */, b", "a, /* probe1x */ b", allowed).is_empty()
+  expect sightings("a /* probe1x */, b", "a, b /* probe1x */", allowed).size == 1
+}
+
+test "a trailing comma may appear on either side of a comment" {
+  output = each("[a, /* probe1x */] # end", "[a /* probe1x */,] # end")
+  expect sightings("[a /* probe1x */] # end", output, [:optional_before(",", "]")]).is_empty()
+}
+
+test "a comment that's pinned can't leave the end of a line, or join one" {
+  expect sightings("a # c\nb", "a\n# c\nb", pins_to_lines: true).map(summarize)
+    == ["comment moved (word word): `# c` now starts a line"]
+  expect sightings("a\n# c\nb", "a # c\nb", pins_to_lines: true).map(summarize)
+    == ["comment moved (word word): `# c` no longer starts a line"]
+}
+
+fn erased(lexeme: Lexeme) -> Lexeme { Lexeme { kind: lexeme.kind, text: "" } }
+
+type Slot = Int where 0 <= it <= 3
+
+// The input has comment n in gap n. The output has any comments in any gaps.
+test "a planted comment must come out once and in place, whatever else is allowed" (
+  placed: List<(Slot, Slot)>,
+) {
+  var input = "", output = ""
+  for gap in 0..4 {
+    input.add("/* probe{gap}x */ w ")
+    for (number, new_gap) in placed {
+      if new_gap == gap { output.add("# PROBE{number}X\n") }
+    }
+
+    output.add("w ")
+  }
+
+  found = sightings(input, output, [:same_after(erased), :optional("comment")])
+  for number in 0..4 {
+    gaps = placed.filter(entry => entry.0 == number).map(entry => entry.1)
+    about_it = found.filter(each => each.detail.contains("probe{number}x")).map(each => each.fault)
+    expect about_it.has(:comment_lost) == gaps.is_empty()
+    expect about_it.has(:comment_repeated) == (gaps.size > 1)
+    if not gaps.is_empty() and not gaps.has(number) { expect about_it.has(:comment_moved) }
+
+    // It isn't blamed for what happens to the comments of other gaps.
+    if gaps == [number] { expect about_it.is_empty() }
+  }
+}
