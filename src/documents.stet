@@ -111,6 +111,11 @@ pub fn Document.offset_of(self, place: Int) -> Size {
   if place == @code_spans.size { @text.size } else { @code_spans[place].start }
 }
 
+// Returns the number of meaningful tokens that end by `offset`.
+pub fn Document.place_at(self, offset: Size) -> Size {
+  @code_spans.partition_point(span => span.end <= offset)
+}
+
 // Returns whether only whitespace comes before `offset` on its line.
 pub fn Document.starts_line(self, offset: Size) -> Bool {
   @text[..offset].trim_end().size <= @line_start(offset)

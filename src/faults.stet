@@ -11,6 +11,9 @@ pub table Fault    | title: Str {
   comment_added    | "comment added"
   comment_changed  | "comment changed"
   comment_moved    | "comment moved"
+  settles_late     | "settles late"
+  oscillates       | "oscillates"
+  keeps_changing   | "keeps changing"
 }
 
 // One fault in one pass of the formatter. The offsets say where to look in its input and output.
