@@ -116,6 +116,11 @@ pub fn Document.place_at(self, offset: Size) -> Size {
   @code_spans.partition_point(span => span.end <= offset)
 }
 
+// Returns the index of the gap just before a meaningful token.
+pub fn Document.gap_before(self, position: Size) -> Size {
+  position + @comments.partition_point(comment => comment.place <= position)
+}
+
 // Returns whether only whitespace comes before `offset` on its line.
 pub fn Document.starts_line(self, offset: Size) -> Bool {
   @text[..offset].trim_end().size <= @line_start(offset)

@@ -14,6 +14,7 @@ pub table Fault    | title: Str {
   settles_late     | "settles late"
   oscillates       | "oscillates"
   keeps_changing   | "keeps changing"
+  long_line        | "long line"
 }
 
 // One fault in one pass of the formatter. The offsets say where to look in its input and output.

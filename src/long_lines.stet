@@ -1,0 +1,147 @@
+// Finds the lines that are too long, and that the formatter could have broken.
+
+import unicode
+import ./documents { BadTokens, Document, Span }
+import ./edits { Edit }
+import ./faults { Sighting }
+
+pub type Columns = Size where it >= 1
+
+pub data Page { max_width: Columns, tab_width: Columns }
+
+// A token, or a run of them with no legal line break inside. `position` is that of its first token,
+// and `lead` is the width of the whitespace before it.
+data Piece { position: Size, lead: Size, width: Size }
+
+// `can_break` says whether a line may be broken before the meaningful token at a position.
+pub fn find(
+  output: Document,
+  page: Page,
+  can_break: fn(Size) -> Bool fails BadTokens,
+) -> List<LongLine> {
+  var found = List<LongLine>(), start = 0
+  for line in output.text.split('\n') {
+    visible = line.trim_end()
+    width = page.column_after(0, visible)
+    if width > page.max_width {
+      indentation = output.indentation(start)
+      indent = page.column_after(0, indentation)
+      content = Span { start: start + indentation.size, end: start + visible.size }
+      pieces = split_line(output, content, indent, page, can_break)
+      room = page.max_width - indent
+      if is_avoidable(pieces, room) {
+        found.push(LongLine { width, missed_break: first_past_margin(pieces, room).position })
+      }
+    }
+
+    start += line.size + 1
+  }
+
+  found
+}
+
+// `missed_break` is the position of a token that should have started a new line.
+pub data LongLine { width: Size, missed_break: Size }
+
+pub fn LongLine.sighting(self, output: Document, page: Page, input_offset: Size) -> Sighting {
+  Sighting {
+    fault: :long_line,
+    sides: output.sides_at(@missed_break),
+    detail: "a line of {@width} columns could be broken here, and the limit is {page.max_width}",
+    input_offset,
+    output_offset: output.offset_of(@missed_break),
+  }
+}
+
+// A line is the formatter's fault if it overflows even without its overlong pieces.
+fn is_avoidable(pieces: [Piece], room: Int) -> Bool {
+  // It's never a fault if there's nowhere to break it, or if it fits.
+  claim if result { pieces.size >= 2 and extent(pieces) > room }
+
+  // It's never a fault if it would fit without one piece that no line could hold, or that's wider
+  // than the others together.
+  claim every piece in pieces {
+    if piece.width > room or 2 * piece.width > pieces.sum(each => each.width) {
+      if extent(pieces) - piece.lead - piece.width <= room { not result }
+    }
+  }
+
+  // It's always a fault if it overflows and has no such piece.
+  claim if pieces.size >= 2 and extent(pieces) - pieces[0].lead > room {
+    result or any piece in pieces {
+      piece.width > room or 2 * piece.width > pieces.sum(each => each.width)
+    }
+  }
+
+  ink = pieces.sum(piece => piece.width)
+  ordinary = pieces.filter(piece => piece.width <= room and piece.width <= ink - piece.width)
+
+  // Whichever piece is now first has no space before it.
+  ordinary.size >= 2 and ordinary.sum(piece => piece.lead + piece.width) - ordinary[0].lead > room
+}
+
+spec fn extent(pieces: [Piece]) -> Int { pieces.sum(piece => piece.lead + piece.width) }
+
+// The line's first piece is passed over, since a break before it would achieve nothing.
+fn first_past_margin(pieces: [Piece], room: Int) -> Piece {
+  var used = pieces[0].width
+  for piece in pieces[1..] {
+    used += piece.lead + piece.width
+    if used > room { return piece }
+  }
+
+  panic("an avoidably long line passes the margin")
+}
+
+// Comments are left out. Each is unbreakable and has to stay in place, and a planted one would
+// otherwise push a line over the limit.
+fn split_line(
+  output: Document,
+  content: Span,
+  indent: Size,
+  page: Page,
+  can_break: fn(Size) -> Bool fails BadTokens,
+) -> List<Piece> {
+  var pieces = List<Piece>(), column = indent, measured = content.start
+  for position in output.place_at(content.start)..output.code.size {
+    // A token may be empty, or have only a part on this line.
+    span = output.code_spans[position]
+    start = max(span.start, content.start)
+    end = min(span.end, content.end)
+    if start >= content.end { break }
+    if start == end { continue }
+
+    between = output.text[measured..start]
+    space = if pieces.is_empty() { "" } else { between[between.trim_end().size..] }
+    left = page.column_after(column, space)
+    right = page.column_after(left, output.text[start..end])
+    if pieces.is_empty() or can_break(position) {
+      pieces.push(Piece { position, lead: left - column, width: right - left })
+    } else {
+      pieces[pieces.size - 1].width += right - column
+    }
+
+    column = right
+    measured = end
+  }
+
+  pieces
+}
+
+fn Page.column_after(self, start: Size, text: Str) -> Size {
+  var column = start, is_after_tab = false
+  for part in text.split('\t') {
+    if is_after_tab { column += @tab_width - column % @tab_width }
+    column += unicode.display_width(part)
+    is_after_tab = true
+  }
+
+  column
+}
+
+// Breaks the line before a token. The new line is indented further, since that's how some
+// languages continue a statement.
+pub fn break_before(output: Document, position: Size) -> Edit {
+  indentation = output.indentation(output.offset_of(position))
+  Edit { gap: output.gap_before(position), filler: "\n{indentation} " }
+}

@@ -1,0 +1,71 @@
+import ./toy { read_free, read_lines }
+
+const page = Page { max_width: 10, tab_width: 4 }
+
+// Returns the token that each avoidably long line should have been broken before.
+fn missed_breaks(text: Text) -> List<Text> {
+  output = read_free(text)
+  find(output, page, _ => true).map(line => output.code[line.missed_break].text)
+}
+
+test missed_breaks {
+  "aa bb cc d"                      => []
+  "aa bb cc dd"                     => ["dd"]
+  "aa bb cc d  \r\n"                => []
+  "a\n  b c d e f\n[1,2,3,4,5,6]"   => ["f", ","]
+  "\t\ta b"                         => ["b"]
+  "a\tb\tcc"                        => []
+  "éé éé éé é"                      => []
+  "日本 日本 語"                    => ["語"]
+
+  // One token is to blame.
+  "'far too long' aa bb cc d"       => []
+  "'far too long'"                  => []
+  "k = ['far too long'];"           => []
+  "key = 'fits'"                    => []
+  "             a b"                => []
+  "'far too long' 'and so is this'" => []
+  "k = 'a\nb c d e f g h i j\nk'"   => []
+
+  // Comments don't count.
+  "aa bb cc d # a long comment"     => []
+  "aa /* x */ bb cc d"              => []
+  "/* x */ aa bb cc d"              => []
+  "aa bb cc dd # x"                 => ["dd"]
+
+  // These are too long even without their long token.
+  "a b c d e f 'far too long'"      => ["f"]
+  "'far too long' a b c d e f"      => ["a"]
+}
+
+test "a line with no legal break isn't a fault" {
+  output = read_lines("aa /* x */ bb cc dd ee\n")
+  expect find(output, page, position => {
+    edits.apply_all(output, [break_before(output, position)], read_lines) is not none
+  }).is_empty()
+}
+
+test "the break that's reported is a legal one" {
+  expect find(read_free("aa bb cc dd"), page, position => position == 2)
+    == [LongLine { width: 11, missed_break: 2 }]
+}
+
+test "a break goes after any comments, and is indented further" {
+  output = read_free("\ta /* x */ b")
+  expect edits.apply_all(output, [break_before(output, 1)], read_free)?.text == "\ta /* x */\n\t b"
+}
+
+type Small = Int where 0 <= it <= 12
+
+test "adding one long token to a line that fits is never a fault" (
+  indent: Small,
+  sizes: List<Small>,
+  at: Small,
+  excess: Small,
+) {
+  var words = sizes.map(size => "w".repeat(size + 1))
+  margin = " ".repeat(indent)
+  snug = Page { max_width: max(1, margin.size + words.join(" ").size), tab_width: 4 }
+  words.insert(at % (words.size + 1), "x".repeat(words.join("").size + 1 + excess))
+  expect find(read_free(margin + words.join(" ")), snug, _ => true).is_empty()
+}
