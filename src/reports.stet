@@ -1,0 +1,116 @@
+// Groups what was seen by the kinds of token on either side, and prints it.
+
+import ./documents { Sides }
+import ./faults { Fault, Sighting, quoted }
+
+// These go from the easiest to debug to the hardest.
+pub table Disturbance | wording: Str {
+  undisturbed         | "undisturbed"
+  one_comment         | "with one comment planted"
+  respaced            | "respaced"
+  many_comments       | "with many comments planted"
+  mixed               | "respaced, with comments planted"
+}
+
+// One call of the formatter. `sample` is an index into the samples, and `number` counts from 1.
+// After the first pass, `input` is the previous output. `output` is none if the formatter failed.
+pub data Pass { sample: Size, disturbance: Disturbance, number: Size, input: Text, output: Text? }
+
+// One kind of fault between two kinds of token. `count` is the number of trials that showed it, and
+// the fields after it describe the simplest of them. The offsets are in bytes.
+pub data Finding {
+  fault: Fault,
+  sides: Sides,
+  count: Size,
+  example: Pass,
+  detail: Text,
+  input_offset: Size,
+  output_offset: Size,
+}
+
+pub data Report {
+  // Findings with the same sides are together, and the group with the worst fault is first.
+  findings: List<Finding>,
+
+  // A trial is one version of a sample, which is formatted until it settles.
+  trials: Size,
+
+  // How many gaps the samples have, and in how many of them a comment was legal.
+  gaps: Size,
+  planted_gaps: Size,
+}
+
+pub fn Report.is_clean(self) -> Bool { @findings.is_empty() }
+
+// Collects findings as the trials run.
+pub type Tally { pub readonly trials: Size = 0, entries: Map<(Sides, Fault), Entry> = Map() }
+
+data Entry { finding: Finding, latest_trial: Size }
+
+pub fn Tally.new() -> Tally { Tally {} }
+
+pub fn Tally.start_trial(edit self) { @trials += 1 }
+
+pub fn Tally.add(edit self, pass: Pass, sighting: Sighting) {
+  key = (sighting.sides, sighting.fault)
+  edit entry = @entries.get(key) else {
+    @entries[key] = Entry { finding: finding(pass, sighting, 1), latest_trial: @trials }
+    return
+  }
+
+  if entry.latest_trial != @trials {
+    entry.latest_trial = @trials
+    entry.finding.count += 1
+  }
+
+  if pass.complexity() < entry.finding.example.complexity() {
+    entry.finding = finding(pass, sighting, entry.finding.count)
+  }
+}
+
+fn finding(example: Pass, sighting: Sighting, count: Size) -> Finding {
+  Sighting { fault, sides, detail, input_offset, output_offset } = sighting
+  Finding { fault, sides, count, example, detail, input_offset, output_offset }
+}
+
+fn Pass.complexity(self) -> (Int, Int, Int) { (Int(@disturbance), @number, @input.size) }
+
+pub fn Tally.findings(self) -> List<Finding> {
+  worst_first = @entries.map((_, entry) => entry.finding).sorted_by(each => Int(each.fault))
+  worst_first.group_by(each => each.sides).values().flat_map(group => group)
+}
+
+Report is Shown {
+  fn text(self) -> Text {
+    var text = "{@findings.size.with_noun("finding", "findings")} in "
+      + "{@trials.with_noun("trial", "trials")}. "
+      + "Comments were planted in {@planted_gaps} of {@gaps.with_noun("gap", "gaps")}."
+    for sides, group in @findings.group_by(each => each.sides) {
+      text.add("\n\n{sides}")
+      for each in group { text.add("\n{each.paragraph()}") }
+    }
+
+    text
+  }
+}
+
+fn Finding.paragraph(self) -> Text {
+  var lines: List<Text> = [
+    "  {@fault.title}, in {@count.with_noun("trial", "trials")}: {@detail}",
+    "    samples[{@example.sample}] {@example.disturbance.wording}, pass {@example.number}",
+    "    in:  {excerpt(@example.input, @input_offset)}",
+  ]
+  if @example.output is some(output) { lines.push("    out: {excerpt(output, @output_offset)}") }
+  lines.join("\n")
+}
+
+const bytes_before = 25
+const bytes_after = 35
+
+fn excerpt(text: Str, offset: Size) -> Text {
+  start = offset - text[..offset].last_bytes(bytes_before).size
+  end = offset + text[offset..].first_bytes(bytes_after).size
+  opening = if start > 0 { "…" } else { "" }
+  closing = if end < text.size { "…" } else { "" }
+  "{opening}{quoted(text[start..end])}{closing}"
+}
