@@ -2,19 +2,23 @@
 
 import ./documents { Sides }
 
-pub table Fault    | title: Str {
-  token_lost       | "token lost"
-  token_added      | "token added"
-  token_changed    | "token changed"
-  comment_lost     | "comment lost"
-  comment_repeated | "comment repeated"
-  comment_added    | "comment added"
-  comment_changed  | "comment changed"
-  comment_moved    | "comment moved"
-  settles_late     | "settles late"
-  oscillates       | "oscillates"
-  keeps_changing   | "keeps changing"
-  long_line        | "long line"
+// These go from the worst to the mildest.
+pub table Fault     | title: Str {
+  unreadable_output | "unreadable output"
+  output_refused    | "own output refused"
+  token_lost        | "token lost"
+  token_added       | "token added"
+  token_changed     | "token changed"
+  comment_lost      | "comment lost"
+  comment_repeated  | "comment repeated"
+  input_refused     | "input refused"
+  comment_added     | "comment added"
+  comment_changed   | "comment changed"
+  comment_moved     | "comment moved"
+  settles_late      | "settles late"
+  oscillates        | "oscillates"
+  keeps_changing    | "keeps changing"
+  long_line         | "long line"
 }
 
 // One fault in one pass of the formatter. The offsets say where to look in its input and output.

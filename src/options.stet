@@ -1,0 +1,30 @@
+// What the user says about her language, and how hard to test.
+
+import ./allowances { Allowance }
+import ./long_lines { Columns }
+import ./planting { CommentStyle }
+
+// It takes a second pass to see whether the first one's output stays the same.
+pub type PassLimit = Size where it >= 2
+
+pub data Options {
+  // This has no default, so that comments can't go untested by accident. Write [] if the language
+  // has none.
+  comments: List<CommentStyle>,
+
+  // The longest line that the formatter aims for. With none, lines aren't measured.
+  max_width: Columns? = none,
+  tab_width: Columns = 4,
+
+  allowed: List<Allowance> = [],
+
+  // Whether it's a fault to move a comment from after code to the start of a line, or back.
+  pins_comments_to_lines: Bool = false,
+
+  // How many times a text is formatted before it's reported as one that keeps changing.
+  max_passes: PassLimit = 8,
+
+  // How many times each sample is disturbed at random. The same seed gives the same disturbances.
+  random_rounds: Size = 20,
+  seed: Int = 0,
+}

@@ -1,0 +1,187 @@
+// Formats one version of a sample until it settles, and inspects every pass.
+
+import ./comment_changes { CommentRules }
+import ./documents { BadTokens, Document, Lexeme, Refusal, Sides }
+import ./edits
+import ./faults { Fault, Sighting, quoted }
+import ./long_lines { Page }
+import ./options { Options, PassLimit }
+import ./planting { Markers }
+import ./reports { Disturbance, Pass, Tally }
+import ./settling
+import ./token_changes { Pair }
+
+// What the trials of one sample share.
+pub type Bench {
+  pub readonly original: Document,
+  pub readonly markers: Markers,
+  sample: Size,
+  options: Options,
+
+  // Whether a line may be broken between two tokens at a position. Finding out takes a call of the
+  // formatter, and a sample's outputs differ little in their tokens, so they share the answers.
+  legal_breaks: Map<(Size, Lexeme, Lexeme), Bool> = Map(),
+}
+
+pub fn Bench.new(sample: Size, take original: Document, options: Options) -> Bench {
+  Bench { markers: Markers(original.text), original, sample, options }
+}
+
+pub fn Bench.run_trial(
+  edit self,
+  start: Document,
+  disturbance: Disturbance,
+  edit tally: Tally,
+  format: fn(Str) -> Text fails Refusal,
+  read: fn(Str) -> Document fails Refusal | BadTokens,
+) fails BadTokens {
+  proved require start.code == @original.code
+
+  tally.start_trial()
+  history = format_repeatedly(start, @options.max_passes, format, read)
+  versions = history.versions
+  for number in 1..versions.size {
+    sightings = @inspect(versions[number - 1], versions[number], format, read)
+    pass = @pass(disturbance, number, versions[number - 1].text, versions[number].text)
+    for sighting in sightings { tally.add(pass, sighting) }
+  }
+
+  if @judge_ending(history, disturbance) is some((pass, sighting)) { tally.add(pass, sighting) }
+}
+
+// `versions` has the disturbed sample and then each pass's output, apart from a final one that only
+// confirmed the one before it.
+data History { versions: List<Document>, ending: Ending }
+
+type Ending = stable | unstable(Fault, Text) | refused(Refusal) | unreadable(Text, Refusal)
+
+fn format_repeatedly(
+  start: Document,
+  max_passes: PassLimit,
+  format: fn(Str) -> Text fails Refusal,
+  read: fn(Str) -> Document fails Refusal | BadTokens,
+) -> History {
+  var versions: List<Document> = [start], earlier = List<Text>()
+  loop {
+    text = format(versions[versions.size - 1].text) catch refusal {
+      return History { versions, ending: :refused(refusal) }
+    }
+
+    course = settling.course(earlier, text)
+    if course is not :settled(_) {
+      output = read(text) catch Refusal(refusal) {
+        return History { versions, ending: :unreadable(text, refusal) }
+      }
+
+      versions.push(output)
+    }
+
+    if course is not :undecided or earlier.size + 1 == max_passes {
+      (fault, detail) = settling.verdict(earlier, text)
+        else return History { versions, ending: :stable }
+
+      return History { versions, ending: :unstable(fault, detail) }
+    }
+
+    earlier.push(text)
+  }
+}
+
+fn Bench.inspect(
+  edit self,
+  input: Document,
+  output: Document,
+  format: fn(Str) -> Text fails Refusal,
+  read: fn(Str) -> Document fails Refusal | BadTokens,
+) -> List<Sighting> {
+  allowed = @options.allowed
+  tokens = token_changes.compare(input, output, allowed)
+  rules = CommentRules {
+    markers: @markers,
+    allowed,
+    pins_to_lines: @options.pins_comments_to_lines,
+  }
+
+  var sightings = tokens.sightings + comment_changes.compare(input, output, tokens.survivors, rules)
+  if @options.max_width is some(max_width) {
+    page = Page { max_width, tab_width: @options.tab_width }
+    lines = long_lines.find(output, page, position => @can_break(output, position, format, read))
+    for line in lines {
+      input_offset = source_offset(input, tokens.survivors, line.missed_break)
+      sightings.push(line.sighting(output, page, input_offset))
+    }
+  }
+
+  sightings
+}
+
+// A break is legal if it leaves the tokens as they are, and the formatter accepts the result.
+fn Bench.can_break(
+  edit self,
+  output: Document,
+  position: Size,
+  format: fn(Str) -> Text fails Refusal,
+  read: fn(Str) -> Document fails Refusal | BadTokens,
+) -> Bool {
+  key = (position, output.code[position - 1], output.code[position])
+  if @legal_breaks.get(key) is some(is_legal) { return is_legal }
+
+  change = long_lines.break_before(output, position)
+  broken = edits.apply_all(output, [change], text => read_if_accepted(text, format, read))
+  @legal_breaks[key] = broken is not none
+  broken is not none
+}
+
+// Reads a text, and fails if either the tokenizer or the formatter refuses it.
+pub fn read_if_accepted(
+  text: Str,
+  format: fn(Str) -> Text fails Refusal,
+  read: fn(Str) -> Document fails Refusal | BadTokens,
+) -> Document {
+  document = read(text)
+  _ = format(text)
+  document
+}
+
+// Returns where in the input to look for the output's token at `position`.
+fn source_offset(input: Document, survivors: [Pair], position: Size) -> Size {
+  nearest = survivors.get(survivors.partition_point(pair => pair.output < position))
+  input.offset_of(nearest?.input else input.code.size)
+}
+
+fn Bench.judge_ending(self, history: History, disturbance: Disturbance) -> (Pass, Sighting)? {
+  completed = history.versions.size - 1
+  last = history.versions[completed]
+  match history.ending {
+    :stable => none
+    :unstable(fault, detail) => {
+      input = history.versions[completed - 1]
+      pass = @pass(disturbance, completed, input.text, last.text)
+      (pass, settling.locate(fault, detail, input, last.text))
+    }
+    :refused(refusal) => {
+      fault: Fault = if completed == 0 { :input_refused } else { :output_refused }
+      (@pass(disturbance, completed + 1, last.text, none), @failure(fault, refusal, last))
+    }
+    :unreadable(output, refusal) => {
+      pass = @pass(disturbance, completed + 1, last.text, output)
+      (pass, @failure(:unreadable_output, refusal, last))
+    }
+  }
+}
+
+fn Bench.pass(self, disturbance: Disturbance, number: Size, input: Str, output: Str?) -> Pass {
+  Pass { sample: @sample, disturbance, number, input, output }
+}
+
+// A failure has no position. It's filed under the planted comment if there's just one, and
+// otherwise under the whole text.
+fn Bench.failure(self, fault: Fault, refusal: Refusal, input: Document) -> Sighting {
+  planted = input.comments.filter(comment => not @markers.found_in(comment.lexeme.text).is_empty())
+  (sides, input_offset) = match planted {
+    [only] => (input.sides_at(only.place), only.span.start)
+    else => (Sides { left: none, right: none }, 0)
+  }
+
+  Sighting { fault, sides, detail: quoted(refusal.reason), input_offset, output_offset: 0 }
+}

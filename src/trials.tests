@@ -1,0 +1,62 @@
+import ./reports { Finding }
+import ./toy { read_free }
+
+fn trial(text: Text, format: fn(Str) -> Text fails Refusal) -> List<Finding> {
+  original = read_free(text)
+  var bench = Bench(0, original, Options { comments: [], max_width: 20 }), tally = Tally()
+  bench.run_trial(original, :undisturbed, edit tally, format, read_free)
+  tally.findings()
+}
+
+// The formatter turns each version into the next. It refuses to make "!", and leaves any other
+// text alone, such as a line that's been broken to see if that's legal.
+// Returns each fault with the pass that showed it.
+fn scripted(script: Text) -> List<(Fault, Int)> {
+  versions = script.split('|').map(version => "{version}")
+  findings = trial(versions[0], text => {
+    at = versions.find_where(version => version == text) else return text
+    next = versions[min(at + 1, versions.size - 1)]
+    if next == "!" { fail Refusal { reason: "no" } }
+    next
+  })
+
+  findings.map(finding => (finding.fault, finding.example.number))
+}
+
+test scripted {
+  "a = b"                    => []
+  "a=b|a = b"                => []
+  "a=b|a =b|a = b"           => [(:settles_late, 2)]
+  "a=b|a = b|a=b"            => [(:oscillates, 3)]
+  "a=b|a =b|a= b|a = b|a =b" => [(:oscillates, 4)]
+  "a=b|a ="                  => [(:token_lost, 1)]
+  "a#c|a #c|a"               => [(:comment_lost, 2), (:settles_late, 2)]
+  "a|A|a "                   => [(:token_changed, 1), (:settles_late, 2)]
+  "a|!"                      => [(:input_refused, 1)]
+  "a|a |!"                   => [(:output_refused, 2)]
+  "'a'|'a"                   => [(:unreadable_output, 1)]
+  "aaaaaa\nbbbbbb cccccccc|aaaaaa bbbbbb cccccccc" => [(:long_line, 1)]
+}
+
+test "a formatter that never repeats itself is stopped at the limit" {
+  var calls = 0
+  findings = trial("a", text => {
+    calls += 1
+    "{text}\n"
+  })
+
+  expect findings.map(finding => finding.detail) == ["each of 8 passes gave a new text"]
+  expect calls == 8
+}
+
+test "a refusal with no planted comment is filed under the whole text" {
+  findings = trial("[ /* own */ ]", _ => fail Refusal { reason: "no" })
+  expect findings.map(finding => "{finding.sides}") == ["between the start and the end"]
+}
+
+test "a line isn't too long if the formatter would refuse it broken" {
+  expect trial("aaaaaa bbbbbb cccccccc", text => {
+    if text.contains("\n") { fail Refusal { reason: "one line only" } }
+    text
+  }).is_empty()
+}
