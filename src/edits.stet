@@ -27,6 +27,8 @@ pub fn apply_most(
 ) -> Document? {
   claim if succeeds and result is some(disturbed) { disturbed.code == original.code }
 
+  if edits.size == 1 { return apply_all(original, edits, read) }
+
   var legal = List<Edit>()
   add_legal(edit legal, original, edits, read)
   if legal.is_empty() { none } else { apply_all(original, legal, read) }
@@ -39,6 +41,8 @@ fn add_legal(
   candidates: [Edit],
   read: fn(Str) -> Document fails Refusal | BadTokens,
 ) fails BadTokens {
+  decreases candidates.size
+
   known = legal.size
   legal.extend(candidates)
   if apply_all(original, legal, read) is not none { return }

@@ -39,9 +39,16 @@ pub fn Markers.found_in(self, comment: Str) -> List<Text> {
 
 const digits = ascii_set("0123456789")
 
-// A comment that the code continues after has to have an end.
-pub fn CommentStyle.placements(self) -> List<Placement> {
+pub fn CommentStyle.around(self, words: Str) -> Text {
   match self {
+    :line(open) => "{open} {words}"
+    :block(open, close) => "{open} {words} {close}"
+  }
+}
+
+// A comment that the code continues after has to have an end.
+pub fn placements(style: CommentStyle) -> List<Placement> {
+  match style {
     :line(_) => [:end_of_line, :own_line]
     :block(_, _) => [:end_of_line, :own_line, :against_left, :against_right]
   }
@@ -56,11 +63,7 @@ pub fn Markers.plant(
   style: CommentStyle,
   placement: Placement,
 ) -> Edit {
-  comment = match style {
-    :line(open) => "{open} {@prefix}{gap}x"
-    :block(open, close) => "{open} {@prefix}{gap}x {close}"
-  }
-
+  comment = style.around("{@prefix}{gap}x")
   span = sample.gaps[gap]
   space = sample.text[span.start..span.end]
   indentation = sample.indentation(span.end)
@@ -74,6 +77,23 @@ pub fn Markers.plant(
   }
 
   Edit { gap, filler, comment }
+}
+
+// Returns each different edit that puts a comment in this gap.
+pub fn Markers.ways_to_plant(
+  self,
+  sample: Document,
+  gap: Size,
+  styles: [CommentStyle],
+) -> List<(CommentStyle, Edit)> {
+  var ways = List<(CommentStyle, Edit)>()
+  for style in styles {
+    for placement in placements(style) {
+      ways.push_unique((style, @plant(sample, gap, style, placement)))
+    }
+  }
+
+  ways
 }
 
 pub fn Markers.plant_everywhere(
@@ -93,11 +113,10 @@ pub fn Markers.plant_randomly(
   edit rng: random.Rng,
 ) -> List<Edit> {
   share = rng.float()
-  choices = styles.flat_map(style => style.placements().map(placement => (style, placement)))
   var planted = List<Edit>()
   for gap in 0..sample.gaps.size {
-    if rng.chance(share) and rng.choice(choices) is some((style, placement)) {
-      planted.push(@plant(sample, gap, style, placement))
+    if rng.chance(share) and rng.choice(@ways_to_plant(sample, gap, styles)) is some((_, change)) {
+      planted.push(change)
     }
   }
 

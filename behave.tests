@@ -1,0 +1,162 @@
+import sim
+import tasks
+import ./src/toy { tokenize, tokenize_lines }
+
+const both_styles = Options { comments: [:line("#"), :block("/*", "*/")], random_rounds: 5 }
+
+data Unwelcome {}
+
+fn unchanged(text: Str) -> Text { text }
+
+fn summary(report: Report) -> List<Text> {
+  report.findings.map(finding => "{finding.fault.title} {finding.sides}")
+}
+
+fn spellings(text: Str, tokens: [Token]) -> List<Text> {
+  tokens.filter(token => token.role == :code).map(token => "{text[token.start..token.end]}")
+}
+
+// Writes each token on a line of its own, but forgets a comment that's just before a comma.
+fn forgetful(text: Str) -> Text {
+  var lines = List<Str>(), next_kind = ""
+  for token in reverse tokenize(text) {
+    if token.role == :code { next_kind = token.kind }
+    if token.role == :code or next_kind != "," { lines.push(text[token.start..token.end]) }
+  }
+
+  lines.reversed().join("\n")
+}
+
+fn has_comment_after_equals(text: Str) -> Bool {
+  tokenize(text).map(token => token.kind).join(" ").contains("= comment")
+}
+
+fn fussy(text: Str) -> Text {
+  if has_comment_after_equals(text) { fail Unwelcome {} }
+  text
+}
+
+test "a lost comment is traced to its gap, with an example that repeats it" {
+  report = check(["k = [a, 'b', c]"], forgetful, tokenize, both_styles)
+  expect summary(report) == ["comment lost between word and ,", "comment lost between string and ,"]
+  expect report.gaps == 10 and report.planted_gaps == 10
+
+  example = report.findings[0].example
+  expect example.input == "k = [a # probe4x\n, 'b', c]"
+  expect example.output == forgetful(example.input)
+}
+
+table Piece     | text: Str {
+  word          | "a"
+  string        | "'é #'"
+  slash         | "/"
+  star          | "*"
+  space         | " "
+  newline       | "\n"
+  crlf          | "\r\n"
+  line_comment  | "# probe1x"
+  block_comment | "/* b\n c */"
+}
+
+type Pieces = List<Piece> where it.size <= 10
+
+test "the formatter sees only the sample's tokens, and one that changes nothing is clean" (
+  pieces: Pieces,
+  seed: Int,
+) {
+  sample = pieces.map(piece => piece.text).join("")
+  options = Options { ..both_styles, seed }
+  tokens = tokenize_lines(sample) catch _ {
+    expect check([sample], unchanged, tokenize_lines, options) fails :bad_sample(0, _)
+    return
+  }
+
+  var seen = List<Text>()
+  report = check([sample], text => {
+    seen.push(text)
+    text
+  }, tokenize_lines, options)
+
+  expect report.is_clean()
+  for text in seen {
+    expect spellings(text, tokenize_lines(text)) == spellings(sample, tokens)
+  }
+}
+
+test "a line comment is planted at each legal gap, and at no other" {
+  var seen = Set<Text>()
+  options = Options { comments: [:line("#")], random_rounds: 0 }
+  report = check(["a b\nc"], text => {
+    seen.add(text)
+    text
+  }, tokenize_lines, options)
+
+  expect report.gaps == 5 and report.planted_gaps == 4
+  for text in ["# probe0x\na b\nc", "a b # probe2x\nc", "a b\n# probe3x\nc", "a b\nc # probe4x"] {
+    expect seen.has(text)
+  }
+
+  expect not seen.any(text => text.contains("probe1x"))
+}
+
+test "respacing shows a formatter that removes one blank line on each pass" {
+  report = check(["a\nb"], text => text.replace("\n\n\n", "\n\n"), tokenize, both_styles)
+  expect not report.is_clean() and report.findings.all(finding => finding.fault == :settles_late)
+}
+
+test "refusing a legal comment is a fault, unless that's allowed" {
+  expect summary(check(["a = b"], fussy, tokenize, both_styles))
+    == ["input refused between = and word", "input refused between the start and the end"]
+
+  report = check(["a = b"], fussy, tokenize, Options { ..both_styles, allowed: [:refusal] })
+  expect report.is_clean() and report.gaps == 4 and report.planted_gaps == 3
+}
+
+test "a formatter's panic is reported, if the caller isolates it" {
+  sim.allow_panics(1000)
+  report = check(
+    ["a = b"],
+    text => tasks.isolated(() => if has_comment_after_equals(text) {
+      panic("oh")
+    } else {
+      "{text}"
+    }),
+    tokenize,
+    both_styles,
+  )
+  expect summary(report).has("input refused between = and word")
+}
+
+test "a language may have no comments, and a sample may be empty" {
+  report = check(["a b", ""], unchanged, tokenize, Options { comments: [] })
+  expect report.is_clean() and report.gaps == 4 and report.planted_gaps == 0
+}
+
+test "a check that would show nothing fails instead" {
+  expect check([], unchanged, tokenize, both_styles) fails :no_samples
+  expect check(["a", "'b"], unchanged, tokenize, both_styles) fails :bad_sample(
+    1,
+    "unclosed string",
+  )
+  expect check(["a = # c"], fussy, tokenize, both_styles) fails :bad_sample(0, _)
+
+  misspelled = Options { comments: [:line("#"), :line("//")] }
+  expect check(["a"], unchanged, tokenize, misspelled) fails :no_legal_gap(:line("//"))
+}
+
+fn without_comments(text: Str) -> List<Token> {
+  tokenize(text).filter(token => token.role == :code)
+}
+
+test "a tokenizer that hides comments is refused" {
+  expect check(["a"], unchanged, without_comments, both_styles) fails :bad_tokens(BadTokens {
+    flaw: :skipped_text,
+    ..,
+  })
+}
+
+test "a setup error says what to look at" {
+  expect "{SetupError.no_legal_gap(:line("//"))}" == "no gap in the samples can take `// a comment`"
+  expect "{SetupError.bad_tokens(BadTokens { flaw: :skipped_text, offset: 1, text: "a #\n" })}"
+    == "the tokenizer skipped something other than whitespace, at byte 1 of `a #\\n`"
+}

@@ -1,0 +1,77 @@
+// Decides which versions of a sample the formatter is tried on.
+
+import random
+import ./documents { BadTokens, Document, Refusal }
+import ./edits { Edit }
+import ./options { Options }
+import ./planting { CommentStyle, placements }
+import ./reports { Tally }
+import ./spacing { Spacing, respace, respace_randomly }
+import ./trials { Bench, read_if_accepted }
+
+// In how many gaps a comment turned out to be legal, and in which styles.
+pub data Coverage { planted_gaps: Size = 0, styles: List<CommentStyle> = [] }
+
+pub fn try_versions(
+  sample: Size,
+  original: Document,
+  options: Options,
+  edit tally: Tally,
+  edit coverage: Coverage,
+  format: fn(Str) -> Text fails Refusal,
+  read: fn(Str) -> Document fails Refusal | BadTokens,
+) fails BadTokens {
+  var bench = Bench(sample, original, options)
+  bench.run_trial(original, :undisturbed, edit tally, format, read)
+  for way in Spacing.all {
+    version = disturb(original, respace(original, way), options, format, read) else continue
+    bench.run_trial(version, :respaced, edit tally, format, read)
+  }
+
+  // Each comment is tried alone, since a formatter often takes more care when it sees several.
+  for gap in 0..original.gaps.size {
+    var is_planted = false
+    for (style, change) in bench.markers.ways_to_plant(original, gap, options.comments) {
+      version = disturb(original, [change], options, format, read) else continue
+      bench.run_trial(version, :one_comment, edit tally, format, read)
+      coverage.styles.push_unique(style)
+      is_planted = true
+    }
+
+    if is_planted { coverage.planted_gaps += 1 }
+  }
+
+  for style in options.comments {
+    for placement in placements(style) {
+      comments = bench.markers.plant_everywhere(original, style, placement)
+      version = disturb(original, comments, options, format, read) else continue
+      bench.run_trial(version, :many_comments, edit tally, format, read)
+    }
+  }
+
+  var rng = random.stream(options.seed, sample)
+  for _ in 0..options.random_rounds {
+    spaces = respace_randomly(original, edit rng)
+    respaced = disturb(original, spaces, options, format, read) else continue
+    bench.run_trial(respaced, :respaced, edit tally, format, read)
+
+    comments = bench.markers.plant_randomly(respaced, options.comments, edit rng)
+    version = disturb(respaced, comments, options, format, read) else continue
+    bench.run_trial(version, :mixed, edit tally, format, read)
+  }
+}
+
+// Makes the edits that are legal. If the formatter may refuse a text, it has a say in that.
+fn disturb(
+  original: Document,
+  changes: [Edit],
+  options: Options,
+  format: fn(Str) -> Text fails Refusal,
+  read: fn(Str) -> Document fails Refusal | BadTokens,
+) -> Document? {
+  claim if succeeds and result is some(disturbed) { disturbed.code == original.code }
+
+  edits.apply_most(original, changes, text => {
+    if options.allowed.has(:refusal) { read_if_accepted(text, format, read) } else { read(text) }
+  })
+}
