@@ -43,12 +43,19 @@ fn fold_case(lexeme: Lexeme, allowed: [Allowance]) -> Lexeme {
   }
 }
 
-// Returns whether the formatter is free to add or remove the token at this position.
-pub fn is_optional(code: [Lexeme], at: Size, allowed: [Allowance]) -> Bool {
+// What follows a token: the kinds of any optional tokens, and then that of the first required one.
+data Ahead { optional: List<Text> = [], required: Text? = none }
+
+// Returns whether the formatter is free to add or remove a token. Other optional tokens, such as
+// a line break, may stand between a trailing comma and its bracket. A second comma may not.
+fn is_optional(kind: Text, ahead: Ahead, allowed: [Allowance]) -> Bool {
+  is_last = not ahead.optional.has(kind)
   allowed.any(allowance => match allowance {
-    :optional(kind) => code[at].kind == kind
-    :optional_before(kind, next) => code[at].kind == kind and code.get(at + 1)?.kind == next
-    :optional_at_end(kind) => code[at].kind == kind and at == code.size - 1
+    :optional(which) => which == kind
+    :optional_before(which, next) => {
+      which == kind and is_last and (ahead.required == next or ahead.optional.has(next))
+    }
+    :optional_at_end(which) => which == kind and is_last and ahead.required is none
     :any_case(_) | :same_after(_) | :comments_cross(_) | :refusal => false
   })
 }
@@ -59,14 +66,23 @@ pub data Essentials { forms: List<Lexeme> = [], positions: List<Size> = [] }
 pub fn essentials(code: [Lexeme], allowed: [Allowance]) -> Essentials {
   claim if allowed.is_empty() { result.forms == code }
 
-  var found = Essentials {}
-  for at, lexeme in code {
-    invariant if allowed.is_empty() { found.forms == code[..at] }
+  var found = Essentials {}, ahead = Ahead {}
+  for at, lexeme in reverse code {
+    invariant if allowed.is_empty() {
+      found.forms.size == code.size - at
+        and every i, form in found.forms { form == code[code.size - 1 - i] }
+    }
 
-    if is_optional(code, at, allowed) { continue }
-    found.forms.push(canonical(lexeme, allowed))
-    found.positions.push(at)
+    if is_optional(lexeme.kind, ahead, allowed) {
+      ahead.optional.push_unique(lexeme.kind)
+    } else {
+      ahead = Ahead { required: lexeme.kind }
+      found.forms.push(canonical(lexeme, allowed))
+      found.positions.push(at)
+    }
   }
 
+  found.forms.reverse()
+  found.positions.reverse()
   found
 }

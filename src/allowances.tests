@@ -31,3 +31,9 @@ test "one allowance doesn't cancel another, in either order" {
   allowed: List<Allowance> = [:any_case("word"), :same_after(unquoted)]
   expect is_same(each("'Key'", "KEY"), "Key", each(allowed, allowed.reversed()))
 }
+
+test "an optional token doesn't hide what a trailing one comes before" {
+  expect is_same("[a,;]", each("[a,]", "[a]"), [:optional(";"), :optional_before(",", "]")])
+  expect is_same("a;.", each("a;", "a"), [:optional_at_end(";"), :optional_at_end(".")])
+  expect is_same("[a,] b", "a b", [:optional("["), :optional("]"), :optional_before(",", "]")])
+}
