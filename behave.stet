@@ -47,11 +47,15 @@ pub type SetupError =
   // No gap of any sample could take a comment in this style, so it wouldn't have been tested.
   | no_legal_gap(CommentStyle)
 
+  // No disturbance of any sample was legal.
+  | nothing_disturbed
+
 SetupError is Shown {
   fn text(self) -> Text {
     match self {
       :no_samples => "there are no samples"
       :bad_sample(index, reason) => "samples[{index}] was refused as it is: {reason}"
+      :nothing_disturbed => "no sample could be disturbed; does the tokenizer call whitespace code?"
       :bad_tokens(bad) => {
         "the tokenizer {bad.flaw.wording}, at byte {bad.offset} of {quoted(bad.text)}"
       }
@@ -106,6 +110,8 @@ fn check_samples(
   if options.comments.first_where(style => not coverage.styles.has(style)) is some(style) {
     fail :no_legal_gap(style)
   }
+
+  if tally.trials == samples.size { fail :nothing_disturbed }
 
   Report {
     findings: tally.findings(),

@@ -155,6 +155,12 @@ test "a tokenizer that hides comments is refused" {
   })
 }
 
+fn as_one_token(text: Str) -> List<Token> { [Token { kind: "all", start: 0, end: text.size }] }
+
+test "a tokenizer that allows no disturbance is refused" {
+  expect check(["a b"], unchanged, as_one_token, Options { comments: [] }) fails :nothing_disturbed
+}
+
 test "a setup error says what to look at" {
   expect "{SetupError.no_legal_gap(:line("//"))}" == "no gap in the samples can take `// a comment`"
   expect "{SetupError.bad_tokens(BadTokens { flaw: :skipped_text, offset: 1, text: "a #\n" })}"
