@@ -83,6 +83,54 @@ test "the formatter sees only the sample's tokens, and one that changes nothing 
   }
 }
 
+type Narrow = Int where 1 <= it <= 12
+
+test "whatever a formatter writes, the report can be printed, and shows any change of tokens" (
+  before: Pieces,
+  after: Pieces,
+  noise: Text,
+  max_width: Narrow,
+  pins_comments_to_lines: Bool,
+) {
+  sample = before.map(piece => piece.text).join(" ")
+  output = after.map(piece => piece.text).join("") + noise
+  options = Options { ..both_styles, max_width, pins_comments_to_lines, random_rounds: 1 }
+  report = check([sample], _ => output, tokenize_lines, options)
+  expect "{report}".contains("between")
+
+  found = report.findings.map(finding => finding.fault)
+  tokens = tokenize_lines(output) catch _ {
+    expect found.all(fault => fault == :unreadable_output)
+    return
+  }
+
+  expect found.has(:comment_lost)
+  expect found.any(fault => fault is :token_lost | :token_added | :token_changed)
+    == (spellings(output, tokens) != spellings(sample, tokenize_lines(sample)))
+}
+
+test "a formatter that changes its mind on each pass oscillates" {
+  report = check(
+    ["k = []"],
+    text => if text.contains("[]") { text.replace("[]", "[ ]") } else { text.replace("[ ]", "[]") },
+    tokenize,
+    both_styles,
+  )
+  expect summary(report) == ["oscillates between [ and ]"]
+}
+
+fn on_own_lines(text: Str) -> Text {
+  tokenize(text).map(token => text[token.start..token.end]).join("\n")
+}
+
+test "giving comments their own lines is a fault only if they're pinned" {
+  expect check(["a"], on_own_lines, tokenize, both_styles).is_clean()
+
+  pinned = Options { ..both_styles, pins_comments_to_lines: true }
+  expect summary(check(["a"], on_own_lines, tokenize, pinned))
+    == ["comment moved between word and the end"]
+}
+
 test "a line comment is planted at each legal gap, and at no other" {
   var seen = Set<Text>()
   options = Options { comments: [:line("#")], random_rounds: 0 }
