@@ -18,5 +18,5 @@ test "removing a trailing comma is a fault unless it's allowed" {
   strict = behave.Options { ..options, allowed: [] }
   report = behave.check(samples, text => conf.format(text, []), conf.tokenize, strict)
   expect report.findings.map(finding => "{finding.detail}, {finding.sides}")
-    == ["comma `,` is gone, between word and close"]
+    == ["`,` is gone, between word and close"]
 }

@@ -84,7 +84,7 @@ Report is Shown {
   fn text(self) -> Text {
     var text = "{@findings.size.with_noun("finding", "findings")} in "
       + "{@trials.with_noun("trial", "trials")}. "
-      + "Comments were planted in {@planted_gaps} of {@gaps.with_noun("gap", "gaps")}."
+      + "Comments were planted in {@planted_gaps.with_commas()} of {@gaps.with_noun("gap", "gaps")}."
     for sides, group in @findings.group_by(each => each.sides) {
       text.add("\n\n{sides}")
       for each in group { text.add("\n{each.paragraph()}") }
@@ -108,6 +108,8 @@ const bytes_before = 25
 const bytes_after = 35
 
 fn excerpt(text: Str, offset: Size) -> Text {
+  require text.slice(0, offset) is not none
+
   start = offset - text[..offset].last_bytes(bytes_before).size
   end = offset + text[offset..].first_bytes(bytes_after).size
   opening = if start > 0 { "…" } else { "" }

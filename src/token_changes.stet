@@ -95,7 +95,8 @@ fn describe(input: Document, removed: Span, output: Document, added: Span) -> Si
   } else if added.start == added.end {
     (Fault.token_lost, input.sides_around(removed.start, removed.end), "{was} is gone")
   } else {
-    (Fault.token_changed, input.sides_around(removed.start, removed.end), "{was} became {now}")
+    how = if was == now { "is now tokenized differently" } else { "became {now}" }
+    (Fault.token_changed, input.sides_around(removed.start, removed.end), "{was} {how}")
   }
 
   input_offset = input.offset_of(removed.start)
@@ -105,7 +106,6 @@ fn describe(input: Document, removed: Span, output: Document, added: Span) -> Si
 const tokens_spelled = 3
 
 fn spell(run: [Lexeme]) -> Text {
-  first =
-    run.first_items(tokens_spelled).map(token => "{token.kind} {quoted(token.text)}").join(", ")
+  first = quoted(run.first_items(tokens_spelled).map(token => token.text).join(" "))
   if run.size <= tokens_spelled { first } else { "{first} (and {run.size - tokens_spelled} more)" }
 }

@@ -7,18 +7,24 @@ fn changes(input: Text, output: Text) -> List<Text> {
 
 test changes {
   "a = [b,] # c", "a=[b]" => []
-  "a = b;", "a = ;"       => ["token lost (= ;): word `b` is gone"]
-  "a", "a;"               => ["token added (word $): ; `;` is new"]
-  "= 'a  b'", "= 'a b'"   => ["token changed (= $): string `'a  b'` became string `'a b'`"]
-  "a b;", "ab;"           => ["token changed (^ ;): word `a`, word `b` became word `ab`"]
-  "[a,] b c", "[a] c"     => ["token lost (] word): word `b` is gone"]
-  "a b c d e", ""         => ["token lost (^ $): word `a`, word `b`, word `c` (and 2 more) is gone"]
-  "a # c\nb", "a # c b"   => ["token lost (word $): word `b` is gone"]
+  "a = b;", "a = ;"       => ["token lost (= ;): `b` is gone"]
+  "a", "a;"               => ["token added (word $): `;` is new"]
+  "= 'a  b'", "= 'a b'"   => ["token changed (= $): `'a  b'` became `'a b'`"]
+  "a b;", "ab;"           => ["token changed (^ ;): `a b` became `ab`"]
+  "[a,] b c", "[a] c"     => ["token lost (] word): `b` is gone"]
+  "a b c d e", ""         => ["token lost (^ $): `a b c` (and 2 more) is gone"]
+  "a # c\nb", "a # c b"   => ["token lost (word $): `b` is gone"]
 }
 
 test "separate changes are reported separately" {
   expect changes("a = b; c = d;", "= b; c = ;")
-    == ["token lost (^ =): word `a` is gone", "token lost (= ;): word `d` is gone"]
+    == ["token lost (^ =): `a` is gone", "token lost (= ;): `d` is gone"]
+}
+
+test "a token may not change its kind either" {
+  output = Document("a", [documents.Token { kind: "keyword", start: 0, end: 1 }])
+  expect compare(read_free("a"), output, []).sightings.map(summarize)
+    == ["token changed (^ $): `a` is now tokenized differently"]
 }
 
 test "survivors include respelled tokens, and leave out optional ones" {
