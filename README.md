@@ -1,3 +1,103 @@
 # behave
 
-Stress-tests a text formatter by disturbing whitespace and planting comments between tokens.
+Does the formatter behave? Give this package your formatter, a tokenizer and a few sample texts. It respaces the samples, plants a numbered comment in each legal gap, and formats every version until the output settles. It reports lost or changed tokens, lost or wandering comments, outputs that don't settle and avoidably long lines, grouped by the kinds of token on either side.
+
+## Using it
+
+Add it to your project with `stet add PATH/TO/THIS/FOLDER tools/behave`. It needs no permissions. This whole program checks a formatter with a classic bug:
+
+```stet
+import scan
+import tools/behave { Options, Token }
+
+fn tokenize(text: Str) -> List<Token> {
+  var scanner = scan.new(text), tokens = List<Token>()
+  while scanner.skip_to_token() is not none {
+    start = scanner.offset()
+    if scanner.eat("#") {
+      _ = scanner.eat_until('\n')
+      tokens.push(Token { kind: "comment", start, end: scanner.offset(), role: :comment })
+    } else if scanner.eat(",") {
+      tokens.push(Token { kind: "comma", start, end: scanner.offset() })
+    } else {
+      _ = scanner.eat_chars_while(c => not c.is_space() and c != ',' and c != '#')
+      tokens.push(Token { kind: "word", start, end: scanner.offset() })
+    }
+  }
+
+  tokens
+}
+
+// Puts each item on a line of its own, with its comma.
+fn format(text: Str) -> Text {
+  tokenize(text).map(token => text[token.start..token.end]).join("\n").replace("\n,", ",")
+}
+
+fn main() -> u8 {
+  report = behave.check(["tea, milk"], format, tokenize, Options { comments: [:line("#")] })
+  Console.print("{report}")
+  if report.is_clean() { 0 } else { 1 }
+}
+```
+
+It prints:
+
+```text
+2 findings in 50 trials. Comments were planted in 4 of 4 gaps.
+
+between word and word
+  token lost, in 14 trials: `,` is gone
+    samples[0] with one comment planted, pass 1
+    in:  `tea # probe1x\n, milk`
+    out: `tea\n# probe1x,\nmilk`
+
+between word and comma
+  comment changed, in 14 trials: `# probe1x` became `# probe1x,`
+    samples[0] with one comment planted, pass 1
+    in:  `tea # probe1x\n, milk`
+    out: `tea\n# probe1x,\nmilk`
+```
+
+In a test, write `expect report.findings == []`. Each finding has its `fault`, its `sides` and an `example`, whose `input` is a whole text that shows the bug. demo/main.stet is a larger program, which finds three bugs in a formatter for settings.
+
+### The tokenizer
+- Return every token and comment in order, with its range of bytes. Leave whitespace out, or give it `role: :space`.
+- If line breaks or indentation mean something, return them as tokens, but only where they do: a blank line shouldn't add one. A disturbance is only used if it leaves the tokens as they were.
+- Either of your functions may fail, or run another program. A panic in one ends the check, so to have it reported, pass `text => tasks.isolated(() => format(text))`.
+
+### Options
+| Option | Default | Meaning |
+|-|-|-|
+| `comments` | required | The styles to plant, such as `[:line("--"), :block("/*", "*/")]`, or `[]` for a language with none |
+| `max_width` | `none` | The longest line that the formatter aims for. With `none`, lines aren't measured |
+| `tab_width` | 4 | Columns between tab stops |
+| `allowed` | `[]` | What the formatter may change (below) |
+| `pins_comments_to_lines` | `false` | Also report a comment that moves from after code to the start of a line, or back |
+| `max_passes` | 8 | How many passes to try before saying that an output keeps changing |
+| `random_rounds`, `seed` | 20, 0 | How many random disturbances each sample gets, and which |
+
+| Allowance | The formatter may |
+|-|-|
+| `:any_case("keyword")` | change the case of this kind |
+| `:same_after(normalize)` | replace a token or a comment with any other for which your `fn(Lexeme) -> Lexeme` gives the same kind and text |
+| `:optional("semicolon")` | add or remove this kind anywhere |
+| `:optional_before("comma", "close")` | add or remove the first kind just before the second |
+| `:optional_at_end("newline")` | add or remove this kind at the end of the text |
+| `:comments_cross("comma")` | move a comment past this kind |
+| `:refusal` | fail on a disturbed sample, which then isn't used |
+
+Nothing allows a comment to be lost or repeated. If your formatter sorts keys, give it samples that are already sorted.
+
+### When it fails
+`check` fails with a `SetupError` if it can't judge the formatter: there are no samples, one is refused as it is, the tokens don't fit the text, a comment style is legal nowhere, or nothing could be disturbed.
+
+### Speed
+Every gap gets its own trials, so the work grows with the square of a sample's size. With the demo's formatter, a thousand one-line samples take 2 seconds, one sample of 1,000 tokens takes 1 second, and one of 4,000 takes 23. Many short samples also give clearer examples.
+
+## What's proved
+- A trial only starts from a text whose meaningful tokens have the same kinds and spellings as the original's. Reading those from your tokenizer's answer is only tested, and so is that every legal gap gets a trial.
+- With nothing allowed, comparing a pass's input and output finds a token fault exactly when their meaningful tokens differ. With allowances, it finds one exactly when they differ after the allowances are applied. What each allowance excuses is only tested.
+- A series of outputs is judged to have settled properly exactly when the second equals the first. Running the passes is only tested.
+- A line is never judged too long if it can't be broken, or if it would fit without one unbreakable piece that no line could hold or that's wider than the others together. A breakable line that overflows with no such piece always is. Splitting lines into pieces and measuring them is only tested.
+
+Everything else is only tested, including that each planted comment comes out exactly once and in place, and that what's found reaches the report.
