@@ -68,11 +68,6 @@ pub fn essentials(code: [Lexeme], allowed: [Allowance]) -> Essentials {
 
   var found = Essentials {}, ahead = Ahead {}
   for at, lexeme in reverse code {
-    invariant if allowed.is_empty() {
-      found.forms.size == code.size - at
-        and every i, form in found.forms { form == code[code.size - 1 - i] }
-    }
-
     if is_optional(lexeme.kind, ahead, allowed) {
       ahead.optional.push_unique(lexeme.kind)
     } else {

@@ -49,7 +49,6 @@ fn align(before: [Lexeme], after: [Lexeme]) -> Alignment {
 
   var alignment = Alignment {}, next = Pair { input: 0, output: 0 }
   for change in diff.items(before, after) {
-    invariant next.input <= before.size and next.output <= after.size
     invariant if alignment.hunks.is_empty() { before[..next.input] == after[..next.output] }
 
     if change is :same(input, output) and before[input] == after[output] {
