@@ -58,19 +58,21 @@ fn is_avoidable(pieces: [Piece], room: Int) -> Bool {
   // It's never a fault if there's nowhere to break it, or if it fits.
   claim if result { pieces.size >= 2 and extent(pieces) > room }
 
-  // It's never a fault if it would fit without one piece that no line could hold, or that's wider
-  // than the others together.
+  // It's never a fault if it would fit without one overlong piece.
   claim every piece in pieces {
-    if piece.width > room or 2 * piece.width > pieces.sum(each => each.width) {
+    if is_overlong(piece, pieces, room) {
       if extent(pieces) - piece.lead - piece.width <= room { not result }
     }
   }
 
+  // If that's the first piece, the space after it goes too.
+  claim if pieces.size >= 2 and is_overlong(pieces[0], pieces, room) {
+    if extent(pieces[1..]) - pieces[1].lead <= room { not result }
+  }
+
   // It's always a fault if it overflows and has no such piece.
   claim if pieces.size >= 2 and extent(pieces) - pieces[0].lead > room {
-    result or any piece in pieces {
-      piece.width > room or 2 * piece.width > pieces.sum(each => each.width)
-    }
+    result or any piece in pieces { is_overlong(piece, pieces, room) }
   }
 
   ink = pieces.sum(piece => piece.width)
@@ -78,6 +80,11 @@ fn is_avoidable(pieces: [Piece], room: Int) -> Bool {
 
   // Whichever piece is now first has no space before it.
   ordinary.size >= 2 and ordinary.sum(piece => piece.lead + piece.width) - ordinary[0].lead > room
+}
+
+// No line could hold the piece, or it's wider than the others together.
+spec fn is_overlong(piece: Piece, pieces: [Piece], room: Int) -> Bool {
+  piece.width > room or 2 * piece.width > pieces.sum(each => each.width)
 }
 
 spec fn extent(pieces: [Piece]) -> Int { pieces.sum(piece => piece.lead + piece.width) }
