@@ -1,0 +1,38 @@
+// Checks, from outside the package, which long lines reach the report.
+
+import behave { Options }
+import ../src/toy
+
+// Returns the findings for a formatter that aims for 80 columns, and always writes `line`.
+fn findings_for(line: Text) -> List<Text> {
+  report = behave.check([line], _ => line, toy.tokenize, Options { comments: [], max_width: 80 })
+  report.findings.map(finding => "{finding.fault.title} {finding.sides}")
+}
+
+// The width includes the quotes.
+fn string(width: Size) -> Text { "'{"s".repeat(width - 2)}'" }
+
+fn spaces(width: Size) -> Text { " ".repeat(width) }
+
+test "a list that one break would make fit is a long line" {
+  line = "urls = ['https://mirror.example.org/releases/stable/index.json', "
+    + "'https://backup.example.org/archive/releases/stable/latest/index.json']"
+  expect findings_for(line) == ["long line between , and string"]
+}
+
+test findings_for {
+  "{string(45)} {string(45)}"             => ["long line between string and string"]
+  "{string(45)} {string(46)}"             => ["long line between string and string"]
+
+  // All but the widest piece may take half of the room, and no more.
+  "{string(39)} {string(60)}"             => []
+  "{string(40)} {string(60)}"             => ["long line between string and string"]
+  "{string(60)} {string(40)}"             => ["long line between string and string"]
+  "{spaces(20)}{string(29)} {string(40)}" => []
+  "{spaces(20)}{string(30)} {string(40)}" => ["long line between string and string"]
+  "description = {string(75)}"            => []
+  "hostname{spaces(75)}= b"               => ["long line between word and ="]
+
+  // No line could hold the second string, and the rest fits.
+  "k = [{string(60)}, {string(90)}]"      => []
+}
