@@ -58,21 +58,31 @@ fn is_avoidable(pieces: [Piece], room: Int) -> Bool {
   // It's never a fault if there's nowhere to break it, or if it fits.
   claim if result { pieces.size >= 2 and extent(pieces) > room }
 
-  // It's never a fault if it would fit without one overlong piece.
+  // If every piece fits, a line that overflows is a fault unless one of them excuses it.
+  claim if pieces.size >= 1 and every piece in pieces { piece.width <= room } {
+    result == (extent(pieces) > room and not any piece in pieces { excuses(piece, pieces, room) })
+  }
+
+  // So no line gets away with more than one and a half times its room, if breaks could make it fit.
+  claim if pieces.size >= 2 and 2 * extent(pieces) > 3 * room {
+    result or any piece in pieces { piece.width > room }
+  }
+
+  // It's never a fault if it would fit without one piece that no line could hold.
   claim every piece in pieces {
-    if is_overlong(piece, pieces, room) {
-      if extent(pieces) - piece.lead - piece.width <= room { not result }
-    }
+    if piece.width > room and with_leads(pieces) - piece.lead - piece.width <= room { not result }
   }
 
   // If that's the first piece, the space after it goes too.
-  claim if pieces.size >= 2 and is_overlong(pieces[0], pieces, room) {
-    if extent(pieces[1..]) - pieces[1].lead <= room { not result }
+  claim if pieces.size >= 2 and pieces[0].width > room and extent(pieces[1..]) <= room {
+    not result
   }
 
-  // It's always a fault if it overflows and has no such piece.
-  claim if pieces.size >= 2 and extent(pieces) - pieces[0].lead > room {
-    result or any piece in pieces { is_overlong(piece, pieces, room) }
+  // But such pieces don't excuse the others, if those overflow by themselves.
+  spec others = pieces.filter(piece => piece.width <= room)
+
+  claim if any piece in pieces { piece.width > room } {
+    result == (others.size >= 2 and extent(others) > room)
   }
 
   ink = pieces.sum(piece => piece.width)
@@ -82,12 +92,17 @@ fn is_avoidable(pieces: [Piece], room: Int) -> Bool {
   ordinary.size >= 2 and ordinary.sum(piece => piece.lead + piece.width) - ordinary[0].lead > room
 }
 
-// No line could hold the piece, or it's wider than the others together.
-spec fn is_overlong(piece: Piece, pieces: [Piece], room: Int) -> Bool {
-  piece.width > room or 2 * piece.width > pieces.sum(each => each.width)
+// Everything else on the line, with all of its whitespace, takes at most half of the room.
+spec fn excuses(piece: Piece, pieces: [Piece], room: Int) -> Bool {
+  2 * (extent(pieces) - piece.width) <= room
 }
 
-spec fn extent(pieces: [Piece]) -> Int { pieces.sum(piece => piece.lead + piece.width) }
+// The columns from the start of the first piece to the end of the last.
+spec fn extent(pieces: [Piece]) -> Int {
+  if pieces.size == 0 { 0 } else { with_leads(pieces) - pieces[0].lead }
+}
+
+spec fn with_leads(pieces: [Piece]) -> Int { pieces.sum(piece => piece.lead + piece.width) }
 
 // The line's first piece is passed over, since a break before it would achieve nothing.
 fn first_past_margin(pieces: [Piece], room: Int) -> Piece {

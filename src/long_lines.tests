@@ -69,3 +69,67 @@ test "adding one long token to a line that fits is never a fault" (
   words.insert(at % (words.size + 1), "x".repeat(words.join("").size + 1 + excess))
   expect find(read_free(margin + words.join(" ")), snug, _ => true).is_empty()
 }
+
+// A string of `letters` in quotes, after `padding` spaces.
+data Drawn { padding: Small, letters: Small, follows_break: Bool, follows_comment: Bool }
+
+type DrawnLine = List<Drawn> where 1 <= it.size <= 5
+
+fn Drawn.string(self) -> Text { "'{"s".repeat(@letters)}'" }
+
+// A plain model of the rule, which works on the text of the line without its comments.
+fn expected_break(tokens: DrawnLine, room: Int) -> Size? {
+  // Each piece has the spaces before it.
+  var pieces = List<Text>(), positions = List<Size>()
+  for position, token in tokens {
+    if position == 0 or token.follows_break {
+      pieces.push("")
+      positions.push(position)
+    }
+
+    pieces[pieces.size - 1].add(" ".repeat(token.padding) + token.string())
+  }
+
+  length = pieces.join("").trim().size
+  widest = pieces.map(piece => piece.trim().size).max() else panic("a line has a token")
+  is_fault = if widest <= room {
+    length > room and length - widest > room / 2
+  } else {
+    others = pieces.filter(piece => piece.trim().size <= room)
+    not others.is_empty() and others.join("").trim().size > room
+  }
+
+  if not is_fault { return none }
+  for last in 1..pieces.size {
+    if pieces[..last + 1].join("").trim().size > room { return positions[last] }
+  }
+
+  panic("a line that's a fault overflows")
+}
+
+test "at every limit, a line is reported just when the model says, and at the same break" (
+  tokens: DrawnLine,
+  indent: Small,
+  trailing: Small,
+  ends_in_comment: Bool,
+) {
+  var line = " ".repeat(indent)
+  for position, token in tokens {
+    if token.follows_comment {
+      line.add(if position == 0 { "/* x */ " } else { " /* x */" })
+    }
+
+    if position > 0 { line.add(" ".repeat(token.padding)) }
+    line.add(token.string())
+  }
+
+  line.add(" ".repeat(trailing))
+  if ends_in_comment { line.add("# x") }
+
+  output = read_free(line)
+  for max_width in 1..=line.size {
+    found = find(output, Page { ..page, max_width }, position => tokens[position].follows_break)
+    expect found.size <= 1
+    expect found.first()?.missed_break == expected_break(tokens, max_width - indent)
+  }
+}
