@@ -88,6 +88,19 @@ In a test, write `expect report.findings == []`. Each finding has its `fault`, i
 
 Nothing allows a comment to be lost or repeated. If your formatter sorts keys, give it samples that are already sorted.
 
+### Comments
+A comment is in place if it's between the same two meaningful tokens. To hold it to its line too, set `pins_comments_to_lines`. Your tokenizer decides which gaps are legal, and a formatter that refuses one is at fault unless you allow `:refusal`.
+
+### Long lines
+A line made too long by one unbreakable token is never a fault. Whether one token is to blame is decided by a rule of thumb, so it may excuse a line that you'd have broken, or report one that you'd have left.
+
+A line's *room* is `max_width` less its indentation. A *piece* is a token, or a run of tokens with no legal break inside. Comments and trailing whitespace don't count.
+
+- If every piece would fit in the room by itself, a line that overflows is excused only when everything other than its widest piece takes at most half of the room. All the whitespace between pieces counts toward that, on both sides of the widest piece too. Otherwise the line is a fault.
+- If any pieces are wider than the room, they're left out, each with the whitespace before it. The line is a fault only if the other pieces, measured from the first of them, still overflow.
+
+So with a room of 80, `description = ` and a string of 75 columns is excused. Strings of 40 and 60 columns with a space between them are a fault.
+
 ### When it fails
 `check` fails with a `SetupError` if it can't judge the formatter: there are no samples, one is refused as it is, the tokens don't fit the text, a comment style is legal nowhere, or nothing could be disturbed.
 
@@ -98,6 +111,6 @@ Every gap gets its own trials, so the work grows with the square of a sample's s
 - A trial only starts from a text whose meaningful tokens have the same kinds and spellings as the original's. Reading those from your tokenizer's answer is only tested, and so is that every legal gap gets a trial.
 - With nothing allowed, comparing a pass's input and output finds a token fault exactly when their meaningful tokens differ. With allowances, it finds one exactly when they differ after the allowances are applied. What each allowance excuses is only tested.
 - A series of outputs is judged to have settled properly exactly when the second equals the first. Running the passes is only tested.
-- A line is never judged too long if it can't be broken, or if it would fit without one unbreakable piece that no line could hold or that's wider than the others together. A breakable line that overflows with no such piece always is. Splitting lines into pieces and measuring them is only tested.
+- Given its pieces, a line is judged too long exactly when the rule under "Long lines" says so. If its pieces would each fit, it never passes with more than one and a half times its room. Splitting lines into pieces, measuring those and the room, and choosing the break to report are only tested.
 
 Everything else is only tested, including that each planted comment comes out exactly once and in place, and that what's found reaches the report.

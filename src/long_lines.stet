@@ -53,7 +53,8 @@ pub fn LongLine.sighting(self, output: Document, page: Page, input_offset: Size)
   }
 }
 
-// A line is the formatter's fault if it overflows even without its overlong pieces.
+// A line that overflows is the formatter's fault, unless a long piece is to blame. `room` is the
+// limit less the line's indentation.
 fn is_avoidable(pieces: [Piece], room: Int) -> Bool {
   // It's never a fault if there's nowhere to break it, or if it fits.
   claim if result { pieces.size >= 2 and extent(pieces) > room }
@@ -85,11 +86,15 @@ fn is_avoidable(pieces: [Piece], room: Int) -> Bool {
     result == (others.size >= 2 and extent(others) > room)
   }
 
-  ink = pieces.sum(piece => piece.width)
-  ordinary = pieces.filter(piece => piece.width <= room and piece.width <= ink - piece.width)
+  fitting = pieces.filter(piece => piece.width <= room)
+  if fitting.size < 2 { return false }
 
   // Whichever piece is now first has no space before it.
-  ordinary.size >= 2 and ordinary.sum(piece => piece.lead + piece.width) - ordinary[0].lead > room
+  length = fitting.sum(piece => piece.lead + piece.width) - fitting[0].lead
+  if fitting.size < pieces.size { return length > room }
+
+  widest = pieces.max_by(piece => piece.width) else panic("there are at least two pieces")
+  length > room and length - widest.width > room / 2
 }
 
 // Everything else on the line, with all of its whitespace, takes at most half of the room.

@@ -22,12 +22,20 @@ test missed_breaks {
   "'far too long' aa bb cc d"       => []
   "'far too long'"                  => []
   "k = ['far too long'];"           => []
-  "key = 'fits'"                    => []
+  "id = 'fits'"                     => []
+  "a  'it fits' b"                  => []
   "             a b"                => []
   "'far too long' 'and so is this'" => []
   "k = 'a\nb c d e f g h i j\nk'"   => []
 
+  // Every token would fit, and the rest takes over half of the room.
+  "key = 'fits'"                    => ["'fits'"]
+  "a   'it fits' b"                 => ["'it fits'"]
+  "a 'it fits'   b"                 => ["'it fits'"]
+  "'just fit' 'just fit'"           => ["'just fit'"]
+
   // Comments don't count.
+  "id = /* x */ 'fits'"             => []
   "aa bb cc d # a long comment"     => []
   "aa /* x */ bb cc d"              => []
   "/* x */ aa bb cc d"              => []
@@ -57,7 +65,7 @@ test "a break goes after any comments, and is indented further" {
 
 type Small = Int where 0 <= it <= 12
 
-test "adding one long token to a line that fits is never a fault" (
+test "one more token is never a fault if no line could hold it, or the rest takes half the room" (
   indent: Small,
   sizes: List<Small>,
   at: Small,
@@ -65,9 +73,12 @@ test "adding one long token to a line that fits is never a fault" (
 ) {
   var words = sizes.map(size => "w".repeat(size + 1))
   margin = " ".repeat(indent)
-  snug = Page { max_width: max(1, margin.size + words.join(" ").size), tab_width: 4 }
-  words.insert(at % (words.size + 1), "x".repeat(words.join("").size + 1 + excess))
+  length = words.join(" ").size
+  snug = Page { max_width: max(1, indent + length), tab_width: 4 }
+  roomy = Page { max_width: indent + 2 * (length + 1), tab_width: 4 }
+  words.insert(at % (words.size + 1), "x".repeat(length + 1 + excess))
   expect find(read_free(margin + words.join(" ")), snug, _ => true).is_empty()
+  expect find(read_free(margin + words.join(" ")), roomy, _ => true).is_empty()
 }
 
 // A string of `letters` in quotes, after `padding` spaces.
