@@ -1,4 +1,5 @@
 // A small language for the tests: words, strings, punctuation, and # and /* */ comments.
+// A ~ is filler, which means no more than whitespace does.
 
 import scan
 import ./documents { BadTokens, Document, Refusal, Token }
@@ -23,6 +24,8 @@ pub fn tokenize_lines(text: Str) -> List<Token> fails Unclosed {
     kind = eat_token(edit scanner)
     if kind == "comment" {
       tokens.push(Token { kind, start, end: scanner.offset(), role: :comment })
+    } else if kind == "~" {
+      tokens.push(Token { kind, start, end: scanner.offset(), role: :space })
     } else if kind != "space" and (kind != "newline" or has_code) {
       has_code = kind != "newline"
       tokens.push(Token { kind, start, end: scanner.offset() })
@@ -52,7 +55,9 @@ fn eat_token(edit scanner: scan.Scanner) -> Text fails Unclosed {
   }
 }
 
-fn is_in_word(c: Char) -> Bool { c is 'a'..='z' | 'A'..='Z' | '0'..='9' or Int(c) > 127 }
+fn is_in_word(c: Char) -> Bool {
+  c is 'a'..='z' | 'A'..='Z' | '0'..='9' or (Int(c) > 127 and not c.is_space())
+}
 
 pub fn read_free(text: Str) -> Document fails Refusal | BadTokens {
   tokens = tokenize(text) catch problem { fail Refusal { reason: "{problem}" } }

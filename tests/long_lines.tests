@@ -36,3 +36,11 @@ test findings_for {
   // No line could hold the second string, and the rest fits.
   "k = [{string(60)}, {string(90)}]"      => []
 }
+
+test "no-break spaces and the tokenizer's own filler push code past the margin too" {
+  padding = each("\u{a0}", "~")
+  expect findings_for("hostname{padding.repeat(75)}= b") == ["long line between word and ="]
+  expect findings_for("{padding.repeat(20)}{string(29)} {string(40)}") == []
+  expect findings_for("{padding.repeat(20)}{string(30)} {string(40)}")
+    == ["long line between string and string"]
+}
