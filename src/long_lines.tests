@@ -124,17 +124,18 @@ test "at every limit, a line is reported just when the model says, and at the sa
   trailing: Small,
   ends_in_comment: Bool,
 ) {
-  var line = " ".repeat(indent)
+  space = each(" ", "\u{a0}", "~")
+  var line = space.repeat(indent)
   for position, token in tokens {
     if token.follows_comment {
       line.add(if position == 0 { "/* x */ " } else { " /* x */" })
     }
 
-    if position > 0 { line.add(" ".repeat(token.padding)) }
+    if position > 0 { line.add(space.repeat(token.padding)) }
     line.add(token.string())
   }
 
-  line.add(" ".repeat(trailing))
+  line.add(space.repeat(trailing))
   if ends_in_comment { line.add("# x") }
 
   output = read_free(line)
