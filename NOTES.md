@@ -21,6 +21,7 @@ None.
 - Every pass is compared with its own input, so a loss on a later pass is reported too.
 - Output that the tokenizer or the formatter refuses is always a fault.
 - Lines are measured in terminal columns. A comment is left out along with the whitespace before it, or after it if it starts the line, so `a /* x */ b` measures the same as `a b`.
+- Unicode whitespace, and filler that the tokenizer gives `role: :space`, are measured like any other whitespace.
 - A line can be broken where a line break keeps the tokens the same and the formatter accepts the result. That's found out once for each pair of neighboring tokens at each position in a sample.
 - A comment's fault is filed under the gap that it came from, an output that doesn't settle under the first difference that its last change made, and a long line under the legal break just before the first overflow.
 - A refusal has no position, so it's filed under the planted comment if there's just one, and otherwise "between the start and the end".

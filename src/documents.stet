@@ -121,6 +121,18 @@ pub fn Document.gap_before(self, position: Size) -> Size {
   position + @comments.partition_point(comment => comment.place <= position)
 }
 
+// Returns the end of the gap that `offset` is in, or `offset` itself if it isn't in one.
+pub fn Document.skip_gap(self, offset: Size) -> Size {
+  gap = @gaps.get(@gaps.partition_point(each => each.end <= offset)) else return offset
+  if gap.start <= offset { gap.end } else { offset }
+}
+
+// Returns the end of the last comment that ends by `offset`, or 0 if there's none.
+pub fn Document.end_of_comments(self, offset: Size) -> Size {
+  count = @comments.partition_point(comment => comment.span.end <= offset)
+  if count == 0 { 0 } else { @comments[count - 1].span.end }
+}
+
 // Returns whether only whitespace comes before `offset` on its line.
 pub fn Document.starts_line(self, offset: Size) -> Bool {
   @text[..offset].trim_end().size <= @line_start(offset)

@@ -24,9 +24,11 @@ pub fn find(
     visible = line.trim_end()
     width = page.column_after(0, visible)
     if width > page.max_width {
-      indentation = output.indentation(start)
-      indent = page.column_after(0, indentation)
-      content = Span { start: start + indentation.size, end: start + visible.size }
+      // The indentation may be a token, or include other whitespace than spaces and tabs.
+      end = start + visible.size
+      after_blanks = start + output.indentation(start).size
+      content = Span { start: min(output.skip_gap(after_blanks), end), end }
+      indent = page.column_after(0, output.text[start..content.start])
       pieces = split_line(output, content, indent, page, can_break)
       room = page.max_width - indent
       if is_avoidable(pieces, room) {
@@ -138,8 +140,8 @@ fn split_line(
     if start >= content.end { break }
     if start == end { continue }
 
-    between = output.text[measured..start]
-    space = if pieces.is_empty() { "" } else { between[between.trim_end().size..] }
+    space_start = max(measured, output.end_of_comments(start))
+    space = if pieces.is_empty() { "" } else { output.text[space_start..start] }
     left = page.column_after(column, space)
     right = page.column_after(left, output.text[start..end])
     if pieces.is_empty() or can_break(position) {
