@@ -1,0 +1,87 @@
+// Checks, from outside the package, that no gap and no sample goes without its trials.
+
+import behave { Options, Token }
+import ../src/toy
+
+const options = Options { comments: [:line("#"), :block("/*", "*/")], random_rounds: 0 }
+const words = List.filled_by(130, at => "w{at}")
+
+// Each word is a kind of its own, so each gap gets its own finding.
+fn by_spelling(text: Str, tokens: [Token]) -> List<Token> {
+  tokens.map(token => Token { ..token, kind: text[token.start..token.end] })
+}
+
+fn tokenize(text: Str) -> List<Token> { by_spelling(text, toy.tokenize(text)) }
+
+// Only a trial with a single comment shows this bug.
+fn drop_lone_comment(text: Str) -> Text {
+  [comment] = toy.tokenize(text).filter(token => token.role == :comment) else return text
+  "{text[..comment.start]} {text[comment.end..]}"
+}
+
+fn texts_tried(sample: Str, chosen: Options) -> Set<Text> {
+  var seen = Set<Text>()
+  _ = behave.check([sample], text => {
+    seen.add(text)
+    text
+  }, toy.tokenize, chosen)
+
+  seen
+}
+
+test "every gap of a long sample gets a trial for each style and placement" {
+  report = behave.check([words.join(" ")], drop_lone_comment, tokenize, options)
+  expect report.findings.size == report.gaps == report.planted_gaps == words.size + 1
+  for gap, finding in report.findings {
+    expect finding.fault == :comment_lost and finding.example.disturbance == :one_comment
+    expect finding.sides == behave.Sides { left: words.get(gap - 1), right: words.get(gap) }
+
+    // The gaps at the edges are empty, so against the left is the same as against the right.
+    expect finding.count == if 0 < gap < words.size { 6 } else { 5 }
+  }
+}
+
+test "an illegal gap doesn't keep the later ones from their trials" {
+  lines = List.filled_by(30, at => "k{at} v{at}\n")
+  report = behave.check(
+    [lines.join("")],
+    drop_lone_comment,
+    text => by_spelling(text, toy.tokenize_lines(text)),
+    Options { ..options, comments: [:line("#")] },
+  )
+
+  // A line comment can go anywhere but between a key and its value.
+  expect report.gaps == 91 and report.planted_gaps == 61
+  expect report.findings.map(finding => "{finding.sides.right else "the end"}")
+    == List.filled_by(60, at => if at % 2 == 0 { "k{at / 2}" } else { "\n" }) + ["the end"]
+}
+
+test "each of many samples is tried, and named in its own findings" {
+  report = behave.check(words, drop_lone_comment, tokenize, options)
+  expect report.findings.size == report.gaps == report.planted_gaps == 2 * words.size
+  for finding in report.findings {
+    expect (finding.sides.left else finding.sides.right) == words[finding.example.sample]
+  }
+}
+
+test "respacing, and planting everywhere, reach every gap of a long sample at once" {
+  seen = texts_tried(words.join(" "), options)
+  for (edge, between) in [(" ", " "), ("\t", "\t"), ("\n", "\n"), ("\n\n\n", "\n\n\n ")] {
+    expect seen.has("{edge}{words.join(between)}{edge}")
+  }
+
+  expect seen.count(text => text.count("# probe") == words.size + 1) == 2
+  expect seen.count(text => text.count("/* probe") == words.size + 1) == 4
+}
+
+test "random rounds reach every gap of a long sample, in both styles" {
+  seen = texts_tried(words.join(" "), Options { ..options, random_rounds: 100 })
+
+  // No other version has both a tab and a comment.
+  mixed = seen.keys().filter(text => text.contains("\t") and text.contains("probe")).join("")
+  for gap in 0..=words.size {
+    expect mixed.contains("# probe{gap}x") and mixed.contains("/* probe{gap}x")
+  }
+
+  expect words.all(word => mixed.contains("{word}\t") or mixed.contains("{word}\n\n\n"))
+}
