@@ -43,20 +43,13 @@ fn fold_case(lexeme: Lexeme, allowed: [Allowance]) -> Lexeme {
   }
 }
 
-// What follows a token: the kinds of any optional tokens, and then that of the first required one.
-data Ahead { optional: List<Text> = [], required: Text? = none }
-
-// Returns whether the formatter is free to add or remove a token. Other optional tokens, such as
-// a line break, may stand between a trailing comma and its bracket. A second comma may not.
-fn is_optional(kind: Text, ahead: Ahead, allowed: [Allowance]) -> Bool {
-  is_last = not ahead.optional.has(kind)
-  allowed.any(allowance => match allowance {
-    :optional(which) => which == kind
-    :optional_before(which, next) => {
-      which == kind and is_last and (ahead.required == next or ahead.optional.has(next))
-    }
-    :optional_at_end(which) => which == kind and is_last and ahead.required is none
-    :any_case(_) | :same_after(_) | :comments_cross(_) | :refusal => false
+// Returns the kinds that may be added or removed just before a token of the kind `next`, or with
+// none, at the end of the text.
+fn optional_before(next: Str?, allowed: [Allowance]) -> List<Text> {
+  allowed.filter_map(allowance => match allowance {
+    :optional_before(kind, follower) if next == follower => kind
+    :optional_at_end(kind) if next is none => kind
+    else => none
   })
 }
 
@@ -66,15 +59,21 @@ pub data Essentials { forms: List<Lexeme> = [], positions: List<Size> = [] }
 pub fn essentials(code: [Lexeme], allowed: [Allowance]) -> Essentials {
   claim if allowed.is_empty() { result.forms == code }
 
-  var found = Essentials {}, ahead = Ahead {}
+  // `trailing` has the kinds that are optional here, because of what follows.
+  var found = Essentials {}, trailing = optional_before(none, allowed)
   for at, lexeme in reverse code {
-    if is_optional(lexeme.kind, ahead, allowed) {
-      ahead.optional.push_unique(lexeme.kind)
+    is_optional = allowed.any(allowance => allowance is :optional(kind) and kind == lexeme.kind)
+    if is_optional or trailing.has(lexeme.kind) {
+      // Other optional tokens, such as a line break, may stand between a trailing comma and its
+      // bracket. A second comma may not.
+      trailing.retain(kind => kind != lexeme.kind)
     } else {
-      ahead = Ahead { required: lexeme.kind }
+      trailing.clear()
       found.forms.push(canonical(lexeme, allowed))
       found.positions.push(at)
     }
+
+    trailing.append(optional_before(lexeme.kind, allowed))
   }
 
   found.forms.reverse()

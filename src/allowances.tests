@@ -37,3 +37,8 @@ test "an optional token doesn't hide what a trailing one comes before" {
   expect is_same("a;.", each("a;", "a"), [:optional_at_end(";"), :optional_at_end(".")])
   expect is_same("[a,] b", "a b", [:optional("["), :optional("]"), :optional_before(",", "]")])
 }
+
+test "a trailing token is optional, whatever comes after the token that it's before" {
+  expect is_same("[[a,],]", "[[a]]", [:optional("["), :optional("]"), :optional_before(",", "]")])
+  expect is_same("a{";".repeat(each(2..=5))}b", "a;b", [:optional_before(";", ";")])
+}
