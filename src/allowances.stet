@@ -2,6 +2,7 @@
 
 import unicode
 import ./documents { Lexeme }
+import ./token_rules as rules
 
 // Each Text is a kind of token, as the tokenizer names it. None of these lets a comment be lost or
 // repeated.
@@ -24,11 +25,14 @@ pub type Allowance =
 
 // Returns the form in which a token is compared.
 pub fn canonical(lexeme: Lexeme, allowed: [Allowance]) -> Lexeme {
+  claim result == rules.form_of(lexeme, allowed)
   claim if allowed.is_empty() { result == lexeme }
 
   // Case is folded again after each function, since it may have changed the token's kind.
   var form = fold_case(lexeme, allowed)
-  for allowance in allowed {
+  for at, allowance in allowed {
+    invariant form == rules.normalized(lexeme, allowed, at)
+
     if allowance is :same_after(normalize) { form = fold_case(normalize(form), allowed) }
   }
 
@@ -46,6 +50,8 @@ fn fold_case(lexeme: Lexeme, allowed: [Allowance]) -> Lexeme {
 // Returns the kinds that may be added or removed just before a token of the kind `next`, or with
 // none, at the end of the text.
 fn optional_before(next: Str?, allowed: [Allowance]) -> List<Text> {
+  claim every kind: Text { result.has(kind) == rules.may_trail(kind, next, allowed) }
+
   allowed.filter_map(allowance => match allowance {
     :optional_before(kind, follower) if next == follower => kind
     :optional_at_end(kind) if next is none => kind
@@ -57,11 +63,21 @@ fn optional_before(next: Str?, allowed: [Allowance]) -> List<Text> {
 pub data Essentials { forms: List<Lexeme> = [], positions: List<Size> = [] }
 
 pub fn essentials(code: [Lexeme], allowed: [Allowance]) -> Essentials {
+  claim result.positions == rules.required(code, allowed)
+  claim result.forms == rules.required_forms(code, allowed)
   claim if allowed.is_empty() { result.forms == code }
 
   // `trailing` has the kinds that are optional here, because of what follows.
   var found = Essentials {}, trailing = optional_before(none, allowed)
   for at, lexeme in reverse code {
+    invariant every kind: Text {
+      trailing.has(kind) == rules.is_trailing(kind, code, at, allowed)
+    }
+
+    invariant found.positions.reversed() == rules.required_from(code, at, allowed)
+    invariant every each in found.positions { each < code.size }
+    invariant found.forms == found.positions.map(each => rules.form_of(code[each], allowed))
+
     is_optional = allowed.any(allowance => allowance is :optional(kind) and kind == lexeme.kind)
     if is_optional or trailing.has(lexeme.kind) {
       // Other optional tokens, such as a line break, may stand between a trailing comma and its

@@ -4,6 +4,7 @@ import diff
 import ./allowances { Allowance, essentials }
 import ./documents { Document, Lexeme, Span }
 import ./faults { Fault, Sighting, quoted }
+import ./token_rules { has_function, keeps_tokens, untouchable, untouchable_is_required }
 
 // The positions of one token in the input and in the output.
 pub data Pair { input: Size, output: Size }
@@ -17,11 +18,19 @@ data Alignment { pairs: List<Pair> = [], hunks: List<Hunk> = [] }
 pub data Comparison { survivors: List<Pair>, sightings: List<Sighting> }
 
 pub fn compare(input: Document, output: Document, allowed: [Allowance]) -> Comparison {
-  claim result.sightings.is_empty()
-    == (essentials(input.code, allowed).forms == essentials(output.code, allowed).forms)
+  claim result.sightings.is_empty() == keeps_tokens(input.code, output.code, allowed)
 
   // With nothing allowed, no change to any token goes unreported.
   claim if allowed.is_empty() { result.sightings.is_empty() == (input.code == output.code) }
+
+  // Only the user's own function can excuse losing, adding, changing or reordering the tokens whose
+  // kinds she hasn't made optional or given any case.
+  claim if result.sightings.is_empty() and not has_function(allowed) {
+    untouchable(input.code, allowed) == untouchable(output.code, allowed)
+  } by {
+    untouchable_is_required(input.code, allowed, 0)
+    untouchable_is_required(output.code, allowed, 0)
+  }
 
   before = essentials(input.code, allowed)
   after = essentials(output.code, allowed)
