@@ -1,11 +1,10 @@
 // Follows each comment from a formatter's input to its output.
 
-import diff
+import ./alignments { Pair, align }
 import ./allowances { Allowance, canonical }
 import ./documents { Comment, Document, Lexeme }
 import ./faults { Fault, Sighting, quoted }
 import ./planting { Markers }
-import ./token_changes { Pair }
 
 pub data CommentRules { markers: Markers, allowed: List<Allowance>, pins_to_lines: Bool }
 
@@ -29,14 +28,16 @@ pub fn compare(
   before = mentions(input, landmarks.map(pair => pair.input), rules)
   after = mentions(output, landmarks.map(pair => pair.output), rules)
 
-  var sightings = List<Sighting>(), missing = List<Mention>(), extra = List<Mention>()
-  for change in diff.items(before.map(each => each.standing), after.map(each => each.standing)) {
-    match change {
-      :same(was, now) => if before[was].form != after[now].form {
-        sightings.push(changed(input, before[was], after[now]))
-      }
-      :removed(was) => missing.push(before[was])
-      :added(now) => extra.push(after[now])
+  alignment = align(before.map(each => each.standing), after.map(each => each.standing))
+  missing = alignment.hunks.flat_map(hunk => before[hunk.input.start..hunk.input.end])
+  var extra = alignment.hunks.flat_map(hunk => after[hunk.output.start..hunk.output.end])
+
+  var sightings = List<Sighting>()
+  for pair in alignment.pairs {
+    was = before[pair.input]
+    now = after[pair.output]
+    if was.standing == now.standing and was.form != now.form {
+      sightings.push(changed(input, was, now))
     }
   }
 

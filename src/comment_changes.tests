@@ -1,3 +1,4 @@
+import ./token_changes
 import ./toy { read_free, summarize }
 
 fn sightings(

@@ -1,18 +1,10 @@
 // Lines up the meaningful tokens of a formatter's input and output, and finds what changed.
 
-import diff
+import ./alignments { Pair, align }
 import ./allowances { Allowance, essentials }
 import ./documents { Document, Lexeme, Span }
 import ./faults { Fault, Sighting, quoted }
 import ./token_rules { has_function, keeps_tokens, untouchable, untouchable_is_required }
-
-// The positions of one token in the input and in the output.
-pub data Pair { input: Size, output: Size }
-
-// A run of the input's tokens, and the run that replaced it. One of them may be empty.
-data Hunk { input: Span, output: Span }
-
-data Alignment { pairs: List<Pair> = [], hunks: List<Hunk> = [] }
 
 // `survivors` has the tokens that are in both texts, apart from optional ones.
 pub data Comparison { survivors: List<Pair>, sightings: List<Sighting> }
@@ -46,47 +38,6 @@ pub fn compare(input: Document, output: Document, allowed: [Allowance]) -> Compa
   })
 
   Comparison { survivors, sightings }
-}
-
-// The diff only proposes pairs. Whatever lies between two that really match is a hunk.
-fn align(before: [Lexeme], after: [Lexeme]) -> Alignment {
-  claim result.hunks.is_empty() == (before == after)
-
-  if before == after {
-    return Alignment { pairs: List.filled_by(before.size, at => Pair { input: at, output: at }) }
-  }
-
-  var alignment = Alignment {}, next = Pair { input: 0, output: 0 }
-  for change in diff.items(before, after) {
-    invariant if alignment.hunks.is_empty() { before[..next.input] == after[..next.output] }
-
-    if change is :same(input, output) and before[input] == after[output] {
-      alignment.add_hunk(next, Pair { input, output })
-      alignment.pairs.push(Pair { input, output })
-      next = Pair { input: input + 1, output: output + 1 }
-    }
-  }
-
-  alignment.add_hunk(next, Pair { input: before.size, output: after.size })
-  alignment
-}
-
-fn Alignment.add_hunk(edit self, start: Pair, end: Pair) {
-  claim @hunks.is_empty() == ((old @hunks).is_empty() and start == end)
-
-  if start == end { return }
-  @hunks.push(Hunk {
-    input: Span { start: start.input, end: end.input },
-    output: Span { start: start.output, end: end.output },
-  })
-
-  // Tokens that were replaced one for one still show whether a comment has moved.
-  size = end.input - start.input
-  if size == end.output - start.output {
-    for at in 0..size {
-      @pairs.push(Pair { input: start.input + at, output: start.output + at })
-    }
-  }
 }
 
 // Converts a run of essential tokens to a run of all the meaningful ones.

@@ -1,5 +1,6 @@
 // Formats one version of a sample until it settles, and inspects every pass.
 
+import ./alignments { Pair }
 import ./comment_changes { CommentRules }
 import ./documents { BadTokens, Document, Lexeme, Refusal, Sides }
 import ./edits
@@ -9,7 +10,7 @@ import ./options { Options, PassLimit }
 import ./planting { Markers }
 import ./reports { Disturbance, Pass, Tally }
 import ./settling
-import ./token_changes { Pair }
+import ./token_changes
 
 // What the trials of one sample share.
 pub type Bench {
