@@ -1,10 +1,16 @@
 // Follows each comment from a formatter's input to its output.
 
+part proofs/comment_changes
+
 import ./alignments { Pair, align }
 import ./allowances { Allowance, canonical }
+import ./comment_rules {
+  Appearance, appearances, appearances_in, is_in_place, is_kept, keeps_comments, wording,
+}
 import ./documents { Comment, Document, Lexeme }
 import ./faults { Fault, Sighting, quoted }
 import ./planting { Markers }
+import ./token_rules { pairs_required }
 
 pub data CommentRules { markers: Markers, allowed: List<Allowance>, pins_to_lines: Bool }
 
@@ -24,16 +30,43 @@ pub fn compare(
   survivors: [Pair],
   rules: CommentRules,
 ) -> List<Sighting> {
-  landmarks = survivors.filter(pair => not may_cross(input.code[pair.input].kind, rules.allowed))
+  claim if pairs_required(survivors, input.code, output.code, rules.allowed) {
+    result.is_empty() == keeps_comments(input, output, rules)
+  }
+
+  landmarks = landmarks_among(survivors, input, rules.allowed)
   before = mentions(input, landmarks.map(pair => pair.input), rules)
   after = mentions(output, landmarks.map(pair => pair.output), rules)
+  prove if pairs_required(survivors, input.code, output.code, rules.allowed) {
+    agree(before, after) == keeps_comments(input, output, rules)
+  } by {
+    landmarks_decide(survivors, landmarks, input, output, rules.allowed)
+    mentions_decide(input, before, output, after, landmarks, rules)
+  }
+
+  differences(input, before, output, after, landmarks)
+}
+
+fn differences(
+  input: Document,
+  before: [Mention],
+  output: Document,
+  after: [Mention],
+  landmarks: [Pair],
+) -> List<Sighting> {
+  claim result.is_empty() == agree(before, after)
 
   alignment = align(before.map(each => each.standing), after.map(each => each.standing))
   missing = alignment.hunks.flat_map(hunk => before[hunk.input.start..hunk.input.end])
   var extra = alignment.hunks.flat_map(hunk => after[hunk.output.start..hunk.output.end])
 
+  prove if alignment.hunks.size > 0 { missing.size + extra.size > 0 }
   var sightings = List<Sighting>()
-  for pair in alignment.pairs {
+  for done, pair in alignment.pairs {
+    invariant if alignment.hunks.is_empty() {
+      sightings.is_empty() == every at in 0..done { before[at].form == after[at].form }
+    }
+
     was = before[pair.input]
     now = after[pair.output]
     if was.standing == now.standing and was.form != now.form {
@@ -42,7 +75,15 @@ pub fn compare(
   }
 
   known = Set.of(before.map(was => was.standing.name))
-  for was in missing {
+  spec rewritten = sightings.size
+  spec unexplained = extra.size
+  for done, was in missing {
+    invariant if done == 0 {
+      sightings.size == rewritten and extra.size == unexplained
+    } else {
+      sightings.size > 0
+    }
+
     if extra.find_where(now => now.standing.name == was.standing.name) is some(at) {
       now = extra.remove(at)
       sightings.push(moved(input, was, output, now))
@@ -59,31 +100,65 @@ pub fn compare(
   sightings + extra.map(now => unexpected(input, before, output, now, landmarks))
 }
 
+fn landmarks_among(survivors: [Pair], input: Document, allowed: [Allowance]) -> List<Pair> {
+  claim are_landmarks(result, survivors, input, allowed)
+
+  survivors.filter(pair => not may_cross(input.code[pair.input].kind, allowed))
+}
+
 fn may_cross(kind: Str, allowed: [Allowance]) -> Bool {
   allowed.any(allowance => allowance is :comments_cross(crossed) and crossed == kind)
 }
 
 fn mentions(document: Document, landmarks: [Size], rules: CommentRules) -> List<Mention> {
-  var found = List<Mention>()
-  for comment in document.comments {
-    // The indentation and line endings inside a comment are layout, like those around it.
-    text = comment.lexeme.text.lines().map(line => line.trim()).join("\n")
-    form = canonical(Lexeme { kind: comment.lexeme.kind, text }, rules.allowed)
-    var names = rules.markers.found_in(text).map(marker => Name.planted(marker))
-    if names.is_empty() { names.push(:own(form)) }
+  claim if is_ascending(landmarks) {
+    describe_all(result, appearances(document.comments, rules.markers), document, landmarks, rules)
+  }
 
-    landmarks_before = landmarks.partition_point(position => position < comment.place)
-    starts_line = if rules.pins_to_lines { document.starts_line(comment.span.start) } else { none }
-    for name in names {
-      found.push(Mention {
-        standing: Standing { name, landmarks_before, starts_line },
-        comment,
-        form,
-      })
+  var found = List<Mention>()
+  for at, comment in document.comments {
+    invariant if is_ascending(landmarks) {
+      describe_all(
+        found,
+        appearances(document.comments[..at], rules.markers),
+        document,
+        landmarks,
+        rules,
+      )
     }
+
+    found.append(mentions_in(comment, document, landmarks, rules))
   }
 
   found
+}
+
+fn mentions_in(
+  comment: Comment,
+  document: Document,
+  landmarks: [Size],
+  rules: CommentRules,
+) -> List<Mention> {
+  claim if is_ascending(landmarks) {
+    describe_all(result, appearances_in(comment, rules.markers), document, landmarks, rules)
+  }
+
+  form = canonical(without_layout(comment.lexeme), rules.allowed)
+  var names = rules.markers.found_in(comment.lexeme.text).map(marker => Name.planted(marker))
+  if names.is_empty() { names.push(:own(form)) }
+
+  landmarks_before = landmarks.partition_point(position => position < comment.place)
+  starts_line = if rules.pins_to_lines { document.starts_line(comment.span.start) } else { none }
+  names.map(name => Mention {
+    standing: Standing { name, landmarks_before, starts_line },
+    comment,
+    form,
+  })
+}
+
+// The indentation and line endings inside a comment are layout, like those around it.
+pub fn without_layout(comment: Lexeme) -> Lexeme {
+  Lexeme { kind: comment.kind, text: comment.text.lines().map(line => line.trim()).join("\n") }
 }
 
 // Returns whether an unknown comment stands where one of the sample's own stood.

@@ -4,13 +4,18 @@ import ./alignments { Pair, align }
 import ./allowances { Allowance, essentials }
 import ./documents { Document, Lexeme, Span }
 import ./faults { Fault, Sighting, quoted }
-import ./token_rules { has_function, keeps_tokens, untouchable, untouchable_is_required }
+import ./token_rules {
+  has_function, keeps_tokens, pairs_required, untouchable, untouchable_is_required,
+}
 
 // `survivors` has the tokens that are in both texts, apart from optional ones.
 pub data Comparison { survivors: List<Pair>, sightings: List<Sighting> }
 
 pub fn compare(input: Document, output: Document, allowed: [Allowance]) -> Comparison {
   claim result.sightings.is_empty() == keeps_tokens(input.code, output.code, allowed)
+  claim if result.sightings.is_empty() {
+    pairs_required(result.survivors, input.code, output.code, allowed)
+  }
 
   // With nothing allowed, no change to any token goes unreported.
   claim if allowed.is_empty() { result.sightings.is_empty() == (input.code == output.code) }

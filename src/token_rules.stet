@@ -4,12 +4,26 @@
 part proofs/token_rules
 
 import unicode
+import ./alignments { Pair }
 import ./allowances { Allowance }
 import ./documents { Lexeme }
 
 // Two texts have the same tokens, apart from the changes that are allowed.
 pub spec fn keeps_tokens(input: [Lexeme], output: [Lexeme], allowed: [Allowance]) -> Bool {
   required_forms(input, allowed) == required_forms(output, allowed)
+}
+
+// These pair the first required token of each text, then the second, and so on.
+pub spec fn pairs_required(
+  pairs: [Pair],
+  input: [Lexeme],
+  output: [Lexeme],
+  allowed: [Allowance],
+) -> Bool {
+  before = required(input, allowed)
+  after = required(output, allowed)
+  pairs.size == before.size == after.size
+    and every at, pair in pairs { pair.input == before[at] and pair.output == after[at] }
 }
 
 pub spec fn required_forms(code: [Lexeme], allowed: [Allowance]) -> [Lexeme] {
