@@ -77,6 +77,9 @@ pub fn check<E: Shown>(
   tokenize: fn(Str) -> List<Token> fails E,
   options: Options,
 ) -> Report fails SetupError {
+  // Every fault that's seen, in any trial of any sample, reaches the report.
+  claim if succeeds { trials.shows_all_seen(result.findings) }
+
   check_samples(
     samples,
     options,
@@ -93,6 +96,8 @@ fn check_samples(
   format: fn(Str) -> Text fails Refusal,
   read: fn(Str) -> Document fails Refusal | BadTokens,
 ) -> Report fails SetupError | BadTokens {
+  claim if succeeds { trials.shows_all_seen(result.findings) }
+
   if samples.is_empty() { fail :no_samples }
 
   // They're all read first, so that a mistake in the last doesn't waste a long run.
@@ -104,6 +109,8 @@ fn check_samples(
 
   var tally = Tally(), coverage = disturbing.Coverage {}
   for index, original in originals {
+    invariant trials.has_all_seen(tally, Tally())
+
     disturbing.try_versions(index, original, options, edit tally, edit coverage, format, read)
   }
 

@@ -7,7 +7,7 @@ import ./options { Options }
 import ./planting { CommentStyle, placements }
 import ./reports { Tally }
 import ./spacing { Spacing, respace, respace_randomly }
-import ./trials { Bench, read_if_accepted }
+import ./trials { Bench, has_all_seen, read_if_accepted }
 
 // In how many gaps a comment turned out to be legal, and in which styles.
 pub data Coverage { planted_gaps: Size = 0, styles: List<CommentStyle> = [] }
@@ -21,17 +21,25 @@ pub fn try_versions(
   format: fn(Str) -> Text fails Refusal,
   read: fn(Str) -> Document fails Refusal | BadTokens,
 ) fails BadTokens {
+  claim if succeeds { has_all_seen(tally, old tally) }
+
   var bench = Bench(sample, original, options)
   bench.run_trial(original, :undisturbed, edit tally, format, read)
   for way in Spacing.all {
+    invariant has_all_seen(tally, old tally)
+
     version = disturb(original, respace(original, way), options, format, read) else continue
     bench.run_trial(version, :respaced, edit tally, format, read)
   }
 
   // Each comment is tried alone, since a formatter often takes more care when it sees several.
   for gap in 0..original.gaps.size {
+    invariant has_all_seen(tally, old tally)
+
     var is_planted = false
     for (style, change) in bench.markers.ways_to_plant(original, gap, options.comments) {
+      invariant has_all_seen(tally, old tally)
+
       version = disturb(original, [change], options, format, read) else continue
       bench.run_trial(version, :one_comment, edit tally, format, read)
       coverage.styles.push_unique(style)
@@ -42,7 +50,11 @@ pub fn try_versions(
   }
 
   for style in options.comments {
+    invariant has_all_seen(tally, old tally)
+
     for placement in placements(style) {
+      invariant has_all_seen(tally, old tally)
+
       comments = bench.markers.plant_everywhere(original, style, placement)
       version = disturb(original, comments, options, format, read) else continue
       bench.run_trial(version, :many_comments, edit tally, format, read)
@@ -51,6 +63,8 @@ pub fn try_versions(
 
   var rng = random.stream(options.seed, sample)
   for _ in 0..options.random_rounds {
+    invariant has_all_seen(tally, old tally)
+
     spaces = respace_randomly(original, edit rng)
     respaced = disturb(original, spaces, options, format, read) else continue
     bench.run_trial(respaced, :respaced, edit tally, format, read)

@@ -42,16 +42,33 @@ pub data Report {
 
 pub fn Report.is_clean(self) -> Bool { @findings.is_empty() }
 
+pub spec fn shows(findings: [Finding], sides: Sides, fault: Fault) -> Bool {
+  any each in findings { each.sides == sides and each.fault == fault }
+}
+
 // Collects findings as the trials run.
 pub type Tally { pub readonly trials: Size = 0, entries: Map<(Sides, Fault), Entry> = Map() }
+  claim every key, entry in @entries { key == (entry.finding.sides, entry.finding.fault) }
 
 data Entry { finding: Finding, latest_trial: Size }
 
 pub fn Tally.new() -> Tally { Tally {} }
 
+pub spec fn Tally.has(self, sides: Sides, fault: Fault) -> Bool { @entries.has((sides, fault)) }
+
+pub spec fn Tally.is_clean(self) -> Bool { @entries.size == 0 }
+
+// Nothing that an earlier tally had has been dropped.
+pub spec fn Tally.keeps(self, earlier: Tally) -> Bool {
+  @entries.size >= earlier.entries.size and every key, _ in earlier.entries { @entries.has(key) }
+}
+
 pub fn Tally.start_trial(edit self) { @trials += 1 }
 
 pub fn Tally.add(edit self, pass: Pass, sighting: Sighting) {
+  claim @has(sighting.sides, sighting.fault) and not @is_clean()
+  claim @keeps(old self) and @trials == old @trials
+
   key = (sighting.sides, sighting.fault)
   edit entry = @entries.get(key) else {
     @entries[key] = Entry { finding: finding(pass, sighting, 1), latest_trial: @trials }
@@ -68,6 +85,20 @@ pub fn Tally.add(edit self, pass: Pass, sighting: Sighting) {
   }
 }
 
+pub fn Tally.add_all(edit self, pass: Pass, sightings: [Sighting]) {
+  claim every each in sightings { @has(each.sides, each.fault) }
+  claim @is_clean() == ((old self).is_clean() and sightings.is_empty())
+  claim @keeps(old self) and @trials == old @trials
+
+  for at, sighting in sightings {
+    invariant every each in sightings[..at] { @has(each.sides, each.fault) }
+    invariant @is_clean() == ((old self).is_clean() and at == 0)
+    invariant @keeps(old self) and @trials == old @trials
+
+    @add(pass, sighting)
+  }
+}
+
 fn finding(example: Pass, sighting: Sighting, count: Size) -> Finding {
   Sighting { fault, sides, detail, input_offset, output_offset } = sighting
   Finding { fault, sides, count, example, detail, input_offset, output_offset }
@@ -76,8 +107,28 @@ fn finding(example: Pass, sighting: Sighting, count: Size) -> Finding {
 fn Pass.complexity(self) -> (Int, Int, Int) { (Int(@disturbance), @number, @input.size) }
 
 pub fn Tally.findings(self) -> List<Finding> {
+  // Sorting and grouping lose no finding, and make none up.
+  claim every sides: Sides {
+    every fault: Fault { shows(result, sides, fault) == @has(sides, fault) }
+  }
+
+  claim result.is_empty() == @is_clean()
+
   worst_first = @entries.map((_, entry) => entry.finding).sorted_by(each => Int(each.fault))
-  worst_first.group_by(each => each.sides).values().flat_map(group => group)
+  prove every each in worst_first { @has(each.sides, each.fault) }
+  grouped(worst_first)
+}
+
+fn grouped(findings: [Finding]) -> List<Finding> {
+  claim every each in findings { result.has(each) }
+  claim every each in result { findings.has(each) }
+
+  groups = findings.group_by(each => each.sides).values()
+  prove every group in groups {
+    every each in group { findings.has(each) }
+  }
+
+  groups.flat_map(group => group)
 }
 
 Report is Shown {

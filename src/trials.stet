@@ -8,7 +8,7 @@ import ./faults { Fault, Sighting, quoted }
 import ./long_lines { Page }
 import ./options { Options, PassLimit }
 import ./planting { Markers }
-import ./reports { Disturbance, Pass, Tally }
+import ./reports { Disturbance, Finding, Pass, Tally, shows }
 import ./settling
 import ./token_changes
 
@@ -38,16 +38,46 @@ pub fn Bench.run_trial(
 ) fails BadTokens {
   proved require start.code == @original.code
 
+  claim if succeeds { has_all_seen(tally, old tally) }
+
   tally.start_trial()
   history = format_repeatedly(start, @options.max_passes, format, read)
   versions = history.versions
   for number in 1..versions.size {
+    invariant has_all_seen(tally, old tally)
+
     sightings = @inspect(versions[number - 1], versions[number], format, read)
     pass = @pass(disturbance, number, versions[number - 1].text, versions[number].text)
-    for sighting in sightings { tally.add(pass, sighting) }
+    tally.add_all(pass, sightings)
   }
 
   if @judge_ending(history, disturbance) is some((pass, sighting)) { tally.add(pass, sighting) }
+}
+
+// A tally has all that an earlier one had, and each fault that has been seen since.
+pub spec fn has_all_seen(tally: Tally, earlier: Tally) -> Bool {
+  has_passes = every Bench.inspect returned sightings {
+    every each in sightings { tally.has(each.sides, each.fault) }
+  }
+
+  has_endings = every Bench.judge_ending returned ending {
+    if ending is some((_, each)) { tally.has(each.sides, each.fault) }
+  }
+
+  tally.keeps(earlier) and has_passes and has_endings
+}
+
+// Each fault that has been seen in a pass, or in how a trial ended, has a finding.
+pub spec fn shows_all_seen(findings: [Finding]) -> Bool {
+  has_passes = every Bench.inspect returned sightings {
+    every each in sightings { shows(findings, each.sides, each.fault) }
+  }
+
+  has_endings = every Bench.judge_ending returned ending {
+    if ending is some((_, each)) { shows(findings, each.sides, each.fault) }
+  }
+
+  has_passes and has_endings
 }
 
 // `versions` has the disturbed sample and then each pass's output, apart from a final one that only
@@ -95,6 +125,29 @@ fn Bench.inspect(
   format: fn(Str) -> Text fails Refusal,
   read: fn(Str) -> Document fails Refusal | BadTokens,
 ) -> List<Sighting> {
+  // Nothing that the three judges find is left out.
+  claim if succeeds {
+    every token_changes.compare returned tokens {
+      every each in tokens.sightings { result.has(each) }
+    }
+  }
+
+  claim if succeeds {
+    every comment_changes.compare returned found {
+      every each in found { result.has(each) }
+    }
+  }
+
+  claim if succeeds {
+    every long_lines.find returned lines {
+      every line in lines {
+        any each in result {
+          each.fault == :long_line and each.sides == output.sides_at(line.missed_break)
+        }
+      }
+    }
+  }
+
   allowed = @options.allowed
   tokens = token_changes.compare(input, output, allowed)
   rules = CommentRules {
