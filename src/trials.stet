@@ -2,6 +2,7 @@
 
 import ./alignments { Pair }
 import ./comment_changes { CommentRules }
+import ./comment_rules { keeps_comments }
 import ./documents { BadTokens, Document, Lexeme, Refusal, Sides }
 import ./edits
 import ./faults { Fault, Sighting, quoted }
@@ -11,13 +12,14 @@ import ./planting { Markers }
 import ./reports { Disturbance, Finding, Pass, Tally, shows }
 import ./settling
 import ./token_changes
+import ./token_rules { keeps_tokens }
 
 // What the trials of one sample share.
 pub type Bench {
   pub readonly original: Document,
   pub readonly markers: Markers,
+  pub readonly options: Options,
   sample: Size,
-  options: Options,
 
   // Whether a line may be broken between two tokens at a position. Finding out takes a call of the
   // formatter, and a sample's outputs differ little in their tokens, so they share the answers.
@@ -39,12 +41,29 @@ pub fn Bench.run_trial(
   proved require start.code == @original.code
 
   claim if succeeds { has_all_seen(tally, old tally) }
+  claim if succeeds and tally.is_clean() { behaves(start, @markers, @options, format, read) }
+
+  // A formatter that behaves can only be blamed for a long line.
+  claim if succeeds and (old tally).is_clean() and @options.max_width is none {
+    tally.is_clean() == behaves(start, @markers, @options, format, read)
+  }
+
+  claim if succeeds { tally.trials == old tally.trials + 1 }
 
   tally.start_trial()
   history = format_repeatedly(start, @options.max_passes, format, read)
   versions = history.versions
   for number in 1..versions.size {
     invariant has_all_seen(tally, old tally)
+    invariant tally.trials == old tally.trials + 1
+    invariant if number == 1 { tally.is_clean() == (old tally).is_clean() }
+    invariant if number == 2 and tally.is_clean() {
+      is_faithful(versions[0], versions[1], @markers, @options)
+    }
+
+    invariant if number == 2 and (old tally).is_clean() and @options.max_width is none {
+      tally.is_clean() == is_faithful(versions[0], versions[1], @markers, @options)
+    }
 
     sightings = @inspect(versions[number - 1], versions[number], format, read)
     pass = @pass(disturbance, number, versions[number - 1].text, versions[number].text)
@@ -52,6 +71,40 @@ pub fn Bench.run_trial(
   }
 
   if @judge_ending(history, disturbance) is some((pass, sighting)) { tally.add(pass, sighting) }
+}
+
+// The formatter accepts this text, writes a faithful one, and then leaves that alone.
+pub spec fn behaves(
+  start: Document,
+  markers: Markers,
+  options: Options,
+  format: fn(Str) -> Text fails Refusal,
+  read: fn(Str) -> Document fails Refusal | BadTokens,
+) -> Bool {
+  settled_output(start, format, read) is some(output)
+    and is_faithful(start, output, markers, options)
+}
+
+// The first pass's output, if it can be read and a second pass gives the same.
+spec fn settled_output(
+  start: Document,
+  format: fn(Str) -> Text fails Refusal,
+  read: fn(Str) -> Document fails Refusal | BadTokens,
+) -> Document? {
+  first = format(start.text) catch _ { return none }
+  output = read(first) catch _ { return none }
+  second = format(output.text) catch _ { return none }
+  if second == first { output } else { none }
+}
+
+spec fn is_faithful(input: Document, output: Document, markers: Markers, options: Options) -> Bool {
+  rules = CommentRules {
+    markers,
+    allowed: options.allowed,
+    pins_to_lines: options.pins_comments_to_lines,
+  }
+
+  keeps_tokens(input.code, output.code, options.allowed) and keeps_comments(input, output, rules)
 }
 
 // A tally has all that an earlier one had, and each fault that has been seen since.
@@ -92,8 +145,26 @@ fn format_repeatedly(
   format: fn(Str) -> Text fails Refusal,
   read: fn(Str) -> Document fails Refusal | BadTokens,
 ) -> History {
+  claim if succeeds {
+    (result.ending is :stable) == (settled_output(start, format, read) is not none)
+  }
+
+  claim if succeeds and settled_output(start, format, read) is some(output) {
+    result.versions == [start, output]
+  }
+
   var versions: List<Document> = [start], earlier = List<Text>()
   loop {
+    invariant versions.size == earlier.size + 1 and versions[0] == start
+    invariant if earlier.size == 1 {
+      format(start.text) returns first
+        and first == earlier[0]
+        and read(first) returns output
+        and output == versions[1]
+    }
+
+    invariant if earlier.size > 1 { settled_output(start, format, read) is none }
+
     text = format(versions[versions.size - 1].text) catch refusal {
       return History { versions, ending: :refused(refusal) }
     }
@@ -125,6 +196,11 @@ fn Bench.inspect(
   format: fn(Str) -> Text fails Refusal,
   read: fn(Str) -> Document fails Refusal | BadTokens,
 ) -> List<Sighting> {
+  claim if succeeds and result.is_empty() { is_faithful(input, output, @markers, @options) }
+  claim if succeeds and @options.max_width is none {
+    result.is_empty() == is_faithful(input, output, @markers, @options)
+  }
+
   // Nothing that the three judges find is left out.
   claim if succeeds {
     every token_changes.compare returned tokens {
