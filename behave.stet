@@ -11,6 +11,7 @@ import ./src/allowances
 import ./src/disturbing
 import ./src/documents { Document, Refusal }
 import ./src/faults { quoted }
+import ./src/gap_rules { is_covered }
 import ./src/long_lines
 import ./src/options as settings
 import ./src/planting
@@ -80,6 +81,25 @@ pub fn check<E: Shown>(
   // Every fault that's seen, in any trial of any sample, reaches the report.
   claim if succeeds { trials.shows_all_seen(result.findings) }
 
+  // No sample and no gap is passed over.
+  claim if succeeds {
+    every sample in samples {
+      any original: Document {
+        original.text == sample and is_covered(original, options.comments)
+      }
+    }
+  }
+
+  // Each version that turns out to be legal gets a trial.
+  claim if succeeds {
+    after disturbing.disturb returned some(version) {
+      trials.Bench.run_trial(start: version) called
+    }
+  }
+
+  // There's no report unless something besides the samples themselves was tried.
+  claim if succeeds { result.trials > samples.size > 0 }
+
   check_samples(
     samples,
     options,
@@ -98,6 +118,22 @@ fn check_samples(
 ) -> Report fails SetupError | BadTokens {
   claim if succeeds { trials.shows_all_seen(result.findings) }
 
+  claim if succeeds {
+    every sample in samples {
+      any original: Document {
+        original.text == sample and is_covered(original, options.comments)
+      }
+    }
+  }
+
+  claim if succeeds {
+    after disturbing.disturb returned some(version) {
+      trials.Bench.run_trial(start: version) called
+    }
+  }
+
+  claim if succeeds { result.trials > samples.size > 0 }
+
   if samples.is_empty() { fail :no_samples }
 
   // They're all read first, so that a mistake in the last doesn't waste a long run.
@@ -107,9 +143,12 @@ fn check_samples(
     }
   })
 
+  prove every index, sample in samples { originals[index].text == sample }
+
   var tally = Tally(), coverage = disturbing.Coverage {}
   for index, original in originals {
-    invariant trials.has_all_seen(tally, Tally())
+    invariant trials.has_all_seen(tally, Tally()) and tally.trials >= index
+    invariant every done in originals[..index] { is_covered(done, options.comments) }
 
     disturbing.try_versions(index, original, options, edit tally, edit coverage, format, read)
   }

@@ -3,6 +3,7 @@
 import random
 import ./documents { BadTokens, Document, Refusal }
 import ./edits { Edit }
+import ./gap_rules { has_proposed, is_covered, legal_version, was_proposed }
 import ./options { Options }
 import ./planting { CommentStyle, placements }
 import ./reports { Tally }
@@ -21,7 +22,14 @@ pub fn try_versions(
   format: fn(Str) -> Text fails Refusal,
   read: fn(Str) -> Document fails Refusal | BadTokens,
 ) fails BadTokens {
-  claim if succeeds { has_all_seen(tally, old tally) }
+  claim if succeeds {
+    has_all_seen(tally, old tally) and tally.trials > old tally.trials
+  }
+
+  claim if succeeds { is_covered(original, options.comments) }
+  claim if succeeds {
+    after disturb returned some(version) { Bench.run_trial(start: version) called }
+  }
 
   var bench = Bench(sample, original, options)
   bench.run_trial(original, :undisturbed, edit tally, format, read)
@@ -35,10 +43,13 @@ pub fn try_versions(
   // Each comment is tried alone, since a formatter often takes more care when it sees several.
   for gap in 0..original.gaps.size {
     invariant has_all_seen(tally, old tally)
+    invariant has_proposed(original, gap, options.comments)
 
     var is_planted = false
-    for (style, change) in bench.markers.ways_to_plant(original, gap, options.comments) {
+    ways = bench.markers.ways_to_plant(original, gap, options.comments)
+    for at, (style, change) in ways {
       invariant has_all_seen(tally, old tally)
+      invariant every way in ways[..at] { was_proposed(original, way.1) }
 
       version = disturb(original, [change], options, format, read) else continue
       bench.run_trial(version, :one_comment, edit tally, format, read)
@@ -84,6 +95,9 @@ fn disturb(
   read: fn(Str) -> Document fails Refusal | BadTokens,
 ) -> Document? {
   claim if succeeds and result is some(disturbed) { disturbed.code == original.code }
+  claim if succeeds and changes is [change] {
+    result == legal_version(original, change, options, format, read)
+  }
 
   edits.apply_most(original, changes, text => {
     if options.allowed.has(:refusal) { read_if_accepted(text, format, read) } else { read(text) }

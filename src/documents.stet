@@ -50,6 +50,8 @@ pub data BadTokens { flaw: Flaw, offset: Int, text: Text }
 pub data Refusal { reason: Text }
 
 pub fn Document.new(text: Str, tokens: [Token]) -> Document fails BadTokens {
+  claim if succeeds { result.text == text }
+
   check_tokens(text, tokens)
 
   var document = Document { text }, gap_start = 0

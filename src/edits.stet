@@ -1,6 +1,7 @@
 // Rewrites the gaps of a sample, and lets the user's tokenizer decide whether that was legal.
 
 import ./documents { BadTokens, Document, Refusal }
+import ./gap_rules
 
 // Replaces a gap with `filler`. If that holds a planted comment, `comment` is its text.
 pub data Edit { gap: Size, filler: Text, comment: Text? = none }
@@ -55,7 +56,11 @@ fn add_legal(
   }
 }
 
-fn rewrite(original: Document, edits: [Edit]) -> Text {
+pub fn rewrite(original: Document, edits: [Edit]) -> Text {
+  claim if edits is [change] and original.gaps.get(change.gap) is some(gap) {
+    result == original.text[..gap.start] + change.filler + original.text[gap.end..]
+  }
+
   var text = "", copied = 0
   for change in edits {
     gap = original.gaps[change.gap]
@@ -71,10 +76,26 @@ fn rewrite(original: Document, edits: [Edit]) -> Text {
 // Returns whether the comments are just the original's and the planted ones, each of them whole.
 // One comment can swallow another without changing any meaningful token.
 fn has_comments(disturbed: Document, original: Document, edits: [Edit]) -> Bool {
+  claim if edits is [change] {
+    result == gap_rules.adds_only(change.comment, original, disturbed)
+  }
+
   planted = edits.filter_map(change => change.comment)
   planted_set = Set.of(planted)
   found = disturbed.comments.map(comment => comment.lexeme.text)
   own = original.comments.map(comment => comment.lexeme.text)
+  prove if edits is [change] {
+    found.filter(text => planted_set.has(text)).size == found.count(text => change.comment == text)
+  }
+
+  prove if edits is [change] {
+    every text in found.filter(text => planted_set.has(text)) { change.comment == text }
+  }
+
+  prove if edits is [change] {
+    if change.comment is some(text) { planted == [text] } else { planted.size == 0 }
+  }
+
   found.filter(text => planted_set.has(text)) == planted
     and found.filter(text => not planted_set.has(text)) == own
 }

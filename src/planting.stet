@@ -3,6 +3,7 @@
 import random
 import ./documents { Document }
 import ./edits { Edit }
+import ./gap_rules { suits }
 
 // How the language writes a comment, as in `:line("#")` or `:block("/*", "*/")`.
 pub type CommentStyle = line(Text) | block(Text, Text)
@@ -63,6 +64,8 @@ pub fn Markers.plant(
   style: CommentStyle,
   placement: Placement,
 ) -> Edit {
+  claim result.gap == gap and result.comment is not none
+
   comment = style.around("{@prefix}{gap}x")
   span = sample.gaps[gap]
   space = sample.text[span.start..span.end]
@@ -86,6 +89,12 @@ pub fn Markers.ways_to_plant(
   gap: Size,
   styles: [CommentStyle],
 ) -> List<(CommentStyle, Edit)> {
+  claim every style in styles {
+    every placement: Placement {
+      if suits(placement, style) { result.has((style, @plant(sample, gap, style, placement))) }
+    }
+  }
+
   var ways = List<(CommentStyle, Edit)>()
   for style in styles {
     for placement in placements(style) {

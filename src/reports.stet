@@ -60,7 +60,9 @@ pub spec fn Tally.is_clean(self) -> Bool { @entries.size == 0 }
 
 // Nothing that an earlier tally had has been dropped.
 pub spec fn Tally.keeps(self, earlier: Tally) -> Bool {
-  @entries.size >= earlier.entries.size and every key, _ in earlier.entries { @entries.has(key) }
+  @trials >= earlier.trials
+    and @entries.size >= earlier.entries.size
+    and every key, _ in earlier.entries { @entries.has(key) }
 }
 
 pub fn Tally.start_trial(edit self) { @trials += 1 }

@@ -1,0 +1,59 @@
+// Which comments have to be tried in a sample, and which of them are legal, for claims to use.
+
+import ./disturbing
+import ./documents { BadTokens, Document, Refusal }
+import ./edits { Edit }
+import ./options { Options }
+import ./planting { CommentStyle, Markers, Placement }
+import ./trials { Bench }
+
+// The sample has had a trial as it is, and comments have been proposed for all of its gaps.
+pub spec fn is_covered(original: Document, styles: [CommentStyle]) -> Bool {
+  Bench.run_trial(start: original) called and has_proposed(original, original.gaps.size, styles)
+}
+
+// In each of the first `count` gaps, each style of comment has been proposed alone, in each
+// placement.
+pub spec fn has_proposed(original: Document, count: Size, styles: [CommentStyle]) -> Bool {
+  every gap in 0..count {
+    every style in styles {
+      every placement: Placement {
+        if suits(placement, style) {
+          was_proposed(original, Markers(original.text).plant(original, gap, style, placement))
+        }
+      }
+    }
+  }
+}
+
+pub spec fn was_proposed(original: Document, change: Edit) -> Bool {
+  any disturbing.disturb(sample, changes) returned _ { sample == original and changes == [change] }
+}
+
+// A line comment can't have code after it.
+pub spec fn suits(placement: Placement, style: CommentStyle) -> Bool {
+  style is :block(_, _) or placement is :end_of_line | :own_line
+}
+
+// The sample after one edit, if that changes no token, and adds just the edit's own comment.
+pub spec fn legal_version(
+  original: Document,
+  change: Edit,
+  options: Options,
+  format: fn(Str) -> Text fails Refusal,
+  read: fn(Str) -> Document fails Refusal | BadTokens,
+) -> Document? {
+  text = edits.rewrite(original, [change])
+  version = read(text) catch _ { return none }
+  if options.allowed.has(:refusal) and format(text) fails _ { return none }
+
+  is_legal = version.code == original.code and adds_only(change.comment, original, version)
+  if is_legal { version } else { none }
+}
+
+pub spec fn adds_only(planted: Text?, original: Document, version: Document) -> Bool {
+  own = original.comments.map(comment => comment.lexeme.text)
+  found = version.comments.map(comment => comment.lexeme.text)
+  found.count(text => planted == text) == (if planted is none { 0 } else { 1 })
+    and found.filter(text => planted != text) == own
+}
