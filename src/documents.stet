@@ -50,12 +50,14 @@ pub data BadTokens { flaw: Flaw, offset: Int, text: Text }
 pub data Refusal { reason: Text }
 
 pub fn Document.new(text: Str, tokens: [Token]) -> Document fails BadTokens {
-  claim if succeeds { result.text == text }
+  claim if succeeds { result.text == text and result.holds(tokens) }
 
   check_tokens(text, tokens)
 
   var document = Document { text }, gap_start = 0
-  for token in tokens {
+  for at, token in tokens {
+    invariant document.text == text and document.holds(tokens[..at])
+
     written = text[token.start..token.end]
     spelling = match token.role {
       :space => continue
@@ -80,6 +82,33 @@ pub fn Document.new(text: Str, tokens: [Token]) -> Document fails BadTokens {
   document.gaps.push(Span { start: gap_start, end: text.size })
   document
 }
+
+// The document has just these tokens and comments, as they're spelled, and each comment in its
+// place.
+spec fn Document.holds(self, tokens: [Token]) -> Bool {
+  @code.size == count_with(:code, tokens)
+    and @comments.size == count_with(:comment, tokens)
+    and every at, token in tokens {
+      @holds_one(token, count_with(:code, tokens[..at]), count_with(:comment, tokens[..at]))
+    }
+}
+
+spec fn Document.holds_one(self, token: Token, code_before: Int, comments_before: Int) -> Bool {
+  written = @text.slice(token.start, token.end) else return false
+  match token.role {
+    :space => true
+    :code => @code.get(code_before) is some(lexeme)
+      and lexeme.kind == token.kind
+      and lexeme.text == written
+    :comment => @comments.get(comments_before) is some(comment)
+      and comment.lexeme.kind == token.kind
+      and comment.lexeme.text == written.trim_end()
+      and comment.span.start == token.start
+      and comment.place == code_before
+  }
+}
+
+spec fn count_with(role: Role, tokens: [Token]) -> Int { tokens.count(token => token.role == role) }
 
 fn check_tokens(text: Str, tokens: [Token]) fails BadTokens {
   var covered = 0
