@@ -96,3 +96,33 @@ test "a planted comment must come out once and in place, whatever else is allowe
     if gaps == [number] { expect about_it.is_empty() }
   }
 }
+
+// The claims take a comment's text without its layout as given, so only this checks what's dropped.
+test "only the whitespace at the ends of a comment's lines is layout" {
+  changed_text = each(
+    "/* one two\nthree */",
+    "/* One  two\nthree */",
+    "/* one  twothree */",
+    "/* one  two three */",
+    "/* one  two\n\nthree */",
+    "/* one  two\nthere */",
+    "/* one  two\nthree*/",
+  )
+
+  expect faults_of("/* one  two\nthree */", changed_text) == [:comment_changed]
+}
+
+test "a comment may not change its kind" {
+  output = Document("# c", [documents.Token { kind: "doc", start: 0, end: 3, role: :comment }])
+  rules = CommentRules { markers: Markers(""), allowed: [], pins_to_lines: false }
+  expect compare(read_free("# c"), output, [], rules).map(each => each.fault) == [:comment_changed]
+}
+
+test "a lost or an added comment is traced to its gap in both texts" {
+  found = sightings("[a /* c */, b]", "[  a, b]") + sightings("[  a, b]", "[a /* c */, b]")
+  expect found.map(each => "{summarize(each)}, at {each.input_offset} and {each.output_offset}")
+    == [
+      "comment lost (word ,): `/* c */` is gone, at 3 and 4",
+      "comment added (word ,): `/* c */` is new, at 4 and 3",
+    ]
+}

@@ -44,3 +44,13 @@ test "no two randomly planted comments share a marker" (seed: u32) {
   found = markers.found_in(disturbed.text)
   expect Set.of(found).size == found.size == disturbed.comments.size - 1
 }
+
+test "each gap's comment holds its own marker once, which none of the sample's own do" {
+  own = each("", "# probe7x", "# PROBE7X", "# probe7x probez7x Probezz7x")
+  sample = read_free("a ".repeat(120) + own)
+  markers = Markers(sample.text)
+  comments = markers.plant_everywhere(sample, each(hash, block), :own_line)
+  found = comments.map(change => markers.found_in(change.comment else panic("it plants a comment")))
+  expect found.all(in_one => in_one.size == 1) and Set.of(found).size == sample.gaps.size
+  expect markers.found_in(sample.text).is_empty()
+}
