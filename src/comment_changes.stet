@@ -2,6 +2,7 @@
 
 part proofs/comment_changes
 
+import unicode
 import ./alignments { Pair, align }
 import ./allowances { Allowance, canonical }
 import ./comment_rules {
@@ -158,7 +159,8 @@ fn mentions_in(
 
 // The indentation and line endings inside a comment are layout, like those around it.
 pub fn without_layout(comment: Lexeme) -> Lexeme {
-  Lexeme { kind: comment.kind, text: comment.text.lines().map(line => line.trim()).join("\n") }
+  lines = comment.text.lines().map(line => unicode.trim(line))
+  Lexeme { kind: comment.kind, text: lines.join("\n") }
 }
 
 // Returns whether an unknown comment stands where one of the sample's own stood.

@@ -126,3 +126,14 @@ test "a lost or an added comment is traced to its gap in both texts" {
       "comment added (word ,): `/* c */` is new, at 4 and 3",
     ]
 }
+
+test "a pinned comment starts its line after no-break spaces or filler too" {
+  indented = "a\n {each("\u{a0}", "~")} # c\nb"
+  expect sightings("a # c\nb", indented, pins_to_lines: true).map(summarize)
+    == ["comment moved (word word): `# c` now starts a line"]
+  expect sightings(indented, "a\n# c\nb", pins_to_lines: true).is_empty()
+}
+
+test "Unicode whitespace at the ends of a comment's lines is layout too" {
+  expect faults_of("/* one\u{a0}\n\u{3000}two */ # c\u{a0}", "/* one\n two */ # c") == []
+}

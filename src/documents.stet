@@ -164,9 +164,15 @@ pub fn Document.end_of_comments(self, offset: Size) -> Size {
   if count == 0 { 0 } else { @comments[count - 1].span.end }
 }
 
-// Returns whether only whitespace comes before `offset` on its line.
+// Returns whether only whitespace and filler come before `offset` on its line.
 pub fn Document.starts_line(self, offset: Size) -> Bool {
-  @text[..offset].trim_end().size <= @line_start(offset)
+  @text[..offset].trim_end().size <= @end_of_indentation(offset)
+}
+
+// Returns where the indentation ends on the line that `offset` is on. It may be a token, or include
+// other whitespace than spaces and tabs. On a blank line, it runs on past the line's end.
+pub fn Document.end_of_indentation(self, offset: Size) -> Size {
+  @skip_gap(@text.skip(@line_start(offset), blanks))
 }
 
 // Returns whether only whitespace comes after `offset` on its line.

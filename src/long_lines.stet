@@ -24,10 +24,8 @@ pub fn find(
     visible = line.trim_end()
     width = page.column_after(0, visible)
     if width > page.max_width {
-      // The indentation may be a token, or include other whitespace than spaces and tabs.
       end = start + visible.size
-      after_blanks = start + output.indentation(start).size
-      content = Span { start: min(output.skip_gap(after_blanks), end), end }
+      content = Span { start: min(output.end_of_indentation(start), end), end }
       indent = page.column_after(0, output.text[start..content.start])
       pieces = split_line(output, content, indent, page, can_break)
       room = page.max_width - indent
