@@ -17,6 +17,11 @@ test missed_breaks {
   "a\tb\tcc"                        => []
   "éé éé éé é"                      => []
   "日本 日本 語"                    => ["語"]
+  "  a\tbbbbb cc d"                 => ["cc"]
+
+  // Only the part of a token that's on the line counts.
+  "aa bb cc 'ddd\nfar too long'"    => ["'ddd\nfar too long'"]
+  "'far too long\nddd' aa bb cc"    => ["cc"]
 
   // One token is to blame.
   "'far too long' aa bb cc d"       => []
@@ -61,6 +66,14 @@ test "the break that's reported is a legal one" {
 test "a break goes after any comments, and is indented further" {
   output = read_free("\ta /* x */ b")
   expect edits.apply_all(output, [break_before(output, 1)], read_free)?.text == "\ta /* x */\n\t b"
+}
+
+test "indentation that's a token takes from the room, and an empty token isn't a piece" {
+  spans = [(0, 6), (6, 8), (9, 9), (9, 11)]
+  tokens = spans.map(((start, end)) => documents.Token { kind: "token", start, end })
+  output = Document("      aa bb", tokens)
+  expect find(output, page, _ => true) == [LongLine { width: 11, missed_break: 3 }]
+  expect find(output, page, position => position < 3).is_empty()
 }
 
 type Small = Int where 0 <= it <= 12

@@ -44,3 +44,10 @@ test "no-break spaces and the tokenizer's own filler push code past the margin t
   expect findings_for("{padding.repeat(20)}{string(30)} {string(40)}")
     == ["long line between string and string"]
 }
+
+test "a long line counts in every trial that shows it, and keeps the report from being clean" {
+  line = "{string(45)} {string(45)}"
+  report = behave.check([line], _ => line, toy.tokenize, Options { comments: [], max_width: 80 })
+  expect report.findings.map(finding => finding.count) == [report.trials]
+  expect not report.is_clean()
+}
