@@ -160,6 +160,11 @@ test "refusing a legal comment is a fault, unless that's allowed" {
   expect report.is_clean() and report.gaps == 4 and report.planted_gaps == 3
 }
 
+test "a refusal points at the one comment that was planted" {
+  finding = check(["a = b"], fussy, tokenize, both_styles).findings[0]
+  expect finding.example.input[finding.input_offset..] == "# probe2x\nb"
+}
+
 test "a formatter's panic is reported, if the caller isolates it" {
   sim.allow_panics(1000)
   report = check(

@@ -23,6 +23,13 @@ test "a finding counts each trial once, and keeps the simplest example" {
   expect tally.findings().map(each => (each.count, each.example.input)) == [(4, "bb")]
 }
 
+test "an earlier pass is a simpler example than a shorter input" {
+  var tally = Tally()
+  tally.add(Pass { ..pass_on("a"), number: 2 }, seen(:comment_lost, "["))
+  tally.add(pass_on("long"), seen(:comment_lost, "["))
+  expect tally.findings().map(each => each.example.input) == ["long"]
+}
+
 test "findings are grouped by their sides, with the worst group first" {
   var tally = Tally()
   tally.start_trial()

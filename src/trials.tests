@@ -10,17 +10,19 @@ fn trial(text: Text, format: fn(Str) -> Text fails Refusal) -> List<Finding> {
 
 // The formatter turns each version into the next. It refuses to make "!", and leaves any other
 // text alone, such as a line that's been broken to see if that's legal.
-// Returns each fault with the pass that showed it.
-fn scripted(script: Text) -> List<(Fault, Int)> {
+fn run_script(script: Text) -> List<Finding> {
   versions = script.split('|').map(version => "{version}")
-  findings = trial(versions[0], text => {
+  trial(versions[0], text => {
     at = versions.find_where(version => version == text) else return text
     next = versions[min(at + 1, versions.size - 1)]
     if next == "!" { fail Refusal { reason: "no" } }
     next
   })
+}
 
-  findings.map(finding => (finding.fault, finding.example.number))
+// Returns each fault with the pass that showed it.
+fn scripted(script: Text) -> List<(Fault, Int)> {
+  run_script(script).map(finding => (finding.fault, finding.example.number))
 }
 
 test scripted {
@@ -32,10 +34,28 @@ test scripted {
   "a=b|a ="                  => [(:token_lost, 1)]
   "a#c|a #c|a"               => [(:comment_lost, 2), (:settles_late, 2)]
   "a|A|a "                   => [(:token_changed, 1), (:settles_late, 2)]
+  "a#c|a #c|a  #c|a   #c|a"  => [(:comment_lost, 4), (:settles_late, 4)]
+  "a;|a|a ;"                 => [(:token_lost, 1), (:token_added, 2), (:settles_late, 2)]
   "a|!"                      => [(:input_refused, 1)]
   "a|a |!"                   => [(:output_refused, 2)]
   "'a'|'a"                   => [(:unreadable_output, 1)]
   "aaaaaa\nbbbbbb cccccccc|aaaaaa bbbbbb cccccccc" => [(:long_line, 1)]
+}
+
+// Returns the worst finding's input and output, with a ^ where it says to look in each.
+fn pointed_at(script: Text) -> (Text, Text?) {
+  worst = run_script(script)[0]
+  output = worst.example.output.map(text => marked(text, worst.output_offset))
+  (marked(worst.example.input, worst.input_offset), output)
+}
+
+fn marked(text: Text, offset: Size) -> Text { "{text[..offset]}^{text[offset..]}" }
+
+test pointed_at {
+  "a=b;|a =b;|a = ;"                                 => ("a =^b;", "a = ^;")
+  "a=b|a =b|a = b"                                   => ("a =^b", "a =^ b")
+  "a # own|!"                                        => ("^a # own", none)
+  "aaaaaa\n  bbbbbb cccccccc|aaaaaa bbbbbb cccccccc" => ("aaaaaa\n  bbbbbb ^cccccccc", "aaaaaa bbbbbb ^cccccccc")
 }
 
 test "a formatter that never repeats itself is stopped at the limit" {
