@@ -211,7 +211,8 @@ test "a tokenizer that hides comments is refused" {
 fn as_one_token(text: Str) -> List<Token> { [Token { kind: "all", start: 0, end: text.size }] }
 
 test "a tokenizer that allows no disturbance is refused" {
-  expect check(["a b"], unchanged, as_one_token, Options { comments: [] }) fails :nothing_disturbed
+  samples: List<Text> = List.filled_by(each(1..=3), _ => "a b")
+  expect check(samples, unchanged, as_one_token, Options { comments: [] }) fails :nothing_disturbed
 }
 
 test "a setup error says what to look at" {

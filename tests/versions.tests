@@ -85,3 +85,41 @@ test "random rounds reach every gap of a long sample, in both styles" {
 
   expect words.all(word => mixed.contains("{word}\t") or mixed.contains("{word}\n\n\n"))
 }
+
+test "a sample gets each of the eight spacings, and one that changes nothing is passed over" {
+  no_comments = Options { ..options, comments: [] }
+  expect texts_tried("a \n;", no_comments).keys() == [
+    "a \n;",
+    "a;",
+    " a ; ",
+    "   a \n   ;   ",
+    "\ta\n\t;\t",
+    "\na\n;\n",
+    "\n\n\na\n\n\n \n;\n\n\n",
+    "  a   \n;  ",
+    "a \r\n;",
+  ]
+
+  // This is tight already, and has no line ending to change.
+  expect behave.check(["a;"], text => text, toy.tokenize, no_comments).trials == 1 + 6
+}
+
+test "a placement that's illegal doesn't keep the others from their trials" {
+  var accepted = Set<Text>()
+  _ = behave.check(
+    ["a"],
+    text => {
+      if text.contains("/*") and (text.contains(" /*") or text.contains("\n")) {
+        fail toy.Unclosed { what: "line" }
+      }
+
+      accepted.add(text)
+      text
+    },
+    toy.tokenize,
+    Options { ..options, comments: [:block("/*", "*/")], allowed: [:refusal] },
+  )
+
+  expect accepted.keys().filter(text => text.contains("/*"))
+    == ["/* probe0x */a", "a/* probe1x */", "/* probe0x */a/* probe1x */"]
+}
