@@ -81,6 +81,9 @@ pub fn check<E: Shown>(
   // Every fault that's seen, in any trial of any sample, reaches the report.
   claim if succeeds { trials.shows_all_seen(result.findings) }
 
+  // So a report is only clean if each trial was, which takes a formatter that `behaves`.
+  claim if succeeds and result.is_clean() { trials.were_all_clean() }
+
   // No sample and no gap is passed over.
   claim if succeeds {
     every sample in samples {
@@ -117,6 +120,7 @@ fn check_samples(
   read: fn(Str) -> Document fails Refusal | BadTokens,
 ) -> Report fails SetupError | BadTokens {
   claim if succeeds { trials.shows_all_seen(result.findings) }
+  claim if succeeds and result.is_clean() { trials.were_all_clean() }
 
   claim if succeeds {
     every sample in samples {
@@ -148,6 +152,7 @@ fn check_samples(
   var tally = Tally(), coverage = disturbing.Coverage {}
   for index, original in originals {
     invariant trials.has_all_seen(tally, Tally()) and tally.trials >= index
+    invariant if tally.is_clean() { trials.were_all_clean() }
     invariant every done in originals[..index] { is_covered(done, options.comments) }
 
     disturbing.try_versions(index, original, options, edit tally, edit coverage, format, read)

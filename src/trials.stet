@@ -117,7 +117,12 @@ pub spec fn has_all_seen(tally: Tally, earlier: Tally) -> Bool {
     if ending is some((_, each)) { tally.has(each.sides, each.fault) }
   }
 
-  tally.keeps(earlier) and has_passes and has_endings
+  tally.keeps(earlier) and has_passes and has_endings and (not tally.is_clean() or were_all_clean())
+}
+
+// Each trial so far has ended with nothing found.
+pub spec fn were_all_clean() -> Bool {
+  every Bench.run_trial(tally: tally) returned _ { tally.is_clean() }
 }
 
 // Each fault that has been seen in a pass, or in how a trial ended, has a finding.
