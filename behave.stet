@@ -152,7 +152,6 @@ fn check_samples(
   var tally = Tally(), coverage = disturbing.Coverage {}
   for index, original in originals {
     invariant trials.has_all_seen(tally, Tally()) and tally.trials >= index
-    invariant if tally.is_clean() { trials.were_all_clean() }
     invariant every done in originals[..index] { is_covered(done, options.comments) }
 
     disturbing.try_versions(index, original, options, edit tally, edit coverage, format, read)

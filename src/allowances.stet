@@ -75,7 +75,6 @@ pub fn essentials(code: [Lexeme], allowed: [Allowance]) -> Essentials {
     }
 
     invariant found.positions.reversed() == rules.required_from(code, at, allowed)
-    invariant every each in found.positions { each < code.size }
     invariant found.forms == found.positions.map(each => rules.form_of(code[each], allowed))
 
     is_optional = allowed.any(allowance => allowance is :optional(kind) and kind == lexeme.kind)

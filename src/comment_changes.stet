@@ -61,7 +61,6 @@ fn differences(
   missing = alignment.hunks.flat_map(hunk => before[hunk.input.start..hunk.input.end])
   var extra = alignment.hunks.flat_map(hunk => after[hunk.output.start..hunk.output.end])
 
-  prove if alignment.hunks.size > 0 { missing.size + extra.size > 0 }
   var sightings = List<Sighting>()
   for done, pair in alignment.pairs {
     invariant if alignment.hunks.is_empty() {

@@ -86,8 +86,9 @@ pub proof fn none_is_lost_or_repeated(
   claim copies(marker, output.comments, rules.markers)
     == copies(marker, input.comments, rules.markers)
 
-  copies_appear(marker, input.comments, rules.markers)
+  // Each text's copies are among its appearances, and those have the same markers.
   copies_appear(marker, output.comments, rules.markers)
+  copies_appear(marker, input.comments, rules.markers)
   prove appearances(input.comments, rules.markers).map(each => each.marker)
     == appearances(output.comments, rules.markers).map(each => each.marker)
 }

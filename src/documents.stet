@@ -55,9 +55,7 @@ pub fn Document.new(text: Str, tokens: [Token]) -> Document fails BadTokens {
   check_tokens(text, tokens)
 
   var document = Document { text }, gap_start = 0
-  for at, token in tokens {
-    invariant document.text == text and document.holds(tokens[..at])
-
+  for token in tokens {
     written = text[token.start..token.end]
     spelling = match token.role {
       :space => continue

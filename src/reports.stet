@@ -92,13 +92,7 @@ pub fn Tally.add_all(edit self, pass: Pass, sightings: [Sighting]) {
   claim @is_clean() == ((old self).is_clean() and sightings.is_empty())
   claim @keeps(old self) and @trials == old @trials
 
-  for at, sighting in sightings {
-    invariant every each in sightings[..at] { @has(each.sides, each.fault) }
-    invariant @is_clean() == ((old self).is_clean() and at == 0)
-    invariant @keeps(old self) and @trials == old @trials
-
-    @add(pass, sighting)
-  }
+  for sighting in sightings { @add(pass, sighting) }
 }
 
 fn finding(example: Pass, sighting: Sighting, count: Size) -> Finding {
@@ -117,7 +111,6 @@ pub fn Tally.findings(self) -> List<Finding> {
   claim result.is_empty() == @is_clean()
 
   worst_first = @entries.map((_, entry) => entry.finding).sorted_by(each => Int(each.fault))
-  prove every each in worst_first { @has(each.sides, each.fault) }
   grouped(worst_first)
 }
 
@@ -125,12 +118,7 @@ fn grouped(findings: [Finding]) -> List<Finding> {
   claim every each in findings { result.has(each) }
   claim every each in result { findings.has(each) }
 
-  groups = findings.group_by(each => each.sides).values()
-  prove every group in groups {
-    every each in group { findings.has(each) }
-  }
-
-  groups.flat_map(group => group)
+  findings.group_by(each => each.sides).values().flat_map(group => group)
 }
 
 Report is Shown {

@@ -25,6 +25,7 @@ pub fn compare(input: Document, output: Document, allowed: [Allowance]) -> Compa
   claim if result.sightings.is_empty() and not has_function(allowed) {
     untouchable(input.code, allowed) == untouchable(output.code, allowed)
   } by {
+    // Each text's untouchable tokens are all among its required ones, and those are equal.
     untouchable_is_required(input.code, allowed, 0)
     untouchable_is_required(output.code, allowed, 0)
   }

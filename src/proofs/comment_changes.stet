@@ -102,12 +102,6 @@ proof fn landmarks_decide(
       survivors[i].input < survivors[j].input and survivors[i].output < survivors[j].output
     }
   }
-
-  prove every j in 0..landmarks.size {
-    every i in 0..j {
-      landmarks[i].input < landmarks[j].input and landmarks[i].output < landmarks[j].output
-    }
-  }
 }
 
 proof fn counting_finds_crossings(landmarks: [Pair], was: Int, before: Int, now: Int, after: Int) {
@@ -115,11 +109,6 @@ proof fn counting_finds_crossings(landmarks: [Pair], was: Int, before: Int, now:
   require splits(landmarks.map(pair => pair.output), after, now)
 
   claim (before == after) == has_same_sides(landmarks, was, now)
-
-  first = min(before, after)
-  prove if before != after {
-    (landmarks[first].input < was) != (landmarks[first].output < now)
-  }
 }
 
 proof fn mentions_decide(

@@ -31,8 +31,6 @@ proof fn what_appears(appearance: Appearance, comments: [Comment], markers: Mark
 
   if comments.last() is some(last) {
     what_appears(appearance, comments[..comments.size - 1], markers)
-    prove appearances_in(last, markers).has(appearance)
-      == (last == appearance.comment and is_real(appearance, markers))
   }
 }
 

@@ -14,28 +14,6 @@ pub proof fn untouchable_is_required(code: [Lexeme], allowed: [Allowance], from:
     untouchable_is_required(code, allowed, from + 1)
     only_case_changes(code[from], allowed, allowed.size)
     trailing_is_named(code[from].kind, code, from + 1, allowed)
-    prove code[from..] == [code[from]] + code[from + 1..]
-
-    form = form_of(code[from], allowed)
-    later = required_from(code, from + 1, allowed).map(at => form_of(code[at], allowed))
-    forms = required_from(code, from, allowed).map(at => form_of(code[at], allowed))
-    prove untouchable(code[from..], allowed)
-      == untouchable([code[from]], allowed) + untouchable(code[from + 1..], allowed)
-    if may_omit(code, from, allowed) {
-      prove forms == later
-      prove is_named(code[from].kind, allowed)
-    } else {
-      prove forms == [form] + later
-      if is_named(form.kind, allowed) {
-        prove untouchable([form], allowed) == []
-        prove untouchable([code[from]], allowed) == []
-      } else {
-        prove form == code[from]
-      }
-
-      prove untouchable(forms, allowed)
-        == untouchable([form], allowed) + untouchable(later, allowed)
-    }
   }
 }
 
