@@ -108,9 +108,29 @@ So with a room of 80, `description = ` and a string of 75 columns is excused. St
 Every gap gets its own trials, so the work grows with the square of a sample's size. With the demo's formatter, a thousand one-line samples take 2 seconds, one sample of 1,000 tokens takes 1 second, and one of 4,000 takes 23. Many short samples also give clearer examples.
 
 ## What's proved
-- A trial only starts from a text whose meaningful tokens have the same kinds and spellings as the original's. Reading those from your tokenizer's answer is only tested, and so is that every legal gap gets a trial.
-- With nothing allowed, comparing a pass's input and output finds a token fault exactly when their meaningful tokens differ. With allowances, it finds one exactly when they differ after the allowances are applied. What each allowance excuses is only tested.
-- A series of outputs is judged to have settled properly exactly when the second equals the first. Running the passes is only tested.
-- Given its pieces, a line is judged too long exactly when the rule under "Long lines" says so. If its pieces would each fit, it never passes with more than one and a half times its room. Splitting lines into pieces, measuring those and the room, and choosing the break to report are only tested.
+**What's tried**
+- Every sample gets a trial as it is. So does every legal gap of it, for each style and placement of a lone comment. One is legal exactly when the tokenizer then finds the same tokens and comments, and that one more, and if you allow `:refusal`, the formatter accepts it. Writing the comment and the whitespace around it is only tested.
+- A trial only starts from a text whose meaningful tokens have the same kinds and spellings as the original's.
+- There's no report unless some disturbed version was tried.
 
-Everything else is only tested, including that each planted comment comes out exactly once and in place, and that what's found reaches the report.
+**What a clean report means**
+- Every fault that's seen reaches the report, under its kind and its sides. A report is only clean if every trial was.
+- A trial is only clean if the formatter accepts the text, the tokenizer accepts the output, the output keeps the tokens and the comments, and a second pass gives the same output. Without a `max_width`, a trial in which all that holds never spoils a clean report.
+
+**Keeping tokens**
+- A pass has a token fault exactly when its input and output differ by more than the allowances excuse. src/token_rules.stet says what each excuses, apart from the code that applies them. Both use the `unicode` library's case folding.
+- With nothing allowed, that's any difference. Unless you allow a `:same_after`, the tokens whose kinds you haven't made optional or given any case have to come out exactly as they went in, and in order.
+
+**Keeping comments**
+- A pass that keeps its tokens has a comment fault exactly when its output doesn't have the input's comments and no others, in order, each unchanged and in place, apart from what you've allowed (src/comment_rules.stet).
+- So whatever you allow, each planted comment's number comes out as many times as it went in, and on the same side of every token that isn't optional or allowed to be crossed.
+- Reading a single comment is only tested: finding the numbers in it, trimming its lines, and telling whether it starts a line. So is that each number goes in just once, and what's said about comments in a pass that has a token fault too.
+
+**Long lines**
+- Given its pieces, a line is judged too long exactly when the rule under "Long lines" above says so. If its pieces would each fit, it never passes with more than one and a half times its room. That every line is looked at is only tested, and so are splitting it into pieces, measuring those and the room, and choosing the break to report.
+
+The tokens and comments that are compared are proved to be the ones in the tokenizer's answer. What's said above about the answers of your two functions is proved for functions without effects. If yours use ports or run another program, it rests on their giving the same answer for the same text.
+
+It's checked on every call that the tokens fit their text, and that each comment style was legal somewhere.
+
+Everything else is only tested. That includes the respaced, random and many-comment versions, handing your functions and options on to the trials, which kind of fault a change is called and where it's filed, further faults in the later passes of an output that doesn't settle, and the report's counts, examples and text.

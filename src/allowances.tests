@@ -42,3 +42,9 @@ test "a trailing token is optional, whatever comes after the token that it's bef
   expect is_same("[[a,],]", "[[a]]", [:optional("["), :optional("]"), :optional_before(",", "]")])
   expect is_same("a{";".repeat(each(2..=5))}b", "a;b", [:optional_before(";", ";")])
 }
+
+// NOTES.md asks whether these should be excused.
+test "a token that's optional in only one of the texts counts as added or lost" {
+  expect not is_same("a,] b", "a, b", [:optional("]"), :optional_before(",", "]")])
+  expect not is_same("'a'", "a", [:same_after(unquoted), :optional_at_end("word")])
+}

@@ -33,6 +33,7 @@ pub spec fn appearances_in(comment: Comment, markers: Markers) -> [Appearance] {
   found.map(marker => Appearance { marker, comment })
 }
 
+// `now` says what `was` said, and stands where it stood.
 pub spec fn is_kept(
   input: Document,
   was: Comment,

@@ -107,7 +107,8 @@ spec fn is_faithful(input: Document, output: Document, markers: Markers, options
   keeps_tokens(input.code, output.code, options.allowed) and keeps_comments(input, output, rules)
 }
 
-// A tally has all that an earlier one had, and each fault that has been seen since.
+// A tally has all that an earlier one had, and each fault that has been seen since. So it's only
+// clean if each trial since was.
 pub spec fn has_all_seen(tally: Tally, earlier: Tally) -> Bool {
   has_passes = every Bench.inspect returned sightings {
     every each in sightings { tally.has(each.sides, each.fault) }
@@ -206,7 +207,7 @@ fn Bench.inspect(
     result.is_empty() == is_faithful(input, output, @markers, @options)
   }
 
-  // Nothing that the three judges find is left out.
+  // Nothing that's found in the tokens, the comments or the lines is left out.
   claim if succeeds {
     every token_changes.compare returned tokens {
       every each in tokens.sightings { result.has(each) }
