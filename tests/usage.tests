@@ -76,3 +76,21 @@ test simplest_trigger {
   2, ""   => :many_comments
   1, "\t" => :mixed
 }
+
+// Takes for granted that each line is a whole setting, as it is in any text with the sample's
+// tokens.
+fn trusting(text: Str) -> Text {
+  kinds = toy.tokenize_lines(text).filter(token => token.role == :code).map(token => token.kind)
+  if kinds.join(" ") != "word = word word newline" { panic("this isn't a setting") }
+  text
+}
+
+test "a formatter that may refuse isn't asked about a text with other tokens" {
+  options = Options { comments: [:line("#")], allowed: [:refusal] }
+  expect behave.check(["key = one two\n"], trusting, toy.tokenize_lines, options).findings == []
+}
+
+test "a formatter isn't asked about a line break that changes the tokens" {
+  options = Options { comments: [:line("#")], max_width: 10 }
+  expect behave.check(["key = one two\n"], trusting, toy.tokenize_lines, options).findings == []
+}
