@@ -59,13 +59,17 @@ table Piece     | text: Str {
 }
 
 type Pieces = List<Piece> where it.size <= 10
+type Narrow = Int where 1 <= it <= 12
 
 test "the formatter sees only the sample's tokens, and one that changes nothing is clean" (
   pieces: Pieces,
   seed: Int,
+  may_refuse: Bool,
+  max_width: Narrow?,
 ) {
   sample = pieces.map(piece => piece.text).join("")
-  options = Options { ..both_styles, seed }
+  allowed: List<Allowance> = if may_refuse { [:refusal] } else { [] }
+  options = Options { ..both_styles, seed, allowed, max_width }
   tokens = tokenize_lines(sample) catch _ {
     expect check([sample], unchanged, tokenize_lines, options) fails :bad_sample(0, _)
     return
@@ -77,13 +81,11 @@ test "the formatter sees only the sample's tokens, and one that changes nothing 
     text
   }, tokenize_lines, options)
 
-  expect report.is_clean()
+  expect report.findings.all(finding => max_width is not none and finding.fault == :long_line)
   for text in seen {
     expect spellings(text, tokenize_lines(text)) == spellings(sample, tokens)
   }
 }
-
-type Narrow = Int where 1 <= it <= 12
 
 test "whatever a formatter writes, the report can be printed, and shows any change of tokens" (
   before: Pieces,
