@@ -142,7 +142,7 @@ fn check_samples(
 
   // They're all read first, so that a mistake in the last doesn't waste a long run.
   originals = List.filled_by(samples.size, index => {
-    trials.read_if_accepted(samples[index], format, read) catch Refusal(refusal) {
+    read_if_accepted(samples[index], format, read) catch Refusal(refusal) {
       fail SetupError.bad_sample(index, refusal.reason)
     }
   })
@@ -169,4 +169,15 @@ fn check_samples(
     gaps: originals.sum(original => original.gaps.size),
     planted_gaps: coverage.planted_gaps,
   }
+}
+
+// Reads a sample, and fails if either the tokenizer or the formatter refuses it.
+fn read_if_accepted(
+  sample: Str,
+  format: fn(Str) -> Text fails Refusal,
+  read: fn(Str) -> Document fails Refusal | BadTokens,
+) -> Document {
+  document = read(sample)
+  _ = format(sample)
+  document
 }

@@ -8,7 +8,7 @@ import ./options { Options }
 import ./planting { CommentStyle, placements }
 import ./reports { Tally }
 import ./spacing { Spacing, respace, respace_randomly }
-import ./trials { Bench, has_all_seen, read_if_accepted }
+import ./trials { Bench, has_all_seen, is_accepted }
 
 // In how many gaps a comment turned out to be legal, and in which styles.
 pub data Coverage { planted_gaps: Size = 0, styles: List<CommentStyle> = [] }
@@ -99,7 +99,7 @@ fn disturb(
     result == legal_version(original, change, options, format, read)
   }
 
-  edits.apply_most(original, changes, text => {
-    if options.allowed.has(:refusal) { read_if_accepted(text, format, read) } else { read(text) }
+  edits.apply_most(original, changes, read, text => {
+    not options.allowed.has(:refusal) or is_accepted(text, format)
   })
 }

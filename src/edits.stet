@@ -8,16 +8,20 @@ pub data Edit { gap: Size, filler: Text, comment: Text? = none }
 
 // Makes all of the edits, or returns none if the sample would then mean something else. The edits
 // must be in the order of their gaps, with at most one for each.
+//
+// `accepts` has the last word. It may call the formatter, so it's only asked about a text that has
+// the original's tokens.
 pub fn apply_all(
   original: Document,
   edits: [Edit],
   read: fn(Str) -> Document fails Refusal | BadTokens,
+  accepts: fn(Str) -> Bool = accepts_any,
 ) -> Document? {
   claim if succeeds and result is some(disturbed) { disturbed.code == original.code }
 
   disturbed = read(rewrite(original, edits)) catch Refusal(_) { return none }
   if disturbed.code != original.code or not has_comments(disturbed, original, edits) { return none }
-  disturbed
+  if accepts(disturbed.text) { disturbed } else { none }
 }
 
 // Makes the edits that are legal together, or returns none if none of them is.
@@ -25,15 +29,18 @@ pub fn apply_most(
   original: Document,
   edits: [Edit],
   read: fn(Str) -> Document fails Refusal | BadTokens,
+  accepts: fn(Str) -> Bool = accepts_any,
 ) -> Document? {
   claim if succeeds and result is some(disturbed) { disturbed.code == original.code }
 
-  if edits.size == 1 { return apply_all(original, edits, read) }
+  if edits.size == 1 { return apply_all(original, edits, read, accepts) }
 
   var legal = List<Edit>()
-  add_legal(edit legal, original, edits, read)
-  if legal.is_empty() { none } else { apply_all(original, legal, read) }
+  add_legal(edit legal, original, edits, read, accepts)
+  if legal.is_empty() { none } else { apply_all(original, legal, read, accepts) }
 }
+
+pub fn accepts_any(_text: Str) -> Bool { true }
 
 // Most edits are legal, so they're tried together, and only split in half when that fails.
 fn add_legal(
@@ -41,18 +48,19 @@ fn add_legal(
   original: Document,
   candidates: [Edit],
   read: fn(Str) -> Document fails Refusal | BadTokens,
+  accepts: fn(Str) -> Bool,
 ) fails BadTokens {
   decreases candidates.size
 
   known = legal.size
   legal.extend(candidates)
-  if apply_all(original, legal, read) is not none { return }
+  if apply_all(original, legal, read, accepts) is not none { return }
 
   legal.truncate(known)
   if candidates.size > 1 {
     half = candidates.size / 2
-    add_legal(edit legal, original, candidates[..half], read)
-    add_legal(edit legal, original, candidates[half..], read)
+    add_legal(edit legal, original, candidates[..half], read, accepts)
+    add_legal(edit legal, original, candidates[half..], read, accepts)
   }
 }
 

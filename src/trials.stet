@@ -263,20 +263,14 @@ fn Bench.can_break(
   if @legal_breaks.get(key) is some(is_legal) { return is_legal }
 
   change = long_lines.break_before(output, position)
-  broken = edits.apply_all(output, [change], text => read_if_accepted(text, format, read))
+  broken = edits.apply_all(output, [change], read, text => is_accepted(text, format))
   @legal_breaks[key] = broken is not none
   broken is not none
 }
 
-// Reads a text, and fails if either the tokenizer or the formatter refuses it.
-pub fn read_if_accepted(
-  text: Str,
-  format: fn(Str) -> Text fails Refusal,
-  read: fn(Str) -> Document fails Refusal | BadTokens,
-) -> Document {
-  document = read(text)
-  _ = format(text)
-  document
+pub fn is_accepted(text: Str, format: fn(Str) -> Text fails Refusal) -> Bool {
+  _ = format(text) catch _ { return false }
+  true
 }
 
 // Returns where in the input to look for the output's token at `position`.
