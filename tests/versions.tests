@@ -1,6 +1,7 @@
 // Checks, from outside the package, that no gap and no sample goes without its trials.
 
 import behave { Options, Token }
+import ../src/dialects { Dialect }
 import ../src/toy
 
 const options = Options { comments: [:line("#"), :block("/*", "*/")], random_rounds: 0 }
@@ -122,4 +123,39 @@ test "a placement that's illegal doesn't keep the others from their trials" {
 
   expect accepted.keys().filter(text => text.contains("/*"))
     == ["/* probe0x */a", "a/* probe1x */", "/* probe0x */a/* probe1x */"]
+}
+
+// Returns the findings for a formatter that loses any comment just after an equals sign.
+fn findings_in(sample: Str, dialect: Dialect, style: behave.CommentStyle) -> List<Text> {
+  report = behave.check(
+    [sample],
+    text => {
+      tokens = dialect.tokenize(text).filter(token => token.role != :space)
+      for at, token in tokens {
+        if token.role == :comment and tokens.get(at - 1)?.kind == "=" {
+          return "{text[..token.start]}{text[token.end..]}"
+        }
+      }
+
+      "{text}"
+    },
+    text => dialect.tokenize(text),
+    Options { ..options, comments: [style] },
+  )
+
+  report.findings.map(finding => "{finding.fault.title} {finding.sides}")
+}
+
+const lost_after_equals: List<Text> = ["comment lost between = and word"]
+
+test "a line comment is planted where the rest of the statement has to be indented" {
+  expect findings_in("k = v\n", :hanging, :line("#")) == lost_after_equals
+}
+
+test "a line comment is planted after the filler that continues a line" {
+  expect findings_in("k = ~\n  v\n", :spliced, :line("#")) == lost_after_equals
+}
+
+test "a block comment is planted where it needs a space on both sides" {
+  expect findings_in("k = v\n", :spaced, :block("/*", "*/")) == lost_after_equals
 }
