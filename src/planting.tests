@@ -1,3 +1,4 @@
+import ./dialects { Dialect }
 import ./toy { read_free, read_lines }
 
 const hash = CommentStyle.line("#")
@@ -53,4 +54,53 @@ test "each gap's comment holds its own marker once, which none of the sample's o
   found = comments.map(change => markers.found_in(change.comment else panic("it plants a comment")))
   expect found.all(in_one => in_one.size == 1) and Set.of(found).size == sample.gaps.size
   expect markers.found_in(sample.text).is_empty()
+}
+
+table Piece | text: Str {
+  word      | "a"
+  slash     | "/"
+  space     | " "
+  newline   | "\n"
+  indented  | "\n  "
+  splice    | "~\n"
+  comment   | " /* b */ "
+}
+
+type Pieces = List<Piece> where it.size <= 8
+
+// Returns whether the comment can be typed into the gap, at any point and with any whitespace.
+fn can_take(sample: Document, gap: Size, comment: Text, dialect: Dialect) -> Bool {
+  space = sample.text[sample.gaps[gap].start..sample.gaps[gap].end]
+  paddings: List<Text> = ["", " ", "\n", "\n{" ".repeat(sample.text.size)}"]
+  for cut in 0..=space.size {
+    for before in paddings {
+      for after in paddings {
+        filler = "{space[..cut]}{before}{comment}{after}{space[cut..]}"
+        if lands_in_gap(sample, Edit { gap, filler, comment }, dialect) { return true }
+      }
+    }
+  }
+
+  false
+}
+
+// A line break before the comment could become the token that should have come after it.
+fn lands_in_gap(sample: Document, change: Edit, dialect: Dialect) -> Bool {
+  version = edits.apply_all(sample, [change], text => dialect.read(text)) else return false
+  version.comments.find_where(comment => change.comment == comment.lexeme.text) is some(at)
+    and at + version.comments[at].place == change.gap
+}
+
+test "every gap that can take a comment has a placement that fits it" (
+  pieces: Pieces,
+  dialect: Dialect,
+) {
+  sample = dialect.read(pieces.map(piece => piece.text).join(""))
+  style = each(hash, block)
+  for gap in 0..sample.gaps.size {
+    if can_take(sample, gap, style.around("new"), dialect) {
+      ways = Markers(sample.text).ways_to_plant(sample, gap, [style])
+      expect ways.any(way => lands_in_gap(sample, way.1, dialect))
+    }
+  }
 }
