@@ -43,16 +43,16 @@ fn main() -> u8 {
 It prints:
 
 ```text
-2 findings in 50 trials. Comments were planted in 4 of 4 gaps.
+2 findings in 54 trials. Comments were planted in 4 of 4 gaps.
 
 between word and word
-  token lost, in 14 trials: `,` is gone
+  token lost, in 16 trials: `,` is gone
     samples[0] with one comment planted, pass 1
     in:  `tea # probe1x\n, milk`
     out: `tea\n# probe1x,\nmilk`
 
 between word and comma
-  comment changed, in 14 trials: `# probe1x` became `# probe1x,`
+  comment changed, in 16 trials: `# probe1x` became `# probe1x,`
     samples[0] with one comment planted, pass 1
     in:  `tea # probe1x\n, milk`
     out: `tea\n# probe1x,\nmilk`

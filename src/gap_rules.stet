@@ -32,7 +32,7 @@ pub spec fn was_proposed(original: Document, change: Edit) -> Bool {
 
 // A line comment can't have code after it.
 pub spec fn suits(placement: Placement, style: CommentStyle) -> Bool {
-  style is :block(_, _) or placement is :end_of_line | :own_line
+  style is :block(_, _) or placement is :end_of_line | :own_line | :above_next
 }
 
 // The sample after one edit, if that changes no token, and adds just the edit's own comment.

@@ -8,7 +8,15 @@ import ./gap_rules { suits }
 // How the language writes a comment, as in `:line("#")` or `:block("/*", "*/")`.
 pub type CommentStyle = line(Text) | block(Text, Text)
 
-pub type Placement = end_of_line | own_line | against_left | against_right
+pub type Placement =
+  | end_of_line
+  | own_line
+  // On the line just above the next token, after any blank lines or filler. If that token didn't
+  // start a line, it's indented further, since that's how some languages continue a statement.
+  | above_next
+  | against_left
+  | against_right
+  | between_spaces
 
 // A marker is the word in a planted comment, such as "probe12x". It has only letters and digits, so
 // that it can't close a comment. The "x" ends the number even if the comment swallows a digit.
@@ -49,14 +57,17 @@ pub fn CommentStyle.around(self, words: Str) -> Text {
 
 // A comment that the code continues after has to have an end.
 pub fn placements(style: CommentStyle) -> List<Placement> {
+  claim every placement: Placement { result.has(placement) == suits(placement, style) }
+
   match style {
-    :line(_) => [:end_of_line, :own_line]
-    :block(_, _) => [:end_of_line, :own_line, :against_left, :against_right]
+    :line(_) => [:end_of_line, :own_line, :above_next]
+    :block(_, _) => Placement.all
   }
 }
 
-// Puts a comment in a gap, and numbers it by that gap. The next token keeps its line's indentation,
-// and no line break is added where there's one already, since both matter in some languages.
+// Puts a comment in a gap, and numbers it by that gap. A token that starts a line keeps its
+// indentation, and the first two placements use a line break that's there already, since both
+// matter in some languages.
 pub fn Markers.plant(
   self,
   sample: Document,
@@ -72,11 +83,16 @@ pub fn Markers.plant(
   indentation = sample.indentation(span.end)
   break_before = if sample.starts_line(span.start) { "" } else { "\n" }
   break_after: Text = if sample.ends_line(span.start) { space } else { "\n{indentation}" }
+  next_starts_line = sample.starts_line(span.end)
   filler = match placement {
     :end_of_line => " {comment}{break_after}"
     :own_line => "{break_before}{indentation}{comment}{break_after}"
+    :above_next if next_starts_line => "{space}{comment}\n{indentation}"
+    :above_next => " {comment}\n{indentation} "
     :against_left => "{comment}{space}"
     :against_right => "{space}{comment}"
+    :between_spaces if next_starts_line => "{space}{comment} "
+    :between_spaces => " {comment} "
   }
 
   Edit { gap, filler, comment }
@@ -96,8 +112,23 @@ pub fn Markers.ways_to_plant(
   }
 
   var ways = List<(CommentStyle, Edit)>()
-  for style in styles {
-    for placement in placements(style) {
+  for done, style in styles {
+    invariant every earlier in styles[..done] {
+      every placement: Placement {
+        if suits(placement, earlier) {
+          ways.has((earlier, @plant(sample, gap, earlier, placement)))
+        }
+      }
+    }
+
+    spec known = ways
+    suitable = placements(style)
+    for at, placement in suitable {
+      invariant every way in known { ways.has(way) }
+      invariant every earlier in suitable[..at] {
+        ways.has((style, @plant(sample, gap, style, earlier)))
+      }
+
       ways.push_unique((style, @plant(sample, gap, style, placement)))
     }
   }

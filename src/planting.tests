@@ -10,17 +10,20 @@ fn planted(text: Text, gap: Size, style: CommentStyle, placement: Placement) -> 
 }
 
 test planted {
-  "a b", 1, block, :against_left  => "a/* probe1x */ b"
-  "a b", 1, block, :against_right => "a /* probe1x */b"
-  "a b", 0, hash, :own_line       => "# probe0x\na b"
-  "a b", 2, hash, :end_of_line    => "a b # probe2x"
-  "a\n  b", 1, hash, :end_of_line => "a # probe1x\n  b"
-  "a\n  b", 2, hash, :own_line    => "a\n  # probe2x\n  b"
-  "", 0, hash, :own_line          => "# probe0x"
-  "# probe0x", 0, hash, :own_line => "# probez0x\n# probe0x"
+  "a b", 1, block, :against_left   => "a/* probe1x */ b"
+  "a b", 1, block, :against_right  => "a /* probe1x */b"
+  "a b", 1, block, :between_spaces => "a /* probe1x */ b"
+  "\ta", 0, block, :between_spaces => "\t/* probe0x */ a"
+  "a\n\n  b", 2, hash, :above_next => "a\n\n  # probe2x\n  b"
+  "a b", 0, hash, :own_line        => "# probe0x\na b"
+  "a b", 2, hash, :end_of_line     => "a b # probe2x"
+  "a\n  b", 1, hash, :end_of_line  => "a # probe1x\n  b"
+  "a\n  b", 2, hash, :own_line     => "a\n  # probe2x\n  b"
+  "", 0, hash, :own_line           => "# probe0x"
+  "# probe0x", 0, hash, :own_line  => "# probez0x\n# probe0x"
 
   // This would end the statement early.
-  "a b", 1, hash, :end_of_line    => none
+  "a b", 1, hash, :end_of_line     => none
 }
 
 test "every gap gets a comment with its own number" {

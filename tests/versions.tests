@@ -37,8 +37,9 @@ test "every gap of a long sample gets a trial for each style and placement" {
     expect finding.fault == :comment_lost and finding.example.disturbance == :one_comment
     expect finding.sides == behave.Sides { left: words.get(gap - 1), right: words.get(gap) }
 
-    // The gaps at the edges are empty, so against the left is the same as against the right.
-    expect finding.count == if 0 < gap < words.size { 6 } else { 5 }
+    // The gaps at the edges are empty, so against the left is the same as against the right. In
+    // the first, a comment on its own line is also just above the next token.
+    expect finding.count == if gap == 0 { 6 } else if gap == words.size { 8 } else { 9 }
   }
 }
 
@@ -71,8 +72,8 @@ test "respacing, and planting everywhere, reach every gap of a long sample at on
     expect seen.has("{edge}{words.join(between)}{edge}")
   }
 
-  expect seen.count(text => text.count("# probe") == words.size + 1) == 2
-  expect seen.count(text => text.count("/* probe") == words.size + 1) == 4
+  expect seen.count(text => text.count("# probe") == words.size + 1) == 3
+  expect seen.count(text => text.count("/* probe") == words.size + 1) == 6
 }
 
 test "random rounds reach every gap of a long sample, in both styles" {
@@ -122,7 +123,7 @@ test "a placement that's illegal doesn't keep the others from their trials" {
   )
 
   expect accepted.keys().filter(text => text.contains("/*"))
-    == ["/* probe0x */a", "a/* probe1x */", "/* probe0x */a/* probe1x */"]
+    == ["/* probe0x */a", "/* probe0x */ a", "a/* probe1x */", "/* probe0x */a/* probe1x */"]
 }
 
 // Returns the findings for a formatter that loses any comment just after an equals sign.
