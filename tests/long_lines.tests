@@ -51,3 +51,25 @@ test "a long line counts in every trial that shows it, and keeps the report from
   expect report.findings.map(finding => finding.count) == [report.trials]
   expect not report.is_clean()
 }
+
+data Unwelcome {}
+
+// Returns the faults of a formatter that aims for 20 columns and always writes `line`. It refuses
+// any indentation that isn't a whole number of steps.
+fn faults_if_indented_by(step: Str, line: Text) -> List<behave.Fault> {
+  options = Options { comments: [], max_width: 20, allowed: [:refusal], random_rounds: 0 }
+  report = behave.check([line], text => {
+    indentations = text.lines().map(each => each[..each.size - each.trim_start().size])
+    if not indentations.all(each => [0, 1, 2, 3].any(steps => each == step.repeat(steps))) {
+      fail Unwelcome {}
+    }
+
+    line
+  }, toy.tokenize, options)
+
+  report.findings.map(finding => finding.fault)
+}
+
+test "a long line is reported in a language that's only indented by tabs" {
+  expect faults_if_indented_by("\t", "aaaaaa bbbbbb cccccc dddddd") == [:long_line]
+}
