@@ -73,3 +73,9 @@ fn faults_if_indented_by(step: Str, line: Text) -> List<behave.Fault> {
 test "a long line is reported in a language that's only indented by tabs" {
   expect faults_if_indented_by("\t", "aaaaaa bbbbbb cccccc dddddd") == [:long_line]
 }
+
+test "a long line is reported at any depth, whichever usual step a language is indented by" {
+  step = each("", " ", "  ", "    ", "\t")
+  line = "{step.repeat(each(0..=2))}aaaaaa bbbbbb cccccc dddddd"
+  expect faults_if_indented_by(step, line) == [:long_line]
+}
