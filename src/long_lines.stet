@@ -166,9 +166,12 @@ fn Page.column_after(self, start: Size, text: Str) -> Size {
   column
 }
 
-// Breaks the line before a token. The new line is indented further, since that's how some
-// languages continue a statement.
-pub fn break_before(output: Document, position: Size) -> Edit {
+// Returns the ways to break the line before a token. Some languages continue a statement by
+// indenting it further, and some only allow a certain step, or none.
+pub fn breaks_before(output: Document, position: Size) -> List<Edit> {
+  gap = output.gap_before(position)
   indentation = output.indentation(output.offset_of(position))
-  Edit { gap: output.gap_before(position), filler: "\n{indentation} " }
+  indentation_steps.map(step => Edit { gap, filler: "\n{indentation}{step}" })
 }
+
+const indentation_steps: List<Text> = [" ", "  ", "    ", "\t", ""]

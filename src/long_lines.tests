@@ -54,7 +54,8 @@ test missed_breaks {
 test "a line with no legal break isn't a fault" {
   output = read_lines("aa /* x */ bb cc dd ee\n")
   expect find(output, page, position => {
-    edits.apply_all(output, [break_before(output, position)], read_lines) is not none
+    breaks_before(output, position)
+      .any(way => edits.apply_all(output, [way], read_lines) is not none)
   }).is_empty()
 }
 
@@ -65,7 +66,8 @@ test "the break that's reported is a legal one" {
 
 test "a break goes after any comments, and is indented further" {
   output = read_free("\ta /* x */ b")
-  expect edits.apply_all(output, [break_before(output, 1)], read_free)?.text == "\ta /* x */\n\t b"
+  expect edits.apply_all(output, breaks_before(output, 1)[..1], read_free)?.text
+    == "\ta /* x */\n\t b"
 }
 
 test "indentation that's a token takes from the room, and an empty token isn't a piece" {

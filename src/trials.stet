@@ -260,12 +260,14 @@ fn Bench.can_break(
   read: fn(Str) -> Document fails Refusal | BadTokens,
 ) -> Bool {
   key = (position, output.code[position - 1], output.code[position])
-  if @legal_breaks.get(key) is some(is_legal) { return is_legal }
+  if @legal_breaks.get(key) is some(remembered) { return remembered }
 
-  change = long_lines.break_before(output, position)
-  broken = edits.apply_all(output, [change], read, text => is_accepted(text, format))
-  @legal_breaks[key] = broken is not none
-  broken is not none
+  is_legal = long_lines.breaks_before(output, position).any(change => {
+    edits.apply_all(output, [change], read, text => is_accepted(text, format)) is not none
+  })
+
+  @legal_breaks[key] = is_legal
+  is_legal
 }
 
 pub fn is_accepted(text: Str, format: fn(Str) -> Text fails Refusal) -> Bool {
