@@ -79,3 +79,18 @@ test "a long line is reported at any depth, whichever usual step a language is i
   line = "{step.repeat(each(0..=2))}aaaaaa bbbbbb cccccc dddddd"
   expect faults_if_indented_by(step, line) == [:long_line]
 }
+
+// Puts each word on its own line, but leaves a text alone if a comment follows the first word. It
+// refuses a line break just after a comment.
+fn timid(text: Str) -> Text {
+  if text.contains("*/\n") { fail Unwelcome {} }
+  tokens = toy.tokenize(text)
+  if tokens[0].role == :code and tokens.size > 2 { return text }
+  tokens.map(token => text[token.start..token.end]).join("\n").replace("*/\n", "*/ ")
+}
+
+test "a comment that blocks a break in one trial doesn't hide a long line in another" {
+  options = Options { comments: [:block("/*", "*/")], max_width: 10, allowed: [:refusal] }
+  report = behave.check(["aaaaaa bbbbbb"], timid, toy.tokenize, options)
+  expect report.findings.map(finding => finding.example.input) == ["aaaaaa bbbbbb/* probe2x */"]
+}
