@@ -99,3 +99,49 @@ test "a remembered answer about a break is the one that the formatter would give
     expect bench.can_break(read_free(line), 2, picky, read_free) == (line == "a a a")
   }
 }
+
+// Things besides its two tokens that can make a formatter refuse a line break.
+type Objection = after_comment | any_comment | indented | no_brackets | whole_output
+
+fn Objection.applies(self, text: Str) -> Bool {
+  match self {
+    :after_comment => text.contains("*/\n")
+    :any_comment => text.has('\n') and text.contains("/*")
+    :indented => text.has('\n') and text.starts_with(" ")
+    :no_brackets => text.has('\n') and not text.has('(')
+    :whole_output => text.has('!')
+  }
+}
+
+type Slot = Int where 0 <= it <= 4
+
+// A line that's too long.
+data Overlong { is_indented: Bool, has_brackets: Bool, is_garbled: Bool, comment_at: Slot? }
+
+fn Overlong.line(self) -> Text {
+  var words: List<Text> = ["aaaaaaa", "aaaaaaa", "aaaaaaa", if @is_garbled { "!" } else { ";" }]
+  if @comment_at is some(at) { words.insert(at, "/* c */") }
+  if @has_brackets { words.push("()") }
+  if @is_indented { words.insert(0, "") }
+  words.join(" ")
+}
+
+// Runs a trial for each output on one bench, and returns what the last one finds.
+fn last_findings(outputs: [Overlong], objection: Objection) -> List<Finding> {
+  var bench = Bench(0, read_free("s"), Options { comments: [], max_width: 20 }), tally = Tally()
+  for output in outputs {
+    tally = Tally()
+    bench.run_trial(read_free("s"), :undisturbed, edit tally, text => {
+      if text == "s" { return output.line() }
+      if objection.applies(text) { fail Refusal { reason: "no" } }
+      "{text}"
+    }, read_free)
+  }
+
+  tally.findings()
+}
+
+test "what a trial finds doesn't depend on the one before it" (earlier: Overlong, later: Overlong) {
+  objection = each(Objection.all)
+  expect last_findings([earlier, later], objection) == last_findings([later], objection)
+}
