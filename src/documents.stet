@@ -35,6 +35,9 @@ pub type Document {
 
   // The space before each meaningful token or comment, and after the last. A gap may be empty.
   pub readonly gaps: List<Span> = [],
+
+  // Searching back for these from each token of a very long line would be slow.
+  line_starts: List<Size>,
 }
 
 pub table Flaw | wording: Str {
@@ -54,7 +57,7 @@ pub fn Document.new(text: Str, tokens: [Token]) -> Document fails BadTokens {
 
   check_tokens(text, tokens)
 
-  var document = Document { text }, gap_start = 0
+  var document = Document { text, line_starts: line_starts(text) }, gap_start = 0
   for token in tokens {
     written = text[token.start..token.end]
     spelling = match token.role {
@@ -185,5 +188,15 @@ pub fn Document.indentation(self, offset: Size) -> Str {
 const blanks = ascii_set(" \t")
 
 fn Document.line_start(self, offset: Size) -> Size {
-  if @text[..offset].find_last('\n') is some(newline) { newline + 1 } else { 0 }
+  @line_starts[@line_starts.partition_point(start => start <= offset) - 1]
+}
+
+fn line_starts(text: Str) -> List<Size> {
+  var starts = List<Size>(), start = 0
+  for line in text.split('\n') {
+    starts.push(start)
+    start += line.size + 1
+  }
+
+  starts
 }

@@ -3,10 +3,10 @@
 import ./alignments { Pair }
 import ./comment_changes { CommentRules }
 import ./comment_rules { keeps_comments }
-import ./documents { BadTokens, Document, Lexeme, Refusal, Sides }
+import ./documents { BadTokens, Document, Refusal, Sides }
 import ./edits
 import ./faults { Fault, Sighting, quoted }
-import ./long_lines { Page }
+import ./long_lines { BreakSite, Page }
 import ./options { Options, PassLimit }
 import ./planting { Markers }
 import ./reports { Disturbance, Finding, Pass, Tally, shows }
@@ -21,9 +21,9 @@ pub type Bench {
   pub readonly options: Options,
   sample: Size,
 
-  // Whether a line may be broken between two tokens at a position. Finding out takes a call of the
-  // formatter, and a sample's outputs differ little in their tokens, so they share the answers.
-  legal_breaks: Map<(Size, Lexeme, Lexeme), Bool> = Map(),
+  // Asking the formatter about every break of every output would make the work grow with the cube
+  // of a sample's size, so outputs that are alike at a break share the answer.
+  legal_breaks: Map<BreakSite, Bool> = Map(),
 }
 
 pub fn Bench.new(sample: Size, take original: Document, options: Options) -> Bench {
@@ -65,7 +65,8 @@ pub fn Bench.run_trial(
       tally.is_clean() == is_faithful(versions[0], versions[1], @markers, @options)
     }
 
-    sightings = @inspect(versions[number - 1], versions[number], format, read)
+    is_refused = number == versions.size - 1 and history.ending is :refused(_)
+    sightings = @inspect(versions[number - 1], versions[number], is_refused, format, read)
     pass = @pass(disturbance, number, versions[number - 1].text, versions[number].text)
     tally.add_all(pass, sightings)
   }
@@ -195,10 +196,12 @@ fn format_repeatedly(
   }
 }
 
+// `is_refused` says whether the formatter went on to refuse this output.
 fn Bench.inspect(
   edit self,
   input: Document,
   output: Document,
+  is_refused: Bool,
   format: fn(Str) -> Text fails Refusal,
   read: fn(Str) -> Document fails Refusal | BadTokens,
 ) -> List<Sighting> {
@@ -241,7 +244,10 @@ fn Bench.inspect(
   var sightings = tokens.sightings + comment_changes.compare(input, output, tokens.survivors, rules)
   if @options.max_width is some(max_width) {
     page = Page { max_width, tab_width: @options.tab_width }
-    lines = long_lines.find(output, page, position => @can_break(output, position, format, read))
+    lines = long_lines.find(output, page, position => {
+      @can_break(output, is_refused, position, format, read)
+    })
+
     for line in lines {
       input_offset = source_offset(input, tokens.survivors, line.missed_break)
       sightings.push(line.sighting(output, page, input_offset))
@@ -255,18 +261,19 @@ fn Bench.inspect(
 fn Bench.can_break(
   edit self,
   output: Document,
+  is_refused: Bool,
   position: Size,
   format: fn(Str) -> Text fails Refusal,
   read: fn(Str) -> Document fails Refusal | BadTokens,
 ) -> Bool {
-  key = (position, output.code[position - 1], output.code[position])
-  if @legal_breaks.get(key) is some(remembered) { return remembered }
+  site = BreakSite(@original, output, is_refused, position)
+  if @legal_breaks.get(site) is some(remembered) { return remembered }
 
   is_legal = long_lines.breaks_before(output, position).any(change => {
     edits.apply_all(output, [change], read, text => is_accepted(text, format)) is not none
   })
 
-  @legal_breaks[key] = is_legal
+  @legal_breaks[site] = is_legal
   is_legal
 }
 

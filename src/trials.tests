@@ -95,8 +95,8 @@ fn picky(text: Str) -> Text fails Refusal {
 test "a remembered answer about a break is the one that the formatter would give" {
   var bench = Bench(0, read_free("a a a"), Options { comments: [] })
   for line in ["a a a", "a x a", "a a y", "a a a", "a x a"] {
-    expect not bench.can_break(read_free(line), 1, picky, read_free)
-    expect bench.can_break(read_free(line), 2, picky, read_free) == (line == "a a a")
+    expect not bench.can_break(read_free(line), false, 1, picky, read_free)
+    expect bench.can_break(read_free(line), false, 2, picky, read_free) == (line == "a a a")
   }
 }
 
@@ -128,11 +128,12 @@ fn Overlong.line(self) -> Text {
 
 // Runs a trial for each output on one bench, and returns what the last one finds.
 fn last_findings(outputs: [Overlong], objection: Objection) -> List<Finding> {
-  var bench = Bench(0, read_free("s"), Options { comments: [], max_width: 20 }), tally = Tally()
+  sample = read_free("a b c d")
+  var bench = Bench(0, sample, Options { comments: [], max_width: 20 }), tally = Tally()
   for output in outputs {
     tally = Tally()
-    bench.run_trial(read_free("s"), :undisturbed, edit tally, text => {
-      if text == "s" { return output.line() }
+    bench.run_trial(sample, :undisturbed, edit tally, text => {
+      if text == sample.text { return output.line() }
       if objection.applies(text) { fail Refusal { reason: "no" } }
       "{text}"
     }, read_free)
