@@ -94,3 +94,13 @@ test "a formatter isn't asked about a line break that changes the tokens" {
   options = Options { comments: [:line("#")], max_width: 10 }
   expect behave.check(["key = one two\n"], trusting, toy.tokenize_lines, options).findings == []
 }
+
+test "adding a final line break doesn't make the semicolon before it count as lost" {
+  allowed: List<behave.Allowance> = [:optional_before(";", "newline"), :optional_at_end("newline")]
+  report = behave.check(["a = 1;"], text => "{text.trim_end()}\n", toy.tokenize_lines, Options {
+    comments: [:line("#")],
+    allowed,
+  })
+
+  expect report.findings.map(finding => finding.detail) == []
+}
