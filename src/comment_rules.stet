@@ -8,7 +8,7 @@ import ./allowances { Allowance }
 import ./comment_changes { CommentRules, without_layout }
 import ./documents { Comment, Document, Lexeme }
 import ./planting { Markers }
-import ./token_rules { form_of, required }
+import ./token_rules { form_of, lined_up }
 
 // The output has the input's comments and no others, in order, each unchanged and in its place.
 pub spec fn keeps_comments(input: Document, output: Document, rules: CommentRules) -> Bool {
@@ -59,10 +59,8 @@ pub spec fn is_in_place(
   now: Int,
   allowed: [Allowance],
 ) -> Bool {
-  before = required(input, allowed)
-  after = required(output, allowed)
-  before.size == after.size and every at, position in before {
-    is_crossable(input[position].kind, allowed) or (position < was) == (after[at] < now)
+  lined_up(input, 0, output, 0, allowed) is some(pairs) and every pair in pairs {
+    is_crossable(input[pair.0].kind, allowed) or (pair.0 < was) == (pair.1 < now)
   }
 }
 

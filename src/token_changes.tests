@@ -57,3 +57,41 @@ test "agrees with comparing tidied strings" (before: List<Piece>, changes: List<
   expect compare(read_free(input), read_free(output), allowed).sightings.is_empty()
     == (input.lower_ascii().replace(", ]", "]") == output.lower_ascii().replace(", ]", "]"))
 }
+
+table Mark  | text: Str {
+  word      | "a"
+  comma     | ","
+  close     | "]"
+  semicolon | ";"
+  period    | "."
+}
+
+// This goes by README.md's table of allowances, and not by token_rules.
+test "adding or removing one token where that's allowed is never a fault" (marks: List<Mark>) {
+  allowed: List<Allowance> = [
+    :optional("]"),
+    :optional_before(",", "]"),
+    :optional_before(";", "."),
+    :optional_at_end("."),
+  ]
+
+  // A trailing token isn't optional next to another of its kind, so those are kept apart.
+  var text = ""
+  for mark in marks {
+    since_word = text.cut_last('a').1 else text
+    if mark != :close and since_word.contains(mark.text) { text.add("a ") }
+    text.add("{mark.text} ")
+  }
+
+  longer = read_free(text)
+  for at, span in longer.code_spans {
+    if (longer.code[at].kind, longer.code.get(at + 1)?.kind else "end") is ("]", _)
+        | (",", "]")
+        | (";", ".")
+        | (".", "end") {
+      shorter = read_free(text[..span.start] + text[span.end..])
+      expect compare(longer, shorter, allowed).sightings.map(summarize) == []
+      expect compare(shorter, longer, allowed).sightings.map(summarize) == []
+    }
+  }
+}

@@ -10,20 +10,72 @@ import ./documents { Lexeme }
 
 // Two texts have the same tokens, apart from the changes that are allowed.
 pub spec fn keeps_tokens(input: [Lexeme], output: [Lexeme], allowed: [Allowance]) -> Bool {
-  required_forms(input, allowed) == required_forms(output, allowed)
+  lined_up(input, 0, output, 0, allowed) is not none
 }
 
-// These pair the first required token of each text, then the second, and so on.
+// These pair the tokens that are required in both texts.
 pub spec fn pairs_required(
   pairs: [Pair],
   input: [Lexeme],
   output: [Lexeme],
   allowed: [Allowance],
 ) -> Bool {
-  before = required(input, allowed)
-  after = required(output, allowed)
-  pairs.size == before.size == after.size
-    and every at, pair in pairs { pair.input == before[at] and pair.output == after[at] }
+  lined_up(input, 0, output, 0, allowed) is some(expected)
+    and pairs.size == expected.size
+    and every at, pair in pairs { pair.input == expected[at].0 and pair.output == expected[at].1 }
+}
+
+// `input[was..]` and `output[now..]` line up if leaving out some of their optional tokens makes
+// them the same. This gives the positions of the tokens that are then required in both.
+pub spec fn lined_up(
+  input: [Lexeme],
+  was: Int,
+  output: [Lexeme],
+  now: Int,
+  allowed: [Allowance],
+) -> [(Int, Int)]? {
+  decreases max(input.size - was, 0) + max(output.size - now, 0)
+
+  claim if result is some(pairs) {
+    every pair in pairs { 0 <= was <= pair.0 < input.size and now <= pair.1 < output.size }
+  }
+
+  claim if result is some(pairs) {
+    every j in 0..pairs.size {
+      every i in 0..j { pairs[i].0 < pairs[j].0 and pairs[i].1 < pairs[j].1 }
+    }
+  }
+
+  if was == input.size and now == output.size { return [] }
+  if may_omit(input, was, allowed) and lined_up(input, was + 1, output, now, allowed) is some(rest) {
+    return rest
+  }
+
+  if may_omit(output, now, allowed) and lined_up(input, was, output, now + 1, allowed) is some(rest) {
+    return rest
+  }
+
+  if not stays(input, was, output, now, allowed) { return none }
+  later = try lined_up(input, was + 1, output, now + 1, allowed)
+  is_optional = may_omit(input, was, allowed) or may_omit(output, now, allowed)
+  if is_optional { later } else { [(was, now)] + later }
+}
+
+// These two can be the same token.
+pub spec fn stays(input: [Lexeme], was: Int, output: [Lexeme], now: Int, allowed: [Allowance]) -> Bool {
+  input.get(was) is some(before)
+    and output.get(now) is some(after)
+    and form_of(before, allowed) == form_of(after, allowed)
+    and not (is_doubled(input, was, allowed) and may_omit(output, now, allowed))
+    and not (is_doubled(output, now, allowed) and may_omit(input, was, allowed))
+}
+
+// This is the first of two trailing tokens of a kind, as in `[a,,]`. If it could pass for the only
+// one, a formatter could add a second trailing comma unseen.
+pub spec fn is_doubled(code: [Lexeme], at: Int, allowed: [Allowance]) -> Bool {
+  code.get(at) is some(token) and not may_omit(code, at, allowed) and any twin in at + 1..code.size {
+    code[twin].kind == token.kind and every each in at + 1..=twin { may_omit(code, each, allowed) }
+  }
 }
 
 pub spec fn required_forms(code: [Lexeme], allowed: [Allowance]) -> [Lexeme] {
