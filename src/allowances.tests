@@ -1,8 +1,8 @@
+import ./token_changes
 import ./toy { read_free }
 
 fn is_same(before: Text, after: Text, allowed: List<Allowance>) -> Bool {
-  essentials(read_free(before).code, allowed).forms
-    == essentials(read_free(after).code, allowed).forms
+  token_changes.compare(read_free(before), read_free(after), allowed).sightings.is_empty()
 }
 
 fn unquoted(lexeme: Lexeme) -> Lexeme {
@@ -43,8 +43,18 @@ test "a trailing token is optional, whatever comes after the token that it's bef
   expect is_same("a{";".repeat(each(2..=5))}b", "a;b", [:optional_before(";", ";")])
 }
 
-// NOTES.md asks whether these should be excused.
-test "a token that's optional in only one of the texts counts as added or lost" {
-  expect not is_same("a,] b", "a, b", [:optional("]"), :optional_before(",", "]")])
-  expect not is_same("'a'", "a", [:same_after(unquoted), :optional_at_end("word")])
+test "a token that stays may be optional in only one of the texts" {
+  expect is_same("a,] b", "a, b", [:optional("]"), :optional_before(",", "]")])
+  expect is_same("'a'", "a", [:same_after(unquoted), :optional_at_end("word")])
+}
+
+test "a second trailing comma may not be added or removed" {
+  allowed: List<Allowance> = [:optional(";"), :optional_before(",", "]")]
+  one = each("[a,]", "[a,;]", "[a;,]")
+  two = each("[a,,]", "[a,;,]")
+  expect not is_same(one, two, allowed) and not is_same(two, one, allowed)
+}
+
+test "a trailing token isn't optional just because what it has to come before is" {
+  expect not is_same("a, b", each("a b", "a] b"), [:optional("]"), :optional_before(",", "]")])
 }

@@ -4,8 +4,9 @@ import ./alignments { Pair, align }
 import ./allowances { Allowance, essentials }
 import ./documents { Document, Lexeme, Span }
 import ./faults { Fault, Sighting, quoted }
+import ./matching
 import ./token_rules {
-  has_function, keeps_tokens, pairs_required, untouchable, untouchable_is_required,
+  has_function, keeps_tokens, pairs_required, untouchable, untouchable_stays, same_forms_line_up,
 }
 
 // `survivors` has the tokens that are in both texts, apart from optional ones.
@@ -25,13 +26,19 @@ pub fn compare(input: Document, output: Document, allowed: [Allowance]) -> Compa
   claim if result.sightings.is_empty() and not has_function(allowed) {
     untouchable(input.code, allowed) == untouchable(output.code, allowed)
   } by {
-    // Each text's untouchable tokens are all among its required ones, and those are equal.
-    untouchable_is_required(input.code, allowed, 0)
-    untouchable_is_required(output.code, allowed, 0)
+    untouchable_stays(input.code, 0, output.code, 0, allowed)
   }
 
   before = essentials(input.code, allowed)
   after = essentials(output.code, allowed)
+  proof same_forms_line_up(input.code, 0, output.code, 0, allowed)
+
+  // Most passes have the same required tokens, and need no search.
+  if before.forms != after.forms
+      and matching.find_survivors(input.code, output.code, allowed) is some(found) {
+    return Comparison { survivors: found, sightings: [] }
+  }
+
   alignment = align(before.forms, after.forms)
   survivors = alignment.pairs.map(pair => {
     Pair { input: before.positions[pair.input], output: after.positions[pair.output] }

@@ -22,7 +22,9 @@ pub spec fn pairs_required(
 ) -> Bool {
   lined_up(input, 0, output, 0, allowed) is some(expected)
     and pairs.size == expected.size
-    and every at, pair in pairs { pair.input == expected[at].0 and pair.output == expected[at].1 }
+    and every at, pair in pairs {
+      pair.input == expected[at].0 and pair.output == expected[at].1
+    }
 }
 
 // `input[was..]` and `output[now..]` line up if leaving out some of their optional tokens makes
@@ -37,7 +39,9 @@ pub spec fn lined_up(
   decreases max(input.size - was, 0) + max(output.size - now, 0)
 
   claim if result is some(pairs) {
-    every pair in pairs { 0 <= was <= pair.0 < input.size and now <= pair.1 < output.size }
+    every pair in pairs {
+      0 <= was <= pair.0 < input.size and now <= pair.1 < output.size
+    }
   }
 
   claim if result is some(pairs) {
@@ -47,11 +51,13 @@ pub spec fn lined_up(
   }
 
   if was == input.size and now == output.size { return [] }
-  if may_omit(input, was, allowed) and lined_up(input, was + 1, output, now, allowed) is some(rest) {
+  if may_omit(input, was, allowed)
+      and lined_up(input, was + 1, output, now, allowed) is some(rest) {
     return rest
   }
 
-  if may_omit(output, now, allowed) and lined_up(input, was, output, now + 1, allowed) is some(rest) {
+  if may_omit(output, now, allowed)
+      and lined_up(input, was, output, now + 1, allowed) is some(rest) {
     return rest
   }
 
@@ -62,7 +68,13 @@ pub spec fn lined_up(
 }
 
 // These two can be the same token.
-pub spec fn stays(input: [Lexeme], was: Int, output: [Lexeme], now: Int, allowed: [Allowance]) -> Bool {
+pub spec fn stays(
+  input: [Lexeme],
+  was: Int,
+  output: [Lexeme],
+  now: Int,
+  allowed: [Allowance],
+) -> Bool {
   input.get(was) is some(before)
     and output.get(now) is some(after)
     and form_of(before, allowed) == form_of(after, allowed)
@@ -73,9 +85,12 @@ pub spec fn stays(input: [Lexeme], was: Int, output: [Lexeme], now: Int, allowed
 // This is the first of two trailing tokens of a kind, as in `[a,,]`. If it could pass for the only
 // one, a formatter could add a second trailing comma unseen.
 pub spec fn is_doubled(code: [Lexeme], at: Int, allowed: [Allowance]) -> Bool {
-  code.get(at) is some(token) and not may_omit(code, at, allowed) and any twin in at + 1..code.size {
-    code[twin].kind == token.kind and every each in at + 1..=twin { may_omit(code, each, allowed) }
-  }
+  code.get(at) is some(token)
+    and not may_omit(code, at, allowed)
+    and any twin in at + 1..code.size {
+      code[twin].kind == token.kind
+        and every each in at + 1..=twin { may_omit(code, each, allowed) }
+    }
 }
 
 pub spec fn required_forms(code: [Lexeme], allowed: [Allowance]) -> [Lexeme] {
@@ -91,6 +106,7 @@ pub spec fn required_from(code: [Lexeme], from: Int, allowed: [Allowance]) -> [I
   decreases code.size - from
 
   claim every at in result { from <= at < code.size }
+  claim every at in from..code.size { result.has(at) == not may_omit(code, at, allowed) }
   claim every j in 0..result.size {
     every i in 0..j { result[i] < result[j] }
   }
