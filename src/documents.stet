@@ -54,6 +54,9 @@ pub data Refusal { reason: Text }
 
 pub fn Document.new(text: Str, tokens: [Token]) -> Document fails BadTokens {
   claim if succeeds { result.text == text and result.holds(tokens) }
+  claim if succeeds {
+    result.has_gaps_around(tokens.filter(token => token.role != :space))
+  }
 
   check_tokens(text, tokens)
 
@@ -107,6 +110,11 @@ spec fn Document.holds_one(self, token: Token, code_before: Int, comments_before
       and comment.span.start == token.start
       and comment.place == code_before
   }
+}
+
+// A gap leads up to each of these tokens, and one more to the end of the text.
+spec fn Document.has_gaps_around(self, tokens: [Token]) -> Bool {
+  @gaps.map(gap => Int(gap.end)) == tokens.map(token => token.start) + [@text.size]
 }
 
 spec fn count_with(role: Role, tokens: [Token]) -> Int { tokens.count(token => token.role == role) }
