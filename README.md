@@ -89,7 +89,7 @@ In a test, write `expect report.findings == []`. Each finding has its `fault`, i
 Nothing allows a comment to be lost or repeated. If your formatter sorts keys, give it samples that are already sorted.
 
 ### Comments
-A comment is in place if it's between the same two meaningful tokens. To hold it to its line too, set `pins_comments_to_lines`. Your tokenizer decides which gaps are legal, and a formatter that refuses one is at fault unless you allow `:refusal`.
+A comment is in place if it's between the same two meaningful tokens. It may move past an optional token, such as a trailing comma, even if that token stays. To hold it to its line too, set `pins_comments_to_lines`. Your tokenizer decides which gaps are legal, and a formatter that refuses one is at fault unless you allow `:refusal`.
 
 ### Long lines
 A line made too long by one unbreakable token is never a fault. Whether one token is to blame is decided by a rule of thumb, so it may excuse a line that you'd have broken, or report one that you'd have left.
@@ -105,20 +105,20 @@ So with a room of 80, `description = ` and a string of 75 columns is excused. St
 `check` fails with a `SetupError` if it can't judge the formatter: there are no samples, one is refused as it is, the tokens don't fit the text, a comment style is legal nowhere, or nothing could be disturbed.
 
 ### Speed
-Every gap gets its own trials, so the work grows with the square of a sample's size. With the demo's formatter, a thousand one-line samples take 2 seconds, one sample of 1,000 tokens takes 1 second, and one of 4,000 takes 23. Many short samples also give clearer examples.
+Every gap gets its own trials, so the work grows with the square of a sample's size. With the demo's formatter, a thousand one-line samples take about a second, as does one sample of 1,000 tokens, and one of 4,000 takes 12. Many short samples also give clearer examples.
 
 ## What's proved
 **What's tried**
-- Every sample gets a trial as it is. So does every legal gap of it, for each style and placement of a lone comment. One is legal exactly when the tokenizer then finds the same tokens and comments, and that one more, and if you allow `:refusal`, the formatter accepts it. Writing the comment and the whitespace around it is only tested.
-- A trial only starts from a text whose meaningful tokens have the same kinds and spellings as the original's.
-- There's no report unless some disturbed version was tried.
+- Every sample gets a trial as it is. So does every legal gap of it, for each style and placement of a lone comment. One is legal exactly when the tokenizer then finds the same tokens and comments, and that one more, and if you allow `:refusal`, the formatter accepts it. Writing the comment and the whitespace around it is only tested, and so is that one of the placements fits a gap that can take a comment.
+- A trial only starts from a text whose meaningful tokens have the same kinds and spellings as the original's. That no other disturbed text reaches the formatter is only tested.
+- There's no report unless there were more trials than samples. That a respaced version differs from its sample is only tested.
 
 **What a clean report means**
 - Every fault that's seen reaches the report, under its kind and its sides. A report is only clean if every trial was.
 - A trial is only clean if the formatter accepts the text, the tokenizer accepts the output, the output keeps the tokens and the comments, and a second pass gives the same output. Without a `max_width`, a trial in which all that holds never spoils a clean report.
 
 **Keeping tokens**
-- A pass has a token fault exactly when its input and output differ by more than the allowances excuse. src/token_rules.stet says what each excuses, apart from the code that applies them. Both use the `unicode` library's case folding.
+- A pass has a token fault exactly when its input and output differ by more than the allowances excuse. They agree if leaving out some of their optional tokens makes them the same, except that one of two trailing commas can't be added or removed. src/token_rules.stet says what each allowance excuses, apart from the code that applies them. Both use the `unicode` library's case folding.
 - With nothing allowed, that's any difference. Unless you allow a `:same_after`, the tokens whose kinds you haven't made optional or given any case have to come out exactly as they went in, and in order.
 
 **Keeping comments**
@@ -127,7 +127,7 @@ Every gap gets its own trials, so the work grows with the square of a sample's s
 - Reading a single comment is only tested: finding the numbers in it, trimming its lines, and telling whether it starts a line. So is that each number goes in just once, and what's said about comments in a pass that has a token fault too.
 
 **Long lines**
-- Given its pieces, a line is judged too long exactly when the rule under "Long lines" above says so. If its pieces would each fit, it never passes with more than one and a half times its room. That every line is looked at is only tested, and so are splitting it into pieces, measuring those and the room, and choosing the break to report.
+- Given its pieces, a line is judged too long exactly when the rule under "Long lines" above says so. If its pieces would each fit, it never passes with more than one and a half times its room. That every line is looked at is only tested, and so are finding its legal breaks, splitting it into pieces, measuring those and the room, and choosing the break to report.
 
 The tokens and comments that are compared are proved to be the ones in the tokenizer's answer. What's said above about the answers of your two functions is proved for functions without effects. If yours use ports or run another program, it rests on their giving the same answer for the same text.
 
