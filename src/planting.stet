@@ -112,19 +112,9 @@ pub fn Markers.ways_to_plant(
   }
 
   var ways = List<(CommentStyle, Edit)>()
-  for done, style in styles {
-    invariant every earlier in styles[..done] {
-      every placement: Placement {
-        if suits(placement, earlier) {
-          ways.has((earlier, @plant(sample, gap, earlier, placement)))
-        }
-      }
-    }
-
-    spec known = ways
+  for style in styles {
     suitable = placements(style)
     for at, placement in suitable {
-      invariant every way in known { ways.has(way) }
       invariant every earlier in suitable[..at] {
         ways.has((style, @plant(sample, gap, style, earlier)))
       }

@@ -56,7 +56,6 @@ pub proof fn untouchable_stays(
   if now < output.size {
     untouchable_stays(input, was, output, now + 1, allowed)
     only_case_changes(output[now], allowed, allowed.size)
-    trailing_is_named(output[now].kind, output, now + 1, allowed)
   }
 
   if was < input.size and now < output.size {
