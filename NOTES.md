@@ -1,14 +1,10 @@
 # Notes
 
 ## Open questions about the spec
-- Should a break count if it takes more than an LF and indentation? Today a line is never too long if its only breaks need a backslash, a CR LF, or a newline token that's `:optional`. Nor is a comment planted where it would need one of those, or where the next line has to be indented further and one space won't do. An option could say how the language breaks a line.
-- Should a line be a fault if its indentation alone reaches `max_width`? Today it never is, since every piece is wider than the room, so runaway indentation goes unreported.
-- Should a comment be held to its side of an optional token that stays? Today `a # c\n;` may become `a; # c` under `:optional(";")`, as if one semicolon was removed and another added. The alternative is to ask for `:comments_cross` too.
-- Should `:any_case` excuse `maße` to `masse`? Today it does, since both are `MASSE` in capitals. Simple case folding would report that, and `maße` to `MASSE` too.
 - If the tokenizer's tokens don't fit one of the formatter's outputs, is that the formatter's fault? Today the whole check fails with `:bad_tokens`, and its other findings are lost. It could be an unreadable output.
 
 ## Rules that must always hold
-1. My formatter is only given a disturbed sample whose meaningful tokens equal the original's.
+1. My formatter is only given a disturbed sample whose meaningful tokens equal the original's, whatever continuations I name.
 2. I'm told whenever a planted comment doesn't come out exactly once, or comes out somewhere else.
 3. I'm told whenever a token changes in a way that I haven't allowed, and never about a change that I have.
 4. I'm told whenever formatting an output changes it again.
@@ -21,6 +17,7 @@
 - A comment's text has to stay the same, apart from the whitespace at either end of each of its lines. `#note` to `# note` needs an allowance.
 - Comments between the same two tokens have to stay in the same order.
 - Each gap gets a comment at the end of a line, on a line of its own, and on the line just above the next token. A block comment also goes against each neighbor, and between spaces.
+- Each gap also gets a lone comment of each style on a line of its own, just after each continuation. That line ends as the continuation does. It and the next line take the least of the indentations that are tried for a break, of those that are legal.
 - A token that stays is no fault, even if it's optional in only one of the two texts.
 - In a pass with a token fault, the texts are lined up by a diff. So it may also list such a token as lost or added, or say that a comment beside a repeated token has moved.
 - Only the last of two trailing commas is optional, so `[a,,]` to `[a,]` is a fault.
@@ -30,8 +27,8 @@
 - Output that the tokenizer or the formatter refuses is always a fault.
 - Lines are measured in terminal columns. A comment is left out along with the whitespace before it, or after it if it starts the line, so `a /* x */ b` measures the same as `a b`.
 - Unicode whitespace, and filler that the tokenizer gives `role: :space`, are measured like any other whitespace. A comment with only those before it starts its line.
-- A line can be broken where a line break keeps the tokens the same and the formatter accepts the result. The new line is tried with the same indentation, and with 1, 2 or 4 more spaces, or a tab.
-- A sample's outputs share an answer about a break if they're alike there (`BreakSite` in src/long_lines.stet). If a break is legal or not because of something else, such as just where an earlier comment stands, a long line can be missed or wrongly reported.
+- A line can be broken where an LF or one of the `continuations` keeps the tokens the same and the formatter accepts the result. The new line is tried with the same indentation, and with 1, 2 or 4 more spaces, or a tab.
+- A continuation has to end in LF, and be such a break in some gap of a sample, even the first or the last. So one that the formatter always refuses is a setup error too.
 - A comment's fault is filed under the gap that it came from, an output that doesn't settle under the first difference that its last change made, and a long line under the legal break just before the first overflow.
 - A refusal has no position, so it's filed under the planted comment if there's just one, and otherwise "between the start and the end".
 - A finding counts each trial once. Its example is the one with the simplest disturbance, then the earliest pass, then the shortest input.

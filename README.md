@@ -78,7 +78,7 @@ In a test, write `expect report.findings == []`. Each finding has its `fault`, i
 
 | Allowance | The formatter may |
 |-|-|
-| `:any_case("keyword")` | change the case of this kind |
+| `:any_case("keyword")` | change the case of this kind. It uses full case folding, so `maße` may become `MASSE` or `masse` |
 | `:same_after(normalize)` | replace a token or a comment with any other for which your `fn(Lexeme) -> Lexeme` gives the same kind and text |
 | `:optional("semicolon")` | add or remove this kind anywhere |
 | `:optional_before("comma", "close")` | add or remove the first kind just before the second |
@@ -89,7 +89,7 @@ In a test, write `expect report.findings == []`. Each finding has its `fault`, i
 Nothing allows a comment to be lost or repeated. If your formatter sorts keys, give it samples that are already sorted.
 
 ### Comments
-A comment is in place if it's between the same two meaningful tokens. It may move past an optional token, such as a trailing comma, even if that token stays. To hold it to its line too, set `pins_comments_to_lines`. Your tokenizer decides which gaps are legal, and a formatter that refuses one is at fault unless you allow `:refusal`.
+A comment is in place if it's between the same two meaningful tokens. It may move past an optional token, such as a trailing comma, even if that token stays, so `a # c\n;` may become `a; # c` under `:optional(";")`. To hold it to its line too, set `pins_comments_to_lines`. Your tokenizer decides which gaps are legal, and a formatter that refuses one is at fault unless you allow `:refusal`.
 
 ### Long lines
 A line made too long by one unbreakable token is never a fault. Whether one token is to blame is decided by a rule of thumb, so it may excuse a line that you'd have broken, or report one that you'd have left.
@@ -99,7 +99,11 @@ A line's *room* is `max_width` less its indentation. A *piece* is a token, or a 
 - If every piece would fit in the room by itself, a line that overflows is excused only when everything other than its widest piece takes at most half of the room. All the whitespace between pieces counts toward that, on both sides of the widest piece too. Otherwise the line is a fault.
 - If any pieces are wider than the room, they're left out, each with the whitespace before it. The line is a fault only if the other pieces, measured from the first of them, still overflow.
 
-So with a room of 80, `description = ` and a string of 75 columns is excused. Strings of 40 and 60 columns with a space between them are a fault.
+So with a room of 80, `description = ` and a string of 75 columns is excused. Strings of 40 and 60 columns with a space between them are a fault. A line whose indentation alone reaches `max_width` has no room, and is no fault.
+
+A break is legal if it keeps the tokens the same and the formatter accepts the result. One that adds a token never counts, even if that token is optional.
+
+To save time, a sample's outputs share an answer about a break if they're alike there: they have the same two tokens at the same position, the same text between them and the same indentation. They also have to agree on whether they've gained or lost tokens or comments, and on whether the formatter refuses them. If a break is legal or not because of something else, such as just where an earlier comment stands, a long line can be missed or wrongly reported.
 
 ### When it fails
 `check` fails with a `SetupError` if it can't judge the formatter: there are no samples, one is refused as it is, the tokens don't fit the text, a comment style is legal nowhere, or nothing could be disturbed.
