@@ -104,3 +104,15 @@ test "adding a final line break doesn't make the semicolon before it count as lo
 
   expect report.findings.map(finding => finding.detail) == []
 }
+
+test "a real token fault doesn't make a semicolon that stays count as lost" {
+  allowed: List<behave.Allowance> = [:optional_before(";", "newline"), :optional_at_end("newline")]
+  report = behave.check(
+    ["a = 01; b = 2;"],
+    text => "{text.replace("01", "1").trim_end()}\n",
+    toy.tokenize_lines,
+    Options { comments: [:line("#")], allowed },
+  )
+
+  expect report.findings.map(finding => finding.detail) == ["`01` became `1`"]
+}
