@@ -95,3 +95,52 @@ test "adding or removing one token where that's allowed is never a fault" (marks
     }
   }
 }
+
+const trailing_marks: List<Allowance> = [
+  :optional("]"),
+  :optional_before(",", "]"),
+  :optional_before(";", "."),
+  :optional("."),
+]
+
+// What a formatter does to a number, and to the words that keep it apart from any mark.
+table Slip | input: Str | output: Str | detail: Str {
+  changes  | "a 01 a"   | "a 1 a"     | "`01` became `1`"
+  loses    | "a 2 a"    | "a a"       | "`2` is gone"
+  adds     | "a a"      | "a 3 a"     | "`3` is new"
+}
+
+type Step = keep(Mark) | remove(Mark) | add(Mark) | slip(Slip)
+
+// Returns the texts that the steps stand for, with or without their slips.
+fn texts_after(steps: [Step], has_slips: Bool) -> (Document, Document) {
+  parts = steps.map(step => match step {
+    :keep(mark) => (mark.text, mark.text)
+    :remove(mark) => (mark.text, "")
+    :add(mark) => ("", mark.text)
+    :slip(slip) => (slip.input, if has_slips { slip.output } else { slip.input })
+  })
+
+  (read_free(parts.map(part => part.0).join(" ")), read_free(parts.map(part => part.1).join(" ")))
+}
+
+fn details_after(steps: [Step], has_slips: Bool) -> List<Text> {
+  (input, output) = texts_after(steps, has_slips)
+  compare(input, output, trailing_marks).sightings.map(sighting => sighting.detail)
+}
+
+test "what's excused in a faithful pass is still excused among faults" (drawn: List<Step>) {
+  // Only the additions and removals that are allowed are made.
+  var steps = drawn.map(step => match step {
+    :remove(mark) | :add(mark) => Step.keep(mark)
+    else => step
+  })
+
+  for at, step in drawn {
+    kept = replace(edit steps[at], step)
+    if not details_after(steps, false).is_empty() { steps[at] = kept }
+  }
+
+  expect details_after(steps, true)
+    == steps.filter_map(step => if step is :slip(slip) { "{slip.detail}" } else { none })
+}
