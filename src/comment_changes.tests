@@ -59,6 +59,12 @@ test "a trailing comma may appear on either side of a comment" {
   expect sightings("[a /* probe1x */] # end", output, [:optional_before(",", "]")]).is_empty()
 }
 
+test "a comment may cross a token that's optional in one text, in a pass with a fault too" {
+  found =
+    sightings("01 a /* c */ ;", "1 a ; /* c */ .", [:optional_before(";", "."), :optional(".")])
+  expect found == []
+}
+
 test "a comment that's pinned can't leave the end of a line, or join one" {
   expect sightings("a # c\nb", "a\n# c\nb", pins_to_lines: true).map(summarize)
     == ["comment moved (word word): `# c` now starts a line"]

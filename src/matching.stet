@@ -6,12 +6,18 @@ part proofs/matching
 import ./alignments { Pair }
 import ./allowances { Allowance, canonical, essentials }
 import ./documents { Lexeme }
+import ./staying { find_staying }
 import ./token_rules as rules
 
-// Pairs the tokens that are required in both texts, or returns none if there's no such way.
-pub fn find_survivors(input: [Lexeme], output: [Lexeme], allowed: [Allowance]) -> List<Pair>? {
-  claim (result is not none) == rules.keeps_tokens(input, output, allowed)
-  claim if result is some(pairs) { rules.pairs_required(pairs, input, output, allowed) }
+pub type Outcome =
+  // These pair the tokens that are required in both texts.
+  | lined_up(List<Pair>)
+  // There's no such way. These tokens stay even so, although they're optional in one text.
+  | faulty(List<Pair>)
+
+pub fn line_up(input: [Lexeme], output: [Lexeme], allowed: [Allowance]) -> Outcome {
+  claim (result is :lined_up(_)) == rules.keeps_tokens(input, output, allowed)
+  claim if result is :lined_up(pairs) { rules.pairs_required(pairs, input, output, allowed) }
 
   before = entries(input, allowed)
   after = entries(output, allowed)
@@ -19,7 +25,7 @@ pub fn find_survivors(input: [Lexeme], output: [Lexeme], allowed: [Allowance]) -
   proof viable_lines_up(viable, before, input, after, output, allowed)
 
   var at = Pair { input: 0, output: 0 }, survivors = List<Pair>()
-  if not viable.has(at) { return none }
+  if not viable.has(at) { return :faulty(find_staying(before, after)) }
   while at.input < before.size or at.output < after.size {
     invariant viable.has(at) and continues(survivors, at, input, output, allowed)
 
@@ -36,10 +42,10 @@ pub fn find_survivors(input: [Lexeme], output: [Lexeme], allowed: [Allowance]) -
     }
   }
 
-  survivors
+  :lined_up(survivors)
 }
 
-data Entry { kind: Text, form: Lexeme, is_optional: Bool }
+pub data Entry { kind: Text, form: Lexeme, is_optional: Bool }
 
 fn entries(code: [Lexeme], allowed: [Allowance]) -> List<Entry> {
   claim describe(result, code, allowed)
@@ -90,7 +96,7 @@ fn is_optional(tokens: [Entry], at: Int) -> Bool {
   tokens.get(at) is some(token) and token.is_optional
 }
 
-fn stays(before: [Entry], was: Int, after: [Entry], now: Int) -> Bool {
+pub fn stays(before: [Entry], was: Int, after: [Entry], now: Int) -> Bool {
   first = before.get(was) else return false
   second = after.get(now) else return false
   if first.form != second.form { return false }

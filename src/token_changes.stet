@@ -1,7 +1,7 @@
 // Lines up the meaningful tokens of a formatter's input and output, and finds what changed.
 
 import ./alignments { Pair, align }
-import ./allowances { Allowance, essentials }
+import ./allowances { Allowance, Essentials, canonical, essentials }
 import ./documents { Document, Lexeme, Span }
 import ./faults { Fault, Sighting, quoted }
 import ./matching
@@ -34,11 +34,41 @@ pub fn compare(input: Document, output: Document, allowed: [Allowance]) -> Compa
   proof same_forms_line_up(input.code, 0, output.code, 0, allowed)
 
   // Most passes have the same required tokens, and need no search.
-  if before.forms != after.forms
-      and matching.find_survivors(input.code, output.code, allowed) is some(found) {
-    return Comparison { survivors: found, sightings: [] }
+  if before.forms == after.forms { return differences(input, before, output, after) }
+  staying = match matching.line_up(input.code, output.code, allowed) {
+    :lined_up(survivors) => return Comparison { survivors, sightings: [] }
+    :faulty(pairs) => pairs
   }
 
+  if staying.is_empty() { return differences(input, before, output, after) }
+
+  // A token that stays is compared along with the required ones.
+  was = including(before, staying.map(pair => pair.input), input.code, allowed)
+  now = including(after, staying.map(pair => pair.output), output.code, allowed)
+
+  // Finding those isn't proved, so it's never left to them to make a faulty pass clean.
+  if was.forms == now.forms { return differences(input, before, output, after) }
+  Comparison { survivors, sightings } = differences(input, was, output, now)
+  required = survivors.filter(pair => has(before, pair.input) and has(after, pair.output))
+  Comparison { survivors: required, sightings }
+}
+
+fn has(tokens: Essentials, position: Size) -> Bool {
+  tokens.positions.get(tokens.positions.partition_point(at => at < position)) == position
+}
+
+fn including(tokens: Essentials, more: [Size], code: [Lexeme], allowed: [Allowance]) -> Essentials {
+  var positions = (tokens.positions + more).sorted()
+  positions.dedup()
+  Essentials { forms: positions.map(at => canonical(code[at], allowed)), positions }
+}
+
+fn differences(
+  input: Document,
+  before: Essentials,
+  output: Document,
+  after: Essentials,
+) -> Comparison {
   alignment = align(before.forms, after.forms)
   survivors = alignment.pairs.map(pair => {
     Pair { input: before.positions[pair.input], output: after.positions[pair.output] }

@@ -144,3 +144,23 @@ test "what's excused in a faithful pass is still excused among faults" (drawn: L
   expect details_after(steps, true)
     == steps.filter_map(step => if step is :slip(slip) { "{slip.detail}" } else { none })
 }
+
+test "the first of two trailing commas doesn't take another token's partner" {
+  input = read_free("01 a ,,] ,,] ,")
+  expect compare(input, read_free("1 a ,,] ,,]"), trailing_marks).sightings.map(summarize)
+    == ["token changed (^ word): `01` became `1`"]
+  expect changes("01 [a,,]", "1 [a,]")
+    == ["token changed (^ [): `01` became `1`", "token lost (word ,): `,` is gone"]
+}
+
+test "a token that stays isn't counted in with the faults on either side of it" {
+  found = compare(read_free("a ; b"), read_free("; ."), trailing_marks).sightings
+  expect found.map(sighting => sighting.detail) == ["`a` is gone", "`b` is gone"]
+}
+
+test "hundreds of faults bring no false ones" {
+  input = read_free("k = 01; k = 01; . ".repeat(300))
+  output = read_free("k = 1; . k = 1; ".repeat(300))
+  expect compare(input, output, trailing_marks).sightings.map(sighting => sighting.detail)
+    == List.filled(600, "`01` became `1`")
+}
