@@ -116,3 +116,29 @@ test "a real token fault doesn't make a semicolon that stays count as lost" {
 
   expect report.findings.map(finding => finding.detail) == ["`01` became `1`"]
 }
+
+// Removes the first closing bracket of a text that has two.
+fn drop_bracket(text: Str) -> Text {
+  first = text.find(']') else return text
+  if text.count("]") == 2 { text[..first] + text[first + 1..] } else { text }
+}
+
+fn bracket_findings(format: fn(Str) -> Text) -> List<behave.Finding> {
+  behave.check(["k = [[a]]"], format, toy.tokenize, Options { comments: [:line("#")] }).findings
+}
+
+test "a comment between two brackets hasn't moved when one of them is lost" {
+  expect bracket_findings(drop_bracket).map(finding => finding.detail) == ["`]` is gone"]
+}
+
+test "a comment that does move is reported along with a lost bracket" {
+  findings = bracket_findings(text => {
+    (key, rest) = drop_bracket(text).cut('=')
+    value = rest else panic("a setting has an equals sign")
+    (lead, comments) = key.cut('k')
+    "{lead}k={comments else panic("the key is k")}{value}"
+  })
+
+  expect findings.map(finding => "{finding.fault.title} {finding.sides}")
+    == ["token lost between ] and the end", "comment moved between word and ="]
+}
