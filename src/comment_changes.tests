@@ -143,3 +143,43 @@ test "a pinned comment starts its line after no-break spaces or filler too" {
 test "Unicode whitespace at the ends of a comment's lines is layout too" {
   expect faults_of("/* one\u{a0}\n\u{3000}two */ # c\u{a0}", "/* one\n two */ # c") == []
 }
+
+table Bracket | text: Text {
+  open        | "["
+  close       | "]"
+}
+
+type Brackets = List<Bracket> where 1 <= it.size <= 5
+
+fn with_comment(tokens: [Bracket], place: Size) -> Text {
+  var parts = tokens.map(token => token.text)
+  parts.insert(place, "/* c */")
+  parts.join(" ")
+}
+
+test "when one token is lost or added, a comment has moved just when README.md says so" (
+  longer: Brackets,
+) {
+  for gone, token in longer {
+    shorter = longer[..gone] + longer[gone + 1..]
+
+    // The row of equal tokens is `longer[start..end]`.
+    start = (longer[..gone].find_last_where(other => other != token) else -1) + 1
+    end = gone + (longer[gone..].find_where(other => other != token) else longer.size - gone)
+    for was in 0..=longer.size {
+      for now in 0..=shorter.size {
+        has_stayed = if was < start {
+          now == was
+        } else if was > end {
+          now == was - 1
+        } else {
+          start <= now < end
+        }
+
+        expected: List<Fault> = if has_stayed { [] } else { [:comment_moved] }
+        expect faults_of(with_comment(longer, was), with_comment(shorter, now)) == expected
+        expect faults_of(with_comment(shorter, now), with_comment(longer, was)) == expected
+      }
+    }
+  }
+}
