@@ -19,7 +19,7 @@
 - Each gap gets a comment at the end of a line, on a line of its own, and on the line just above the next token. A block comment also goes against each neighbor, and between spaces.
 - Each gap also gets a lone comment of each style on a line of its own, just after each continuation. That line ends as the continuation does. It and the next line take the least of the indentations that are tried for a break, of those that are legal.
 - A token that stays is no fault, even if it's optional in only one of the two texts, and even if the pass has other faults.
-- In a pass with a token fault, the texts are lined up by a diff. It's the shortest unless there are hundreds of changes, and it may say that a comment beside a repeated token has moved. Faults with only optional tokens between them are listed as one, which quotes those too.
+- In a pass with a token fault, the texts are lined up by a diff. It's the shortest unless there are hundreds of changes. If it has a choice that README.md's rule for equal tokens in a row doesn't cover, as when `a, a, a` loses `a,`, it may say that a comment there has moved. Faults with only optional tokens between them are listed as one, which quotes those too.
 - Only the last of two trailing commas is optional, so `[a,,]` to `[a,]` is a fault.
 - Optional tokens of other kinds may stand between a trailing token and what it has to come before. What comes after that makes no difference.
 - Several `:same_after` functions are applied one after the other, in the order given.

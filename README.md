@@ -91,6 +91,8 @@ Nothing allows a comment to be lost or repeated. If your formatter sorts keys, g
 ### Comments
 A comment is in place if it's between the same two meaningful tokens. It may move past an optional token, such as a trailing comma, even if that token stays, so `a # c\n;` may become `a; # c` under `:optional(";")`. To hold it to its line too, set `pins_comments_to_lines`. Your tokenizer decides which gaps are legal, and a formatter that refuses one is at fault unless you allow `:refusal`.
 
+Where one of several equal tokens in a row is lost or added, nobody can tell which. So a comment that's among or beside them in both texts hasn't moved past any of them, and `[[a] # c\n]` to `[[a # c\n]` is only a lost bracket. Optional tokens don't break a row, or keep a comment from being beside it.
+
 ### Long lines
 A line made too long by one unbreakable token is never a fault. Whether one token is to blame is decided by a rule of thumb, so it may excuse a line that you'd have broken, or report one that you'd have left.
 

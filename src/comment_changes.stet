@@ -10,6 +10,7 @@ import ./comment_rules {
 }
 import ./documents { Comment, Document, Lexeme }
 import ./faults { Fault, Sighting, quoted }
+import ./lookalikes { Lookalike }
 import ./planting { Markers }
 import ./token_rules { pairs_required }
 
@@ -19,7 +20,8 @@ pub data CommentRules { markers: Markers, allowed: List<Allowance>, pins_to_line
 type Name = planted(Text) | own(Lexeme)
 
 // What has to stay the same. Landmarks are the tokens that are in both texts, and that a comment
-// may not cross. `starts_line` is none unless comments are pinned to their lines.
+// may not cross. Lookalikes aren't counted, since whether a comment has passed one depends on both
+// of its places. `starts_line` is none unless comments are pinned to their lines.
 data Standing { name: Name, landmarks_before: Size, starts_line: Bool? }
 
 // One appearance of a name. A comment that was merged with others has several.
@@ -30,22 +32,32 @@ pub fn compare(
   output: Document,
   survivors: [Pair],
   rules: CommentRules,
+  lookalikes: [Lookalike] = [],
 ) -> List<Sighting> {
-  claim if pairs_required(survivors, input.code, output.code, rules.allowed) {
-    result.is_empty() == keeps_comments(input, output, rules)
-  }
+  spec is_exact =
+    lookalikes.is_empty() and pairs_required(survivors, input.code, output.code, rules.allowed)
+
+  claim if is_exact { result.is_empty() == keeps_comments(input, output, rules) }
 
   landmarks = landmarks_among(survivors, input, rules.allowed)
-  before = mentions(input, landmarks.map(pair => pair.input), rules)
-  after = mentions(output, landmarks.map(pair => pair.output), rules)
-  prove if pairs_required(survivors, input.code, output.code, rules.allowed) {
-    agree(before, after) == keeps_comments(input, output, rules)
-  } by {
+  unsure = lookalikes.filter(each => not may_cross(input.code[each.pair.input].kind, rules.allowed))
+  sure = without(landmarks, unsure)
+  before = mentions(input, sure.map(pair => pair.input), rules)
+  after = mentions(output, sure.map(pair => pair.output), rules)
+  prove if is_exact { agree(before, after) == keeps_comments(input, output, rules) } by {
     landmarks_decide(survivors, landmarks, input, output, rules.allowed)
     mentions_decide(input, before, output, after, landmarks, rules)
   }
 
-  differences(input, before, output, after, landmarks)
+  differences(input, before, output, after, landmarks, unsure)
+}
+
+fn without(landmarks: [Pair], lookalikes: [Lookalike]) -> List<Pair> {
+  claim if lookalikes.is_empty() { result == landmarks }
+
+  if lookalikes.is_empty() { return landmarks }
+  left_out = Set.of(lookalikes.map(each => each.pair))
+  landmarks.filter(pair => not left_out.has(pair))
 }
 
 fn differences(
@@ -54,8 +66,9 @@ fn differences(
   output: Document,
   after: [Mention],
   landmarks: [Pair],
+  lookalikes: [Lookalike],
 ) -> List<Sighting> {
-  claim result.is_empty() == agree(before, after)
+  claim if lookalikes.is_empty() { result.is_empty() == agree(before, after) }
 
   alignment = align(before.map(each => each.standing), after.map(each => each.standing))
   missing = alignment.hunks.flat_map(hunk => before[hunk.input.start..hunk.input.end])
@@ -63,15 +76,18 @@ fn differences(
 
   var sightings = List<Sighting>()
   for done, pair in alignment.pairs {
-    invariant if alignment.hunks.is_empty() {
+    invariant if alignment.hunks.is_empty() and lookalikes.is_empty() {
       sightings.is_empty() == every at in 0..done { before[at].form == after[at].form }
     }
 
     was = before[pair.input]
     now = after[pair.output]
-    if was.standing == now.standing and was.form != now.form {
-      sightings.push(changed(input, was, now))
+    if was.standing != now.standing { continue }
+    if has_passed_a_token(was, now, lookalikes) {
+      sightings.push(moved(input, was, output, now, lookalikes))
     }
+
+    if was.form != now.form { sightings.push(changed(input, was, now)) }
   }
 
   known = Set.of(before.map(was => was.standing.name))
@@ -86,7 +102,7 @@ fn differences(
 
     if extra.find_where(now => now.standing.name == was.standing.name) is some(at) {
       now = extra.remove(at)
-      sightings.push(moved(input, was, output, now))
+      sightings.push(moved(input, was, output, now, lookalikes))
       if was.form != now.form { sightings.push(changed(input, was, now)) }
     } else if extra.find_where(now => is_reworded(was, now, known)) is some(at) {
       sightings.push(changed(input, was, extra.remove(at)))
@@ -182,8 +198,19 @@ fn changed(input: Document, was: Mention, now: Mention) -> Sighting {
   was.sighting(input, :comment_changed, "became {now.quoted()}", now.comment.span.start)
 }
 
-fn moved(input: Document, was: Mention, output: Document, now: Mention) -> Sighting {
-  how = if now.standing.landmarks_before != was.standing.landmarks_before {
+fn has_passed_a_token(was: Mention, now: Mention, lookalikes: [Lookalike]) -> Bool {
+  now.standing.landmarks_before != was.standing.landmarks_before
+    or lookalikes.any(each => each.is_passed(was.comment.place, now.comment.place))
+}
+
+fn moved(
+  input: Document,
+  was: Mention,
+  output: Document,
+  now: Mention,
+  lookalikes: [Lookalike],
+) -> Sighting {
+  how = if has_passed_a_token(was, now, lookalikes) {
     "is now {output.sides_at(now.comment.place)}"
   } else if now.standing.starts_line == was.standing.starts_line {
     "changed places with another comment"
@@ -197,7 +224,8 @@ fn moved(input: Document, was: Mention, output: Document, now: Mention) -> Sight
 }
 
 fn lost(input: Document, was: Mention, output: Document, landmarks: [Pair]) -> Sighting {
-  place = landmarks.get(was.standing.landmarks_before)?.output else output.code.size
+  next = landmarks.partition_point(pair => pair.input < was.comment.place)
+  place = landmarks.get(next)?.output else output.code.size
   was.sighting(input, :comment_lost, "is gone", output.offset_of(place))
 }
 
@@ -213,7 +241,8 @@ fn unexpected(
     return was.sighting(input, :comment_repeated, "has an extra copy", now.comment.span.start)
   }
 
-  place = landmarks.get(now.standing.landmarks_before)?.input else input.code.size
+  next = landmarks.partition_point(pair => pair.output < now.comment.place)
+  place = landmarks.get(next)?.input else input.code.size
   Sighting {
     fault: :comment_added,
     sides: output.sides_at(now.comment.place),

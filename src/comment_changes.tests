@@ -9,8 +9,9 @@ fn sightings(
 ) -> List<Sighting> {
   input = read_free(before)
   output = read_free(after)
-  survivors = token_changes.compare(input, output, allowed).survivors
-  compare(input, output, survivors, CommentRules { markers: Markers(""), allowed, pins_to_lines })
+  tokens = token_changes.compare(input, output, allowed)
+  rules = CommentRules { markers: Markers(""), allowed, pins_to_lines }
+  compare(input, output, tokens.survivors, rules, tokens.lookalikes)
 }
 
 fn faults_of(before: Text, after: Text) -> List<Fault> {
@@ -39,6 +40,14 @@ test faults_of {
   // A comment hasn't moved just because the tokens around it changed.
   "a b c # probe1x\nd", "c # probe1x\nd"         => []
   "a # probe1x\nb", "A B # probe1x"              => [:comment_moved]
+
+  // A row that lost a token only excuses moving past its own tokens.
+  "[[ /* c */ ]]", "[] /* c */"                  => []
+  "[ /* c */ []]", "[] /* c */"                  => [:comment_moved]
+  "/* c */ [[]]", "[] /* c */"                   => [:comment_moved]
+  "] /* a */ /* b */ ]", "/* b */ /* a */ ]"     => [:comment_moved]
+  "] /* a */ ]", "/* b */ ]"                     => [:comment_changed]
+  "] /* c */ ] a", "/* c */ ]]"                  => [:comment_moved]
 }
 
 test "a fault is filed under the gap that the comment came from" {
@@ -63,6 +72,16 @@ test "a comment may cross a token that's optional in one text, in a pass with a 
   found =
     sightings("01 a /* c */ ;", "1 a ; /* c */ .", [:optional_before(";", "."), :optional(".")])
   expect found == []
+}
+
+test "a row may have optional tokens in it, and tokens that are only equal by an allowance" {
+  expect sightings("[[a] /* c */,]", "[[a /* c */,]", [:optional_before(",", "]")]) == []
+  expect sightings("a /* c */ A", "/* c */ a", [:any_case("word")]) == []
+}
+
+test "a pinned comment is still held to its line in a row that lost a token" {
+  expect sightings("] # c\n]", "# c\n]", pins_to_lines: true).map(summarize)
+    == ["comment moved (] ]): `# c` now starts a line"]
 }
 
 test "a comment that's pinned can't leave the end of a line, or join one" {

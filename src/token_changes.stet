@@ -4,18 +4,25 @@ import ./alignments { Pair, align }
 import ./allowances { Allowance, Essentials, canonical, essentials }
 import ./documents { Document, Lexeme, Span }
 import ./faults { Fault, Sighting, quoted }
+import ./lookalikes { Lookalike, find_lookalikes }
 import ./matching
 import ./token_rules {
   has_function, keeps_tokens, pairs_required, untouchable, untouchable_stays, same_forms_line_up,
 }
 
-// `survivors` has the tokens that are in both texts, apart from optional ones.
-pub data Comparison { survivors: List<Pair>, sightings: List<Sighting> }
+// `survivors` has the tokens that are in both texts, apart from optional ones. `lookalikes` has
+// those of them whose pairing is only a guess.
+pub data Comparison {
+  survivors: List<Pair>,
+  lookalikes: List<Lookalike> = [],
+  sightings: List<Sighting>,
+}
 
 pub fn compare(input: Document, output: Document, allowed: [Allowance]) -> Comparison {
   claim result.sightings.is_empty() == keeps_tokens(input.code, output.code, allowed)
   claim if result.sightings.is_empty() {
     pairs_required(result.survivors, input.code, output.code, allowed)
+      and result.lookalikes.is_empty()
   }
 
   // With nothing allowed, no change to any token goes unreported.
@@ -48,9 +55,14 @@ pub fn compare(input: Document, output: Document, allowed: [Allowance]) -> Compa
 
   // Finding those isn't proved, so it's never left to them to make a faulty pass clean.
   if was.forms == now.forms { return differences(input, before, output, after) }
-  Comparison { survivors, sightings } = differences(input, was, output, now)
-  required = survivors.filter(pair => has(before, pair.input) and has(after, pair.output))
-  Comparison { survivors: required, sightings }
+  var found = differences(input, was, output, now)
+  found.survivors.retain(pair => are_required(pair, before, after))
+  found.lookalikes.retain(each => are_required(each.pair, before, after))
+  found
+}
+
+fn are_required(pair: Pair, before: Essentials, after: Essentials) -> Bool {
+  has(before, pair.input) and has(after, pair.output)
 }
 
 fn has(tokens: Essentials, position: Size) -> Bool {
@@ -80,7 +92,9 @@ fn differences(
     describe(input, removed, output, added)
   })
 
-  Comparison { survivors, sightings }
+  if sightings.is_empty() { return Comparison { survivors, sightings } }
+  lookalikes = find_lookalikes(alignment.pairs, before, input.code.size, after, output.code.size)
+  Comparison { survivors, lookalikes, sightings }
 }
 
 // Converts a run of essential tokens to a run of all the meaningful ones.

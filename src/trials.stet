@@ -241,7 +241,8 @@ fn Bench.inspect(
     pins_to_lines: @options.pins_comments_to_lines,
   }
 
-  var sightings = tokens.sightings + comment_changes.compare(input, output, tokens.survivors, rules)
+  comments = comment_changes.compare(input, output, tokens.survivors, rules, tokens.lookalikes)
+  var sightings = tokens.sightings + comments
   if @options.max_width is some(max_width) {
     page = Page { max_width, tab_width: @options.tab_width }
     lines = long_lines.find(output, page, position => {
