@@ -142,3 +142,29 @@ test "a comment that does move is reported along with a lost bracket" {
   expect findings.map(finding => "{finding.fault.title} {finding.sides}")
     == ["token lost between ] and the end", "comment moved between word and ="]
 }
+
+// Skips the slashes, which it doesn't know.
+fn tokenize_carelessly(text: Str) -> List<Token> {
+  toy.tokenize(text).filter(token => token.kind != "/")
+}
+
+// Drops a leading zero, and starts a comment just after an equals sign in the wrong way.
+fn garble(text: Str) -> Text {
+  tokens = toy.tokenize(text)
+  for at, token in tokens {
+    if token.role == :comment and tokens.get(at - 1)?.kind == "=" {
+      return "{text[..token.start]}//{text[token.start + 1..]}"
+    }
+  }
+
+  text.replace("01", "1")
+}
+
+test "an output that the tokens don't fit is a finding, and the check goes on" {
+  options = Options { comments: [:line("#")] }
+  findings = behave.check(["a = 1", "b 01"], garble, tokenize_carelessly, options).findings
+  expect findings.any(finding => finding.detail == "`01` became `1`")
+  expect findings.any(finding => {
+    "{finding.fault.title} {finding.sides}" == "unreadable output between = and word"
+  })
+}
