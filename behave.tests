@@ -111,6 +111,33 @@ test "whatever a formatter writes, the report can be printed, and shows any chan
     == (spellings(output, tokens) != spellings(sample, tokenize_lines(sample)))
 }
 
+test "whatever tokens an output gets, there's a report, which says if they don't fit" (
+  noise: Text,
+  tokens: List<Token>,
+) {
+  // The formatter writes this on its first pass, or on its second.
+  output = "!{noise}"
+  pass = each(1, 2)
+  report = check(
+    ["a"],
+    text => if pass == 1 or text.starts_with("?") or text == output { output } else { "?" },
+    text => if text == output { tokens } else { tokenize(text) },
+    Options { comments: [], random_rounds: 0 },
+  )
+
+  expect "{report}".contains("between")
+  unreadable = report.findings.filter(finding => finding.fault == :unreadable_output)
+  _ = Document(output, tokens) catch bad {
+    expect unreadable.map(finding => (finding.count, finding.example.number))
+      == [(report.trials, pass)]
+    expect unreadable[0].example.output == output
+    expect unreadable[0].detail.ends_with("{bad.flaw.wording}, at byte {bad.offset}")
+    return
+  }
+
+  expect unreadable == []
+}
+
 test "a formatter that changes its mind on each pass oscillates" {
   report = check(
     ["k = []"],
