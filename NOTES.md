@@ -1,7 +1,7 @@
 # Notes
 
 ## Open questions about the spec
-- If the tokenizer's tokens don't fit one of the formatter's outputs, is that the formatter's fault? Today the whole check fails with `:bad_tokens`, and its other findings are lost. It could be an unreadable output.
+None.
 
 ## Rules that must always hold
 1. My formatter is only given a disturbed sample whose meaningful tokens equal the original's, whatever continuations I name.
@@ -24,11 +24,11 @@
 - Optional tokens of other kinds may stand between a trailing token and what it has to come before. What comes after that makes no difference.
 - Several `:same_after` functions are applied one after the other, in the order given.
 - Every pass is compared with its own input, so a loss on a later pass is reported too.
-- Output that the tokenizer or the formatter refuses is always a fault.
+- Output that the tokenizer or the formatter refuses is always a fault, and so is output that the tokens don't fit. An output with a line break added, to see if that's legal, isn't the formatter's, so tokens that don't fit it are a setup error.
 - Lines are measured in terminal columns. A comment is left out along with the whitespace before it, or after it if it starts the line, so `a /* x */ b` measures the same as `a b`.
 - Unicode whitespace, and filler that the tokenizer gives `role: :space`, are measured like any other whitespace. A comment with only those before it starts its line.
 - A line can be broken where an LF or one of the `continuations` keeps the tokens the same and the formatter accepts the result. The new line is tried with the same indentation, and with 1, 2 or 4 more spaces, or a tab.
 - A continuation has to end in LF, and be such a break in some gap of a sample, even the first or the last. So one that the formatter always refuses is a setup error too.
 - A comment's fault is filed under the gap that it came from, an output that doesn't settle under the first difference that its last change made, and a long line under the legal break just before the first overflow.
-- A refusal has no position, so it's filed under the planted comment if there's just one, and otherwise "between the start and the end".
+- A refusal or an unreadable output is filed under the planted comment if there's just one, and otherwise "between the start and the end".
 - A finding counts each trial once. Its example is the one with the simplest disturbance, then the earliest pass, then the shortest input.

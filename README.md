@@ -108,7 +108,9 @@ A break is legal if it keeps the tokens the same and the formatter accepts the r
 To save time, a sample's outputs share an answer about a break if they're alike there: they have the same two tokens at the same position, the same text between them and the same indentation. They also have to agree on whether they've gained or lost tokens or comments, and on whether the formatter refuses them. If a break is legal or not because of something else, such as just where an earlier comment stands, a long line can be missed or wrongly reported.
 
 ### When it fails
-`check` fails with a `SetupError` if it can't judge the formatter: there are no samples, one is refused as it is, the tokens don't fit the text, a comment style is legal nowhere, or nothing could be disturbed.
+`check` fails with a `SetupError` if it can't judge the formatter: there are no samples, one is refused as it is, the tokens don't fit a text that the formatter didn't write, a comment style is legal nowhere, or nothing could be disturbed.
+
+If the tokens don't fit one of the formatter's outputs, that's an "unreadable output" finding, which says what didn't fit and at which byte, and the check goes on.
 
 ### Speed
 Every gap gets its own trials, so the work grows with the square of a sample's size. With the demo's formatter, a thousand one-line samples take about a second, as does one sample of 1,000 tokens, and one of 4,000 takes 12. Many short samples also give clearer examples.

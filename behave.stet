@@ -43,6 +43,8 @@ pub type SetupError =
 
   // The tokenizer or the formatter fails on a sample as it was given.
   | bad_sample(index: Size, reason: Text)
+
+  // The tokens don't fit a text that the formatter didn't write.
   | bad_tokens(BadTokens)
 
   // No gap of any sample could take a comment in this style, so it wouldn't have been tested.

@@ -113,11 +113,12 @@ test "whatever a formatter writes, the report can be printed, and shows any chan
 
 test "whatever tokens an output gets, there's a report, which says if they don't fit" (
   noise: Text,
-  tokens: List<Token>,
+  drawn: List<Token>,
 ) {
   // The formatter writes this on its first pass, or on its second.
   output = "!{noise}"
   pass = each(1, 2)
+  tokens = each(drawn, as_one_token(output))
   report = check(
     ["a"],
     text => if pass == 1 or text.starts_with("?") or text == output { output } else { "?" },

@@ -144,7 +144,13 @@ pub spec fn shows_all_seen(findings: [Finding]) -> Bool {
 // confirmed the one before it.
 data History { versions: List<Document>, ending: Ending }
 
-type Ending = stable | unstable(Fault, Text) | refused(Refusal) | unreadable(Text, Refusal)
+type Ending =
+  | stable
+  | unstable(Fault, Text)
+  | refused(Refusal)
+  | unreadable(Text, Refusal)
+  // The tokenizer's answer doesn't fit an output.
+  | garbled(BadTokens)
 
 fn format_repeatedly(
   start: Document,
@@ -152,11 +158,8 @@ fn format_repeatedly(
   format: fn(Str) -> Text fails Refusal,
   read: fn(Str) -> Document fails Refusal | BadTokens,
 ) -> History {
-  claim if succeeds {
-    (result.ending is :stable) == (settled_output(start, format, read) is not none)
-  }
-
-  claim if succeeds and settled_output(start, format, read) is some(output) {
+  claim (result.ending is :stable) == (settled_output(start, format, read) is not none)
+  claim if settled_output(start, format, read) is some(output) {
     result.versions == [start, output]
   }
 
@@ -178,8 +181,13 @@ fn format_repeatedly(
 
     course = settling.course(earlier, text)
     if course is not :settled(_) {
-      output = read(text) catch Refusal(refusal) {
-        return History { versions, ending: :unreadable(text, refusal) }
+      output = read(text) catch problem {
+        ending: Ending = match problem {
+          Refusal(refusal) => :unreadable(text, refusal)
+          BadTokens(bad) => :garbled(bad)
+        }
+
+        return History { versions, ending }
       }
 
       versions.push(output)
@@ -301,11 +309,22 @@ fn Bench.judge_ending(self, history: History, disturbance: Disturbance) -> (Pass
     }
     :refused(refusal) => {
       fault: Fault = if completed == 0 { :input_refused } else { :output_refused }
-      (@pass(disturbance, completed + 1, last.text, none), @failure(fault, refusal, last))
+      (
+        @pass(disturbance, completed + 1, last.text, none),
+        @failure(fault, quoted(refusal.reason), last),
+      )
     }
     :unreadable(output, refusal) => {
       pass = @pass(disturbance, completed + 1, last.text, output)
-      (pass, @failure(:unreadable_output, refusal, last))
+      (pass, @failure(:unreadable_output, quoted(refusal.reason), last))
+    }
+    :garbled(bad) => {
+      pass = @pass(disturbance, completed + 1, last.text, bad.text)
+      detail = "the tokens don't fit it: the tokenizer {bad.flaw.wording}, at byte {bad.offset}"
+
+      // A bad token may start outside the text, or inside a character.
+      output_offset = bad.text.slice(0, bad.offset)?.size else 0
+      (pass, Sighting { ..@failure(:unreadable_output, detail, last), output_offset })
     }
   }
 }
@@ -316,12 +335,12 @@ fn Bench.pass(self, disturbance: Disturbance, number: Size, input: Str, output: 
 
 // A failure has no position. It's filed under the planted comment if there's just one, and
 // otherwise under the whole text.
-fn Bench.failure(self, fault: Fault, refusal: Refusal, input: Document) -> Sighting {
+fn Bench.failure(self, fault: Fault, detail: Str, input: Document) -> Sighting {
   planted = input.comments.filter(comment => not @markers.found_in(comment.lexeme.text).is_empty())
   (sides, input_offset) = match planted {
     [only] => (input.sides_at(only.place), only.span.start)
     else => (Sides { left: none, right: none }, 0)
   }
 
-  Sighting { fault, sides, detail: quoted(refusal.reason), input_offset, output_offset: 0 }
+  Sighting { fault, sides, detail, input_offset, output_offset: 0 }
 }

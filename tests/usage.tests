@@ -164,7 +164,19 @@ test "an output that the tokens don't fit is a finding, and the check goes on" {
   options = Options { comments: [:line("#")] }
   findings = behave.check(["a = 1", "b 01"], garble, tokenize_carelessly, options).findings
   expect findings.any(finding => finding.detail == "`01` became `1`")
-  expect findings.any(finding => {
-    "{finding.fault.title} {finding.sides}" == "unreadable output between = and word"
-  })
+
+  garbled = findings.filter(finding => "{finding.sides}" == "between = and word")
+  expect garbled.map(finding => "{finding.fault.title}: {finding.detail}") == [
+    "unreadable output: the tokens don't fit it: "
+      + "the tokenizer skipped something other than whitespace, at byte 3",
+  ]
+  expect garbled[0].example.output == "a = // probe2x\n1" and garbled[0].output_offset == 3
+}
+
+test "tokens that don't fit any other text are still a setup error" {
+  options = Options { comments: [:line("#")] }
+  expect behave.check(["a / b"], garble, tokenize_carelessly, options) fails :bad_tokens(_)
+
+  slashes = Options { comments: [:line("//")] }
+  expect behave.check(["a"], garble, tokenize_carelessly, slashes) fails :bad_tokens(_)
 }
