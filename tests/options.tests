@@ -1,6 +1,8 @@
 // Checks, from outside the package, that each option has its effect.
 
 import behave { Options }
+import sim
+import tasks
 import ../src/toy
 
 const plain = Options { comments: [:line("#")] }
@@ -68,6 +70,20 @@ test overflow {
   "a\tb\tc", 8       => ["a line of 17 columns"]
   "   a\tbb\tcc", 5  => []
   "   aa\tbb\tcc", 5 => ["a line of 17 columns"]
+}
+
+// Returns none if the options can't be made, as they can't with a tab width of 0.
+fn with_tab_width(tab_width: Int, max_width: behave.Columns) -> Options? {
+  sim.allow_panics(1)
+  tasks.isolated(() => Options { comments: [], max_width, tab_width }) catch _ { return none }
+}
+
+test "a huge tab width is ruled out, and doesn't panic in the middle of a check" {
+  if with_tab_width(1 << 55, 10) is some(options) {
+    _ = behave.check(["a b"], _ => "a\t\tb", toy.tokenize, options)
+  }
+
+  expect with_tab_width(1 << 55, 10) is none
 }
 
 test "without a limit, no line is too long" {
