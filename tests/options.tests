@@ -86,6 +86,22 @@ test "a huge tab width is ruled out, and doesn't panic in the middle of a check"
   expect with_tab_width(1 << 55, 10) is none
 }
 
+test "any widths are either ruled out at once, or measured" (
+  drawn: Int,
+  max_width: behave.Columns,
+  tabs: u8,
+) {
+  tab_width = each(drawn, 0, 1, 1000, 1001)
+  options = with_tab_width(tab_width, max_width)
+  expect (options is not none) == (1 <= tab_width <= 1000)
+
+  chosen = Options { ..(options else return), random_rounds: 0 }
+  line = "a\t{"\t".repeat(tabs)}b"
+  report = behave.check([line], _ => line, toy.tokenize, chosen)
+  expect report.findings.all(finding => finding.fault == :long_line)
+  if (Int(tabs) + 1) * tab_width > max_width { expect not report.is_clean() }
+}
+
 test "without a limit, no line is too long" {
   line = "a ".repeat(200)
   expect behave.check([line], _ => line, toy.tokenize, Options { comments: [] }).is_clean()
