@@ -70,7 +70,7 @@ In a test, write `expect report.findings == []`. Each finding has its `fault`, i
 |-|-|-|
 | `comments` | required | The styles to plant, such as `[:line("--"), :block("/*", "*/")]`, or `[]` for a language with none |
 | `max_width` | `none` | The longest line that the formatter aims for. With `none`, lines aren't measured |
-| `tab_width` | 4 | Columns between tab stops |
+| `tab_width` | 4 | Columns between tab stops, from 1 to 1,000 |
 | `allowed` | `[]` | What the formatter may change (below) |
 | `pins_comments_to_lines` | `false` | Also report a comment that moves from after code to the start of a line, or back |
 | `max_passes` | 8 | How many passes to try before saying that an output keeps changing |

@@ -28,6 +28,7 @@ pub type Options = settings.Options
 pub type CommentStyle = planting.CommentStyle
 pub type Allowance = allowances.Allowance
 pub type Columns = long_lines.Columns
+pub type TabWidth = long_lines.TabWidth
 pub type PassLimit = settings.PassLimit
 
 pub type Report = reports.Report

@@ -6,8 +6,9 @@ import ./edits { Edit }
 import ./faults { Sighting }
 
 pub type Columns = Size where it >= 1
+pub type TabWidth = Size where 1 <= it <= 1000
 
-pub data Page { max_width: Columns, tab_width: Columns }
+pub data Page { max_width: Columns, tab_width: TabWidth }
 
 // A token, or a run of them with no legal line break inside. `position` is that of its first token,
 // and `lead` is the width of the whitespace before it.

@@ -1,7 +1,7 @@
 // What the user says about her language, and how hard to test.
 
 import ./allowances { Allowance }
-import ./long_lines { Columns }
+import ./long_lines { Columns, TabWidth }
 import ./planting { CommentStyle }
 
 // It takes a second pass to see whether the first one's output stays the same.
@@ -14,7 +14,7 @@ pub data Options {
 
   // The longest line that the formatter aims for. With none, lines aren't measured.
   max_width: Columns? = none,
-  tab_width: Columns = 4,
+  tab_width: TabWidth = 4,
 
   allowed: List<Allowance> = [],
 

@@ -54,7 +54,7 @@ test "the defaults are the README's" {
 }
 
 // Returns what's said of a formatter that aims for 12 columns, and always writes `line`.
-fn overflow(line: Text, tab_width: behave.Columns) -> List<Text> {
+fn overflow(line: Text, tab_width: behave.TabWidth) -> List<Text> {
   options = Options { comments: [], max_width: 12, tab_width }
   report = behave.check([line], _ => line, toy.tokenize, options)
   report.findings.map(finding => "{finding.detail.cut_text(" could").0}")
@@ -79,10 +79,6 @@ fn with_tab_width(tab_width: Int, max_width: behave.Columns) -> Options? {
 }
 
 test "a huge tab width is ruled out, and doesn't panic in the middle of a check" {
-  if with_tab_width(1 << 55, 10) is some(options) {
-    _ = behave.check(["a b"], _ => "a\t\tb", toy.tokenize, options)
-  }
-
   expect with_tab_width(1 << 55, 10) is none
 }
 
