@@ -80,6 +80,29 @@ test "a long line is reported at any depth, whichever usual step a language is i
   expect faults_if_indented_by(step, line) == [:long_line]
 }
 
+// Returns the faults of a formatter that puts all the words on one line. It refuses a text unless
+// each line after the first has an indentation that `is_legal` accepts.
+fn faults_if_continued(is_legal: fn(Str) -> Bool) -> List<behave.Fault> {
+  options = Options { comments: [], max_width: 20, allowed: [:refusal] }
+  report = behave.check(["aaaaaa bbbbbb cccccc dddddd"], text => {
+    indentations = text.lines().map(each => each[..each.size - each.trim_start().size])
+    if not indentations[1..].all(is_legal) { fail Unwelcome {} }
+    text.words().list().join(" ")
+  }, toy.tokenize, options)
+
+  report.findings.map(finding => finding.fault)
+}
+
+test "a break is tried with a tab, and with four more spaces" {
+  step = each("\t", "    ")
+  expect faults_if_continued(indentation => indentation.starts_with(step)) == [:long_line]
+}
+
+test "each step of indentation is tried for a break, when no other would do" {
+  step = each("", " ", "  ", "    ", "\t")
+  expect faults_if_continued(indentation => indentation == step) == [:long_line]
+}
+
 // Puts each word on its own line, but leaves a text alone if a comment follows the first word. It
 // refuses a line break just after a comment.
 fn timid(text: Str) -> Text {
