@@ -71,6 +71,7 @@ In a test, write `expect report.findings == []`. Each finding has its `fault`, i
 | `comments` | required | The styles to plant, such as `[:line("--"), :block("/*", "*/")]`, or `[]` for a language with none |
 | `max_width` | `none` | The longest line that the formatter aims for. With `none`, lines aren't measured |
 | `tab_width` | 4 | Columns between tab stops, from 1 to 1,000 |
+| `continuations` | `[]` | Other ways to break a line, such as `[" \\\n"]` or `["\r\n"]` (below) |
 | `allowed` | `[]` | What the formatter may change (below) |
 | `pins_comments_to_lines` | `false` | Also report a comment that moves from after code to the start of a line, or back |
 | `max_passes` | 8 | How many passes to try before saying that an output keeps changing |
@@ -106,6 +107,11 @@ So with a room of 80, `description = ` and a string of 75 columns is excused. St
 A break is legal if it keeps the tokens the same and the formatter accepts the result. One that adds a token never counts, even if that token is optional.
 
 To save time, a sample's outputs share an answer about a break if they're alike there: they have the same two tokens at the same position, the same text between them and the same indentation. They also have to agree on whether they've gained or lost tokens or comments, and on whether the formatter refuses them. If a break is legal or not because of something else, such as just where an earlier comment stands, a long line can be missed or wrongly reported.
+
+### Continued lines
+If your language takes more than an LF to break a line, as a Dockerfile or a shell script does, name each way in `continuations`. Have your tokenizer give a backslash `role: :space`.
+
+- A line can then also be broken where a continuation, followed by indentation, is a legal break. A continuation's own columns don't count, like any other filler at the end of a line.
 
 ### When it fails
 `check` fails with a `SetupError` if it can't judge the formatter: there are no samples, one is refused as it is, the tokens don't fit a text that the formatter didn't write, a comment style is legal nowhere, or nothing could be disturbed.

@@ -169,10 +169,14 @@ fn Page.column_after(self, start: Size, text: Str) -> Size {
 
 // Returns the ways to break the line before a token. Some languages continue a statement by
 // indenting it further, and some only allow a certain step, or none.
-pub fn breaks_before(output: Document, position: Size) -> List<Edit> {
+pub fn breaks_before(output: Document, position: Size, continuations: [Text] = []) -> List<Edit> {
   gap = output.gap_before(position)
-  indentation = output.indentation(output.offset_of(position))
-  indentation_steps.map(step => Edit { gap, filler: "\n{indentation}{step}" })
+  breaks_in(output, gap, "\n") + continuations.flat_map(each => breaks_in(output, gap, each))
+}
+
+pub fn breaks_in(document: Document, gap: Size, line_end: Str) -> List<Edit> {
+  indentation = document.indentation(document.gaps[gap].end)
+  indentation_steps.map(step => Edit { gap, filler: "{line_end}{indentation}{step}" })
 }
 
 const indentation_steps: List<Text> = [" ", "  ", "    ", "\t", ""]

@@ -16,6 +16,9 @@ pub data Options {
   max_width: Columns? = none,
   tab_width: TabWidth = 4,
 
+  // Other ways to break a line than an LF, such as " \\\n" or "\r\n". Each has to end in LF.
+  continuations: List<Text> = [],
+
   allowed: List<Allowance> = [],
 
   // Whether it's a fault to move a comment from after code to the start of a line, or back.

@@ -4,7 +4,7 @@ import ./alignments { Pair }
 import ./comment_changes { CommentRules }
 import ./comment_rules { keeps_comments }
 import ./documents { BadTokens, Document, Refusal, Sides }
-import ./edits
+import ./edits { Edit }
 import ./faults { Fault, Sighting, quoted }
 import ./long_lines { BreakSite, Page }
 import ./options { Options, PassLimit }
@@ -266,7 +266,6 @@ fn Bench.inspect(
   sightings
 }
 
-// A break is legal if it leaves the tokens as they are, and the formatter accepts the result.
 fn Bench.can_break(
   edit self,
   output: Document,
@@ -278,12 +277,20 @@ fn Bench.can_break(
   site = BreakSite(@original, output, is_refused, position)
   if @legal_breaks.get(site) is some(remembered) { return remembered }
 
-  is_legal = long_lines.breaks_before(output, position).any(change => {
-    edits.apply_all(output, [change], read, text => is_accepted(text, format)) is not none
-  })
-
+  ways = long_lines.breaks_before(output, position, @options.continuations)
+  is_legal = ways.any(way => is_legal_break(output, way, format, read))
   @legal_breaks[site] = is_legal
   is_legal
+}
+
+// A break is legal if it leaves the tokens as they are, and the formatter accepts the result.
+pub fn is_legal_break(
+  document: Document,
+  change: Edit,
+  format: fn(Str) -> Text fails Refusal,
+  read: fn(Str) -> Document fails Refusal | BadTokens,
+) -> Bool {
+  edits.apply_all(document, [change], read, text => is_accepted(text, format)) is not none
 }
 
 pub fn is_accepted(text: Str, format: fn(Str) -> Text fails Refusal) -> Bool {
