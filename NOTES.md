@@ -28,7 +28,7 @@ None.
 - Lines are measured in terminal columns. A comment is left out along with the whitespace before it, or after it if it starts the line, so `a /* x */ b` measures the same as `a b`.
 - Unicode whitespace, and filler that the tokenizer gives `role: :space`, are measured like any other whitespace. A comment with only those before it starts its line.
 - A line can be broken where an LF or one of the `continuations` keeps the tokens the same and the formatter accepts the result. The new line is tried with the same indentation, and with 1, 2 or 4 more spaces, or a tab.
-- A continuation has to end in LF, and be such a break in some gap of a sample, even the first or the last. So one that the formatter always refuses is a setup error too.
+- A continuation has to be such a break in some gap of a sample, even the first or the last. So one that the formatter always refuses is a setup error too, whether or not `:refusal` is allowed.
 - A comment's fault is filed under the gap that it came from, an output that doesn't settle under the first difference that its last change made, and a long line under the legal break just before the first overflow.
 - A refusal or an unreadable output is filed under the planted comment if there's just one, and otherwise "between the start and the end".
 - A finding counts each trial once. Its example is the one with the simplest disturbance, then the earliest pass, then the shortest input.

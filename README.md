@@ -112,9 +112,10 @@ To save time, a sample's outputs share an answer about a break if they're alike 
 If your language takes more than an LF to break a line, as a Dockerfile or a shell script does, name each way in `continuations`. Have your tokenizer give a backslash `role: :space`.
 
 - A line can then also be broken where a continuation, followed by indentation, is a legal break. A continuation's own columns don't count, like any other filler at the end of a line.
+- A continuation has to end in LF, and be a legal break in some gap of some sample. Otherwise it's a setup error.
 
 ### When it fails
-`check` fails with a `SetupError` if it can't judge the formatter: there are no samples, one is refused as it is, the tokens don't fit a text that the formatter didn't write, a comment style is legal nowhere, or nothing could be disturbed.
+`check` fails with a `SetupError` if it can't judge the formatter: there are no samples, one is refused as it is, the tokens don't fit a text that the formatter didn't write, a comment style or a continuation is legal nowhere, a continuation doesn't end in LF, or nothing could be disturbed.
 
 If the tokens don't fit one of the formatter's outputs, that's an "unreadable output" finding, which says what didn't fit and at which byte, and the check goes on.
 

@@ -51,6 +51,12 @@ pub type SetupError =
   // No gap of any sample could take a comment in this style, so it wouldn't have been tested.
   | no_legal_gap(CommentStyle)
 
+  // A continuation doesn't end in LF.
+  | bad_continuation(Text)
+
+  // A continuation is a legal break in no gap of any sample, so it wouldn't have been tested.
+  | no_legal_break(Text)
+
   // No disturbance of any sample was legal.
   | nothing_disturbed
 
@@ -64,6 +70,10 @@ SetupError is Shown {
         "the tokenizer {bad.flaw.wording}, at byte {bad.offset} of {quoted(bad.text)}"
       }
       :no_legal_gap(style) => "no gap in the samples can take {quoted(style.around("a comment"))}"
+      :bad_continuation(continuation) => "the continuation {quoted(continuation)} doesn't end in LF"
+      :no_legal_break(continuation) => {
+        "no gap in the samples can be broken by the continuation {quoted(continuation)}"
+      }
     }
   }
 }
@@ -142,6 +152,9 @@ fn check_samples(
   claim if succeeds { result.trials > samples.size > 0 }
 
   if samples.is_empty() { fail :no_samples }
+  if options.continuations.first_where(each => not each.ends_with("\n")) is some(continuation) {
+    fail :bad_continuation(continuation)
+  }
 
   // They're all read first, so that a mistake in the last doesn't waste a long run.
   originals = List.filled_by(samples.size, index => {
@@ -151,6 +164,12 @@ fn check_samples(
   })
 
   prove every index, sample in samples { originals[index].text == sample }
+
+  for continuation in options.continuations {
+    if not originals.any(original => can_continue(original, continuation, format, read)) {
+      fail :no_legal_break(continuation)
+    }
+  }
 
   var tally = Tally(), coverage = disturbing.Coverage {}
   for index, original in originals {
@@ -183,4 +202,19 @@ fn read_if_accepted(
   document = read(sample)
   _ = format(sample)
   document
+}
+
+// Returns whether a continuation is a legal break in any gap of a sample.
+fn can_continue(
+  sample: Document,
+  continuation: Str,
+  format: fn(Str) -> Text fails Refusal,
+  read: fn(Str) -> Document fails Refusal | BadTokens,
+) -> Bool {
+  for gap in 0..sample.gaps.size {
+    ways = long_lines.breaks_in(sample, gap, continuation)
+    if ways.any(way => trials.is_legal_break(sample, way, format, read)) { return true }
+  }
+
+  false
 }

@@ -79,3 +79,46 @@ test "a line isn't too long if the formatter would refuse it continued" {
 
   expect report.is_clean()
 }
+
+fn without_backslashes(text: Str) -> List<Token> {
+  if text.has('\\') { fail Unwelcome {} }
+  toy.tokenize(text)
+}
+
+test "a continuation that's a legal break nowhere is a setup error" {
+  options = Options { comments: [], continuations: ["\r\n", backslash] }
+  expect behave.check(["a b"], unchanged, without_backslashes, options) fails :no_legal_break(
+    " \\\n"
+  )
+
+  // Here the backslash is a meaningful token.
+  expect behave.check(["a b"], unchanged, toy.tokenize, options) fails :no_legal_break(" \\\n")
+
+  expect behave.check(["a b"], text => {
+    if text.has('\\') { fail Unwelcome {} }
+    "{text}"
+  }, shell.tokenize, options) fails :no_legal_break(" \\\n")
+}
+
+test "one gap of one sample is enough for a continuation" {
+  report = behave.check(["a b", "a b c d", "a"], text => {
+    if text.has('\\') and not text.contains("c \\\n\td") { fail Unwelcome {} }
+    "{text}"
+  }, shell.tokenize, continued)
+
+  expect report.is_clean()
+}
+
+test "a continuation that doesn't end in LF is a setup error, with any tokenizer" {
+  continuation: Text = each(" ", "", " \\", "\r", "\n ")
+  options = Options { comments: [], continuations: ["\n", continuation] }
+  expect behave.check([each("a b", "'")], unchanged, toy.tokenize, options) fails :bad_continuation(
+    named
+  ) and named == continuation
+}
+
+test "a setup error names its continuation" {
+  expect "{behave.SetupError.bad_continuation(" ")}" == "the continuation ` ` doesn't end in LF"
+  expect "{behave.SetupError.no_legal_break(backslash)}"
+    == "no gap in the samples can be broken by the continuation ` \\\\\\n`"
+}
