@@ -17,7 +17,7 @@ None.
 - A comment's text has to stay the same, apart from the whitespace at either end of each of its lines. `#note` to `# note` needs an allowance.
 - Comments between the same two tokens have to stay in the same order.
 - Each gap gets a comment at the end of a line, on a line of its own, and on the line just above the next token. A block comment also goes against each neighbor, and between spaces.
-- Each gap also gets a lone comment of each style on a line of its own, just after each continuation. That line ends as the continuation does. It and the next line take the least of the indentations that are tried for a break, of those that are legal.
+- A comment after a continuation is only planted alone, and not in the random or many-comment versions. Its line and the next take the least legal one of the indentations that are tried for a break. The continuation replaces the gap's whitespace, or follows it if only that is legal.
 - A token that stays is no fault, even if it's optional in only one of the two texts, and even if the pass has other faults.
 - In a pass with a token fault, the texts are lined up by a diff. It's the shortest unless there are hundreds of changes. If it has a choice that README.md's rule for equal tokens in a row doesn't cover, as when `a, a, a` loses `a,`, it may say that a comment there has moved. Faults with only optional tokens between them are listed as one, which quotes those too.
 - Only the last of two trailing commas is optional, so `[a,,]` to `[a,]` is a fault.

@@ -112,6 +112,7 @@ To save time, a sample's outputs share an answer about a break if they're alike 
 If your language takes more than an LF to break a line, as a Dockerfile or a shell script does, name each way in `continuations`. Have your tokenizer give a backslash `role: :space`.
 
 - A line can then also be broken where a continuation, followed by indentation, is a legal break. A continuation's own columns don't count, like any other filler at the end of a line.
+- Each gap also gets a comment of each style on a line of its own, just after each continuation, where that's legal. The comment's line ends as the continuation does, in LF or CR LF.
 - A continuation has to end in LF, and be a legal break in some gap of some sample. Otherwise it's a setup error.
 
 ### When it fails

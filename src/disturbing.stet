@@ -5,7 +5,7 @@ import ./documents { BadTokens, Document, Refusal }
 import ./edits { Edit }
 import ./gap_rules { has_proposed, is_covered, legal_version, was_proposed }
 import ./options { Options }
-import ./planting { CommentStyle, placements }
+import ./planting { CommentStyle, Markers, placements }
 import ./reports { Tally }
 import ./spacing { Spacing, respace, respace_randomly }
 import ./trials { Bench, has_all_seen, is_accepted }
@@ -46,7 +46,7 @@ pub fn try_versions(
     invariant has_proposed(original, gap, options.comments)
 
     var is_planted = false
-    ways = bench.markers.ways_to_plant(original, gap, options.comments)
+    ways = lone_comments(bench.markers, original, gap, options, format, read)
     for at, (style, change) in ways {
       invariant has_all_seen(tally, old tally)
       invariant every way in ways[..at] { was_proposed(original, way.1) }
@@ -86,7 +86,37 @@ pub fn try_versions(
   }
 }
 
-// Makes the edits that are legal. If the formatter may refuse a text, it has a say in that.
+// Returns the comments to try in a gap: each placement, and the first legal way to follow each
+// continuation.
+fn lone_comments(
+  markers: Markers,
+  original: Document,
+  gap: Size,
+  options: Options,
+  format: fn(Str) -> Text fails Refusal,
+  read: fn(Str) -> Document fails Refusal | BadTokens,
+) -> List<(CommentStyle, Edit)> {
+  claim if succeeds {
+    every way in markers.ways_to_plant(original, gap, options.comments) { result.has(way) }
+  }
+
+  var ways = markers.ways_to_plant(original, gap, options.comments)
+  for continuation in options.continuations {
+    for style in options.comments {
+      candidates = markers.ways_to_plant_after(continuation, original, gap, style)
+      legal = candidates.first_where(change => {
+        edits.apply_all(original, [change], read, text => may_use(text, options, format))
+          is not none
+      })
+
+      if legal is some(change) { ways.push_unique((style, change)) }
+    }
+  }
+
+  ways
+}
+
+// Makes the edits that are legal.
 fn disturb(
   original: Document,
   changes: [Edit],
@@ -99,7 +129,10 @@ fn disturb(
     result == legal_version(original, change, options, format, read)
   }
 
-  edits.apply_most(original, changes, read, text => {
-    not options.allowed.has(:refusal) or is_accepted(text, format)
-  })
+  edits.apply_most(original, changes, read, text => may_use(text, options, format))
+}
+
+// If the formatter may refuse a text, it has a say in what's legal.
+fn may_use(text: Str, options: Options, format: fn(Str) -> Text fails Refusal) -> Bool {
+  not options.allowed.has(:refusal) or is_accepted(text, format)
 }

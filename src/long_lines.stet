@@ -179,7 +179,7 @@ pub fn breaks_in(document: Document, gap: Size, line_end: Str) -> List<Edit> {
   indentation_steps.map(step => Edit { gap, filler: "{line_end}{indentation}{step}" })
 }
 
-const indentation_steps: List<Text> = [" ", "  ", "    ", "\t", ""]
+pub const indentation_steps: List<Text> = [" ", "  ", "    ", "\t", ""]
 
 // What's taken to decide whether a line may be broken before a token.
 pub data BreakSite {

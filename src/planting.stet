@@ -4,6 +4,7 @@ import random
 import ./documents { Document }
 import ./edits { Edit }
 import ./gap_rules { suits }
+import ./long_lines { indentation_steps }
 
 // How the language writes a comment, as in `:line("#")` or `:block("/*", "*/")`.
 pub type CommentStyle = line(Text) | block(Text, Text)
@@ -77,7 +78,7 @@ pub fn Markers.plant(
 ) -> Edit {
   claim result.gap == gap and result.comment is not none
 
-  comment = style.around("{@prefix}{gap}x")
+  comment = @comment_for(gap, style)
   span = sample.gaps[gap]
   space = sample.text[span.start..span.end]
   indentation = sample.indentation(span.end)
@@ -96,6 +97,34 @@ pub fn Markers.plant(
   }
 
   Edit { gap, filler, comment }
+}
+
+fn Markers.comment_for(self, gap: Size, style: CommentStyle) -> Text {
+  style.around("{@prefix}{gap}x")
+}
+
+// Returns the ways to put a comment on a line of its own, just after a continuation, with the
+// plainest first. The later ones keep what's in the gap, which may have to end an earlier comment.
+pub fn Markers.ways_to_plant_after(
+  self,
+  continuation: Str,
+  sample: Document,
+  gap: Size,
+  style: CommentStyle,
+) -> List<Edit> {
+  comment = @comment_for(gap, style)
+  span = sample.gaps[gap]
+  line_end = if continuation.ends_with("\r\n") { "\r\n" } else { "\n" }
+  var ways = List<Edit>()
+  for kept in ["", sample.text[span.start..span.end]] {
+    for step in indentation_steps.sorted_by(each => each.size) {
+      indentation = "{sample.indentation(span.end)}{step}"
+      filler = "{kept}{continuation}{indentation}{comment}{line_end}{indentation}"
+      ways.push_unique(Edit { gap, filler, comment })
+    }
+  }
+
+  ways
 }
 
 // Returns each different edit that puts a comment in this gap.

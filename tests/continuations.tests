@@ -1,6 +1,8 @@
 // Checks, from outside the package, languages that take more than an LF to break a line.
 
 import behave { Options, Token }
+import ../src/dialects { Dialect }
+import ../src/documents { Refusal }
 import ../src/shell { backslash }
 import ../src/toy
 
@@ -121,4 +123,138 @@ test "a setup error names its continuation" {
   expect "{behave.SetupError.bad_continuation(" ")}" == "the continuation ` ` doesn't end in LF"
   expect "{behave.SetupError.no_legal_break(backslash)}"
     == "no gap in the samples can be broken by the continuation ` \\\\\\n`"
+}
+
+const commented = Options { comments: [:line("#")], continuations: [backslash], random_rounds: 0 }
+
+// Drops each comment line that follows a backslash.
+fn drop_inner_comments(text: Str) -> Text {
+  var kept = List<Str>()
+  for line in text.split('\n') {
+    is_inner = kept.last() is some(previous) and previous.ends_with("\\")
+    if not is_inner or not line.trim_start().starts_with("#") { kept.push(line) }
+  }
+
+  kept.join("\n")
+}
+
+test "a comment that's lost inside a continued command is found, given the continuation" {
+  options = Options { comments: [:line("#")] }
+  expect behave.check(["RUN a b\n"], drop_inner_comments, shell.tokenize, options).is_clean()
+
+  report = behave.check(["RUN a b\n"], drop_inner_comments, shell.tokenize, commented)
+  expect summary(report).has("comment lost between word and word")
+  expect report.findings.all(finding => finding.fault == :comment_lost)
+  expect report.planted_gaps == report.gaps
+}
+
+fn texts_tried(
+  sample: Text,
+  tokenize: fn(Str) -> List<Token> fails Refusal,
+  options: Options,
+) -> Set<Text> {
+  var seen = Set<Text>()
+  _ = behave.check([sample], text => {
+    seen.add(text)
+    text
+  }, tokenize, options)
+
+  seen
+}
+
+test "each gap gets one more trial for each style and continuation, with the same line ending" {
+  options = Options { comments: [:line("#"), :block("/*", "*/")] }
+  both = Options { ..options, continuations: [" ~\n", "\r\n"] }
+  seen = texts_tried("a b", text => Dialect.free.tokenize(text), both)
+  for (gap, (before, after)) in [(0, ("", "a b")), (1, ("a", "b")), (2, ("a b", ""))] {
+    for comment in ["# probe{gap}x", "/* probe{gap}x */"] {
+      expect seen.has("{before} ~\n{comment}\n{after}")
+      expect seen.has("{before}\r\n{comment}\r\n{after}")
+    }
+  }
+
+  expect behave.check(["a b"], unchanged, toy.tokenize, both).trials
+    == behave.check(["a b"], unchanged, toy.tokenize, options).trials + 3 * 2 * 2
+}
+
+test "a comment after a continuation is indented like its line, and further only if it has to be" {
+  expect texts_tried("\ta b\n", shell.tokenize, commented).has("\ta \\\n\t# probe1x\n\tb\n")
+
+  options = Options { ..commented, continuations: ["\r\n"] }
+  expect texts_tried("a b\n", text => Dialect.hanging.tokenize(text), options)
+    .has("a\r\n # probe1x\r\n b\n")
+}
+
+test "a continuation goes after the line break that ends one of the sample's own comments" {
+  expect texts_tried("# own\na", shell.tokenize, commented).has("# own\n \\\n# probe1x\na")
+}
+
+test "a style is legal if it can only follow a continuation" {
+  options = Options { ..commented, continuations: ["\r\n"] }
+  report = behave.check(["a b"], unchanged, tokenize_dos, options)
+  expect report.is_clean() and report.planted_gaps == 3
+}
+
+test "refusing a comment after a continuation is a fault, unless that's allowed" {
+  allowed: List<behave.Allowance> = each([], [:refusal])
+  report = behave.check(
+    ["a b"],
+    text => {
+      if text.contains("a \\\n") and text.has('#') { fail Unwelcome {} }
+      "{text}"
+    },
+    shell.tokenize,
+    Options { ..commented, allowed },
+  )
+
+  expected: List<Text> = if allowed.is_empty() {
+    ["input refused between word and word"]
+  } else {
+    []
+  }
+
+  expect summary(report) == expected
+}
+
+table Piece | text: Str {
+  word      | "a"
+  space     | " "
+  newline   | "\n"
+  crlf      | "\r\n"
+  splice    | "\\\n"
+  comment   | "# c\n"
+}
+
+type Pieces = List<Piece> where it.size <= 6
+type Continuations = List<(List<Piece>, Bool)> where it.size <= 2
+type Narrow = Int where 1 <= it <= 6
+
+fn spellings(text: Str) -> List<Text> {
+  code = shell.tokenize(text).filter(token => token.role == :code)
+  code.map(token => "{text[token.start..token.end]}")
+}
+
+test "the formatter sees only the sample's tokens, whatever the continuations" (
+  pieces: Pieces,
+  drawn: Continuations,
+  may_refuse: Bool,
+  max_width: Narrow?,
+) {
+  sample = pieces.map(piece => piece.text).join("")
+  continuations = drawn.map(((start, is_spliced)) => {
+    start.first_items(2).map(piece => piece.text).join("") + if is_spliced { "\\\n" } else { "\n" }
+  })
+
+  allowed: List<behave.Allowance> = if may_refuse { [:refusal] } else { [] }
+  options = Options { ..commented, continuations, allowed, max_width, random_rounds: 2 }
+  var seen = Set<Text>()
+  findings = behave.check([sample], text => {
+    seen.add(text)
+    text
+  }, shell.tokenize, options).findings catch :no_legal_break(_) {
+    List<behave.Finding>()
+  }
+
+  expect findings.all(finding => finding.fault == :long_line)
+  for text in seen { expect spellings(text) == spellings(sample) }
 }
