@@ -5,12 +5,13 @@ None.
 
 ## Rules that must always hold
 1. My formatter is only given a disturbed sample whose meaningful tokens equal the original's, whatever continuations I name.
-2. I'm told whenever a planted comment doesn't come out exactly once, or comes out somewhere else.
+2. I'm told whenever a planted comment doesn't come out exactly once, or comes out somewhere else, as README.md defines that.
 3. I'm told whenever a token changes in a way that I haven't allowed, and never about a change that I have.
 4. I'm told whenever formatting an output changes it again.
 5. A line made too long by one unbreakable token, as README.md defines that, is never a fault.
 6. I'm told about every other line whose code overflows and could be broken.
 7. I never get a clean report because nothing was tried.
+8. A pass that really loses or changes a token, or moves a comment, is never clean.
 
 ## Other rules
 - The samples' own comments are checked like the planted ones, and a comment that the formatter adds is a fault.

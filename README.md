@@ -125,7 +125,7 @@ Every gap gets its own trials, so the work grows with the square of a sample's s
 
 ## What's proved
 **What's tried**
-- Every sample gets a trial as it is. So does every legal gap of it, for each style and placement of a lone comment. One is legal exactly when the tokenizer then finds the same tokens and comments, and that one more, and if you allow `:refusal`, the formatter accepts it. Writing the comment and the whitespace around it is only tested, and so is that one of the placements fits a gap that can take a comment.
+- Every sample gets a trial as it is. So does every legal gap of it, for each style and placement of a lone comment. One is legal exactly when the tokenizer then finds the same tokens and comments, and that one more, and if you allow `:refusal`, the formatter accepts it. Writing the comment and the whitespace around it is only tested, and so is that one of the placements fits a gap that can take a comment. Choosing the comment that follows a continuation is only tested too.
 - A trial only starts from a text whose meaningful tokens have the same kinds and spellings as the original's. That no other disturbed text reaches the formatter is only tested.
 - There's no report unless there were more trials than samples. That a respaced version differs from its sample is only tested.
 
@@ -136,17 +136,18 @@ Every gap gets its own trials, so the work grows with the square of a sample's s
 **Keeping tokens**
 - A pass has a token fault exactly when its input and output differ by more than the allowances excuse. They agree if leaving out some of their optional tokens makes them the same, except that one of two trailing commas can't be added or removed. src/token_rules.stet says what each allowance excuses, apart from the code that applies them. Both use the `unicode` library's case folding.
 - With nothing allowed, that's any difference. Unless you allow a `:same_after`, the tokens whose kinds you haven't made optional or given any case have to come out exactly as they went in, and in order.
+- Which changes are listed for a pass that has a token fault is only tested, and so is that the allowed ones are left out of that list.
 
 **Keeping comments**
 - A pass that keeps its tokens has a comment fault exactly when its output doesn't have the input's comments and no others, in order, each unchanged and in place, apart from what you've allowed (src/comment_rules.stet).
 - So whatever you allow, each planted comment's number comes out as many times as it went in, and on the same side of every token that isn't optional or allowed to be crossed.
-- Reading a single comment is only tested: finding the numbers in it, trimming its lines, and telling whether it starts a line. So is that each number goes in just once, and what's said about comments in a pass that has a token fault too.
+- Reading a single comment is only tested: finding the numbers in it, trimming its lines, and telling whether it starts a line. So is that each number goes in just once, and what's said about comments in a pass that has a token fault too, which includes the rule for equal tokens in a row. Such a pass is never clean.
 
 **Long lines**
-- Given its pieces, a line is judged too long exactly when the rule under "Long lines" above says so. If its pieces would each fit, it never passes with more than one and a half times its room. That every line is looked at is only tested, and so are finding its legal breaks, splitting it into pieces, measuring those and the room, and choosing the break to report.
+- Given its pieces, a line is judged too long exactly when the rule under "Long lines" above says so. If its pieces would each fit, it never passes with more than one and a half times its room. That every line is looked at is only tested, and so are finding its legal breaks, with or without a continuation, splitting it into pieces, measuring those and the room, and choosing the break to report.
 
 The tokens and comments that are compared are proved to be the ones in the tokenizer's answer. What's said above about the answers of your two functions is proved for functions without effects. If yours use ports or run another program, it rests on their giving the same answer for the same text.
 
-It's checked on every call that the tokens fit their text, and that each comment style was legal somewhere.
+It's checked on every call that the tokens fit their text, and that each comment style and each continuation is legal somewhere.
 
 Everything else is only tested. That includes the respaced, random and many-comment versions, handing your functions and options on to the trials, which kind of fault a change is called and where it's filed, further faults in the later passes of an output that doesn't settle, and the report's counts, examples and text.
