@@ -121,7 +121,7 @@ If your language takes more than an LF to break a line, as a Dockerfile or a she
 If the tokens don't fit one of the formatter's outputs, that's an "unreadable output" finding, which says what didn't fit and at which byte, and the check goes on.
 
 ### Speed
-Every gap gets its own trials, so the work grows with the square of a sample's size. With the demo's formatter, a thousand one-line samples take about a second, as does one sample of 1,000 tokens, and one of 4,000 takes 12. Many short samples also give clearer examples.
+Every gap gets its own trials, so the work grows with the square of a sample's size. With the demo's formatter, a thousand one-line samples take about a second, as does one sample of 1,000 tokens, and one of 4,000 takes 12. A line that only a continuation can break costs more: one of 500 words takes 4 seconds. Many short samples also give clearer examples.
 
 ## What's proved
 **What's tried**
