@@ -1,7 +1,8 @@
 # Notes
 
 ## Open questions about the spec
-None.
+- Should an optional token at the start of an entry be skipped, to see what the entry begins with? It isn't, so in `{; b, a}` the first entry stays put, unless `;` is in `starts`.
+- Should a separator that's optional before something other than a closing bracket be a setup error too? It isn't. But adding or removing one there splits or joins entries, so it may be reported if the entries around it also move, or have a fault.
 
 ## Rules that must always hold
 1. My formatter is only given a disturbed sample whose meaningful tokens equal the original's, whatever continuations I name.
@@ -12,6 +13,9 @@ None.
 6. I'm told about every other line whose code overflows and could be broken.
 7. I never get a clean report because nothing was tried.
 8. A pass that really loses or changes a token, or moves a comment, is never clean.
+9. Sorting excuses only order: a pass that loses, repeats or changes an entry beyond my other allowances, or takes it out of its run, is never clean.
+10. In a reordered run, every comment comes out exactly once, and with its entry as README.md defines that, or I'm told.
+11. `:any_order` never spoils a clean report, and without it `brackets` changes no report.
 
 ## Other rules
 - The samples' own comments are checked like the planted ones, and a comment that the formatter adds is a fault.
@@ -33,3 +37,10 @@ None.
 - A comment's fault is filed under the gap that it came from, an output that doesn't settle under the first difference that its last change made, and a long line under the legal break just before the first overflow.
 - A refusal or an unreadable output is filed under the planted comment if there's just one, and otherwise "between the start and the end".
 - A finding counts each trial once. Its example is the one with the simplest disturbance, then the earliest pass, then the shortest input.
+- A pass whose tokens are in order under the other allowances hasn't reordered anything.
+- A trial counts as reordered once, if any of its passes changed the order of the entries that a run kept, even in a pass with faults.
+- Neighboring entries that are lost, or added, are listed as one fault.
+- In a reordered run, a comment may still pass an optional token or a `:comments_cross` kind, so long as it stays with its entry, or stays before or after the run.
+- A comment that trails the entry just before a run may stay before the run, but doesn't lead its first entry. An empty entry has no line, so a comment past a trailing separator trails the last entry if it's on that entry's line.
+- A comment whose entry is lost has moved if it ends up with an entry that was kept, but not if it ends up with one that's new in that run.
+- A kind that's twice in `brackets`, or a bracket that's `:optional`, is a setup error even without `:any_order`.
