@@ -9,6 +9,18 @@ pub data Pair { input: Size, output: Size }
 // A run of the input's items, and the run that replaced it. One of them may be empty.
 pub data Hunk { input: Span, output: Span }
 
+pub fn Hunk.between(start: Pair, end: Pair) -> Hunk {
+  Hunk {
+    input: Span { start: start.input, end: end.input },
+    output: Span { start: start.output, end: end.output },
+  }
+}
+
+// Converts positions that count from the hunk's start to ones in the whole texts.
+pub fn Hunk.locate(self, pair: Pair) -> Pair {
+  Pair { input: @input.start + pair.input, output: @output.start + pair.output }
+}
+
 // `pairs` has the items that stayed the same, and those that were replaced one for one.
 pub data Alignment { pairs: List<Pair> = [], hunks: List<Hunk> = [] }
 
@@ -47,10 +59,7 @@ fn Alignment.add_hunk(edit self, start: Pair, end: Pair) {
   claim @hunks.is_empty() == ((old @hunks).is_empty() and start == end)
 
   if start == end { return }
-  @hunks.push(Hunk {
-    input: Span { start: start.input, end: end.input },
-    output: Span { start: start.output, end: end.output },
-  })
+  @hunks.push(Hunk.between(start, end))
 
   // Tokens that were replaced one for one still show whether a comment has moved.
   size = end.input - start.input

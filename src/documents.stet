@@ -15,6 +15,8 @@ pub data Lexeme { kind: Text, text: Text }
 
 pub data Span { start: Size, end: Size }
 
+pub fn Span.positions(self) -> List<Size> { List.filled_by(@end - @start, at => @start + at) }
+
 // `place` is the number of meaningful tokens before the comment.
 pub data Comment { lexeme: Lexeme, span: Span, place: Size }
 

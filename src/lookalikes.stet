@@ -1,7 +1,8 @@
 // Where one of several equal tokens in a row is lost or added, nobody can tell which one it was.
 
-import ./alignments { Pair }
+import ./alignments { Hunk, Pair }
 import ./allowances { Essentials }
+import ./documents { Span }
 
 // A token that's in both texts, and in such a row.
 pub data Lookalike { pair: Pair, input_row: Row, output_row: Row }
@@ -18,16 +19,15 @@ pub fn Lookalike.is_passed(self, was: Size, now: Size) -> Bool {
 
 fn Row.touches(self, place: Size) -> Bool { @first <= place <= @last }
 
-// `pairs` has indexes into `before` and `after`, and the sizes count all of each text's tokens.
+// `pairs` has indexes into `before` and `after`, which have the tokens of this part of the texts.
 pub fn find_lookalikes(
   pairs: [Pair],
   before: Essentials,
-  input_size: Size,
   after: Essentials,
-  output_size: Size,
+  part: Hunk,
 ) -> List<Lookalike> {
-  input_rows = rows(before, input_size, pairs.map(pair => pair.input))
-  output_rows = rows(after, output_size, pairs.map(pair => pair.output))
+  input_rows = rows(before, part.input, pairs.map(pair => pair.input))
+  output_rows = rows(after, part.output, pairs.map(pair => pair.output))
   all = pairs.map(pair => Lookalike {
     pair: Pair { input: before.positions[pair.input], output: after.positions[pair.output] },
     input_row: input_rows[pair.input],
@@ -38,7 +38,7 @@ pub fn find_lookalikes(
 }
 
 // Returns the row that each token is in.
-fn rows(tokens: Essentials, code_size: Size, paired: [Size]) -> List<Row> {
+fn rows(tokens: Essentials, part: Span, paired: [Size]) -> List<Row> {
   var has_partner = List.filled(tokens.forms.size, false)
   for at in paired { has_partner[at] = true }
 
@@ -47,8 +47,8 @@ fn rows(tokens: Essentials, code_size: Size, paired: [Size]) -> List<Row> {
     start = found.size
     if end < tokens.forms.size and tokens.forms[end] == tokens.forms[start] { continue }
     found.grow_to(end, Row {
-      first: if start == 0 { 0 } else { tokens.positions[start - 1] + 1 },
-      last: if end == tokens.forms.size { code_size } else { tokens.positions[end] },
+      first: if start == 0 { part.start } else { tokens.positions[start - 1] + 1 },
+      last: if end == tokens.forms.size { part.end } else { tokens.positions[end] },
       is_whole: not has_partner[start..end].has(false),
     })
   }

@@ -4,10 +4,10 @@
 import diff
 import ./alignments { Pair }
 import ./documents { Lexeme }
-import ./matching { Entry, stays }
+import ./matching { Comparable, stays }
 
 // Chooses the pairs that leave the fewest required tokens without a partner.
-pub fn find_staying(before: [Entry], after: [Entry]) -> List<Pair> {
+pub fn find_staying(before: [Comparable], after: [Comparable]) -> List<Pair> {
   if not before.any(token => token.is_optional) and not after.any(token => token.is_optional) {
     return []
   }
@@ -40,7 +40,7 @@ type Side = input | output
 // optional one make one, and two optional ones make none. A label stands for a form and a side.
 data Half { label: Int, position: Size }
 
-fn halves(tokens: [Entry], own: Side, edit numbers: Map<Lexeme, Size>) -> List<Half> {
+fn halves(tokens: [Comparable], own: Side, edit numbers: Map<Lexeme, Size>) -> List<Half> {
   var found = List<Half>()
   for position, token in tokens {
     form = numbers.get_or_insert(token.form, numbers.size)

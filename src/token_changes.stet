@@ -1,11 +1,12 @@
 // Lines up the meaningful tokens of a formatter's input and output, and finds what changed.
 
-import ./alignments { Pair, align }
+import ./alignments { Hunk, Pair, align }
 import ./allowances { Allowance, Essentials, canonical, essentials }
 import ./documents { Document, Lexeme, Span }
 import ./faults { Fault, Sighting, quoted }
 import ./lookalikes { Lookalike, find_lookalikes }
-import ./matching
+import ./matching { Comparable }
+import ./staying { find_staying }
 import ./token_rules {
   has_function, keeps_tokens, pairs_required, untouchable, untouchable_stays, same_forms_line_up,
 }
@@ -41,21 +42,66 @@ pub fn compare(input: Document, output: Document, allowed: [Allowance]) -> Compa
   proof same_forms_line_up(input.code, 0, output.code, 0, allowed)
 
   // Most passes have the same required tokens, and need no search.
-  if before.forms == after.forms { return differences(input, before, output, after) }
-  staying = match matching.line_up(input.code, output.code, allowed) {
-    :lined_up(survivors) => return Comparison { survivors, sightings: [] }
-    :faulty(pairs) => pairs
+  part = whole(input, output)
+  if before.forms == after.forms { return differences(input, before, output, after, part) }
+  match matching.line_up(input.code, output.code, allowed) {
+    :lined_up(survivors) => Comparison { survivors, sightings: [] }
+    :faulty(staying) => list_faults(input, before, output, after, part, staying, allowed)
+  }
+}
+
+pub fn whole(input: Document, output: Document) -> Hunk {
+  Hunk.between(
+    Pair { input: 0, output: 0 },
+    Pair { input: input.code.size, output: output.code.size },
+  )
+}
+
+// Compares a part of the input with a part of the output. `all_before` and `all_after` have the
+// whole texts' tokens, since those decide what's optional.
+pub fn compare_part(
+  input: Document,
+  all_before: [Comparable],
+  output: Document,
+  all_after: [Comparable],
+  part: Hunk,
+  allowed: [Allowance],
+) -> Comparison {
+  was = all_before[part.input.start..part.input.end]
+  now = all_after[part.output.start..part.output.end]
+  if matching.find_survivors(was, now) is some(pairs) {
+    return Comparison { survivors: pairs.map(pair => part.locate(pair)), sightings: [] }
   }
 
-  if staying.is_empty() { return differences(input, before, output, after) }
+  before = required_in(all_before, part.input)
+  after = required_in(all_after, part.output)
+  staying = find_staying(was, now).map(pair => part.locate(pair))
+  list_faults(input, before, output, after, part, staying, allowed)
+}
+
+fn required_in(tokens: [Comparable], part: Span) -> Essentials {
+  positions = part.positions().filter(at => not tokens[at].is_optional)
+  Essentials { forms: positions.map(at => tokens[at].form), positions }
+}
+
+fn list_faults(
+  input: Document,
+  before: Essentials,
+  output: Document,
+  after: Essentials,
+  part: Hunk,
+  staying: [Pair],
+  allowed: [Allowance],
+) -> Comparison {
+  if staying.is_empty() { return differences(input, before, output, after, part) }
 
   // A token that stays is compared along with the required ones.
   was = including(before, staying.map(pair => pair.input), input.code, allowed)
   now = including(after, staying.map(pair => pair.output), output.code, allowed)
 
   // Finding those isn't proved, so it's never left to them to make a faulty pass clean.
-  if was.forms == now.forms { return differences(input, before, output, after) }
-  var found = differences(input, was, output, now)
+  if was.forms == now.forms { return differences(input, before, output, after, part) }
+  var found = differences(input, was, output, now, part)
   found.survivors.retain(pair => are_required(pair, before, after))
   found.lookalikes.retain(each => are_required(each.pair, before, after))
   found
@@ -80,6 +126,7 @@ fn differences(
   before: Essentials,
   output: Document,
   after: Essentials,
+  part: Hunk,
 ) -> Comparison {
   alignment = align(before.forms, after.forms)
   survivors = alignment.pairs.map(pair => {
@@ -87,19 +134,19 @@ fn differences(
   })
 
   sightings = alignment.hunks.map(hunk => {
-    removed = span_in_code(hunk.input, before.positions, input.code.size)
-    added = span_in_code(hunk.output, after.positions, output.code.size)
+    removed = span_in_code(hunk.input, before.positions, part.input.end)
+    added = span_in_code(hunk.output, after.positions, part.output.end)
     describe(input, removed, output, added)
   })
 
   if sightings.is_empty() { return Comparison { survivors, sightings } }
-  lookalikes = find_lookalikes(alignment.pairs, before, input.code.size, after, output.code.size)
+  lookalikes = find_lookalikes(alignment.pairs, before, after, part)
   Comparison { survivors, lookalikes, sightings }
 }
 
 // Converts a run of essential tokens to a run of all the meaningful ones.
-fn span_in_code(run: Span, positions: [Size], code_size: Size) -> Span {
-  start = if run.start == positions.size { code_size } else { positions[run.start] }
+fn span_in_code(run: Span, positions: [Size], part_end: Size) -> Span {
+  start = if run.start == positions.size { part_end } else { positions[run.start] }
   Span { start, end: if run.start == run.end { start } else { positions[run.end - 1] + 1 } }
 }
 

@@ -164,3 +164,24 @@ test "hundreds of faults bring no false ones" {
   expect compare(input, output, trailing_marks).sightings.map(sighting => sighting.detail)
     == List.filled(600, "`01` became `1`")
 }
+
+// Compares what's inside the outer brackets.
+fn inner_changes(before: Text, after: Text) -> List<Text> {
+  allowed: List<Allowance> = [:optional_before(",", "]")]
+  input = read_free(before)
+  output = read_free(after)
+  end = Pair { input: input.code.size - 1, output: output.code.size - 1 }
+  part = Hunk.between(Pair { input: 1, output: 1 }, end)
+  was = matching.comparables(input.code, allowed)
+  now = matching.comparables(output.code, allowed)
+  compare_part(input, was, output, now, part, allowed).sightings.map(summarize)
+}
+
+test inner_changes {
+  "[a,]", "(a)"   => []
+  "(a,)", "[a,]"  => []
+  "(a,)", "[a]"   => ["token lost (word )): `,` is gone"]
+  "(a,)", "[b,]"  => ["token changed (( ,): `a` became `b`"]
+  "[a,,]", "[a,]" => ["token lost (word ,): `,` is gone"]
+  "[]", "[a]"     => ["token added ([ ]): `a` is new"]
+}
