@@ -16,6 +16,7 @@ import ./src/long_lines
 import ./src/options as settings
 import ./src/planting
 import ./src/reports { Tally }
+import ./src/sorting
 import ./src/trials
 
 pub type Token = documents.Token
@@ -27,6 +28,7 @@ pub type Flaw = documents.Flaw
 pub type Options = settings.Options
 pub type CommentStyle = planting.CommentStyle
 pub type Allowance = allowances.Allowance
+pub type BadSorting = sorting.BadSorting
 pub type Columns = long_lines.Columns
 pub type TabWidth = long_lines.TabWidth
 pub type PassLimit = settings.PassLimit
@@ -57,6 +59,9 @@ pub type SetupError =
   // A continuation is a legal break in no gap of any sample, so it wouldn't have been tested.
   | no_legal_break(Text)
 
+  // `brackets` or an `:any_order` allowance makes no sense.
+  | bad_sorting(BadSorting)
+
   // No disturbance of any sample was legal.
   | nothing_disturbed
 
@@ -69,6 +74,7 @@ SetupError is Shown {
       :bad_tokens(bad) => {
         "the tokenizer {bad.flaw.wording}, at byte {bad.offset} of {quoted(bad.text)}"
       }
+      :bad_sorting(mistake) => "{mistake}"
       :no_legal_gap(style) => "no gap in the samples can take {quoted(style.around("a comment"))}"
       :bad_continuation(continuation) => "the continuation {quoted(continuation)} doesn't end in LF"
       :no_legal_break(continuation) => {
@@ -154,6 +160,10 @@ fn check_samples(
   if samples.is_empty() { fail :no_samples }
   if options.continuations.first_where(each => not each.ends_with("\n")) is some(continuation) {
     fail :bad_continuation(continuation)
+  }
+
+  sorting.check_setup(options.brackets, options.allowed) catch mistake {
+    fail :bad_sorting(mistake)
   }
 
   // They're all read first, so that a mistake in the last doesn't waste a long run.

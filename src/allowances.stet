@@ -20,6 +20,9 @@ pub type Allowance =
   | optional_at_end(Text)
   // A comment may move past tokens of this kind.
   | comments_cross(Text)
+  // Neighboring entries that each begin with a kind in `starts` may be put in any order. They're
+  // divided by `separator`, directly within this opening bracket, or with none, at the top level.
+  | any_order(starts: List<Text>, separator: Text, within: Text?)
   // The formatter may fail on a disturbed sample, though not on its own output.
   | refusal
 

@@ -19,6 +19,9 @@ pub data Options {
   // Other ways to break a line than an LF, such as " \\\n" or "\r\n". Each has to end in LF.
   continuations: List<Text> = [],
 
+  // Pairs of opening and closing kinds, which `:any_order` needs in order to find entries.
+  brackets: List<(Text, Text)> = [],
+
   allowed: List<Allowance> = [],
 
   // Whether it's a fault to move a comment from after code to the start of a line, or back.

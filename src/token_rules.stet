@@ -176,7 +176,7 @@ spec fn is_named(kind: Str, allowed: [Allowance]) -> Bool {
     match allowance {
       :any_case(named) | :optional(named) | :optional_at_end(named) => named == kind
       :optional_before(named, _) => named == kind
-      :same_after(_) | :comments_cross(_) | :refusal => false
+      :same_after(_) | :comments_cross(_) | :any_order(_, _, _) | :refusal => false
     }
   }
 }
