@@ -1,0 +1,181 @@
+// Recognizes the parts of a text in the other text, whatever the order of the entries in them.
+
+import random
+import ./alignments { Hunk, Pair }
+import ./documents { Lexeme, Span }
+import ./matching { Comparable }
+import ./outlines { Entry, Listing, Outline, blocks }
+import ./pairings { Clue, keyed, pair_by_clues }
+
+pub data Texts { input: Side, output: Side }
+
+// Each form has a random label, and `sums` has the total of the labels before each place. A form
+// that's optional anywhere in either text has the label 0, so no allowed change alters a total.
+pub type Side {
+  pub readonly tokens: List<Comparable>,
+  pub readonly outline: Outline,
+  sums: List<Int>,
+}
+
+pub fn Texts.new(
+  take before: List<Comparable>,
+  take input: Outline,
+  take after: List<Comparable>,
+  take output: Outline,
+) -> Texts {
+  var labels = Map<Lexeme, Int>(), rng = random.new(0)
+  for token in before.filter(each => each.is_optional) + after.filter(each => each.is_optional) {
+    labels[token.form] = 0
+  }
+
+  Texts {
+    input: Side { sums: label_sums(before, edit labels, edit rng), tokens: before, outline: input },
+    output: Side { sums: label_sums(after, edit labels, edit rng), tokens: after, outline: output },
+  }
+}
+
+fn label_sums(
+  tokens: [Comparable],
+  edit labels: Map<Lexeme, Int>,
+  edit rng: random.Rng,
+) -> List<Int> {
+  var sums: List<Int> = [0]
+  for at, token in tokens {
+    sums.push(sums[at] + labels.get_or_insert_by(token.form, () => 1 + rng.below(1 << 32)))
+  }
+
+  sums
+}
+
+// Parts that are equal apart from their order have the same signature. Others seldom do.
+pub fn Side.signature(self, span: Span) -> Int { @sums[span.end] - @sums[span.start] }
+
+// Returns whether a part is only changed as the other allowances allow, with nothing reordered.
+pub fn Texts.line_up(self, part: Hunk) -> Bool {
+  was = @input.tokens[part.input.start..part.input.end]
+  now = @output.tokens[part.output.start..part.output.end]
+  was == now or matching.find_survivors(was, now) is not none
+}
+
+// Pairs the outermost listings in a part of the texts, in order.
+pub fn Texts.pair_listings(self, part: Hunk) -> List<(Listing, Listing)> {
+  outer_before = @input.outermost(part.input, Set())
+  outer_after = @output.outermost(part.output, Set())
+  was = outer_before.map(listing => @input.signature(listing.span))
+  now = outer_after.map(listing => @output.signature(listing.span))
+  if was == now {
+    return List.filled_by(was.size, at => (outer_before[at], outer_after[at]))
+  }
+
+  before = @input.outermost(part.input, Set.of(now).difference(Set.of(was)))
+  after = @output.outermost(part.output, Set.of(was).difference(Set.of(now)))
+  pair_by_clues(@input.listing_clues(part.input, before), @output.listing_clues(part.output, after))
+    .map(pair => (before[pair.input], after[pair.output]))
+}
+
+// A listing is looked into if it has one with a `sought` signature inside it, since its brackets
+// were then lost or added around that one.
+fn Side.outermost(self, span: Span, sought: Set<Int>) -> List<Listing> {
+  var found = List<Listing>(), at = span.start
+  while at < span.end {
+    if @outline.inner.get(at) is some(listing) and not @wraps(listing, sought) {
+      found.push(listing)
+      at = listing.span.end
+    }
+
+    at += 1
+  }
+
+  found
+}
+
+// If a listing has the inner one's keys too, it's likelier to have lost or gained an entry.
+fn Side.wraps(self, listing: Listing, sought: Set<Int>) -> Bool {
+  if sought.is_empty() { return false }
+  keys = Set.of(listing.entries.map(entry => @first_label(entry)))
+  listing.span.positions().any(at => {
+    @outline.inner.get(at) is some(inner)
+      and sought.has(@signature(inner.span))
+      and not inner.entries.all(entry => keys.has(@first_label(entry)))
+  })
+}
+
+fn Side.listing_clues(self, span: Span, listings: [Listing]) -> List<Clue> {
+  var clues = List<Clue>(), next = span.start
+  for item, listing in listings {
+    Span { start, end } = listing.span
+    clues.append(context(@labels(next, start - 1)))
+    details = @labels(start - 1, start) + @entry_labels(listing.entries)
+    clues.append(@item_clues(item, listing.span, details))
+    next = end + 1
+  }
+
+  clues + context(@labels(next, span.end))
+}
+
+// Pairs the entries of two listings that stay put, as far as they can be recognized.
+pub fn Texts.pair_fixed(self, before: Listing, after: Listing) -> List<Pair> {
+  was = @input.fixed_signatures(before)
+  now = @output.fixed_signatures(after)
+
+  // An allowed change of kind can make an entry look as if it could move, so position comes first.
+  if was.all(((at, _)) => @input.signatures_at(before, at) == @output.signatures_at(after, at)) {
+    return was.map(((at, _)) => Pair { input: at, output: at })
+  }
+
+  // A diff might say that a heading moved, and not the entries that went past it.
+  if was.map(each => each.1) == now.map(each => each.1) {
+    return List.filled_by(was.size, at => Pair { input: was[at].0, output: now[at].0 })
+  }
+
+  pair_by_clues(@input.fixed_clues(before.entries), @output.fixed_clues(after.entries))
+}
+
+fn Side.fixed_signatures(self, listing: Listing) -> List<(Size, Int)> {
+  keyed(listing.entries, entry => if entry.can_move { none } else { some(@signature(entry.span)) })
+}
+
+// Returns the signatures of an entry, and of all that's before it in its listing.
+fn Side.signatures_at(self, listing: Listing, index: Size) -> (Int, Int)? {
+  entry = try listing.entries.get(index)
+  (@signature(entry.span), @signature(Span { start: listing.span.start, end: entry.span.start }))
+}
+
+fn Side.fixed_clues(self, entries: [Entry]) -> List<Clue> {
+  blocks(entries).flat_map(block => {
+    first = entries[block.start]
+    if first.can_move {
+      context(@entry_labels(entries[block.start..block.end]))
+    } else {
+      @item_clues(block.start, first.span, [@first_label(first)])
+    }
+  })
+}
+
+// With the signature at both ends, a diff can't spread an unchanged item over its neighbors.
+fn Side.item_clues(self, item: Size, span: Span, details: [Int]) -> List<Clue> {
+  ends: List<Int> = [@signature(span)]
+  (ends + details + ends).map(label => Clue { label, item })
+}
+
+fn context(labels: [Int]) -> List<Clue> { labels.map(label => Clue { label, item: none }) }
+
+// These are the same for any order of the entries.
+fn Side.entry_labels(self, entries: [Entry]) -> List<Int> {
+  labels: List<List<Int>> = entries.map(entry => [@first_label(entry), @signature(entry.span)])
+  labels.sorted().flat_map(both => both)
+}
+
+fn Side.labels(self, start: Size, end: Size) -> List<Int> {
+  Span { start, end }.positions().map(at => @label(at)).filter(label => label != 0)
+}
+
+fn Side.first_label(self, entry: Entry) -> Int {
+  for at in entry.span.start..entry.span.end {
+    if @label(at) != 0 { return @label(at) }
+  }
+
+  0
+}
+
+fn Side.label(self, at: Size) -> Int { @sums[at + 1] - @sums[at] }
