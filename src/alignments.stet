@@ -16,6 +16,10 @@ pub fn Hunk.between(start: Pair, end: Pair) -> Hunk {
   }
 }
 
+pub fn Hunk.start(self) -> Pair { Pair { input: @input.start, output: @output.start } }
+
+pub fn Hunk.end(self) -> Pair { Pair { input: @input.end, output: @output.end } }
+
 // Converts positions that count from the hunk's start to ones in the whole texts.
 pub fn Hunk.locate(self, pair: Pair) -> Pair {
   Pair { input: @input.start + pair.input, output: @output.start + pair.output }
