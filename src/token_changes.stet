@@ -11,8 +11,8 @@ import ./token_rules {
   has_function, keeps_tokens, pairs_required, untouchable, untouchable_stays, same_forms_line_up,
 }
 
-// `survivors` has the tokens that are in both texts, apart from optional ones. `lookalikes` has
-// those of them whose pairing is only a guess.
+// `survivors` has the tokens that are in both texts, apart from optional ones, in the output's
+// order. `lookalikes` has those of them whose pairing is only a guess.
 pub data Comparison {
   survivors: List<Pair>,
   lookalikes: List<Lookalike> = [],

@@ -13,6 +13,21 @@ pub spec fn keeps_tokens(input: [Lexeme], output: [Lexeme], allowed: [Allowance]
   lined_up(input, 0, output, 0, allowed) is not none
 }
 
+pub spec fn may_sort(allowed: [Allowance]) -> Bool {
+  any allowance in allowed { allowance is :any_order(_, _, _) }
+}
+
+// Whatever their order, each text has a token at least as often as it's required in the other.
+pub spec fn keeps_amounts(input: [Lexeme], output: [Lexeme], allowed: [Allowance]) -> Bool {
+  has_enough(input, output, allowed) and has_enough(output, input, allowed)
+}
+
+pub spec fn has_enough(code: [Lexeme], other: [Lexeme], allowed: [Allowance]) -> Bool {
+  needed = required_forms(other, allowed)
+  present = code.map(token => form_of(token, allowed))
+  every form in needed { needed.count_of(form) <= present.count_of(form) }
+}
+
 // These pair the tokens that are required in both texts.
 pub spec fn pairs_required(
   pairs: [Pair],

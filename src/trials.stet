@@ -5,14 +5,14 @@ import ./comment_changes { CommentRules }
 import ./comment_rules { keeps_comments }
 import ./documents { BadTokens, Document, Refusal, Sides }
 import ./edits { Edit }
+import ./entry_changes
 import ./faults { Fault, Sighting, quoted }
 import ./long_lines { BreakSite, Page }
 import ./options { Options, PassLimit }
 import ./planting { Markers }
 import ./reports { Disturbance, Finding, Pass, Tally, shows }
 import ./settling
-import ./token_changes
-import ./token_rules { keeps_tokens }
+import ./token_rules { keeps_amounts, keeps_tokens, may_sort }
 
 // What the trials of one sample share.
 pub type Bench {
@@ -41,11 +41,14 @@ pub fn Bench.run_trial(
   proved require start.code == @original.code
 
   claim if succeeds { has_all_seen(tally, old tally) }
-  claim if succeeds and tally.is_clean() { behaves(start, @markers, @options, format, read) }
+  claim if succeeds and tally.is_clean() {
+    settled_output(start, format, read) is some(output)
+      and is_excusable(start, output, @markers, @options)
+  }
 
-  // A formatter that behaves can only be blamed for a long line.
+  // A formatter that behaves can only be blamed for a long line, whether or not it may sort.
   claim if succeeds and (old tally).is_clean() and @options.max_width is none {
-    tally.is_clean() == behaves(start, @markers, @options, format, read)
+    if behaves(start, @markers, @options, format, read) { tally.is_clean() }
   }
 
   claim if succeeds { tally.trials == old tally.trials + 1 }
@@ -58,11 +61,11 @@ pub fn Bench.run_trial(
     invariant tally.trials == old tally.trials + 1
     invariant if number == 1 { tally.is_clean() == (old tally).is_clean() }
     invariant if number == 2 and tally.is_clean() {
-      is_faithful(versions[0], versions[1], @markers, @options)
+      is_excusable(versions[0], versions[1], @markers, @options)
     }
 
     invariant if number == 2 and (old tally).is_clean() and @options.max_width is none {
-      tally.is_clean() == is_faithful(versions[0], versions[1], @markers, @options)
+      if is_faithful(versions[0], versions[1], @markers, @options) { tally.is_clean() }
     }
 
     is_refused = number == versions.size - 1 and history.ending is :refused(_)
@@ -106,6 +109,19 @@ spec fn is_faithful(input: Document, output: Document, markers: Markers, options
   }
 
   keeps_tokens(input.code, output.code, options.allowed) and keeps_comments(input, output, rules)
+}
+
+// A pass that isn't faithful has to be one that may sort, and that loses and adds nothing.
+spec fn is_excusable(
+  input: Document,
+  output: Document,
+  markers: Markers,
+  options: Options,
+) -> Bool {
+  is_faithful(input, output, markers, options)
+    or (may_sort(options.allowed)
+      and not keeps_tokens(input.code, output.code, options.allowed)
+      and keeps_amounts(input.code, output.code, options.allowed))
 }
 
 // A tally has all that an earlier one had, and each fault that has been seen since. So it's only
@@ -213,15 +229,15 @@ fn Bench.inspect(
   format: fn(Str) -> Text fails Refusal,
   read: fn(Str) -> Document fails Refusal | BadTokens,
 ) -> List<Sighting> {
-  claim if succeeds and result.is_empty() { is_faithful(input, output, @markers, @options) }
+  claim if succeeds and result.is_empty() { is_excusable(input, output, @markers, @options) }
   claim if succeeds and @options.max_width is none {
-    result.is_empty() == is_faithful(input, output, @markers, @options)
+    if is_faithful(input, output, @markers, @options) { result.is_empty() }
   }
 
   // Nothing that's found in the tokens, the comments or the lines is left out.
   claim if succeeds {
-    every token_changes.compare returned tokens {
-      every each in tokens.sightings { result.has(each) }
+    every entry_changes.compare returned changes {
+      every each in changes.tokens.sightings { result.has(each) }
     }
   }
 
@@ -242,7 +258,7 @@ fn Bench.inspect(
   }
 
   allowed = @options.allowed
-  tokens = token_changes.compare(input, output, allowed)
+  tokens = entry_changes.compare(input, output, allowed, @options.brackets).tokens
   rules = CommentRules {
     markers: @markers,
     allowed,

@@ -1,6 +1,6 @@
 // Checks, from outside the package, what's said of formatters that sort.
 
-import behave { Allowance, Options }
+import behave { Allowance, Fault, Lexeme, Options, Report }
 import ../src/toy
 
 const brackets: List<(Text, Text)> = [(`{`, `}`), ("[", "]")]
@@ -39,4 +39,108 @@ test "a mistake in an allowance to sort is a setup error that names it" {
 test "several allowances may share a separator, which may be optional at the end" {
   items: Allowance = :any_order(["word"], ",", "[")
   expect setup_error([keys, lines, items, :optional_before(",", "]")], [("(", ")")]) is none
+}
+
+const plain = Options { comments: [], brackets, allowed: [keys], random_rounds: 0 }
+
+fn allowing(more: List<Allowance>) -> Options { Options { ..plain, allowed: plain.allowed + more } }
+
+// The formatter turns exactly `before` into `after`, and leaves any other text alone.
+fn report_on(before: Text, after: Text, options: Options = plain) -> Report {
+  behave.check([before], text => if text == before { after } else { text }, toy.tokenize, options)
+}
+
+fn summary(report: Report) -> List<Text> {
+  report.findings.map(each => {
+    "{each.fault.title} ({each.sides.left else "^"} {each.sides.right else "$"}): {each.detail}"
+  })
+}
+
+fn findings(before: Text, after: Text) -> List<Text> { summary(report_on(before, after)) }
+
+fn faults(before: Text, after: Text, options: Options = plain) -> List<Fault> {
+  report_on(before, after, options).findings.map(each => each.fault)
+}
+
+test "entries may be sorted at any depth, but nothing else may" {
+  sample = `{b: [1, 2], a: {d: 0, c: 0}}`
+  expect findings(sample, `{a: {c: 0, d: 0}, b: [1, 2]}`) == []
+  expect faults(sample, `{a: {c: 0, d: 0}, b: [2, 1]}`) == [:token_lost, :token_added]
+  expect findings(`{a: {c: 0}, b: {d: 0}}`, `{a: {d: 0}, b: {c: 0}}`)
+    == ["token lost (\{ }): `c : 0` is gone", "token added (\{ }): `d : 0` is new"]
+}
+
+test "a real fault brings no finding about entries that only moved" {
+  sample = `{c: 3, b: 01, a: 1}`
+  expect findings(sample, `{a: 1, b: 1, c: 3}`) == ["token changed (: ,): `01` became `1`"]
+  expect findings(sample, `{a: 1, c: 3}`) == ["token lost (, word): `b : 01` (and 1 more) is gone"]
+  expect findings(sample, `{a: 1, a: 1, b: 01, c: 3}`)
+    == ["token added (, word): `a : 1` (and 1 more) is new"]
+  expect findings(`x {b, a} y {d, c: 01}`, `y {c: 1, d}`) == [
+    "token lost (^ word): `x \{ b` (and 3 more) is gone",
+    "token changed (: }): `01` became `1`",
+  ]
+}
+
+test "entries are compared under the other allowances" {
+  sample = `{B: 1, a: 2}`
+  output = `{a: 2, b: 1,}`
+  expect summary(report_on(sample, output, allowing([:any_case("word")])))
+    == ["token added (word }): `,` is new"]
+  expect faults(sample, output, allowing([:any_case("word"), :optional_before(",", `}`)])) == []
+}
+
+test "whether a token is optional is decided in the text where it stands" {
+  last = allowing([:optional_before(";", `}`), :optional_before(",", `}`)])
+  expect faults(`{b, a;}`, `{a, b}`, last) == []
+  expect faults(`{b;, a}`, `{a, b;}`, last) == []
+  expect faults(`{b;, a}`, `{a, b}`, last) == [:token_lost]
+  expect faults(`{b, a}`, `{a;, b}`, last) == [:token_added]
+  expect faults(`{b, a,,}`, `{a, b,}`, last) == [:token_lost]
+
+  // The first entry is equal to both of the output's, and has to leave one for the second.
+  expect faults(`{a, a;}`, `{a;, a}`, allowing([:optional_before(";", ",")])) == []
+}
+
+fn unquoted(token: Lexeme) -> Lexeme {
+  if token.kind == "string" {
+    Lexeme { kind: "word", text: token.text.replace("'", "") }
+  } else {
+    token
+  }
+}
+
+test "the runs are the input's, even if an allowed change makes the output's differ" {
+  options = allowing([:same_after(unquoted)])
+  expect faults(`{c, b, 'a'}`, `{'b', c, a}`, options) == []
+  expect faults(`{c 01, b, 'a'}`, `{b, c 1, a}`, options) == [:token_changed]
+  expect faults(`{c, b, 'a'}`, `{a, b, c}`, options) == [:token_lost, :token_added]
+}
+
+test "an optional separator may go from a list that isn't sorted, while another one is" {
+  expect faults(`{a, b} {d, c}`, `{a b} {c, d}`, allowing([:optional_before(",", "word")])) == []
+}
+
+test "if either text's brackets don't pair up, the pass is judged as without the allowance" {
+  (before, after) = each((`{b, a}`, `{a, b`), (`{b, a]`, `{a, b]`), (`{b, a}}`, `{a, b}`))
+  expect report_on(before, after).findings
+    == report_on(before, after, Options { ..plain, allowed: [] }).findings
+}
+
+test "a sorted output still has to settle" {
+  report = behave.check(
+    [`{a, b}`],
+    text => if text == `{a, b}` { `{b, a}` } else { `{a, b}` },
+    toy.tokenize,
+    plain,
+  )
+  expect report.findings.map(each => each.fault) == [:oscillates]
+}
+
+test "a sorted output's long line is traced to where its entry came from" {
+  sample = "\{ccc,\nbbb,\naaa}"
+  output = `{aaa, bbb, ccc}`
+  report = behave.check([sample], _ => output, toy.tokenize, Options { ..plain, max_width: 10 })
+  expect report.findings.map(each => (each.fault, each.input_offset, each.output_offset))
+    == [(:long_line, 1, 11)]
 }

@@ -75,7 +75,7 @@ spec fn continues(pairs: [Pair], point: Pair, before: [Comparable], after: [Comp
     and whole == as_tuples(pairs) + rest
 }
 
-proof fn path_lines_up(
+pub proof fn path_lines_up(
   before: [Comparable],
   input: [Lexeme],
   was: Int,
