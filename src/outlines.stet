@@ -14,6 +14,13 @@ pub data Listing { span: Span, entries: List<Entry> }
 // `inner` has each listing under the position of its opening bracket.
 pub data Outline { top: Listing?, inner: Map<Size, Listing> }
 
+pub fn Outline.entries(self) -> List<Entry> {
+  var found = List<Entry>()
+  if @top is some(listing) { found.extend(listing.entries) }
+  for _, listing in @inner { found.extend(listing.entries) }
+  found
+}
+
 // A bracket that's still open, or the top level.
 data Level { start: Size, closing: Text?, sorting: Sorting?, separators: List<Size> = [] }
 
