@@ -17,15 +17,16 @@ import ./token_rules { pairs_required }
 pub data CommentRules { markers: Markers, allowed: List<Allowance>, pins_to_lines: Bool }
 
 // A planted comment is known by its marker, and one of the sample's own by its text.
-type Name = planted(Text) | own(Lexeme)
+pub type Name = planted(Text) | own(Lexeme)
 
-// What has to stay the same. Landmarks are the tokens that are in both texts, and that a comment
-// may not cross. Lookalikes aren't counted, since whether a comment has passed one depends on both
-// of its places. `starts_line` is none unless comments are pinned to their lines.
-data Standing { name: Name, landmarks_before: Size, starts_line: Bool? }
+// What has to stay the same. Unless entries were reordered, `zone` is the number of landmarks
+// before the comment. Those are the tokens that are in both texts, and that a comment may not
+// cross. Lookalikes aren't counted, since whether a comment has passed one depends on both of its
+// places. `starts_line` is none unless comments are pinned to their lines.
+pub data Standing { name: Name, zone: Size, starts_line: Bool? }
 
 // One appearance of a name. A comment that was merged with others has several.
-data Mention { standing: Standing, comment: Comment, form: Lexeme }
+pub data Mention { standing: Standing, comment: Comment, form: Lexeme }
 
 pub fn compare(
   input: Document,
@@ -40,7 +41,7 @@ pub fn compare(
   claim if is_exact { result.is_empty() == keeps_comments(input, output, rules) }
 
   landmarks = landmarks_among(survivors, input, rules.allowed)
-  unsure = lookalikes.filter(each => not may_cross(input.code[each.pair.input].kind, rules.allowed))
+  unsure = unsure_among(lookalikes, input, rules.allowed)
   sure = without(landmarks, unsure)
   before = mentions(input, sure.map(pair => pair.input), rules)
   after = mentions(output, sure.map(pair => pair.output), rules)
@@ -52,7 +53,7 @@ pub fn compare(
   differences(input, before, output, after, landmarks, unsure)
 }
 
-fn without(landmarks: [Pair], lookalikes: [Lookalike]) -> List<Pair> {
+pub fn without(landmarks: [Pair], lookalikes: [Lookalike]) -> List<Pair> {
   claim if lookalikes.is_empty() { result == landmarks }
 
   if lookalikes.is_empty() { return landmarks }
@@ -60,7 +61,7 @@ fn without(landmarks: [Pair], lookalikes: [Lookalike]) -> List<Pair> {
   landmarks.filter(pair => not left_out.has(pair))
 }
 
-fn differences(
+pub fn differences(
   input: Document,
   before: [Mention],
   output: Document,
@@ -116,17 +117,25 @@ fn differences(
   sightings + extra.map(now => unexpected(input, before, output, now, landmarks))
 }
 
-fn landmarks_among(survivors: [Pair], input: Document, allowed: [Allowance]) -> List<Pair> {
+pub fn landmarks_among(survivors: [Pair], input: Document, allowed: [Allowance]) -> List<Pair> {
   claim are_landmarks(result, survivors, input, allowed)
 
   survivors.filter(pair => not may_cross(input.code[pair.input].kind, allowed))
+}
+
+pub fn unsure_among(
+  lookalikes: [Lookalike],
+  input: Document,
+  allowed: [Allowance],
+) -> List<Lookalike> {
+  lookalikes.filter(each => not may_cross(input.code[each.pair.input].kind, allowed))
 }
 
 fn may_cross(kind: Str, allowed: [Allowance]) -> Bool {
   allowed.any(allowance => allowance is :comments_cross(crossed) and crossed == kind)
 }
 
-fn mentions(document: Document, landmarks: [Size], rules: CommentRules) -> List<Mention> {
+pub fn mentions(document: Document, landmarks: [Size], rules: CommentRules) -> List<Mention> {
   claim if is_ascending(landmarks) {
     describe_all(result, appearances(document.comments, rules.markers), document, landmarks, rules)
   }
@@ -163,13 +172,9 @@ fn mentions_in(
   var names = rules.markers.found_in(comment.lexeme.text).map(marker => Name.planted(marker))
   if names.is_empty() { names.push(:own(form)) }
 
-  landmarks_before = landmarks.partition_point(position => position < comment.place)
+  zone = landmarks.partition_point(position => position < comment.place)
   starts_line = if rules.pins_to_lines { document.starts_line(comment.span.start) } else { none }
-  names.map(name => Mention {
-    standing: Standing { name, landmarks_before, starts_line },
-    comment,
-    form,
-  })
+  names.map(name => Mention { standing: Standing { name, zone, starts_line }, comment, form })
 }
 
 // The indentation and line endings inside a comment are layout, like those around it.
@@ -182,14 +187,14 @@ pub fn without_layout(comment: Lexeme) -> Lexeme {
 fn is_reworded(was: Mention, now: Mention, known: Set<Name>) -> Bool {
   was.standing.name is :own(_)
     and now.standing.name is :own(_)
-    and now.standing.landmarks_before == was.standing.landmarks_before
+    and now.standing.zone == was.standing.zone
     and not known.has(now.standing.name)
 }
 
 // Returns whether one of the sample's own comments has become part of a neighbor.
 fn is_merged(was: Mention, now: Mention, known: Set<Name>) -> Bool {
   was.standing.name is :own(_)
-    and now.standing.landmarks_before == was.standing.landmarks_before
+    and now.standing.zone == was.standing.zone
     and now.form.text.contains(was.form.text)
     and (now.standing.name is :planted(_) or not known.has(now.standing.name))
 }
@@ -199,7 +204,7 @@ fn changed(input: Document, was: Mention, now: Mention) -> Sighting {
 }
 
 fn has_passed_a_token(was: Mention, now: Mention, lookalikes: [Lookalike]) -> Bool {
-  now.standing.landmarks_before != was.standing.landmarks_before
+  now.standing.zone != was.standing.zone
     or lookalikes.any(each => each.is_passed(was.comment.place, now.comment.place))
 }
 
@@ -224,8 +229,8 @@ fn moved(
 }
 
 fn lost(input: Document, was: Mention, output: Document, landmarks: [Pair]) -> Sighting {
-  next = landmarks.partition_point(pair => pair.input < was.comment.place)
-  place = landmarks.get(next)?.output else output.code.size
+  later = landmarks.filter(pair => pair.input >= was.comment.place)
+  place = later.min_by(pair => pair.input)?.output else output.code.size
   was.sighting(input, :comment_lost, "is gone", output.offset_of(place))
 }
 

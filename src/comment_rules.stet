@@ -19,6 +19,27 @@ pub spec fn keeps_comments(input: Document, output: Document, rules: CommentRule
   }
 }
 
+// Whatever their order, the output has each of the input's comments as often as the input does, and
+// no others.
+pub spec fn keeps_each_comment(input: Document, output: Document, rules: CommentRules) -> Bool {
+  is_permutation(contents(input, rules), contents(output, rules))
+}
+
+// What can't change about an appearance, wherever it goes.
+pub spec data Content { marker: Text?, wording: Lexeme, starts_line: Bool? }
+
+pub spec fn contents(document: Document, rules: CommentRules) -> [Content] {
+  appearances(document.comments, rules.markers).map(each => Content {
+    marker: each.marker,
+    wording: wording(each.comment, rules.allowed),
+    starts_line: if rules.pins_to_lines {
+      document.starts_line(each.comment.span.start)
+    } else {
+      none
+    },
+  })
+}
+
 pub spec data Appearance { marker: Text?, comment: Comment }
 
 // A comment appears once for each marker in it, or once with none if it's the sample's own.

@@ -2,10 +2,10 @@
 
 import ./alignments { Pair }
 import ./comment_changes { CommentRules }
-import ./comment_rules { keeps_comments }
+import ./comment_rules { keeps_comments, keeps_each_comment }
 import ./documents { BadTokens, Document, Refusal, Sides }
 import ./edits { Edit }
-import ./entry_changes
+import ./entry_changes { Changes }
 import ./faults { Fault, Sighting, quoted }
 import ./long_lines { BreakSite, Page }
 import ./options { Options, PassLimit }
@@ -13,6 +13,7 @@ import ./planting { Markers }
 import ./reports { Disturbance, Finding, Pass, Tally, shows }
 import ./settling
 import ./token_rules { keeps_amounts, keeps_tokens, may_sort }
+import ./traveling
 
 // What the trials of one sample share.
 pub type Bench {
@@ -102,13 +103,12 @@ spec fn settled_output(
 }
 
 spec fn is_faithful(input: Document, output: Document, markers: Markers, options: Options) -> Bool {
-  rules = CommentRules {
-    markers,
-    allowed: options.allowed,
-    pins_to_lines: options.pins_comments_to_lines,
-  }
+  keeps_tokens(input.code, output.code, options.allowed)
+    and keeps_comments(input, output, rules_from(markers, options))
+}
 
-  keeps_tokens(input.code, output.code, options.allowed) and keeps_comments(input, output, rules)
+spec fn rules_from(markers: Markers, options: Options) -> CommentRules {
+  CommentRules { markers, allowed: options.allowed, pins_to_lines: options.pins_comments_to_lines }
 }
 
 // A pass that isn't faithful has to be one that may sort, and that loses and adds nothing.
@@ -121,7 +121,8 @@ spec fn is_excusable(
   is_faithful(input, output, markers, options)
     or (may_sort(options.allowed)
       and not keeps_tokens(input.code, output.code, options.allowed)
-      and keeps_amounts(input.code, output.code, options.allowed))
+      and keeps_amounts(input.code, output.code, options.allowed)
+      and keeps_each_comment(input, output, rules_from(markers, options)))
 }
 
 // A tally has all that an earlier one had, and each fault that has been seen since. So it's only
@@ -248,6 +249,12 @@ fn Bench.inspect(
   }
 
   claim if succeeds {
+    every traveling.compare returned found {
+      every each in found { result.has(each) }
+    }
+  }
+
+  claim if succeeds {
     every long_lines.find returned lines {
       every line in lines {
         any each in result {
@@ -258,14 +265,18 @@ fn Bench.inspect(
   }
 
   allowed = @options.allowed
-  tokens = entry_changes.compare(input, output, allowed, @options.brackets).tokens
+  Changes { tokens, reordering } = entry_changes.compare(input, output, allowed, @options.brackets)
   rules = CommentRules {
     markers: @markers,
     allowed,
     pins_to_lines: @options.pins_comments_to_lines,
   }
 
-  comments = comment_changes.compare(input, output, tokens.survivors, rules, tokens.lookalikes)
+  comments = match reordering {
+    some(runs) => traveling.compare(input, output, tokens, runs, rules)
+    none => comment_changes.compare(input, output, tokens.survivors, rules, tokens.lookalikes)
+  }
+
   var sightings = tokens.sightings + comments
   if @options.max_width is some(max_width) {
     page = Page { max_width, tab_width: @options.tab_width }

@@ -5,7 +5,7 @@ import ../src/toy
 
 const brackets: List<(Text, Text)> = [(`{`, `}`), ("[", "]")]
 const keys: Allowance = :any_order(["word"], ",", `{`)
-const lines: Allowance = :any_order(["word"], "newline", none)
+pub const lines: Allowance = :any_order(["word"], "newline", none)
 
 fn setup_error(allowed: List<Allowance>, more_brackets: List<(Text, Text)>) -> Text? {
   options = Options { comments: [], brackets: brackets + more_brackets, allowed }
@@ -41,24 +41,26 @@ test "several allowances may share a separator, which may be optional at the end
   expect setup_error([keys, lines, items, :optional_before(",", "]")], [("(", ")")]) is none
 }
 
-const plain = Options { comments: [], brackets, allowed: [keys], random_rounds: 0 }
+pub const plain = Options { comments: [], brackets, allowed: [keys], random_rounds: 0 }
 
-fn allowing(more: List<Allowance>) -> Options { Options { ..plain, allowed: plain.allowed + more } }
+pub fn allowing(more: List<Allowance>) -> Options {
+  Options { ..plain, allowed: plain.allowed + more }
+}
 
 // The formatter turns exactly `before` into `after`, and leaves any other text alone.
-fn report_on(before: Text, after: Text, options: Options = plain) -> Report {
+pub fn report_on(before: Text, after: Text, options: Options = plain) -> Report {
   behave.check([before], text => if text == before { after } else { text }, toy.tokenize, options)
 }
 
-fn summary(report: Report) -> List<Text> {
+pub fn summary(report: Report) -> List<Text> {
   report.findings.map(each => {
     "{each.fault.title} ({each.sides.left else "^"} {each.sides.right else "$"}): {each.detail}"
   })
 }
 
-fn findings(before: Text, after: Text) -> List<Text> { summary(report_on(before, after)) }
+pub fn findings(before: Text, after: Text) -> List<Text> { summary(report_on(before, after)) }
 
-fn faults(before: Text, after: Text, options: Options = plain) -> List<Fault> {
+pub fn faults(before: Text, after: Text, options: Options = plain) -> List<Fault> {
   report_on(before, after, options).findings.map(each => each.fault)
 }
 

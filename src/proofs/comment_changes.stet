@@ -27,7 +27,7 @@ spec fn describes(
 
   is_named
     and mention.form == wording(comment, rules.allowed)
-    and splits(landmarks, mention.standing.landmarks_before, comment.place)
+    and splits(landmarks, mention.standing.zone, comment.place)
     and if rules.pins_to_lines {
       mention.standing.starts_line == document.starts_line(comment.span.start)
     } else {
@@ -148,9 +148,9 @@ proof fn mentions_decide(
       counting_finds_crossings(
         landmarks,
         was[at].comment.place,
-        before[at].standing.landmarks_before,
+        before[at].standing.zone,
         now[at].comment.place,
-        after[at].standing.landmarks_before,
+        after[at].standing.zone,
       )
     }
   }

@@ -1,0 +1,195 @@
+// Follows each comment through a pass that has reordered some runs.
+
+import ./alignments { Hunk, Pair }
+import ./comment_changes {
+  CommentRules, Mention, Name, landmarks_among, mentions, unsure_among, without,
+}
+import ./comment_rules { keeps_each_comment }
+import ./documents { Document, Span }
+import ./entry_changes { Reordering }
+import ./faults { Sighting, quoted }
+import ./lookalikes { Lookalike }
+import ./pairings { Partners, keyed }
+import ./runs { Run }
+import ./seats { Anchor, Home, Homes, Seat, find_seats, home_of }
+import ./token_changes { Comparison }
+
+pub fn compare(
+  input: Document,
+  output: Document,
+  tokens: Comparison,
+  reordering: Reordering,
+  rules: CommentRules,
+) -> List<Sighting> {
+  claim if result.is_empty() { keeps_each_comment(input, output, rules) }
+
+  before = mentions(input, [], rules)
+  after = mentions(output, [], rules)
+  landmarks = landmarks_among(tokens.survivors, input, rules.allowed)
+  unsure = unsure_among(tokens.lookalikes, input, rules.allowed)
+  seating = Seating(input, output, reordering, without(landmarks, unsure), unsure)
+  (was, now) = seating.zones(before, after)
+  found = comment_changes.differences(
+    input,
+    by_zone(before, was),
+    output,
+    by_zone(after, now),
+    landmarks,
+    [],
+  )
+  found.map(sighting => seating.explain(sighting, input, output, reordering.runs))
+}
+
+// Once the mentions are sorted by zone, the two texts should have them in the same order.
+fn by_zone(all: [Mention], zones: [Size]) -> List<Mention> {
+  zoned = List.filled_by(all.size, at => {
+    Mention {
+      ..all[at],
+      standing: comment_changes.Standing { ..all[at].standing, zone: zones[at] },
+    }
+  })
+
+  zoned.sorted_by(mention => mention.standing.zone)
+}
+
+// Each text's seats are under the offsets of their comments.
+data Seating {
+  input: Map<Size, Seat>,
+  output: Map<Size, Seat>,
+  lookalikes: List<(Home?, Lookalike)>,
+}
+
+fn Seating.new(
+  input: Document,
+  output: Document,
+  reordering: Reordering,
+  landmarks: [Pair],
+  lookalikes: [Lookalike],
+) -> Seating {
+  was = Homes(input.code.size, reordering.runs, hunk => hunk.input)
+  now = Homes(output.code.size, reordering.runs, hunk => hunk.output)
+  housed = landmarks.filter(pair => home_of(pair, was, now) is not none)
+  Seating {
+    input: find_seats(input, reordering.input, was, housed.map(pair => pair.input)),
+    output: find_seats(output, reordering.output, now, housed.map(pair => pair.output)),
+    lookalikes: lookalikes.map(each => (home_of(each.pair, was, now), each)),
+  }
+}
+
+fn seat_at(seats: Map<Size, Seat>, offset: Size) -> read Seat {
+  seats.get(offset) else panic("each comment has a seat")
+}
+
+data Traveler { name: Name, seat: Seat }
+
+fn travelers(all: [Mention], seats: Map<Size, Seat>) -> List<Traveler> {
+  all.map(each => Traveler {
+    name: each.standing.name,
+    seat: seat_at(seats, each.comment.span.start),
+  })
+}
+
+// No mention of the input has this zone.
+const astray = 0
+
+// The input's mentions share a zone if they share an anchor. One of the output's gets its partner's
+// zone, so long as they have an anchor in common.
+fn Seating.zones(self, before: [Mention], after: [Mention]) -> (List<Size>, List<Size>) {
+  was = travelers(before, @input)
+  now = travelers(after, @output)
+  var of_anchors = Map<Anchor, Size>(), of_input = List<Size>()
+  for each in was {
+    zone = zone_of(each.seat, of_anchors) else (of_input.size + 1)
+    for anchor in each.seat.anchors { _ = of_anchors.get_or_insert(anchor, zone) }
+    of_input.push(zone)
+  }
+
+  partners = @partners(was, now)
+  known = Set.of(was.map(each => each.name))
+  of_output = List.filled_by(now.size, at => match partners.of_output[at] {
+    some(partner) => of_input[partner]
+    none if known.has(now[at].name) => astray
+    // It may be the new wording of a comment that stood there.
+    none => zone_of(now[at].seat, of_anchors) else astray
+  })
+
+  (of_input, of_output)
+}
+
+fn zone_of(seat: Seat, zones: Map<Anchor, Size>) -> Size? {
+  zones.get(try seat.anchors.first_where(anchor => zones.has(anchor)))
+}
+
+// A comment is taken to have gone with its entry if it can have, and only then to have stayed.
+type Way = with_entry | before_run | after_run
+
+fn Seating.partners(self, was: [Traveler], now: [Traveler]) -> Partners {
+  var partners = Partners(was.size, now.size)
+  for way in Way.all {
+    partners.pair_in_order(candidates(was, way), candidates(now, way), pair => {
+      not @passes_lookalike(was[pair.input].seat, now[pair.output].seat)
+    })
+  }
+
+  partners
+}
+
+// Of several equal comments at the edge of a run, those nearest to the entry come first.
+fn candidates(all: [Traveler], way: Way) -> List<(Size, (Name, Anchor))> {
+  found = keyed(all, each => {
+    anchor = try each.seat.anchors.first_where(
+      one => (way, one) is (:with_entry, :at(_))
+        | (:before_run, :before_run(_))
+        | (:after_run, :after_run(_))
+    )
+    some((each.name, anchor))
+  })
+
+  found.sorted_by(((at, _)) => {
+    if all[at].seat.anchors.any(anchor => anchor is :before_run(_)) { -at } else { at }
+  })
+}
+
+fn Seating.passes_lookalike(self, was: Seat, now: Seat) -> Bool {
+  @lookalikes.any(((home, each)) => home == was.spot.home and each.is_passed(was.place, now.place))
+}
+
+// Names the entries that a comment has left, and looks for a lost one where its entry went.
+fn Seating.explain(
+  self,
+  sighting: Sighting,
+  input: Document,
+  output: Document,
+  runs: [Run],
+) -> Sighting {
+  if sighting.fault is not :comment_lost | :comment_moved { return sighting }
+  was = seat_at(@input, sighting.input_offset)
+  if sighting.fault == :comment_moved {
+    now = seat_at(@output, sighting.output_offset)
+    return Sighting { ..sighting, detail: sighting.detail + what_was_left(was, now, input, runs) }
+  }
+
+  :entry(entry) = was.spot.home else return sighting
+  if was.place < entry.input.end { return sighting }
+  Sighting { ..sighting, output_offset: output.offset_of(entry.output.end) }
+}
+
+fn what_was_left(was: Seat, now: Seat, input: Document, runs: [Run]) -> Text {
+  if was.anchors.any(anchor => now.anchors.has(anchor)) { return "" }
+
+  var left = List<Text>()
+  for run in reverse runs {
+    entry = run.input.first_where(each => touches(each.span, was.place)) else continue
+    has_stayed = run.pairs.any(pair => pair.input == entry.span and touches(pair.output, now.place))
+    if not has_stayed { left.push(quoted(input.code[entry.span.start].text)) }
+  }
+
+  if not left.is_empty() { return ", and has left the entry {left.join(" in ")}" }
+  if was.spot.home is :entry(entry) {
+    return ", though still with the entry {quoted(input.code[entry.input.start].text)}"
+  }
+
+  ""
+}
+
+fn touches(entry: Span, place: Size) -> Bool { entry.start <= place <= entry.end }
