@@ -195,11 +195,13 @@ fn check_samples(
 
   if tally.trials == samples.size { fail :nothing_disturbed }
 
+  may_sort = not sorting.sortings(options.allowed).is_empty()
   Report {
     findings: tally.findings(),
     trials: tally.trials,
     gaps: originals.sum(original => original.gaps.size),
     planted_gaps: coverage.planted_gaps,
+    reordered_trials: if may_sort { tally.reordered_trials } else { none },
   }
 }
 

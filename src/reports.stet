@@ -38,6 +38,9 @@ pub data Report {
   // How many gaps the samples have, and in how many of them a comment was legal.
   gaps: Size,
   planted_gaps: Size,
+
+  // In how many trials a run of entries was reordered. It's none unless `:any_order` is allowed.
+  reordered_trials: Size? = none,
 }
 
 pub fn Report.is_clean(self) -> Bool { @findings.is_empty() }
@@ -47,7 +50,11 @@ pub spec fn shows(findings: [Finding], sides: Sides, fault: Fault) -> Bool {
 }
 
 // Collects findings as the trials run.
-pub type Tally { pub readonly trials: Size = 0, entries: Map<(Sides, Fault), Entry> = Map() }
+pub type Tally {
+  pub readonly trials: Size = 0,
+  pub readonly reordered_trials: Size = 0,
+  entries: Map<(Sides, Fault), Entry> = Map(),
+}
   claim every key, entry in @entries { key == (entry.finding.sides, entry.finding.fault) }
 
 data Entry { finding: Finding, latest_trial: Size }
@@ -66,6 +73,8 @@ pub spec fn Tally.keeps(self, earlier: Tally) -> Bool {
 }
 
 pub fn Tally.start_trial(edit self) { @trials += 1 }
+
+pub fn Tally.count_reordered_trial(edit self) { @reordered_trials += 1 }
 
 pub fn Tally.add(edit self, pass: Pass, sighting: Sighting) {
   claim @has(sighting.sides, sighting.fault) and not @is_clean()
@@ -126,6 +135,10 @@ Report is Shown {
     var text = "{@findings.size.with_noun("finding", "findings")} in "
       + "{@trials.with_noun("trial", "trials")}. "
       + "Comments were planted in {@planted_gaps.with_commas()} of {@gaps.with_noun("gap", "gaps")}."
+    if @reordered_trials is some(count) {
+      text.add(" Entries were reordered in {count.with_noun("trial", "trials")}.")
+    }
+
     for sides, group in @findings.group_by(each => each.sides) {
       text.add("\n\n{sides}")
       for each in group { text.add("\n{each.paragraph()}") }

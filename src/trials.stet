@@ -57,6 +57,7 @@ pub fn Bench.run_trial(
   tally.start_trial()
   history = format_repeatedly(start, @options.max_passes, format, read)
   versions = history.versions
+  var is_reordered = false
   for number in 1..versions.size {
     invariant has_all_seen(tally, old tally)
     invariant tally.trials == old tally.trials + 1
@@ -70,11 +71,13 @@ pub fn Bench.run_trial(
     }
 
     is_refused = number == versions.size - 1 and history.ending is :refused(_)
-    sightings = @inspect(versions[number - 1], versions[number], is_refused, format, read)
+    seen = @inspect(versions[number - 1], versions[number], is_refused, format, read)
     pass = @pass(disturbance, number, versions[number - 1].text, versions[number].text)
-    tally.add_all(pass, sightings)
+    tally.add_all(pass, seen.sightings)
+    if seen.is_reordered { is_reordered = true }
   }
 
+  if is_reordered { tally.count_reordered_trial() }
   if @judge_ending(history, disturbance) is some((pass, sighting)) { tally.add(pass, sighting) }
 }
 
@@ -128,8 +131,8 @@ spec fn is_excusable(
 // A tally has all that an earlier one had, and each fault that has been seen since. So it's only
 // clean if each trial since was.
 pub spec fn has_all_seen(tally: Tally, earlier: Tally) -> Bool {
-  has_passes = every Bench.inspect returned sightings {
-    every each in sightings { tally.has(each.sides, each.fault) }
+  has_passes = every Bench.inspect returned seen {
+    every each in seen.sightings { tally.has(each.sides, each.fault) }
   }
 
   has_endings = every Bench.judge_ending returned ending {
@@ -146,8 +149,8 @@ pub spec fn were_all_clean() -> Bool {
 
 // Each fault that has been seen in a pass, or in how a trial ended, has a finding.
 pub spec fn shows_all_seen(findings: [Finding]) -> Bool {
-  has_passes = every Bench.inspect returned sightings {
-    every each in sightings { shows(findings, each.sides, each.fault) }
+  has_passes = every Bench.inspect returned seen {
+    every each in seen.sightings { shows(findings, each.sides, each.fault) }
   }
 
   has_endings = every Bench.judge_ending returned ending {
@@ -221,6 +224,8 @@ fn format_repeatedly(
   }
 }
 
+data Inspection { sightings: List<Sighting>, is_reordered: Bool }
+
 // `is_refused` says whether the formatter went on to refuse this output.
 fn Bench.inspect(
   edit self,
@@ -229,35 +234,38 @@ fn Bench.inspect(
   is_refused: Bool,
   format: fn(Str) -> Text fails Refusal,
   read: fn(Str) -> Document fails Refusal | BadTokens,
-) -> List<Sighting> {
-  claim if succeeds and result.is_empty() { is_excusable(input, output, @markers, @options) }
+) -> Inspection {
+  claim if succeeds and result.sightings.is_empty() {
+    is_excusable(input, output, @markers, @options)
+  }
+
   claim if succeeds and @options.max_width is none {
-    if is_faithful(input, output, @markers, @options) { result.is_empty() }
+    if is_faithful(input, output, @markers, @options) { result.sightings.is_empty() }
   }
 
   // Nothing that's found in the tokens, the comments or the lines is left out.
   claim if succeeds {
     every entry_changes.compare returned changes {
-      every each in changes.tokens.sightings { result.has(each) }
+      every each in changes.tokens.sightings { result.sightings.has(each) }
     }
   }
 
   claim if succeeds {
     every comment_changes.compare returned found {
-      every each in found { result.has(each) }
+      every each in found { result.sightings.has(each) }
     }
   }
 
   claim if succeeds {
     every traveling.compare returned found {
-      every each in found { result.has(each) }
+      every each in found { result.sightings.has(each) }
     }
   }
 
   claim if succeeds {
     every long_lines.find returned lines {
       every line in lines {
-        any each in result {
+        any each in result.sightings {
           each.fault == :long_line and each.sides == output.sides_at(line.missed_break)
         }
       }
@@ -290,7 +298,7 @@ fn Bench.inspect(
     }
   }
 
-  sightings
+  Inspection { sightings, is_reordered: reordering is not none }
 }
 
 fn Bench.can_break(

@@ -146,3 +146,26 @@ test "a sorted output's long line is traced to where its entry came from" {
   expect report.findings.map(each => (each.fault, each.input_offset, each.output_offset))
     == [(:long_line, 1, 11)]
 }
+
+fn first_line(report: Report) -> Text { "{report}".lines()[0] }
+
+test "the first line counts the trials that reordered entries, if that's allowed" {
+  sample = `{b: [1, 2], a: {d: 0, c: 0}}`
+  output = each(`{a: {c: 0, d: 0}, b: [1, 2]}`, `{a: {c: 0, d: 0}, b: [2, 1]}`)
+  expect first_line(report_on(sample, output)).ends_with("gaps. Entries were reordered in 1 trial.")
+  expect first_line(report_on(sample, sample)).ends_with("Entries were reordered in 0 trials.")
+  expect first_line(report_on(sample, output, Options { ..plain, allowed: [] })).ends_with("gaps.")
+  expect report_on(`{a, b, c}`, `{b, c}`).reordered_trials == 0
+}
+
+test "a trial counts once, whichever of its passes reorder entries" {
+  script: List<Text> = [`{c, b, a}`, `{c,b, a}`, `{b,c, a}`, `{a,b, c}`]
+  report = behave.check(
+    [script[0], script[0]],
+    text => if script[..3].find(text) is some(at) { script[at + 1] } else { text },
+    toy.tokenize,
+    plain,
+  )
+  expect report.reordered_trials == 2
+  expect report.findings.map(each => each.fault) == [:settles_late]
+}

@@ -69,6 +69,14 @@ test faults {
   "\{b /* x */ + + - -, a}", "\{a, b + - /* x */}"             => [:token_lost, :token_lost, :comment_moved]
 }
 
+test "in a run whose order is unchanged, a comment is judged as without the allowance" {
+  sample = "\{a: 1, # x\n b: 2}"
+  report = report_on(sample, "\{a: 1,\n # x\n b: 2}")
+  expect report.is_clean() and report.reordered_trials == 0
+  expect findings(sample, "\{a: 1 # x\n, b: 2}")
+    == ["comment moved (, word): `# x` is now between word and ,"]
+}
+
 test "optional and crossable tokens only excuse a move that stays with the entry, or the run" {
   options = allowing([
     :optional(";"),
