@@ -21,6 +21,12 @@ pub type Anchor = at(Spot) | before_run(Size) | after_run(Size)
 // `place` is the comment's own, or the end of the entry that it trails.
 pub data Seat { place: Size, spot: Spot, anchors: List<Anchor> }
 
+// Returns the anchors at which comments keep their order. An unpaired spot stands for any number of
+// entries, so it isn't one.
+pub fn Seat.sides(self) -> List<Anchor> {
+  @anchors.filter(anchor => anchor is not :at(Spot { home: :unpaired(_), .. }))
+}
+
 // The homes in one of the texts.
 pub type Homes { of_tokens: List<Home>, of_places: List<Home>, runs: List<Site> = [] }
 

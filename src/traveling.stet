@@ -2,7 +2,7 @@
 
 import ./alignments { Hunk, Pair }
 import ./comment_changes {
-  CommentRules, Mention, Name, landmarks_among, mentions, unsure_among, without,
+  CommentRules, Mention, Name, Standing, landmarks_among, mentions, unsure_among, without,
 }
 import ./comment_rules { keeps_each_comment }
 import ./documents { Document, Span }
@@ -28,28 +28,28 @@ pub fn compare(
   landmarks = landmarks_among(tokens.survivors, input, rules.allowed)
   unsure = unsure_among(tokens.lookalikes, input, rules.allowed)
   seating = Seating(input, output, reordering, without(landmarks, unsure), unsure)
-  (was, now) = seating.zones(before, after)
+  (was, now) = seating.ranks(before, after)
   found = comment_changes.differences(
     input,
-    by_zone(before, was),
+    by_rank(before, was),
     output,
-    by_zone(after, now),
+    by_rank(after, now),
     landmarks,
     [],
   )
   found.map(sighting => seating.explain(sighting, input, output, reordering.runs))
 }
 
-// Once the mentions are sorted by zone, the two texts should have them in the same order.
-fn by_zone(all: [Mention], zones: [Size]) -> List<Mention> {
-  zoned = List.filled_by(all.size, at => {
-    Mention {
-      ..all[at],
-      standing: comment_changes.Standing { ..all[at].standing, zone: zones[at] },
-    }
+// Once the mentions are sorted by `order`, the two texts should have the same ones in each zone.
+data Rank { zone: Size, order: Size }
+
+fn by_rank(all: [Mention], ranks: [Rank]) -> List<Mention> {
+  ordered = List.filled_by(all.size, at => {
+    standing = Standing { ..all[at].standing, zone: ranks[at].zone }
+    (ranks[at].order, Mention { ..all[at], standing })
   })
 
-  zoned.sorted_by(mention => mention.standing.zone)
+  ordered.sorted_by(each => each.0).map(each => each.1)
 }
 
 // Each text's seats are under the offsets of their comments.
@@ -92,15 +92,15 @@ fn travelers(all: [Mention], seats: Map<Size, Seat>) -> List<Traveler> {
 // No mention of the input has this zone.
 const astray = 0
 
-// The input's mentions share a zone if they share an anchor. One of the output's gets its partner's
+// The input's mentions share a zone if they share a side. One of the output's gets its partner's
 // zone, so long as they have an anchor in common.
-fn Seating.zones(self, before: [Mention], after: [Mention]) -> (List<Size>, List<Size>) {
+fn Seating.ranks(self, before: [Mention], after: [Mention]) -> (List<Rank>, List<Rank>) {
   was = travelers(before, @input)
   now = travelers(after, @output)
   var of_anchors = Map<Anchor, Size>(), of_input = List<Size>()
   for each in was {
-    zone = zone_of(each.seat, of_anchors) else (of_input.size + 1)
-    for anchor in each.seat.anchors { _ = of_anchors.get_or_insert(anchor, zone) }
+    zone = highest(each.seat.sides(), of_anchors) else (of_input.size + 1)
+    for anchor in each.seat.anchors { of_anchors[anchor] = zone }
     of_input.push(zone)
   }
 
@@ -110,14 +110,27 @@ fn Seating.zones(self, before: [Mention], after: [Mention]) -> (List<Size>, List
     some(partner) => of_input[partner]
     none if known.has(now[at].name) => astray
     // It may be the new wording of a comment that stood there.
-    none => zone_of(now[at].seat, of_anchors) else astray
+    none => highest(now[at].seat.anchors, of_anchors) else astray
   })
 
-  (of_input, of_output)
+  (ranked(was, of_input), ranked(now, of_output))
 }
 
-fn zone_of(seat: Seat, zones: Map<Anchor, Size>) -> Size? {
-  zones.get(try seat.anchors.first_where(anchor => zones.has(anchor)))
+// Sorting by zone mustn't undo a swap of two comments that share a side.
+fn ranked(all: [Traveler], zones: [Size]) -> List<Rank> {
+  var latest = Map<Anchor, Size>(), ranks = List<Rank>()
+  for at, zone in zones {
+    sides = all[at].seat.sides()
+    order = max(zone, highest(sides, latest) else zone)
+    for side in sides { latest[side] = order }
+    ranks.push(Rank { zone, order })
+  }
+
+  ranks
+}
+
+fn highest(anchors: [Anchor], numbers: Map<Anchor, Size>) -> Size? {
+  anchors.filter_map(anchor => copy numbers.get(anchor)).max()
 }
 
 // A comment is taken to have gone with its entry if it can have, and only then to have stayed.

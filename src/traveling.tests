@@ -63,7 +63,8 @@ fn can_explain(was: [Remark], now: [Remark], partners: [Size]) -> Bool {
     if partners.has(at) or other.text != next.text or not next.shares_role(other) { continue }
     var is_in_order = true
     for earlier, partner in partners {
-      if partner > at and was[earlier].shares_role(next) { is_in_order = false }
+      share_a_side = was[earlier].shares_role(next) or now[partner].shares_role(other)
+      if partner > at and share_a_side { is_in_order = false }
     }
 
     if is_in_order and can_explain(was, now, partners + [at]) { return true }
@@ -101,7 +102,7 @@ test "a reordered run is clean just when each comment keeps a role, and its orde
     changes = entry_changes.compare(input, output, rules.allowed, [("(", ")")])
     reordering = changes.reordering else panic("the order has changed")
     is_clean = compare(input, output, changes.tokens, reordering, rules).is_empty()
-    expect (input.text, output.text, is_clean)
-      == (input.text, output.text, can_explain(remarks(before), remarks(after), []))
+    shown = "{input.text} to {output.text} is clean:"
+    expect "{shown} {is_clean}" == "{shown} {can_explain(remarks(before), remarks(after), [])}"
   }
 }

@@ -40,7 +40,11 @@ test faults {
   "\{d \{a, # x\n b}, c}", "\{c, d \{a,\n # x\n b}}"           => []
   "\{d \{a, # x\n b}, c}", "\{c, d \{a # x\n, b}}"             => [:comment_moved]
 
-  // Several on one side.
+  // Several on one side, in either text.
+  "\{# x\n b,\n # y\n a}", "\{# x\n # y\n a, b}"               => []
+  "\{# x\n b,\n # y\n a}", "\{# y\n # x\n a, b}"               => [:comment_moved]
+  "\{# x\n # y\n b,\n # y\n a}", "\{# y\n # x\n # y\n a, b}"   => [:comment_moved]
+  "\{# x\n # y\n b, a}", "\{# y\n a,\n # x\n b}"               => [:comment_moved]
   "\{# x\n # y\n b, a}", "\{# x\n a,\n # y\n b}"               => []
   "\{# x\n # y\n b, a}", "\{a,\n # y\n # x\n b}"               => [:comment_moved]
   "\{# x\n # y\n a, c, b}", "\{# y\n # x\n a, b, c}"           => [:comment_moved]
