@@ -59,26 +59,26 @@ pub fn Texts.line_up(self, part: Hunk) -> Bool {
 
 // Pairs the outermost listings in a part of the texts, in order.
 pub fn Texts.pair_listings(self, part: Hunk) -> List<(Listing, Listing)> {
-  outer_before = @input.outermost(part.input, Set())
-  outer_after = @output.outermost(part.output, Set())
+  outer_before = @input.outermost(part.input, _ => false)
+  outer_after = @output.outermost(part.output, _ => false)
   was = outer_before.map(listing => @input.signature(listing.span))
   now = outer_after.map(listing => @output.signature(listing.span))
   if was == now {
     return List.filled_by(was.size, at => (outer_before[at], outer_after[at]))
   }
 
-  before = @input.outermost(part.input, Set.of(now).difference(Set.of(was)))
-  after = @output.outermost(part.output, Set.of(was).difference(Set.of(now)))
+  of_input = @input.census(part.input, was)
+  of_output = @output.census(part.output, now)
+  before = @input.outermost(part.input, each => @input.is_wrapper(each, of_input, of_output))
+  after = @output.outermost(part.output, each => @output.is_wrapper(each, of_output, of_input))
   pair_by_clues(@input.listing_clues(part.input, before), @output.listing_clues(part.output, after))
     .map(pair => (before[pair.input], after[pair.output]))
 }
 
-// A listing is looked into if it has one with a `sought` signature inside it, since its brackets
-// were then lost or added around that one.
-fn Side.outermost(self, span: Span, sought: Set<Int>) -> List<Listing> {
+fn Side.outermost(self, span: Span, looks_inside: fn(Listing) -> Bool) -> List<Listing> {
   var found = List<Listing>(), at = span.start
   while at < span.end {
-    if @outline.inner.get(at) is some(listing) and not @wraps(listing, sought) {
+    if @outline.inner.get(at) is some(listing) and not looks_inside(listing) {
       found.push(listing)
       at = listing.span.end
     }
@@ -89,13 +89,30 @@ fn Side.outermost(self, span: Span, sought: Set<Int>) -> List<Listing> {
   found
 }
 
-// If a listing has the inner one's keys too, it's likelier to have lost or gained an entry.
-fn Side.wraps(self, listing: Listing, sought: Set<Int>) -> Bool {
-  if sought.is_empty() { return false }
+// The signatures of a part's outermost listings, and how often each occurs at any depth.
+data Census { outermost: Set<Int>, amounts: Map<Int, Int> }
+
+fn Side.census(self, span: Span, outermost: [Int]) -> Census {
+  var amounts = Map<Int, Int>()
+  for at in span.start..span.end {
+    if @outline.inner.get(at) is some(listing) { amounts.increment(@signature(listing.span)) }
+  }
+
+  Census { outermost: Set.of(outermost), amounts }
+}
+
+// Returns whether a listing's brackets were lost or added, around one that's outermost in the other
+// text. If it has the inner one's keys too, it's likelier to have lost or gained an entry.
+fn Side.is_wrapper(self, listing: Listing, own: Census, other: Census) -> Bool {
+  if other.outermost.has(@signature(listing.span)) { return false }
+
   keys = Set.of(listing.entries.map(entry => @first_label(entry)))
   listing.span.positions().any(at => {
-    @outline.inner.get(at) is some(inner)
-      and sought.has(@signature(inner.span))
+    inner = @outline.inner.get(at) else return false
+    signature = @signature(inner.span)
+    other.outermost.has(signature)
+      and not own.outermost.has(signature)
+      and own.amounts.get(signature) == other.amounts.get(signature)
       and not inner.entries.all(entry => keys.has(@first_label(entry)))
   })
 }

@@ -41,15 +41,18 @@ fn paired_listings(before: Text, after: Text) -> List<(Int, Int)> {
 }
 
 test paired_listings {
-  "(b, a (c)) (d)", "(a (c), b,) (d)"   => [(0, 0), (8, 9)]
-  "(a)", "(b)"                          => [(0, 0)]
-  "x (b, a) y (b, a)", "y (a, b)"       => [(7, 1)]
-  "(a 01) (a 1)", "(a 1) (a 1)"         => [(0, 0), (4, 4)]
-  "(b, a) (e, d, c 01) (f)", "(c 1, d)" => [(5, 0)]
-  "[(b, a)]", "(a, b)"                  => [(1, 0)]
-  "((b, a))", "(a, b)"                  => [(1, 0)]
-  "x (b, a)", "(x (a, b))"              => [(1, 2)]
-  "(a (x), x)", "(x)"                   => [(0, 0)]
+  "(b, a (c)) (d)", "(a (c), b,) (d)"           => [(0, 0), (8, 9)]
+  "(a)", "(b)"                                  => [(0, 0)]
+  "x (b, a) y (b, a)", "y (a, b)"               => [(7, 1)]
+  "(a 01) (a 1)", "(a 1) (a 1)"                 => [(0, 0), (4, 4)]
+  "(b, a) (e, d, c 01) (f)", "(c 1, d)"         => [(5, 0)]
+  "[(b, a)]", "(a, b)"                          => [(1, 0)]
+  "((b, a))", "(a, b)"                          => [(1, 0)]
+  "x (b, a)", "(x (a, b))"                      => [(1, 2)]
+  "(c (b, a)) (a, b)", "(c (a, b)) (a)"         => [(0, 0), (8, 8)]
+  "(c (b, a) 01) (a, b)", "(c (a, b) 1) (a)"    => [(0, 0), (9, 9)]
+  "(c (b, a) 01) (a, b)", "(c (a, b) 1) (a, b)" => [(0, 0), (9, 9)]
+  "(a (x), x)", "(x)"                           => [(0, 0)]
 }
 
 fn paired_headings(before: Text, after: Text) -> List<(Size, Size)>? {

@@ -26,12 +26,12 @@ data Level { start: Size, closing: Text?, sorting: Sorting?, separators: List<Si
 
 // Returns none if the brackets don't pair up.
 pub fn outline(code: [Lexeme], brackets: [(Text, Text)], sortings: [Sorting]) -> Outline? {
-  top = sortings.first_where(each => each.within is none)
+  top = copy sortings.first_where(each => each.within is none)
   var level = Level { start: 0, closing: none, sorting: top }
   var enclosing = List<Level>(), inner = Map<Size, Listing>()
   for at, token in code {
     if brackets.first_where(each => each.0 == token.kind) is some(pair) {
-      sorting = sortings.first_where(each => each.within == token.kind)
+      sorting = copy sortings.first_where(each => each.within == token.kind)
       enclosing.push(replace(edit level, Level { start: at + 1, closing: pair.1, sorting }))
     } else if level.closing == token.kind {
       if level.close(code, at) is some(listing) { inner[level.start - 1] = listing }

@@ -97,20 +97,27 @@ const astray = 0
 fn Seating.ranks(self, before: [Mention], after: [Mention]) -> (List<Rank>, List<Rank>) {
   was = travelers(before, @input)
   now = travelers(after, @output)
-  var of_anchors = Map<Anchor, Size>(), of_input = List<Size>()
+  var of_sides = Map<Anchor, Size>(), of_input = List<Size>()
   for each in was {
-    zone = highest(each.seat.sides(), of_anchors) else (of_input.size + 1)
-    for anchor in each.seat.anchors { of_anchors[anchor] = zone }
+    sides = each.seat.sides()
+    zone = highest(sides, of_sides) else (of_input.size + 1)
+    for side in sides { of_sides[side] = zone }
     of_input.push(zone)
   }
 
   partners = @partners(was, now)
+  var vacated = Map<Anchor, Size>()
+  for at, each in was {
+    if partners.of_input[at] is not none { continue }
+    for anchor in each.seat.anchors { vacated[anchor] = of_input[at] }
+  }
+
   known = Set.of(was.map(each => each.name))
   of_output = List.filled_by(now.size, at => match partners.of_output[at] {
     some(partner) => of_input[partner]
     none if known.has(now[at].name) => astray
     // It may be the new wording of a comment that stood there.
-    none => highest(now[at].seat.anchors, of_anchors) else astray
+    none => highest(now[at].seat.anchors, vacated) else astray
   })
 
   (ranked(was, of_input), ranked(now, of_output))

@@ -58,6 +58,7 @@ test faults {
   "\{b, # x\n b, a}", "\{a, b, b # x\n}"                       => [:comment_moved]
 
   // Other faults.
+  "\{b\n # x\n, a\n # y\n}", "\{a\n # y\n, b\n #x\n}"          => [:comment_changed]
   "\{b, #x\n a}", "\{a, b # x\n}"                              => [:comment_changed]
   "\{#x\n b, a}", "\{# x\n a, b}"                              => [:comment_changed]
   "\{# x\n b, a}", "\{# x\n a,\n # x\n b}"                     => [:comment_repeated]
