@@ -151,3 +151,34 @@ test "deep nesting and long runs are compared without trying every pair" {
   long = changes("b;a;".repeat(1000), "a;".repeat(1000) + "b;".repeat(999))
   expect long.tokens.sightings.map(each => each.detail) == ["`b ;` is gone"]
 }
+
+type Slip = loses_heading | changes_heading | adds_heading | adds_separator | loses_entry
+
+fn is_heading(entry: Str) -> Bool { entry.starts_with("[") }
+
+fn sort_sections(entries: [Text]) -> List<Text> {
+  entries.chunks_by(entry => is_heading(entry)).flat_map(chunk => chunk.sorted())
+}
+
+test "one slip among sorted sections is one finding, even if they're all alike" (seed: Int) {
+  var rng = random.new(seed), before = List<Text>()
+  for _ in 0..2 + rng.below(3) {
+    before.push("[{rng.below(2)}]")
+    for _ in 0..2 + rng.below(3) { before.push("{Char(u8(97 + rng.below(4)))}") }
+  }
+
+  var after = sort_sections(before)
+  at = rng.below(after.size)
+  heading = after[..at + 1].find_last_where(entry => is_heading(entry)) else panic("one is first")
+  match each(Slip.all) {
+    :loses_heading => _ = after.remove(heading)
+    :changes_heading => after[heading] = "[9]"
+    :adds_heading => after.insert(at, "[9]")
+    :adds_separator => after.insert(at, "")
+    :loses_entry => _ = after.remove(max(at, heading + 1))
+  }
+
+  details = changes(before.join(";"), after.join(";")).tokens.sightings.map(found => found.detail)
+  shown = "{before.join(";")} to {after.join(";")}"
+  expect "{shown} {details}" == "{shown} {details[..1]}"
+}

@@ -130,32 +130,52 @@ fn Side.listing_clues(self, span: Span, listings: [Listing]) -> List<Clue> {
   clues + context(@labels(next, span.end))
 }
 
-// Pairs the entries of two listings that stay put, as far as they can be recognized.
-pub fn Texts.pair_fixed(self, before: Listing, after: Listing) -> List<Pair> {
+// Pairs the entries of two listings that stay put, as far as they can be recognized. Those outside
+// the first and the last fault go by position, which holds even if they're all alike, or if an
+// allowed change of kind makes one look as if it could move.
+pub fn Texts.pair_fixed(self, before: [Entry], after: [Entry]) -> List<Pair> {
+  head = @fixed_in_step(before, after)
+  start = head.last().map(at => at + 1) else 0
+  tail = @fixed_in_step(before[start..].reversed(), after[start..].reversed())
+  trimmed = tail.last().map(at => at + 1) else 0
+  middle =
+    @fixed_among_faults(before[start..before.size - trimmed], after[start..after.size - trimmed])
+
+  head.map(at => Pair { input: at, output: at })
+    + middle.map(pair => Pair { input: start + pair.input, output: start + pair.output })
+    + tail.reversed().map(at => Pair { input: before.size - 1 - at, output: after.size - 1 - at })
+}
+
+// Returns the indexes of the entries that stay put, up to the first sign of a fault.
+fn Texts.fixed_in_step(self, before: [Entry], after: [Entry]) -> List<Size> {
+  var found = List<Size>(), imbalance = 0
+  for at, was in before {
+    now = after.get(at) else break
+    difference = @input.signature(was.span) - @output.signature(now.span)
+    imbalance += difference
+    if was.can_move { continue }
+    if difference != 0 or imbalance != 0 { break }
+    found.push(at)
+  }
+
+  found
+}
+
+fn Texts.fixed_among_faults(self, before: [Entry], after: [Entry]) -> List<Pair> {
   was = @input.fixed_signatures(before)
   now = @output.fixed_signatures(after)
-
-  // An allowed change of kind can make an entry look as if it could move, so position comes first.
-  if was.all(((at, _)) => @input.signatures_at(before, at) == @output.signatures_at(after, at)) {
-    return was.map(((at, _)) => Pair { input: at, output: at })
-  }
+  if was.is_empty() { return [] }
 
   // A diff might say that a heading moved, and not the entries that went past it.
   if was.map(each => each.1) == now.map(each => each.1) {
     return List.filled_by(was.size, at => Pair { input: was[at].0, output: now[at].0 })
   }
 
-  pair_by_clues(@input.fixed_clues(before.entries), @output.fixed_clues(after.entries))
+  pair_by_clues(@input.fixed_clues(before), @output.fixed_clues(after))
 }
 
-fn Side.fixed_signatures(self, listing: Listing) -> List<(Size, Int)> {
-  keyed(listing.entries, entry => if entry.can_move { none } else { some(@signature(entry.span)) })
-}
-
-// Returns the signatures of an entry, and of all that's before it in its listing.
-fn Side.signatures_at(self, listing: Listing, index: Size) -> (Int, Int)? {
-  entry = try listing.entries.get(index)
-  (@signature(entry.span), @signature(Span { start: listing.span.start, end: entry.span.start }))
+fn Side.fixed_signatures(self, entries: [Entry]) -> List<(Size, Int)> {
+  keyed(entries, entry => if entry.can_move { none } else { some(@signature(entry.span)) })
 }
 
 fn Side.fixed_clues(self, entries: [Entry]) -> List<Clue> {

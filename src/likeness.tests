@@ -57,14 +57,16 @@ test paired_listings {
 
 fn paired_headings(before: Text, after: Text) -> List<(Size, Size)>? {
   texts = texts_of(before, after)
-  pairs = texts.pair_fixed(try texts.input.outline.top, try texts.output.outline.top)
+  pairs =
+    texts.pair_fixed(try texts.input.outline.top?.entries, try texts.output.outline.top?.entries)
   pairs.map(pair => (pair.input, pair.output))
 }
 
 test paired_headings {
-  "[s]; b; a; [t]; c", "[s]; a; b; [t]; c"  => [(0, 0), (3, 3)]
-  "a; b; c; d; [t]", "[t]; a; b; c; d"      => [(4, 0)]
-  "[p]; b; a; [p]; d; c", "a; b; [p]; c; d" => [(3, 2)]
-  "[s]; x; [t]; x", "[t]; x"                => [(2, 0)]
-  "[s]; x; [t]; x", "[u]; x; [v]; x"        => [(0, 0), (2, 2)]
+  "[s]; b; a; [t]; c", "[s]; a; b; [t]; c"                 => [(0, 0), (3, 3)]
+  "a; b; c; d; [t]", "[t]; a; b; c; d"                     => [(4, 0)]
+  "[p]; b; a; [p]; d; c", "a; b; [p]; c; d"                => [(3, 2)]
+  "d;c;c;[1];a;d;d;[1];a;a;a;d", "c;c;d;a;d;d;[1];a;a;a;d" => [(7, 6)]
+  "[s]; x; [t]; x", "[t]; x"                               => [(2, 0)]
+  "[s]; x; [t]; x", "[u]; x; [v]; x"                       => [(0, 0), (2, 2)]
 }

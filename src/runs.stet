@@ -117,7 +117,7 @@ fn own_runs(texts: Texts, before: Listing, after: Listing, edit known: Verdicts)
   scope = Hunk { input: before.span, output: after.span }
   last = Pair { input: before.entries.size, output: after.entries.size }
   var found = List<Run>(), first = Pair { input: 0, output: 0 }, start = scope.start()
-  for fixed in texts.pair_fixed(before, after) + [last] {
+  for fixed in texts.pair_fixed(before.entries, after.entries) + [last] {
     border = if fixed == last {
       Hunk.between(scope.end(), scope.end())
     } else {

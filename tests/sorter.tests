@@ -113,3 +113,11 @@ test "one slip of such a formatter brings no other finding" (seed: Int) {
   output = sort("{sample[..at]}{slip.now}{sample[at + slip.was.size..]}")
   expect report_on(sample, output).findings.map(each => each.fault) == slip.faults
 }
+
+test "respelling every value brings no other finding either" (seed: Int) {
+  var rng = random.new(seed)
+  sample = draw_object(2, edit rng)
+  findings = report_on(sample, sort(sample.replace(":0", ":00"))).findings
+  expect findings.is_empty() == not sample.contains(":0")
+  expect findings.all(each => each.detail == "`0` became `00`")
+}
