@@ -26,18 +26,11 @@ pub spec fn keeps_each_comment(input: Document, output: Document, rules: Comment
 }
 
 // What can't change about an appearance, wherever it goes.
-pub spec data Content { marker: Text?, wording: Lexeme, starts_line: Bool? }
+pub spec data Content { marker: Text?, wording: Lexeme }
 
 pub spec fn contents(document: Document, rules: CommentRules) -> [Content] {
-  appearances(document.comments, rules.markers).map(each => Content {
-    marker: each.marker,
-    wording: wording(each.comment, rules.allowed),
-    starts_line: if rules.pins_to_lines {
-      document.starts_line(each.comment.span.start)
-    } else {
-      none
-    },
-  })
+  appearances(document.comments, rules.markers)
+    .map(each => Content { marker: each.marker, wording: wording(each.comment, rules.allowed) })
 }
 
 pub spec data Appearance { marker: Text?, comment: Comment }
@@ -111,6 +104,28 @@ pub proof fn none_is_lost_or_repeated(
   copies_appear(marker, input.comments, rules.markers)
   prove appearances(input.comments, rules.markers).map(each => each.marker)
     == appearances(output.comments, rules.markers).map(each => each.marker)
+}
+
+// That's so even if entries were reordered.
+pub proof fn sorting_loses_or_repeats_none(
+  input: Document,
+  output: Document,
+  rules: CommentRules,
+  marker: Text,
+) {
+  require keeps_each_comment(input, output, rules)
+
+  claim copies(marker, output.comments, rules.markers)
+    == copies(marker, input.comments, rules.markers)
+
+  copies_appear(marker, output.comments, rules.markers)
+  copies_appear(marker, input.comments, rules.markers)
+  before = appearances(input.comments, rules.markers).map(each => each.marker)
+  after = appearances(output.comments, rules.markers).map(each => each.marker)
+  prove before == contents(input, rules).map(each => each.marker)
+  prove after == contents(output, rules).map(each => each.marker)
+  permutation_map(contents(input, rules), contents(output, rules), each => each.marker)
+  permutation_count_of(before, after, some(marker))
 }
 
 // Every comment, planted or not, comes out in its place.

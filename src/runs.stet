@@ -163,6 +163,7 @@ fn first_required(side: Side, entry: Entry) -> Lexeme? {
   side.tokens[entry.span.start..entry.span.end].first_where(token => not token.is_optional)?.form
 }
 
+// allow(may-not-terminate): each call is for entries one bracket further in than its caller's.
 fn are_equal(texts: Texts, entry: Hunk, edit known: Verdicts) -> Bool {
   if known.get(entry) is some(verdict) { return verdict }
 

@@ -4,7 +4,7 @@ import ./alignments { Hunk, Pair }
 import ./comment_changes {
   CommentRules, Mention, Name, Standing, landmarks_among, mentions, unsure_among, without,
 }
-import ./comment_rules { keeps_each_comment }
+import ./comment_rules { Content, contents, keeps_each_comment }
 import ./documents { Document, Span }
 import ./entry_changes { Reordering }
 import ./faults { Sighting, quoted }
@@ -23,27 +23,47 @@ pub fn compare(
 ) -> List<Sighting> {
   claim if result.is_empty() { keeps_each_comment(input, output, rules) }
 
-  before = mentions(input, [], rules)
-  after = mentions(output, [], rules)
+  before = all_mentions(input, rules)
+  after = all_mentions(output, rules)
   landmarks = landmarks_among(tokens.survivors, input, rules.allowed)
   unsure = unsure_among(tokens.lookalikes, input, rules.allowed)
   seating = Seating(input, output, reordering, without(landmarks, unsure), unsure)
-  (was, now) = seating.ranks(before, after)
-  found = comment_changes.differences(
-    input,
-    by_rank(before, was),
-    output,
-    by_rank(after, now),
-    landmarks,
-    [],
-  )
+  (input_ranks, output_ranks) = seating.ranks(before, after)
+  was = by_rank(before, input_ranks)
+  now = by_rank(after, output_ranks)
+  found = comment_changes.differences(input, was, output, now, landmarks, [])
+  prove if found.is_empty() { contents_of(was) == contents_of(now) }
+  proof permutation_transitive(contents_of(before), contents_of(was), contents_of(after))
+
   found.map(sighting => seating.explain(sighting, input, output, reordering.runs))
+}
+
+fn all_mentions(document: Document, rules: CommentRules) -> List<Mention> {
+  claim contents_of(result) == contents(document, rules)
+
+  found = mentions(document, [], rules)
+  spec expected = contents(document, rules)
+  prove found.size == expected.size
+  prove every at, each in found { content_of(each) == expected[at] }
+
+  found
+}
+
+spec fn contents_of(all: [Mention]) -> [Content] { all.map(each => content_of(each)) }
+
+spec fn content_of(mention: Mention) -> Content {
+  Content {
+    marker: if mention.standing.name is :planted(marker) { marker } else { none },
+    wording: mention.form,
+  }
 }
 
 // Once the mentions are sorted by `order`, the two texts should have the same ones in each zone.
 data Rank { zone: Size, order: Size }
 
 fn by_rank(all: [Mention], ranks: [Rank]) -> List<Mention> {
+  claim is_permutation(contents_of(result), contents_of(all))
+
   ordered = List.filled_by(all.size, at => {
     standing = Standing { ..all[at].standing, zone: ranks[at].zone }
     (ranks[at].order, Mention { ..all[at], standing })
