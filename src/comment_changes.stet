@@ -229,9 +229,18 @@ fn moved(
 }
 
 fn lost(input: Document, was: Mention, output: Document, landmarks: [Pair]) -> Sighting {
-  later = landmarks.filter(pair => pair.input >= was.comment.place)
-  place = later.min_by(pair => pair.input)?.output else output.code.size
-  was.sighting(input, :comment_lost, "is gone", output.offset_of(place))
+  was.sighting(
+    input,
+    :comment_lost,
+    "is gone",
+    expected_offset(was.comment.place, output, landmarks),
+  )
+}
+
+// Returns where in the output to look for one of the input's places.
+pub fn expected_offset(place: Size, output: Document, landmarks: [Pair]) -> Size {
+  next = landmarks.partition_point(pair => pair.input < place)
+  output.offset_of(landmarks.get(next)?.output else output.code.size)
 }
 
 // Describes a comment of the output that none in the input accounts for.

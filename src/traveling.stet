@@ -1,6 +1,6 @@
 // Follows each comment through a pass that has reordered some runs.
 
-import ./alignments { Hunk, Pair }
+import ./alignments { Pair }
 import ./comment_changes {
   CommentRules, Mention, Name, Standing, landmarks_among, mentions, unsure_among, without,
 }
@@ -35,7 +35,19 @@ pub fn compare(
   prove if found.is_empty() { contents_of(was) == contents_of(now) }
   proof permutation_transitive(contents_of(before), contents_of(was), contents_of(after))
 
-  found.map(sighting => seating.explain(sighting, input, output, reordering.runs))
+  in_input_order = landmarks.sorted_by(pair => pair.input)
+  found.map(each => match each.fault {
+    :comment_lost => {
+      seat = seat_at(seating.input, each.input_offset)
+      Sighting { ..each, output_offset: where_to_look(seat, output, in_input_order) }
+    }
+    :comment_moved => {
+      from = seat_at(seating.input, each.input_offset)
+      to = seat_at(seating.output, each.output_offset)
+      Sighting { ..each, detail: each.detail + what_was_left(from, to, input, reordering.runs) }
+    }
+    else => each
+  })
 }
 
 fn all_mentions(document: Document, rules: CommentRules) -> List<Mention> {
@@ -163,6 +175,14 @@ fn highest(anchors: [Anchor], numbers: Map<Anchor, Size>) -> Size? {
 // A comment is taken to have gone with its entry if it can have, and only then to have stayed.
 type Way = with_entry | before_run | after_run
 
+fn way_of(anchor: Anchor) -> Way {
+  match anchor {
+    :at(_) => :with_entry
+    :before_run(_) => :before_run
+    :after_run(_) => :after_run
+  }
+}
+
 fn Seating.partners(self, was: [Traveler], now: [Traveler]) -> Partners {
   var partners = Partners(was.size, now.size)
   for way in Way.all {
@@ -177,12 +197,7 @@ fn Seating.partners(self, was: [Traveler], now: [Traveler]) -> Partners {
 // Of several equal comments at the edge of a run, those nearest to the entry come first.
 fn candidates(all: [Traveler], way: Way) -> List<(Size, (Name, Anchor))> {
   found = keyed(all, each => {
-    anchor = try each.seat.anchors.first_where(
-      one => (way, one) is (:with_entry, :at(_))
-        | (:before_run, :before_run(_))
-        | (:after_run, :after_run(_))
-    )
-    some((each.name, anchor))
+    some((each.name, try each.seat.anchors.first_where(anchor => way_of(anchor) == way)))
   })
 
   found.sorted_by(((at, _)) => {
@@ -194,24 +209,13 @@ fn Seating.passes_lookalike(self, was: Seat, now: Seat) -> Bool {
   @lookalikes.any(((home, each)) => home == was.spot.home and each.is_passed(was.place, now.place))
 }
 
-// Names the entries that a comment has left, and looks for a lost one where its entry went.
-fn Seating.explain(
-  self,
-  sighting: Sighting,
-  input: Document,
-  output: Document,
-  runs: [Run],
-) -> Sighting {
-  if sighting.fault is not :comment_lost | :comment_moved { return sighting }
-  was = seat_at(@input, sighting.input_offset)
-  if sighting.fault == :comment_moved {
-    now = seat_at(@output, sighting.output_offset)
-    return Sighting { ..sighting, detail: sighting.detail + what_was_left(was, now, input, runs) }
+// A comment that trailed an entry is looked for at that entry's end, and not before the next one.
+fn where_to_look(was: Seat, output: Document, in_input_order: [Pair]) -> Size {
+  if was.spot.home is :entry(entry) and was.place == entry.input.end {
+    return output.offset_of(entry.output.end)
   }
 
-  :entry(entry) = was.spot.home else return sighting
-  if was.place < entry.input.end { return sighting }
-  Sighting { ..sighting, output_offset: output.offset_of(entry.output.end) }
+  comment_changes.expected_offset(was.place, output, in_input_order)
 }
 
 fn what_was_left(was: Seat, now: Seat, input: Document, runs: [Run]) -> Text {
