@@ -39,7 +39,10 @@
 - A finding counts each trial once. Its example is the one with the simplest disturbance, then the earliest pass, then the shortest input.
 - A pass whose tokens are in order under the other allowances hasn't reordered anything.
 - A trial counts as reordered once, if any of its passes changed the order of the entries that a run kept, even in a pass with faults.
-- Neighboring entries that are lost, or added, are listed as one fault.
+- Separators don't travel with their entries. If they're spelled differently, the first is compared with the first, and so on.
+- Changed entries are matched by their first token that isn't optional. Neighboring entries that are lost, or added, are listed as one fault.
+- If a lost heading joins two runs, the fewest entries that would have to move back between them are listed as lost and added.
+- In a pass with several faults, which bracket or heading became which is a guess. A wrong guess can list entries that only moved.
 - In a reordered run, a comment may still pass an optional token or a `:comments_cross` kind, so long as it stays with its entry, or stays before or after the run.
 - A comment that trails the entry just before a run may stay before the run, but doesn't lead its first entry. An empty entry has no line, so a comment past a trailing separator trails the last entry if it's on that entry's line.
 - In a reordered run, a comment whose entry is lost has moved if it ends up with an entry that was kept, but not if it ends up with one that's new in that run.

@@ -72,6 +72,7 @@ In a test, write `expect report.findings == []`. Each finding has its `fault`, i
 | `max_width` | `none` | The longest line that the formatter aims for. With `none`, lines aren't measured |
 | `tab_width` | 4 | Columns between tab stops, from 1 to 1,000 |
 | `continuations` | `[]` | Other ways to break a line, such as `[" \\\n"]` or `["\r\n"]` (below) |
+| `brackets` | `[]` | Pairs of opening and closing kinds, such as `[("open", "close")]`, for sorted entries (below) |
 | `allowed` | `[]` | What the formatter may change (below) |
 | `pins_comments_to_lines` | `false` | Also report a comment that moves from after code to the start of a line, or back |
 | `max_passes` | 8 | How many passes to try before saying that an output keeps changing |
@@ -85,14 +86,34 @@ In a test, write `expect report.findings == []`. Each finding has its `fault`, i
 | `:optional_before("comma", "close")` | add or remove the first kind just before the second |
 | `:optional_at_end("newline")` | add or remove this kind at the end of the text |
 | `:comments_cross("comma")` | move a comment past this kind |
+| `:any_order(["word"], "comma", "open")` | reorder the entries that begin with one of the first kinds, and are separated by the second, directly within this opening bracket. With `none` for the bracket, it's the top level |
 | `:refusal` | fail on a disturbed sample, which then isn't used |
 
-Nothing allows a comment to be lost or repeated. If your formatter sorts keys, give it samples that are already sorted.
+Nothing allows a comment to be lost or repeated.
 
 ### Comments
 A comment is in place if it's between the same two meaningful tokens. It may move past an optional token, such as a trailing comma, even if that token stays, so `a # c\n;` may become `a; # c` under `:optional(";")`. To hold it to its line too, set `pins_comments_to_lines`. Your tokenizer decides which gaps are legal, and a formatter that refuses one is at fault unless you allow `:refusal`.
 
 Where one of several equal tokens in a row is lost or added, nobody can tell which. So a comment that's among or beside them in both texts hasn't moved past any of them, and `[[a] # c\n]` to `[[a # c\n]` is only a lost bracket. Optional tokens don't break a row, or keep a comment from being beside it.
+
+### Sorted entries
+If your formatter sorts keys or imports, name your language's `brackets`, and give an `:any_order(starts, separator, within)` for each place where it sorts. Use samples that aren't sorted, since only those can show a comment left beside the wrong key. The report's first line then ends with, for example, "Entries were reordered in 12 trials." That count is `report.reordered_trials`.
+
+Directly within such a bracket, the separators divide the tokens into *entries*. Separators inside inner brackets don't. Neighboring entries of a pass's input that each begin with a kind in `starts` form a *run*. Any other entry, such as a section heading or an empty one, stays put and ends the run.
+
+- The formatter may put a run's entries in any order, at any depth, with the separators still between them. No entry may leave its run.
+- Entries are compared under your other allowances. Whether a token is optional is decided in the text where it stands.
+- Equal entries are taken to keep their order. Of a run's remaining entries, those that begin with the same token are compared, in order, and the rest are lost or added. So a real fault brings no finding about entries that only moved, or the comments that traveled with them.
+- If either text's brackets don't pair up, the pass is judged as it is without this allowance.
+- **Swapping duplicate keys goes unnoticed.** `{a: 1, a: 2}` may become `{a: 2, a: 1}`, even if the last one wins in your language.
+
+In a run whose order is unchanged, comments follow the rules under "Comments" above. In a reordered run, a comment inside an entry stays between the same two of its tokens. One beside an entry has to trail the same entry in both texts, or lead the same entry in both. That's decided by rules of thumb, which may not be your formatter's:
+
+- A comment just after an entry's last token *trails* it. Just past the separator, it trails if it begins on the line where the entry ends, and the next entry doesn't begin on that line.
+- Any other comment just before an entry *leads* it.
+- A comment before the run's first entry may instead stay before the run. One on a later line than its last entry's end may instead stay after the run, on a later line.
+
+Anything else is "comment moved", and its detail quotes the first token of any entry that it left. Comments on the same side of an entry keep their order. Optional tokens and `:comments_cross` never excuse a move to another entry, and `pins_comments_to_lines` still applies.
 
 ### Long lines
 A line made too long by one unbreakable token is never a fault. Whether one token is to blame is decided by a rule of thumb, so it may excuse a line that you'd have broken, or report one that you'd have left.
@@ -118,10 +139,12 @@ If your language takes more than an LF to break a line, as a Dockerfile or a she
 ### When it fails
 `check` fails with a `SetupError` if it can't judge the formatter: there are no samples, one is refused as it is, the tokens don't fit a text that the formatter didn't write, a comment style or a continuation is legal nowhere, a continuation doesn't end in LF, or nothing could be disturbed.
 
+It also fails, with `:bad_sorting`, if a kind appears twice in `brackets`, a `within` isn't an opening kind there, two `:any_order` allowances share a `within`, `starts` is empty, a separator is a bracket, or a separator or a bracket is also allowed as `:optional`.
+
 If the tokens don't fit one of the formatter's outputs, that's an "unreadable output" finding, which says what didn't fit and at which byte, and the check goes on.
 
 ### Speed
-Every gap gets its own trials, so the work grows with the square of a sample's size. With the demo's formatter, a thousand one-line samples take about a second, as does one sample of 1,000 tokens, and one of 4,000 takes 12. A line that only a continuation can break costs more: one of 500 words takes 4 seconds. Many short samples also give clearer examples.
+Every gap gets its own trials, so the work grows with the square of a sample's size. With the demo's formatter, a thousand one-line samples take about a second, as does one sample of 1,000 tokens, and one of 4,000 takes 12. A line that only a continuation can break costs more: one of 500 words takes 4 seconds. So does sorting: with a formatter that reorders every entry, a sample of 1,000 tokens takes 5 seconds, and one of 4,000 takes about a minute. Many short samples also give clearer examples.
 
 ## What's proved
 **What's tried**
@@ -131,7 +154,8 @@ Every gap gets its own trials, so the work grows with the square of a sample's s
 
 **What a clean report means**
 - Every fault that's seen reaches the report, under its kind and its sides. A report is only clean if every trial was.
-- A trial is only clean if the formatter accepts the text, the tokenizer accepts the output, the output keeps the tokens and the comments, and a second pass gives the same output. Without a `max_width`, a trial in which all that holds never spoils a clean report.
+- A trial is only clean if the formatter accepts the text, the tokenizer accepts the output, the output keeps the tokens and the comments, and a second pass gives the same output. Without a `max_width`, a trial in which all that holds never spoils a clean report, with or without `:any_order`.
+- Under `:any_order`, a pass whose tokens aren't in order can be clean too. "Sorting" below covers those passes, and the next two lists cover all the others.
 
 **Keeping tokens**
 - A pass has a token fault exactly when its input and output differ by more than the allowances excuse. They agree if leaving out some of their optional tokens makes them the same, except that one of two trailing commas can't be added or removed. src/token_rules.stet says what each allowance excuses, apart from the code that applies them. Both use the `unicode` library's case folding.
@@ -142,6 +166,12 @@ Every gap gets its own trials, so the work grows with the square of a sample's s
 - A pass that keeps its tokens has a comment fault exactly when its output doesn't have the input's comments and no others, in order, each unchanged and in place, apart from what you've allowed (src/comment_rules.stet).
 - So whatever you allow, each planted comment's number comes out as many times as it went in, and on the same side of every token that isn't optional or allowed to be crossed.
 - Reading a single comment is only tested: finding the numbers in it, trimming its lines, and telling whether it starts a line. So is that each number goes in just once, and what's said about comments in a pass that has a token fault too, which includes the rule for equal tokens in a row. Such a pass is never clean.
+
+**Sorting**
+- Without `:any_order`, or if a pass keeps its tokens in order under your other allowances, its tokens are compared just as they are with no `brackets`, and nothing counts as reordered.
+- Any other pass is only clean if each comment comes out as often as it went in, with its wording and its number, and no other comment comes out.
+- It's checked on every such pass, before it's called clean, that each text has every token at least as often as it's required in the other.
+- That tokens stay in their entries, that entries stay in their runs and that comments stay with their entries are only tested, and so is that a correct sort is clean. Those are compared with models that try every order. Which faults are listed, pinned comments and the setup errors are only tested too.
 
 **Long lines**
 - Given its pieces, a line is judged too long exactly when the rule under "Long lines" above says so. If its pieces would each fit, it never passes with more than one and a half times its room. That every line is looked at is only tested, and so are finding its legal breaks, with or without a continuation, splitting it into pieces, measuring those and the room, and choosing the break to report.
