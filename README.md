@@ -168,7 +168,7 @@ Every gap gets its own trials, so the work grows with the square of a sample's s
 - Reading a single comment is only tested: finding the numbers in it, trimming its lines, and telling whether it starts a line. So is that each number goes in just once, and what's said about comments in a pass that has a token fault too, which includes the rule for equal tokens in a row. Such a pass is never clean.
 
 **Sorting**
-- Without `:any_order`, or if a pass keeps its tokens in order under your other allowances, its tokens are compared just as they are with no `brackets`, and nothing counts as reordered.
+- Without `:any_order`, or if a pass keeps its tokens in order under your other allowances, its tokens are compared just as they are with no `brackets`, and no run is taken to be reordered.
 - Any other pass is only clean if each comment comes out as often as it went in, with its wording and its number, and no other comment comes out.
 - It's checked on every such pass, before it's called clean, that each text has every token at least as often as it's required in the other.
 - That tokens stay in their entries, that entries stay in their runs and that comments stay with their entries are only tested, and so is that a correct sort is clean. Those are compared with models that try every order. Which faults are listed, pinned comments and the setup errors are only tested too.

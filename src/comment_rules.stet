@@ -118,6 +118,7 @@ pub proof fn sorting_loses_or_repeats_none(
   claim copies(marker, output.comments, rules.markers)
     == copies(marker, input.comments, rules.markers)
 
+  // Each text's copies are among its appearances, and those have the same markers in some order.
   copies_appear(marker, output.comments, rules.markers)
   copies_appear(marker, input.comments, rules.markers)
   before = appearances(input.comments, rules.markers).map(each => each.marker)
@@ -125,7 +126,6 @@ pub proof fn sorting_loses_or_repeats_none(
   prove before == contents(input, rules).map(each => each.marker)
   prove after == contents(output, rules).map(each => each.marker)
   permutation_map(contents(input, rules), contents(output, rules), each => each.marker)
-  permutation_count_of(before, after, some(marker))
 }
 
 // Every comment, planted or not, comes out in its place.

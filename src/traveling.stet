@@ -33,7 +33,6 @@ pub fn compare(
   now = by_rank(after, output_ranks)
   found = comment_changes.differences(input, was, output, now, landmarks, [])
   prove if found.is_empty() { contents_of(was) == contents_of(now) }
-  proof permutation_transitive(contents_of(before), contents_of(was), contents_of(after))
 
   in_input_order = landmarks.sorted_by(pair => pair.input)
   found.map(each => match each.fault {
@@ -53,12 +52,7 @@ pub fn compare(
 fn all_mentions(document: Document, rules: CommentRules) -> List<Mention> {
   claim contents_of(result) == contents(document, rules)
 
-  found = mentions(document, [], rules)
-  spec expected = contents(document, rules)
-  prove found.size == expected.size
-  prove every at, each in found { content_of(each) == expected[at] }
-
-  found
+  mentions(document, [], rules)
 }
 
 spec fn contents_of(all: [Mention]) -> [Content] { all.map(each => content_of(each)) }

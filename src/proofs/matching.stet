@@ -89,8 +89,6 @@ pub proof fn path_lines_up(
 
   claim path(before, was, after, now) == rules.lined_up(input, was, output, now, allowed)
 
-  prove may_stay(before, was, after, now) == rules.stays(input, was, output, now, allowed)
-
   if was < before.size {
     path_lines_up(before, input, was + 1, after, output, now, allowed)
   }
