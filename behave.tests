@@ -94,6 +94,8 @@ test "whatever a formatter writes, the report can be printed, and shows any chan
   max_width: Narrow,
   pins_comments_to_lines: Bool,
 ) {
+  // The noise can be a line of thousands of tokens, and each break in it is tried.
+  set_time_limit(120s)
   sample = before.map(piece => piece.text).join(" ")
   output = after.map(piece => piece.text).join("") + noise
   options = Options { ..both_styles, max_width, pins_comments_to_lines, random_rounds: 1 }
