@@ -1,8 +1,7 @@
 # Notes
 
 ## Open questions about the spec
-- Should an optional token at the start of an entry be skipped, to see what the entry begins with? It isn't, so in `{; b, a}` the first entry stays put, unless `;` is in `starts`.
-- Should a separator that's optional before something other than a closing bracket be a setup error too? It isn't. But adding or removing one there splits or joins entries, so it may be reported if the entries around it also move, or have a fault.
+There are none.
 
 ## Rules that must always hold
 1. My formatter is only given a disturbed sample whose meaningful tokens equal the original's, whatever continuations I name.
@@ -16,6 +15,9 @@
 9. Sorting excuses only order: a pass that loses, repeats or changes an entry beyond my other allowances, or takes it out of its run, is never clean.
 10. In a reordered run, every comment comes out exactly once, and with its entry as README.md defines that, or I'm told.
 11. `:any_order` never spoils a clean report, and without it `brackets` changes no report.
+12. A trimmed example is real: my formatter gave that answer for that input, and it shows the finding's fault.
+13. Trimming changes only examples, with their details and offsets. Which findings there are, their order, their counts and the report's first line stay the same.
+14. With `trims_examples`, no single further gap of an example can be put back and keep its finding. Without it, nothing is trimmed.
 
 ## Other rules
 - The samples' own comments are checked like the planted ones, and a comment that the formatter adds is a fault.
@@ -36,7 +38,11 @@
 - A continuation has to be such a break in some gap of a sample, even the first or the last. So one that the formatter always refuses is a setup error too, whether or not `:refusal` is allowed.
 - A comment's fault is filed under the gap that it came from, an output that doesn't settle under the first difference that its last change made, and a long line under the legal break just before the first overflow.
 - A refusal or an unreadable output is filed under the planted comment if there's just one, and otherwise "between the start and the end".
-- A finding counts each trial once. Its example is the one with the simplest disturbance, then the earliest pass, then the shortest input.
+- A finding counts each trial once. Its example is the one with the simplest disturbance, then the earliest pass, then the shortest input. It's chosen before any trimming.
+- Trimming goes from the first gap to the last, and round again. Each time that it puts some back, it tries twice as many at once.
+- A gap isn't put back if that would change the tokens, spoil a comment that remains, or give a text that the tokenizer refuses or its tokens don't fit. The formatter isn't given such a text, and it's no setup error.
+- A refusal or an unreadable output that the sample shows by itself is "trimmed to 0 gaps".
+- Where a line break is a token, a comment belongs to the gap that it was planted in, and so does the whitespace that came with it, even if a new line break before it has become that token. So the gaps on both sides of the token are put back, and counted, separately.
 - A pass whose tokens are in order under the other allowances hasn't reordered anything.
 - A trial counts as reordered once, if any of its passes changed the order of the entries that a run kept, even in a pass with faults.
 - Separators don't travel with their entries. If they're spelled differently, the first is compared with the first, and so on.
