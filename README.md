@@ -105,6 +105,8 @@ Directly within such a bracket, the separators divide the tokens into *entries*.
 - Entries are compared under your other allowances. Whether a token is optional is decided in the text where it stands.
 - Equal entries are taken to keep their order. Of a run's remaining entries, those that begin with the same token are compared, in order, and the rest are lost or added. So a real fault brings no finding about entries that only moved, or the comments that traveled with them.
 - If either text's brackets don't pair up, the pass is judged as it is without this allowance.
+- An optional token at the start of an entry isn't skipped to see what the entry begins with. So in `{; b, a}` the first entry stays put, unless `;` is in `starts`.
+- A separator may be `:optional_before` something other than a closing bracket, but adding or removing one there splits or joins entries. So it may be reported if the entries around it also move, or have a fault.
 - **Swapping duplicate keys goes unnoticed.** `{a: 1, a: 2}` may become `{a: 2, a: 1}`, even if the last one wins in your language.
 
 In a run whose order is unchanged, comments follow the rules under "Comments" above. In a reordered run, a comment inside an entry stays between the same two of its tokens. One beside an entry has to trail the same entry in both texts, or lead the same entry in both. That's decided by rules of thumb, which may not be your formatter's:

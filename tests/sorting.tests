@@ -169,3 +169,16 @@ test "a trial counts once, whichever of its passes reorder entries" {
   expect report.reordered_trials == 2
   expect report.findings.map(each => each.fault) == [:settles_late]
 }
+
+test "an entry that begins with an optional token stays put, unless that kind is in `starts`" {
+  expect faults(`{; b, a}`, `{a, b}`, allowing([:optional(";")])) == [:token_lost, :token_added]
+
+  either: Allowance = :any_order(["word", ";"], ",", `{`)
+  expect faults(`{; b, a}`, `{a, b}`, Options { ..plain, allowed: [either, :optional(";")] }) == []
+}
+
+test "an optional separator that joins entries is reported if they also move" {
+  options = allowing([:optional_before(",", "word")])
+  expect faults(`{c, b, a}`, `{c b, a}`, options) == []
+  expect faults(`{c, b, a}`, `{a, c b}`, options) == [:token_lost, :token_added]
+}
