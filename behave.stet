@@ -115,7 +115,7 @@ pub fn check<E: Shown>(
   // Each version that turns out to be legal gets a trial.
   claim if succeeds {
     after disturbing.disturb returned some(version) {
-      trials.Bench.run_trial(start: version) called
+      trials.Bench.run_trial(start: version.document) called
     }
   }
 
@@ -151,7 +151,7 @@ fn check_samples(
 
   claim if succeeds {
     after disturbing.disturb returned some(version) {
-      trials.Bench.run_trial(start: version) called
+      trials.Bench.run_trial(start: version.document) called
     }
   }
 

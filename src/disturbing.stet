@@ -2,7 +2,7 @@
 
 import random
 import ./documents { BadTokens, Document, Refusal }
-import ./edits { Edit }
+import ./edits { Edit, Version }
 import ./gap_rules { has_proposed, is_covered, legal_version, was_proposed }
 import ./options { Options }
 import ./planting { CommentStyle, Markers, placements }
@@ -28,7 +28,7 @@ pub fn try_versions(
 
   claim if succeeds { is_covered(original, options.comments) }
   claim if succeeds {
-    after disturb returned some(version) { Bench.run_trial(start: version) called }
+    after disturb returned some(version) { Bench.run_trial(start: version.document) called }
   }
 
   var bench = Bench(sample, original, options)
@@ -37,7 +37,7 @@ pub fn try_versions(
     invariant has_all_seen(tally, old tally)
 
     version = disturb(original, respace(original, way), options, format, read) else continue
-    bench.run_trial(version, :respaced, edit tally, format, read)
+    bench.run_trial(version.document, :respaced, edit tally, format, read)
   }
 
   // Each comment is tried alone, since a formatter often takes more care when it sees several.
@@ -52,7 +52,7 @@ pub fn try_versions(
       invariant every way in ways[..at] { was_proposed(original, way.1) }
 
       version = disturb(original, [change], options, format, read) else continue
-      bench.run_trial(version, :one_comment, edit tally, format, read)
+      bench.run_trial(version.document, :one_comment, edit tally, format, read)
       coverage.styles.push_unique(style)
       is_planted = true
     }
@@ -68,7 +68,7 @@ pub fn try_versions(
 
       comments = bench.markers.plant_everywhere(original, style, placement)
       version = disturb(original, comments, options, format, read) else continue
-      bench.run_trial(version, :many_comments, edit tally, format, read)
+      bench.run_trial(version.document, :many_comments, edit tally, format, read)
     }
   }
 
@@ -78,11 +78,11 @@ pub fn try_versions(
 
     spaces = respace_randomly(original, edit rng)
     respaced = disturb(original, spaces, options, format, read) else continue
-    bench.run_trial(respaced, :respaced, edit tally, format, read)
+    bench.run_trial(respaced.document, :respaced, edit tally, format, read)
 
-    comments = bench.markers.plant_randomly(respaced, options.comments, edit rng)
-    version = disturb(respaced, comments, options, format, read) else continue
-    bench.run_trial(version, :mixed, edit tally, format, read)
+    comments = bench.markers.plant_randomly(respaced.document, options.comments, edit rng)
+    version = disturb(respaced.document, comments, options, format, read) else continue
+    bench.run_trial(version.document, :mixed, edit tally, format, read)
   }
 }
 
@@ -123,10 +123,10 @@ fn disturb(
   options: Options,
   format: fn(Str) -> Text fails Refusal,
   read: fn(Str) -> Document fails Refusal | BadTokens,
-) -> Document? {
-  claim if succeeds and result is some(disturbed) { disturbed.code == original.code }
+) -> Version? {
+  claim if succeeds and result is some(version) { version.document.code == original.code }
   claim if succeeds and changes is [change] {
-    result == legal_version(original, change, options, format, read)
+    result?.document == legal_version(original, change, options, format, read)
   }
 
   edits.apply_most(original, changes, read, text => may_use(text, options, format))

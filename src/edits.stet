@@ -6,8 +6,11 @@ import ./gap_rules
 // Replaces a gap with `filler`. If that holds a planted comment, `comment` is its text.
 pub data Edit { gap: Size, filler: Text, comment: Text? = none }
 
+// A disturbed text, and the edits that made it.
+pub data Version { document: Document, changes: List<Edit> }
+
 // Makes all of the edits, or returns none if the sample would then mean something else. The edits
-// must be in the order of their gaps, with at most one for each.
+// must be in the order of their gaps. Several for one gap are written one after the other.
 //
 // `accepts` has the last word. It may call the formatter, so it's only asked about a text that has
 // the original's tokens.
@@ -30,14 +33,17 @@ pub fn apply_most(
   edits: [Edit],
   read: fn(Str) -> Document fails Refusal | BadTokens,
   accepts: fn(Str) -> Bool = accepts_any,
-) -> Document? {
-  claim if succeeds and result is some(disturbed) { disturbed.code == original.code }
+) -> Version? {
+  claim if succeeds and result is some(version) { version.document.code == original.code }
 
-  if edits.size == 1 { return apply_all(original, edits, read, accepts) }
+  if edits.size == 1 {
+    return Version { document: try apply_all(original, edits, read, accepts), changes: edits }
+  }
 
   var legal = List<Edit>()
   add_legal(edit legal, original, edits, read, accepts)
-  if legal.is_empty() { none } else { apply_all(original, legal, read, accepts) }
+  if legal.is_empty() { return none }
+  Version { document: try apply_all(original, legal, read, accepts), changes: legal }
 }
 
 pub fn accepts_any(_text: Str) -> Bool { true }
@@ -69,12 +75,13 @@ pub fn rewrite(original: Document, edits: [Edit]) -> Text {
     result == original.text[..gap.start] + change.filler + original.text[gap.end..]
   }
 
-  var text = "", copied = 0
+  var text = "", copied = 0, previous: Size? = none
   for change in edits {
     gap = original.gaps[change.gap]
-    text.add(original.text[copied..gap.start])
+    if previous != change.gap { text.add(original.text[copied..gap.start]) }
     text.add(change.filler)
     copied = gap.end
+    previous = change.gap
   }
 
   text.add(original.text[copied..])

@@ -30,6 +30,14 @@ test "a planted comment has to be read as one whole comment" {
 test "illegal edits are left out, and the rest are kept" {
   sample = read_free("a b = [ c , d e ]")
   edits = List.filled_by(sample.gaps.size, gap => Edit { gap, filler: "" })
-  expect apply_most(sample, edits, read_free)?.text == "a b=[c,d e]"
+  version = apply_most(sample, edits, read_free) else panic("some are legal")
+  expect version.document.text == "a b=[c,d e]"
+  expect version.changes.map(change => change.gap) == [0, 2, 3, 4, 5, 6, 8, 9]
   expect apply_most(sample, edits[1..2], read_free) is none
+}
+
+test "several edits to one gap are written one after the other" {
+  first = Edit { gap: 1, filler: "/* c */", comment: "/* c */" }
+  second = Edit { gap: 1, filler: " # d\n", comment: "# d" }
+  expect apply_all(read_free("a  b"), [first, second], read_free)?.text == "a/* c */ # d\nb"
 }

@@ -44,7 +44,7 @@ test "no two randomly planted comments share a marker" (seed: u32) {
   markers = Markers(sample.text)
   var rng = random.new(seed)
   comments = markers.plant_randomly(sample, [hash, block], edit rng)
-  disturbed = edits.apply_most(sample, comments, read_free) else return
+  disturbed = edits.apply_most(sample, comments, read_free)?.document else return
   found = markers.found_in(disturbed.text)
   expect Set.of(found).size == found.size == disturbed.comments.size - 1
 }
