@@ -163,6 +163,9 @@ pub fn Document.gap_before(self, position: Size) -> Size {
   position + @comments.partition_point(comment => comment.place <= position)
 }
 
+// Returns what's in a gap.
+pub fn Document.filler(self, gap: Size) -> Str { @text[@gaps[gap].start..@gaps[gap].end] }
+
 // Returns the end of the gap that `offset` is in, or `offset` itself if it isn't in one.
 pub fn Document.skip_gap(self, offset: Size) -> Size {
   gap = @gaps.get(@gaps.partition_point(each => each.end <= offset)) else return offset
