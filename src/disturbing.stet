@@ -4,6 +4,7 @@ import random
 import ./documents { BadTokens, Document, Refusal }
 import ./edits { Edit, Version }
 import ./gap_rules { has_proposed, is_covered, legal_version, was_proposed }
+import ./layering
 import ./options { Options }
 import ./planting { CommentStyle, Markers, placements }
 import ./reports { Tally }
@@ -32,12 +33,12 @@ pub fn try_versions(
   }
 
   var bench = Bench(sample, original, options)
-  bench.run_trial(original, :undisturbed, edit tally, format, read)
+  bench.run_trial(original, [], :undisturbed, edit tally, format, read)
   for way in Spacing.all {
     invariant has_all_seen(tally, old tally)
 
     version = disturb(original, respace(original, way), options, format, read) else continue
-    bench.run_trial(version.document, :respaced, edit tally, format, read)
+    bench.run_trial(version.document, version.changes, :respaced, edit tally, format, read)
   }
 
   // Each comment is tried alone, since a formatter often takes more care when it sees several.
@@ -52,7 +53,7 @@ pub fn try_versions(
       invariant every way in ways[..at] { was_proposed(original, way.1) }
 
       version = disturb(original, [change], options, format, read) else continue
-      bench.run_trial(version.document, :one_comment, edit tally, format, read)
+      bench.run_trial(version.document, version.changes, :one_comment, edit tally, format, read)
       coverage.styles.push_unique(style)
       is_planted = true
     }
@@ -68,7 +69,7 @@ pub fn try_versions(
 
       comments = bench.markers.plant_everywhere(original, style, placement)
       version = disturb(original, comments, options, format, read) else continue
-      bench.run_trial(version.document, :many_comments, edit tally, format, read)
+      bench.run_trial(version.document, version.changes, :many_comments, edit tally, format, read)
     }
   }
 
@@ -78,11 +79,12 @@ pub fn try_versions(
 
     spaces = respace_randomly(original, edit rng)
     respaced = disturb(original, spaces, options, format, read) else continue
-    bench.run_trial(respaced.document, :respaced, edit tally, format, read)
+    bench.run_trial(respaced.document, respaced.changes, :respaced, edit tally, format, read)
 
     comments = bench.markers.plant_randomly(respaced.document, options.comments, edit rng)
     version = disturb(respaced.document, comments, options, format, read) else continue
-    bench.run_trial(version.document, :mixed, edit tally, format, read)
+    changes = layering.flatten(original, respaced.document, version.changes)
+    bench.run_trial(version.document, changes, :mixed, edit tally, format, read)
   }
 }
 

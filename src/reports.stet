@@ -1,6 +1,7 @@
 // Groups what was seen by the kinds of token on either side, and prints it.
 
 import ./documents { Sides }
+import ./edits { Edit }
 import ./faults { Fault, Sighting, quoted }
 
 // These go from the easiest to debug to the hardest.
@@ -54,10 +55,14 @@ pub type Tally {
   pub readonly trials: Size = 0,
   pub readonly reordered_trials: Size = 0,
   entries: Map<(Sides, Fault), Entry> = Map(),
+
+  // The edits to its sample that the current trial began with.
+  changes: List<Edit> = [],
 }
   claim every key, entry in @entries { key == (entry.finding.sides, entry.finding.fault) }
 
-data Entry { finding: Finding, latest_trial: Size }
+// `changes` are those of the example's trial.
+data Entry { finding: Finding, latest_trial: Size, changes: List<Edit> }
 
 pub fn Tally.new() -> Tally { Tally {} }
 
@@ -72,7 +77,10 @@ pub spec fn Tally.keeps(self, earlier: Tally) -> Bool {
     and every key, _ in earlier.entries { @entries.has(key) }
 }
 
-pub fn Tally.start_trial(edit self) { @trials += 1 }
+pub fn Tally.start_trial(edit self, changes: [Edit] = []) {
+  @trials += 1
+  @changes = changes
+}
 
 pub fn Tally.count_reordered_trial(edit self) { @reordered_trials += 1 }
 
@@ -82,7 +90,12 @@ pub fn Tally.add(edit self, pass: Pass, sighting: Sighting) {
 
   key = (sighting.sides, sighting.fault)
   edit entry = @entries.get(key) else {
-    @entries[key] = Entry { finding: finding(pass, sighting, 1), latest_trial: @trials }
+    @entries[key] = Entry {
+      finding: finding(pass, sighting, 1),
+      latest_trial: @trials,
+      changes: @changes,
+    }
+
     return
   }
 
@@ -93,6 +106,7 @@ pub fn Tally.add(edit self, pass: Pass, sighting: Sighting) {
 
   if pass.complexity() < entry.finding.example.complexity() {
     entry.finding = finding(pass, sighting, entry.finding.count)
+    entry.changes = @changes
   }
 }
 
@@ -121,6 +135,12 @@ pub fn Tally.findings(self) -> List<Finding> {
 
   worst_first = @entries.map((_, entry) => entry.finding).sorted_by(each => Int(each.fault))
   grouped(worst_first)
+}
+
+// Returns the edits that made the version that a finding's example began with.
+pub fn Tally.changes_behind(self, found: Finding) -> [Edit] {
+  entry = @entries.get((found.sides, found.fault)) else panic("the finding is this tally's")
+  entry.changes
 }
 
 fn grouped(findings: [Finding]) -> List<Finding> {

@@ -23,6 +23,17 @@ test "a finding counts each trial once, and keeps the simplest example" {
   expect tally.findings().map(each => (each.count, each.example.input)) == [(4, "bb")]
 }
 
+test "a finding remembers the edits of its example's trial" {
+  var tally = Tally()
+  for input in ["long", "bb", "longer"] {
+    tally.start_trial([Edit { gap: 0, filler: input }])
+    tally.add(pass_on(input), seen(:comment_lost, "["))
+    if input == "long" { tally.add(pass_on(input), seen(:comment_lost, "]")) }
+  }
+
+  expect tally.findings().map(each => tally.changes_behind(each)[0].filler) == ["bb", "long"]
+}
+
 test "an earlier pass is a simpler example than a shorter input" {
   var tally = Tally()
   tally.add(Pass { ..pass_on("a"), number: 2 }, seen(:comment_lost, "["))

@@ -31,9 +31,11 @@ pub fn Bench.new(sample: Size, take original: Document, options: Options) -> Ben
   Bench { markers: Markers(original.text), original, sample, options }
 }
 
+// `changes` are the edits that made `start` from the sample.
 pub fn Bench.run_trial(
   edit self,
   start: Document,
+  changes: [Edit],
   disturbance: Disturbance,
   edit tally: Tally,
   format: fn(Str) -> Text fails Refusal,
@@ -54,7 +56,7 @@ pub fn Bench.run_trial(
 
   claim if succeeds { tally.trials == old tally.trials + 1 }
 
-  tally.start_trial()
+  tally.start_trial(changes)
   history = format_repeatedly(start, @options.max_passes, format, read)
   versions = history.versions
   var is_reordered = false

@@ -4,7 +4,7 @@ import ./toy { read_free }
 fn trial(text: Text, format: fn(Str) -> Text fails Refusal) -> List<Finding> {
   original = read_free(text)
   var bench = Bench(0, original, Options { comments: [], max_width: 20 }), tally = Tally()
-  bench.run_trial(original, :undisturbed, edit tally, format, read_free)
+  bench.run_trial(original, [], :undisturbed, edit tally, format, read_free)
   tally.findings()
 }
 
@@ -132,7 +132,7 @@ fn last_findings(outputs: [Overlong], objection: Objection) -> List<Finding> {
   var bench = Bench(0, sample, Options { comments: [], max_width: 20 }), tally = Tally()
   for output in outputs {
     tally = Tally()
-    bench.run_trial(sample, :undisturbed, edit tally, text => {
+    bench.run_trial(sample, [], :undisturbed, edit tally, text => {
       if text == sample.text { return output.line() }
       if objection.applies(text) { fail Refusal { reason: "no" } }
       "{text}"
