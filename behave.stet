@@ -18,6 +18,7 @@ import ./src/planting
 import ./src/reports { Tally }
 import ./src/sorting
 import ./src/trials
+import ./src/trimming
 
 pub type Token = documents.Token
 pub type Role = documents.Role
@@ -195,9 +196,14 @@ fn check_samples(
 
   if tally.trials == samples.size { fail :nothing_disturbed }
 
+  var findings = tally.findings()
+  if options.trims_examples {
+    findings = trimming.trim_examples(findings, tally, originals, options, format, read)
+  }
+
   may_sort = not sorting.sortings(options.allowed).is_empty()
   Report {
-    findings: tally.findings(),
+    findings,
     trials: tally.trials,
     gaps: originals.sum(original => original.gaps.size),
     planted_gaps: coverage.planted_gaps,

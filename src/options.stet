@@ -33,4 +33,7 @@ pub data Options {
   // How many times each sample is disturbed at random. The same seed gives the same disturbances.
   random_rounds: Size = 20,
   seed: Int = 0,
+
+  // Whether to put back the gaps of each finding's example that it doesn't need.
+  trims_examples: Bool = false,
 }

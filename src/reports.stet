@@ -15,7 +15,16 @@ pub table Disturbance | wording: Str {
 
 // One call of the formatter. `sample` is an index into the samples, and `number` counts from 1.
 // After the first pass, `input` is the previous output. `output` is none if the formatter failed.
-pub data Pass { sample: Size, disturbance: Disturbance, number: Size, input: Text, output: Text? }
+pub data Pass {
+  sample: Size,
+  disturbance: Disturbance,
+  number: Size,
+  input: Text,
+  output: Text?,
+
+  // If trimming put any gap back, this is how many still differ from the sample.
+  trimmed_to: Size? = none,
+}
 
 // One kind of fault between two kinds of token. `count` is the number of trials that showed it, and
 // the fields after it describe the simplest of them. The offsets are in bytes.
@@ -169,9 +178,11 @@ Report is Shown {
 }
 
 fn Finding.paragraph(self) -> Text {
+  trimmed =
+    @example.trimmed_to.map(count => ", trimmed to {count.with_noun("gap", "gaps")}") else ""
   var lines: List<Text> = [
     "  {@fault.title}, in {@count.with_noun("trial", "trials")}: {@detail}",
-    "    samples[{@example.sample}] {@example.disturbance.wording}, pass {@example.number}",
+    "    samples[{@example.sample}] {@example.disturbance.wording}{trimmed}, pass {@example.number}",
     "    in:  {excerpt(@example.input, @input_offset)}",
   ]
   if @example.output is some(output) { lines.push("    out: {excerpt(output, @output_offset)}") }

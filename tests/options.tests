@@ -51,7 +51,7 @@ test "each random round adds a respaced trial and a mixed one, unless it draws n
 test "the defaults are the README's" {
   expect (plain.tab_width, plain.max_passes, plain.random_rounds, plain.seed) == (4, 8, 20, 0)
   expect plain.max_width is none and plain.allowed.is_empty() and not plain.pins_comments_to_lines
-  expect plain.continuations.is_empty() and plain.brackets.is_empty()
+  expect plain.continuations.is_empty() and plain.brackets.is_empty() and not plain.trims_examples
 }
 
 // Returns what's said of a formatter that aims for 12 columns, and always writes `line`.

@@ -1,0 +1,122 @@
+// Checks, from outside the package, how examples are trimmed.
+
+import behave { Options, Report, Token }
+import ../src/toy { tokenize }
+
+pub data Unwelcome {}
+
+const plain = Options { comments: [], random_rounds: 0, trims_examples: true }
+const commented = Options { ..plain, comments: [:line("#")] }
+
+fn untrimmed(options: Options) -> Options { Options { ..options, trims_examples: false } }
+
+fn summary(report: Report) -> List<Text> {
+  report.findings.map(each => "{each.fault.title} {each.sides}, in {each.count}")
+}
+
+fn inputs(report: Report) -> List<Text> { report.findings.map(each => each.example.input) }
+
+// Returns the line that introduces each example.
+fn headings(report: Report) -> List<Text> {
+  "{report}".lines().filter(line => line.starts_with("    samples[")).map(line => "{line.trim()}")
+}
+
+fn comment_after(word: Str, text: Str) -> Token? {
+  tokens = tokenize(text)
+  at = try tokens.find_where(token => text[token.start..token.end] == word)
+  next = try tokens.get(at + 1)
+  if next.role == :comment { next } else { none }
+}
+
+fn loses_second_comment(text: Str) -> Text {
+  if comment_after("a", text) is none { return text }
+  lost = comment_after("c", text) else return text
+  "{text[..lost.start]}{text[lost.end..]}"
+}
+
+test "an example keeps the two comments that matter, with their numbers" {
+  report = behave.check(["a b c d"], loses_second_comment, tokenize, commented)
+  expect report.trials == 24 and report.findings[0].example.trimmed_to == 2
+  expect "{report}" == """
+    1 finding in 24 trials. Comments were planted in 5 of 5 gaps.
+
+    between word and word
+      comment lost, in 3 trials: `# probe3x` is gone
+        samples[0] with many comments planted, trimmed to 2 gaps, pass 1
+        in:  `a\\n# probe1x\\nb c\\n# probe3x\\nd`
+        out: `a\\n# probe1x\\nb c\\n\\nd`
+    """
+}
+
+fn loses_c_after_tab(text: Str) -> Text { text.replace("\tc", "\t") }
+
+test "a respaced example is trimmed, but only if the option is on" {
+  report = behave.check(["a b c d"], loses_c_after_tab, tokenize, plain)
+  expect report.trials == 7 and summary(report) == ["token lost between word and word, in 1"]
+  expect headings(report) == ["samples[0] respaced, trimmed to 1 gap, pass 1"]
+
+  finding = report.findings[0]
+  expect finding.example.input == "a b\tc d" and finding.example.output == "a b\t d"
+  expect (finding.input_offset, finding.output_offset) == (4, 5)
+
+  whole = behave.check(["a b c d"], loses_c_after_tab, tokenize, untrimmed(plain))
+  expect headings(whole) == ["samples[0] respaced, pass 1"] and inputs(whole) == ["\ta\tb\tc\td\t"]
+  expect whole.findings[0].example.trimmed_to is none
+}
+
+fn refuses_comment_after_b(text: Str) -> Text {
+  if comment_after("b", text) is not none { fail Unwelcome {} }
+  text
+}
+
+test "a refusal stays where it was filed, and an example with no gap to spare is as before" {
+  report = behave.check(["a b c d"], refuses_comment_after_b, tokenize, commented)
+  expect summary(report) == [
+    "input refused between word and word, in 3",
+    "input refused between the start and the end, in 3",
+  ]
+  expect inputs(report) == ["a b # probe2x\nc d", "a b\n# probe2x\nc d"]
+  expect headings(report) == [
+    "samples[0] with one comment planted, pass 1",
+    "samples[0] with many comments planted, trimmed to 1 gap, pass 1",
+  ]
+
+  whole = behave.check(["a b c d"], refuses_comment_after_b, tokenize, untrimmed(commented))
+  expect report.findings[0] == whole.findings[0]
+}
+
+fn capitalizes_after_tab(text: Str) -> Text {
+  text.replace("\ta", "\tA").replace("\tb", "\tB").replace("\tc", "\tC")
+}
+
+test "findings that share a trial are each trimmed to their own gap" {
+  report = behave.check(["a, b, c"], capitalizes_after_tab, tokenize, plain)
+  expect report.findings.all(each => each.fault == :token_changed)
+  expect inputs(report) == ["\ta, b, c", "a,\tb, c", "a, b,\tc"]
+}
+
+fn expands_tabs_first(text: Str) -> Text {
+  if text.has('\t') { text.replace("\t", "     ") } else { text.replace("     c", "     ") }
+}
+
+test "a fault on a later pass is trimmed from the version that its trial began with" {
+  report = behave.check(["a b c d"], expands_tabs_first, tokenize, plain)
+  expect report.findings.map(each => each.fault) == [:token_lost, :settles_late]
+  expect headings(report) == List.filled(2, "samples[0] respaced, trimmed to 1 gap, pass 2")
+  expect inputs(report) == ["a b     c d", "a b     c d"]
+}
+
+fn report_and_calls(options: Options) -> (Report, Int) {
+  var calls = 0
+  report = behave.check(["a b c d"], text => {
+    calls += 1
+    text
+  }, tokenize, options)
+
+  (report, calls)
+}
+
+test "a clean report costs nothing more" {
+  expect report_and_calls(commented).0.is_clean()
+  expect report_and_calls(commented) == report_and_calls(untrimmed(commented))
+}
