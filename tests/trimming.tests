@@ -1,6 +1,7 @@
 // Checks, from outside the package, how examples are trimmed.
 
 import behave { Options, Report, Token }
+import ../src/dialects { Dialect }
 import ../src/toy { tokenize }
 
 pub data Unwelcome {}
@@ -119,4 +120,98 @@ fn report_and_calls(options: Options) -> (Report, Int) {
 test "a clean report costs nothing more" {
   expect report_and_calls(commented).0.is_clean()
   expect report_and_calls(commented) == report_and_calls(untrimmed(commented))
+}
+
+test "a gap isn't put back if the tokens would change, and the formatter never sees that" {
+  // If only the second line were indented, it would continue the first.
+  var seen = Set<Text>()
+  report = behave.check(
+    ["a\nb"],
+    text => {
+      seen.add(text)
+      text.replace("\n   b", "\n   B")
+    },
+    text => Dialect.hanging.tokenize(text),
+    plain,
+  )
+
+  expect inputs(report) == ["   a\n   b"]
+  expect seen.all(text => Dialect.hanging.tokenize(text).count(each => each.kind == "newline") >= 1)
+}
+
+test "tokens that don't fit a trimmed text only rule that text out" {
+  report = behave.check(
+    ["a b c d"],
+    loses_c_after_tab,
+    text => if text.contains("b\tc") and not text.starts_with("\t") { [] } else { tokenize(text) },
+    plain,
+  )
+  expect inputs(report) == ["\ta b\tc d"]
+}
+
+test "a fault that only trimming meets adds no finding" {
+  report = behave.check(
+    ["a b c d"],
+    text => if text == "a b\tc d" { "a b\t D" } else { loses_c_after_tab(text) },
+    tokenize,
+    plain,
+  )
+  expect summary(report) == ["token lost between word and word, in 1"]
+  expect report.trials == 7 and report.findings[0].example.trimmed_to == 2
+}
+
+test "an unreadable output that the sample shows by itself is trimmed to 0 gaps" {
+  report = behave.check(["a"], _ => "'", tokenize, commented)
+  expect inputs(report) == ["a", "a", "a"]
+  expect headings(report) == [
+    "samples[0] undisturbed, pass 1",
+    "samples[0] with one comment planted, trimmed to 0 gaps, pass 1",
+    "samples[0] with one comment planted, trimmed to 0 gaps, pass 1",
+  ]
+}
+
+test "the pass number is the trimmed version's own" {
+  report = behave.check(
+    ["a b c d"],
+    text => if text.starts_with("\t") { text.trim_start() } else { loses_c_after_tab(text) },
+    tokenize,
+    plain,
+  )
+  expect report.findings[0].fault == :token_lost
+  expect headings(report)[0] == "samples[0] respaced, trimmed to 1 gap, pass 1"
+}
+
+test "an example is trimmed toward its own sample" {
+  report = behave.check(["a b", "b  c  d"], loses_c_after_tab, tokenize, plain)
+  expect headings(report) == ["samples[1] respaced, trimmed to 1 gap, pass 1"]
+  expect inputs(report) == ["b\tc  d"]
+}
+
+// A line can only be broken in a text that ends with a tab.
+fn needs_last_tab(text: Str) -> Text {
+  if text.has('\n') and not text.ends_with("\t") { fail Unwelcome {} }
+  text
+}
+
+test "a long line keeps the gap that makes its break legal" {
+  options = Options { ..plain, max_width: 13, allowed: [:refusal] }
+  report = behave.check(["aaaa bbbb cccc"], needs_last_tab, tokenize, options)
+  expect inputs(report) == ["aaaa bbbb cccc\t"]
+}
+
+test "a mixed example is trimmed of both its spacing and its comments" {
+  // With line breaks as tokens, respacing can move one to before the sample's own comment.
+  report = behave.check(
+    ["a b # own\nc d\n"],
+    text => if text.contains("/*") and text.contains("a\tb") {
+      text.replace("d", "D")
+    } else {
+      text
+    },
+    toy.tokenize_lines,
+    Options { ..plain, comments: [:block("/*", "*/")], random_rounds: 100, seed: each(0..10) },
+  )
+  expect headings(report)
+    == ["samples[0] respaced, with comments planted, trimmed to 2 gaps, pass 1"]
+  expect inputs(report)[0].count("probe") == 1 and inputs(report)[0].count("\t") <= 2
 }
