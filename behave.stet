@@ -98,8 +98,17 @@ pub fn check<E: Shown>(
   tokenize: fn(Str) -> List<Token> fails E,
   options: Options,
 ) -> Report fails SetupError {
-  // Every fault that's seen, in any trial of any sample, reaches the report.
-  claim if succeeds { trials.shows_all_seen(result.findings) }
+  // Every fault that's seen, in any trial of any sample, reaches the report. Trimming sees faults
+  // that aren't a trial's, so it has to start from all that were seen, and change only examples.
+  claim if succeeds and trimming.trim_examples never called {
+    trials.shows_all_seen(result.findings)
+  }
+
+  claim before trimming.trim_examples(findings) {
+    options.trims_examples and trials.shows_all_seen(findings)
+  }
+
+  claim if succeeds { trimming.keeps_findings(result.findings) }
 
   // So a report is only clean if each trial was, which takes a formatter that `behaves`.
   claim if succeeds and result.is_clean() { trials.were_all_clean() }
@@ -139,7 +148,15 @@ fn check_samples(
   format: fn(Str) -> Text fails Refusal,
   read: fn(Str) -> Document fails Refusal | BadTokens,
 ) -> Report fails SetupError | BadTokens {
-  claim if succeeds { trials.shows_all_seen(result.findings) }
+  claim if succeeds and trimming.trim_examples never called {
+    trials.shows_all_seen(result.findings)
+  }
+
+  claim before trimming.trim_examples(findings) {
+    options.trims_examples and trials.shows_all_seen(findings)
+  }
+
+  claim if succeeds { trimming.keeps_findings(result.findings) }
   claim if succeeds and result.is_clean() { trials.were_all_clean() }
 
   claim if succeeds {

@@ -5,13 +5,36 @@ pub data Shrunk<T> { gaps: List<Size>, found: T? }
 
 // Leaves out gaps for as long as `attempt` still finds something with the rest.
 pub fn shrink<T: Owned>(gaps: [Size], attempt: fn([Size]) -> T?) -> Shrunk<T> {
+  claim if result.found is none {
+    result.gaps == gaps
+  } else {
+    result.gaps.size < gaps.size and identical(attempt(result.gaps), result.found)
+  }
+
+  claim are_needed(result.gaps, result.gaps.size, attempt)
+
   var kept = copy gaps, found: T? = none
   loop {
+    invariant if found is none {
+      kept == gaps
+    } else {
+      kept.size < gaps.size and identical(attempt(kept), found)
+    }
+
     known = kept.size
 
     // Most gaps don't matter, so the batch doubles after each success.
     var at = 0, batch = 1
     while at < kept.size {
+      invariant if found is none {
+        kept == gaps
+      } else {
+        kept.size < gaps.size and identical(attempt(kept), found)
+      }
+
+      invariant at >= 0 and batch >= 1 and kept.size <= known
+      invariant if kept.size == known { are_needed(kept, at, attempt) }
+
       count = min(batch, kept.size - at)
       fewer = kept[..at] + kept[at + count..]
       if attempt(fewer) is some(latest) {
@@ -28,4 +51,9 @@ pub fn shrink<T: Owned>(gaps: [Size], attempt: fn([Size]) -> T?) -> Shrunk<T> {
     // A gap may only have been needed because of a later one that has now gone.
     if kept.size == known { return Shrunk { gaps: kept, found } }
   }
+}
+
+// The attempt finds nothing without any one of the first `count` gaps.
+spec fn are_needed<T: Owned>(gaps: [Size], count: Int, attempt: fn([Size]) -> T?) -> Bool {
+  every at in 0..min(count, gaps.size) { attempt(gaps[..at] + gaps[at + 1..]) is none }
 }

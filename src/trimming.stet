@@ -15,10 +15,31 @@ pub fn trim_examples(
   format: fn(Str) -> Text fails Refusal,
   read: fn(Str) -> Document fails Refusal | BadTokens,
 ) -> List<Finding> {
+  claim differ_only_in_examples(result, findings)
+  claim if findings.is_empty() { Bench.run_trial never called }
+
   findings.map(finding => {
     original = originals[finding.example.sample]
     trim(finding, original, tally.changes_behind(finding), options, format, read)
   })
+}
+
+// The report's findings are those that trimming was given.
+pub spec fn keeps_findings(reported: [Finding]) -> Bool {
+  every trim_examples(findings) returned _ { differ_only_in_examples(reported, findings) }
+}
+
+// They're the same findings, in the same order.
+spec fn differ_only_in_examples(trimmed: [Finding], findings: [Finding]) -> Bool {
+  trimmed.size == findings.size
+    and every at, finding in findings { differs_only_in_example(trimmed[at], finding) }
+}
+
+spec fn differs_only_in_example(trimmed: Finding, finding: Finding) -> Bool {
+  trimmed.fault == finding.fault
+    and trimmed.sides == finding.sides
+    and trimmed.count == finding.count
+    and (trimmed == finding or trimmed.example.trimmed_to is not none)
 }
 
 fn trim(
@@ -29,6 +50,8 @@ fn trim(
   format: fn(Str) -> Text fails Refusal,
   read: fn(Str) -> Document fails Refusal | BadTokens,
 ) -> Finding {
+  claim differs_only_in_example(result, finding)
+
   Shrunk { gaps, found } = shrink(Set.of(changes.map(change => change.gap)).keys(), tried => {
     kept = Set.of(tried)
     reproduce(
