@@ -56,6 +56,7 @@ pub data Refusal { reason: Text }
 
 pub fn Document.new(text: Str, tokens: [Token]) -> Document fails BadTokens {
   claim if succeeds { result.text == text and result.holds(tokens) }
+  claim if fails BadTokens(bad) { bad.text == text }
   claim if succeeds {
     result.has_gaps_around(tokens.filter(token => token.role != :space))
   }

@@ -77,6 +77,10 @@ pub fn Tally.new() -> Tally { Tally {} }
 
 pub spec fn Tally.has(self, sides: Sides, fault: Fault) -> Bool { @entries.has((sides, fault)) }
 
+pub spec fn Tally.has_example(self, pass: Pass) -> Bool {
+  any _, entry in @entries { entry.finding.example == pass }
+}
+
 pub spec fn Tally.is_clean(self) -> Bool { @entries.size == 0 }
 
 // Nothing that an earlier tally had has been dropped.
@@ -96,6 +100,9 @@ pub fn Tally.count_reordered_trial(edit self) { @reordered_trials += 1 }
 pub fn Tally.add(edit self, pass: Pass, sighting: Sighting) {
   claim @has(sighting.sides, sighting.fault) and not @is_clean()
   claim @keeps(old self) and @trials == old @trials
+  claim every other: Pass {
+    if @has_example(other) { other == pass or (old self).has_example(other) }
+  }
 
   key = (sighting.sides, sighting.fault)
   edit entry = @entries.get(key) else {
@@ -123,6 +130,9 @@ pub fn Tally.add_all(edit self, pass: Pass, sightings: [Sighting]) {
   claim every each in sightings { @has(each.sides, each.fault) }
   claim @is_clean() == ((old self).is_clean() and sightings.is_empty())
   claim @keeps(old self) and @trials == old @trials
+  claim every other: Pass {
+    if @has_example(other) { other == pass or (old self).has_example(other) }
+  }
 
   for sighting in sightings { @add(pass, sighting) }
 }
@@ -141,6 +151,7 @@ pub fn Tally.findings(self) -> List<Finding> {
   }
 
   claim result.is_empty() == @is_clean()
+  claim every each in result { @has_example(each.example) }
 
   worst_first = @entries.map((_, entry) => entry.finding).sorted_by(each => Int(each.fault))
   grouped(worst_first)

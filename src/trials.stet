@@ -55,6 +55,7 @@ pub fn Bench.run_trial(
   }
 
   claim if succeeds { tally.trials == old tally.trials + 1 }
+  claim if succeeds { adds_real_examples(tally, old tally, format) }
 
   tally.start_trial(changes)
   history = format_repeatedly(start, @options.max_passes, format, read)
@@ -63,6 +64,7 @@ pub fn Bench.run_trial(
   for number in 1..versions.size {
     invariant has_all_seen(tally, old tally)
     invariant tally.trials == old tally.trials + 1
+    invariant adds_real_examples(tally, old tally, format)
     invariant if number == 1 { tally.is_clean() == (old tally).is_clean() }
     invariant if number == 2 and tally.is_clean() {
       is_excusable(versions[0], versions[1], @markers, @options)
@@ -144,6 +146,22 @@ pub spec fn has_all_seen(tally: Tally, earlier: Tally) -> Bool {
   tally.keeps(earlier) and has_passes and has_endings and (not tally.is_clean() or were_all_clean())
 }
 
+// The formatter gives this answer for this input.
+pub spec fn is_real(pass: Pass, format: fn(Str) -> Text fails Refusal) -> Bool {
+  answer = format(pass.input) catch _ { return pass.output is none }
+  pass.output == answer
+}
+
+spec fn adds_real_examples(
+  tally: Tally,
+  earlier: Tally,
+  format: fn(Str) -> Text fails Refusal,
+) -> Bool {
+  every pass: Pass {
+    if tally.has_example(pass) { earlier.has_example(pass) or is_real(pass, format) }
+  }
+}
+
 // Each trial so far has ended with nothing found.
 pub spec fn were_all_clean() -> Bool {
   every Bench.run_trial(tally: tally) returned _ { tally.is_clean() }
@@ -174,6 +192,23 @@ type Ending =
   // The tokenizer's answer doesn't fit an output.
   | garbled(BadTokens)
 
+// Each version is what the formatter makes of the one before it.
+spec fn is_chain(versions: [Document], format: fn(Str) -> Text fails Refusal) -> Bool {
+  every at in 1..versions.size {
+    format(versions[at - 1].text) returns text and text == versions[at].text
+  }
+}
+
+spec fn History.is_real(self, format: fn(Str) -> Text fails Refusal) -> Bool {
+  last = @versions.last() else return false
+  is_chain(@versions, format) and match @ending {
+    :stable | :unstable(_, _) => true
+    :refused(_) => format(last.text) fails _
+    :unreadable(output, _) => format(last.text) returns text and text == output
+    :garbled(bad) => format(last.text) returns text and text == bad.text
+  }
+}
+
 fn format_repeatedly(
   start: Document,
   max_passes: PassLimit,
@@ -185,9 +220,12 @@ fn format_repeatedly(
     result.versions == [start, output]
   }
 
+  claim result.is_real(format)
+
   var versions: List<Document> = [start], earlier = List<Text>()
   loop {
     invariant versions.size == earlier.size + 1 and versions[0] == start
+    invariant is_chain(versions, format)
     invariant if earlier.size == 1 {
       format(start.text) returns first
         and first == earlier[0]

@@ -5,7 +5,7 @@ import ./edits { Edit }
 import ./options { Options }
 import ./reports { Finding, Pass, Tally }
 import ./shrinking { Shrunk, shrink }
-import ./trials { Bench }
+import ./trials { Bench, is_real }
 
 pub fn trim_examples(
   findings: [Finding],
@@ -16,6 +16,7 @@ pub fn trim_examples(
   read: fn(Str) -> Document fails Refusal | BadTokens,
 ) -> List<Finding> {
   claim differ_only_in_examples(result, findings)
+  claim every at, trimmed in result { trimmed == findings[at] or is_real(trimmed.example, format) }
   claim if findings.is_empty() { Bench.run_trial never called }
 
   findings.map(finding => {
@@ -24,9 +25,11 @@ pub fn trim_examples(
   })
 }
 
-// The report's findings are those that trimming was given.
+// The report has what trimming returned, which are the findings that it was given.
 pub spec fn keeps_findings(reported: [Finding]) -> Bool {
-  every trim_examples(findings) returned _ { differ_only_in_examples(reported, findings) }
+  every trim_examples(findings) returned trimmed {
+    reported == trimmed and differ_only_in_examples(trimmed, findings)
+  }
 }
 
 // They're the same findings, in the same order.
@@ -51,17 +54,11 @@ fn trim(
   read: fn(Str) -> Document fails Refusal | BadTokens,
 ) -> Finding {
   claim differs_only_in_example(result, finding)
+  claim result == finding or is_real(result.example, format)
 
-  Shrunk { gaps, found } = shrink(Set.of(changes.map(change => change.gap)).keys(), tried => {
-    kept = Set.of(tried)
-    reproduce(
-      finding,
-      original,
-      changes.filter(change => kept.has(change.gap)),
-      options,
-      format,
-      read,
-    )
+  changed = Set.of(changes.map(change => change.gap)).keys()
+  Shrunk { gaps, found } = shrink(changed, tried => {
+    reproduce(finding, original, changes, tried, options, format, read)
   })
 
   Finding { example, detail, input_offset, output_offset, .. } = found else return finding
@@ -74,16 +71,22 @@ fn trim(
   }
 }
 
-// Formats a version as a trial would, and returns how it shows the finding's fault, if it does.
-// Tokens that don't fit only rule the version out, since trimming mustn't cost the whole report.
+// Makes the changes to just these gaps, formats that version as a trial would, and returns how it
+// shows the finding's fault, if it does. Tokens that don't fit only rule the version out, since
+// trimming mustn't cost the whole report.
 fn reproduce(
   finding: Finding,
   original: Document,
-  changes: [Edit],
+  all_changes: [Edit],
+  gaps: [Size],
   options: Options,
   format: fn(Str) -> Text fails Refusal,
   read: fn(Str) -> Document fails Refusal | BadTokens,
 ) -> Finding? {
+  claim if result is some(found) { is_real(found.example, format) }
+
+  kept = Set.of(gaps)
+  changes = all_changes.filter(change => kept.has(change.gap))
   version = try (edits.apply_all(original, changes, read) catch _ { return none })
 
   // Measuring lines can take a call of the formatter for each break, and shows no other fault.
