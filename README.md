@@ -77,6 +77,7 @@ In a test, write `expect report.findings == []`. Each finding has its `fault`, i
 | `pins_comments_to_lines` | `false` | Also report a comment that moves from after code to the start of a line, or back |
 | `max_passes` | 8 | How many passes to try before saying that an output keeps changing |
 | `random_rounds`, `seed` | 20, 0 | How many random disturbances each sample gets, and which |
+| `trims_examples` | `false` | Trim each finding's example to the gaps that matter (below) |
 
 | Allowance | The formatter may |
 |-|-|
@@ -138,6 +139,19 @@ If your language takes more than an LF to break a line, as a Dockerfile or a she
 - Each gap also gets a comment of each style on a line of its own, just after each continuation, where that's legal. The comment's line ends as the continuation does, in LF or CR LF.
 - A continuation has to end in LF, and be a legal break in some gap of some sample. Otherwise it's a setup error.
 
+### Trimmed examples
+An example may have a comment in every gap, when only one or two matter. With `trims_examples`, its gaps are put back until no single further one can be put back and keep the finding. To *put back* a gap is to give it exactly what the sample has there, which also removes any comment planted in it. The comments that remain keep their numbers.
+
+- Trimming starts from the version that the example's trial began with. It only tries versions that keep the sample's tokens and own comments, and it gives the same result each time. That may not be the smallest example there is.
+- A version keeps the finding if, formatted as in a trial, it shows the same kind of fault between the same sides on any pass. For a refusal or an unreadable output, the same kind is enough, and the finding stays where it was filed.
+- The example's input, output, pass number, offsets and detail describe the trimmed version's earliest such pass. What's formatted while trimming isn't a trial, and adds no finding.
+
+The example keeps the name of its disturbance. If any gap was put back, it also says how many still differ from the sample. That number is `finding.example.trimmed_to`, which is otherwise `none`.
+
+```text
+samples[0] with many comments planted, trimmed to 2 gaps, pass 1
+```
+
 ### When it fails
 `check` fails with a `SetupError` if it can't judge the formatter: there are no samples, one is refused as it is, the tokens don't fit a text that the formatter didn't write, a comment style or a continuation is legal nowhere, a continuation doesn't end in LF, or nothing could be disturbed.
 
@@ -148,6 +162,8 @@ If the tokens don't fit one of the formatter's outputs, that's an "unreadable ou
 ### Speed
 Every gap gets its own trials, so the work grows with the square of a sample's size. With the demo's formatter, a thousand one-line samples take about a second, as does one sample of 1,000 tokens, and one of 4,000 takes 12. A line that only a continuation can break costs more: one of 500 words takes 4 seconds. So does sorting: with a formatter that reorders every entry, a sample of 1,000 tokens takes 5 seconds, and one of 4,000 takes about a minute. Many short samples also give clearer examples.
 
+Trimming an example that needs only a few gaps takes some dozens of calls of your formatter, even among thousands of gaps. It takes more for a long line, whose breaks are tried afresh in each version, and at least one call for every gap that's needed. With a bug that needs half of the gaps in a sample of 1,000 tokens, a check took 8 seconds instead of 1.5.
+
 ## What's proved
 **What's tried**
 - Every sample gets a trial as it is. So does every legal gap of it, for each style and placement of a lone comment. One is legal exactly when the tokenizer then finds the same tokens and comments, and that one more, and if you allow `:refusal`, the formatter accepts it. Writing the comment and the whitespace around it is only tested, and so is that one of the placements fits a gap that can take a comment. Choosing the comment that follows a continuation is only tested too.
@@ -155,7 +171,7 @@ Every gap gets its own trials, so the work grows with the square of a sample's s
 - There's no report unless there were more trials than samples. That a respaced version differs from its sample is only tested.
 
 **What a clean report means**
-- Every fault that's seen reaches the report, under its kind and its sides. A report is only clean if every trial was.
+- Every fault that's seen in a trial reaches the report, under its kind and its sides. A report is only clean if every trial was.
 - A trial is only clean if the formatter accepts the text, the tokenizer accepts the output, the output keeps the tokens and the comments, and a second pass gives the same output. Without a `max_width`, a trial in which all that holds never spoils a clean report, with or without `:any_order`.
 - Under `:any_order`, a pass whose tokens aren't in order can be clean too. "Sorting" below covers those passes, and the next two lists cover all the others.
 
@@ -178,8 +194,13 @@ Every gap gets its own trials, so the work grows with the square of a sample's s
 **Long lines**
 - Given its pieces, a line is judged too long exactly when the rule under "Long lines" above says so. If its pieces would each fit, it never passes with more than one and a half times its room. That every line is looked at is only tested, and so are finding its legal breaks, with or without a continuation, splitting it into pieces, measuring those and the room, and choosing the break to report.
 
+**Trimming**
+- Nothing is trimmed unless you ask. Trimming keeps the findings, their order, their kinds, their sides and their counts. A finding that doesn't say "trimmed" is just as it was.
+- A trimmed example's output is what your formatter gives for its input, or none if it refuses that. Like a trial, trimming only starts from texts that have the sample's meaningful tokens.
+- The search only stops once it has tried putting back each remaining gap alone, and none kept the finding. Working out a version's gaps and judging whether it keeps the finding are only tested. So is that a trimmed example shows the finding's fault, and that its count of gaps is right.
+
 The tokens and comments that are compared are proved to be the ones in the tokenizer's answer. What's said above about the answers of your two functions is proved for functions without effects. If yours use ports or run another program, it rests on their giving the same answer for the same text.
 
 It's checked on every call that the tokens fit their text, and that each comment style and each continuation is legal somewhere.
 
-Everything else is only tested. That includes the respaced, random and many-comment versions, handing your functions and options on to the trials, which kind of fault a change is called and where it's filed, further faults in the later passes of an output that doesn't settle, and the report's counts, examples and text.
+Everything else is only tested. That includes the respaced, random and many-comment versions, handing your functions and options on to the trials, which kind of fault a change is called and where it's filed, further faults in the later passes of an output that doesn't settle, and the report's counts, text and untrimmed examples.
