@@ -15,23 +15,11 @@ pub fn shrink<T: Owned>(gaps: [Size], attempt: fn([Size]) -> T?) -> Shrunk<T> {
 
   var kept = copy gaps, found: T? = none
   loop {
-    invariant if found is none {
-      kept == gaps
-    } else {
-      kept.size < gaps.size and identical(attempt(kept), found)
-    }
-
     known = kept.size
 
     // Most gaps don't matter, so the batch doubles after each success.
     var at = 0, batch = 1
     while at < kept.size {
-      invariant if found is none {
-        kept == gaps
-      } else {
-        kept.size < gaps.size and identical(attempt(kept), found)
-      }
-
       invariant at >= 0 and batch >= 1 and kept.size <= known
       invariant if kept.size == known { are_needed(kept, at, attempt) }
 

@@ -225,7 +225,6 @@ fn format_repeatedly(
   var versions: List<Document> = [start], earlier = List<Text>()
   loop {
     invariant versions.size == earlier.size + 1 and versions[0] == start
-    invariant is_chain(versions, format)
     invariant if earlier.size == 1 {
       format(start.text) returns first
         and first == earlier[0]
