@@ -215,3 +215,13 @@ test "a mixed example is trimmed of both its spacing and its comments" {
     == ["samples[0] respaced, with comments planted, trimmed to 2 gaps, pass 1"]
   expect inputs(report)[0].count("probe") == 1 and inputs(report)[0].count("\t") <= 2
 }
+
+test "entries that are reordered while trimming aren't counted" {
+  report = behave.check(
+    ["d, c"],
+    text => if text.contains("\tc") { "c, d x" } else { text },
+    tokenize,
+    Options { ..plain, allowed: [:any_order(["word"], ",", none)] },
+  )
+  expect inputs(report) == ["d,\tc"] and report.reordered_trials == 1
+}
