@@ -173,7 +173,7 @@ Trimming an example that needs only a few gaps takes some dozens of calls of you
 **What a clean report means**
 - Every fault that's seen in a trial reaches the report, under its kind and its sides. A report is only clean if every trial was.
 - A trial is only clean if the formatter accepts the text, the tokenizer accepts the output, the output keeps the tokens and the comments, and a second pass gives the same output. Without a `max_width`, a trial in which all that holds never spoils a clean report, with or without `:any_order`.
-- Under `:any_order`, a pass whose tokens aren't in order can be clean too. "Sorting" below covers those passes, and the next two lists cover all the others.
+- Under `:any_order`, a pass whose tokens aren't in order can be clean too. "Sorting" below covers those passes. "Keeping tokens" and "Keeping comments" cover all the others.
 
 **Keeping tokens**
 - A pass has a token fault exactly when its input and output differ by more than the allowances excuse. They agree if leaving out some of their optional tokens makes them the same, except that one of two trailing commas can't be added or removed. src/token_rules.stet says what each allowance excuses, apart from the code that applies them. Both use the `unicode` library's case folding.
@@ -182,13 +182,13 @@ Trimming an example that needs only a few gaps takes some dozens of calls of you
 
 **Keeping comments**
 - A pass that keeps its tokens has a comment fault exactly when its output doesn't have the input's comments and no others, in order, each unchanged and in place, apart from what you've allowed (src/comment_rules.stet).
-- So whatever you allow, each planted comment's number comes out as many times as it went in, and on the same side of every token that isn't optional or allowed to be crossed.
+- So in a clean pass, each planted comment's number comes out as many times as it went in. Unless entries were reordered, it's also on the same side of every token that isn't optional or allowed to be crossed.
 - Reading a single comment is only tested: finding the numbers in it, trimming its lines, and telling whether it starts a line. So is that each number goes in just once, and what's said about comments in a pass that has a token fault too, which includes the rule for equal tokens in a row. Such a pass is never clean.
 
 **Sorting**
 - Without `:any_order`, or if a pass keeps its tokens in order under your other allowances, its tokens are compared just as they are with no `brackets`, and no run is taken to be reordered.
 - Any other pass is only clean if each comment comes out as often as it went in, with its wording and its number, and no other comment comes out.
-- It's checked on every such pass, before it's called clean, that each text has every token at least as often as it's required in the other.
+- That such a pass loses or adds no token, apart from optional ones, is checked by counting them each time, before it's called clean.
 - That tokens stay in their entries, that entries stay in their runs and that comments stay with their entries are only tested, and so is that a correct sort is clean. Those are compared with models that try every order. Which faults are listed, pinned comments and the setup errors are only tested too.
 
 **Long lines**
@@ -196,8 +196,9 @@ Trimming an example that needs only a few gaps takes some dozens of calls of you
 
 **Trimming**
 - Nothing is trimmed unless you ask. Trimming keeps the findings, their order, their kinds, their sides and their counts. A finding that doesn't say "trimmed" is just as it was.
-- A trimmed example's output is what your formatter gives for its input, or none if it refuses that. Like a trial, trimming only starts from texts that have the sample's meaningful tokens.
-- The search only stops once it has tried putting back each remaining gap alone, and none kept the finding. Working out a version's gaps and judging whether it keeps the finding are only tested. So is that a trimmed example shows the finding's fault, and that its count of gaps is right.
+- A trimmed example's output is what your formatter gives for its input, or none if it refuses that. That it shows the finding's fault is only tested, and so are its detail, offsets, pass number and count of gaps.
+- Like a trial, trimming only starts from texts that have a sample's meaningful tokens. That it's the example's own sample is only tested.
+- That an example has no gap to spare is only partly proved. The proved part is the search, which doesn't stop until it has tried putting back each remaining gap alone, and none kept the finding. It's only tested that every example is searched, that the search is given the right gaps and a right answer about each version, and that the report shows the version where it stopped.
 
 The tokens and comments that are compared are proved to be the ones in the tokenizer's answer. What's said above about the answers of your two functions is proved for functions without effects. If yours use ports or run another program, it rests on their giving the same answer for the same text.
 
