@@ -1,0 +1,95 @@
+// Checks, from outside the package, languages that care which column something starts in.
+
+import behave { Options, Report, Token }
+import ../src/toy
+
+data Misplaced {}
+
+const options = Options { comments: [:line("#")], random_rounds: 0 }
+
+fn unchanged(text: Str) -> Text { text }
+
+fn summary(report: Report) -> List<Text> {
+  report.findings.map(finding => "{finding.fault.title} {finding.sides}")
+}
+
+fn column(token: Token, text: Str) -> Int {
+  (text[..token.start].cut_last('\n').1 else text[..token.start]).char_count()
+}
+
+// As in a Debian control file, a comment starts in the first column, and any other line that
+// starts there begins with a field's name.
+fn tokenize_control(text: Str) -> List<Token> {
+  tokens = toy.tokenize(text)
+  for token in tokens {
+    is_name = token.kind == "word" and text.get(token.end) == ':'
+    if token.role == :comment and column(token, text) > 0 { fail Misplaced {} }
+    if token.role == :code and column(token, text) == 0 and not is_name { fail Misplaced {} }
+  }
+
+  tokens
+}
+
+fn drop_comments_in_fields(text: Str) -> Text {
+  var kept = List<Str>(), is_in_field = false
+  for line in reverse text.split('\n').list() {
+    if line.starts_with("#") {
+      if is_in_field { continue }
+    } else if not line.is_blank() {
+      is_in_field = line[0].is_space()
+    }
+
+    kept.push(line)
+  }
+
+  kept.reversed().join("\n")
+}
+
+test "a comment is planted where it has to start in the first column" {
+  sample = "Source: foo\nDepends: a,\n b,\n c\n"
+  report = behave.check([sample], drop_comments_in_fields, tokenize_control, options)
+  expect (report.planted_gaps, report.gaps) == (9, 11)
+  expect summary(report) == [
+    "comment lost between : and word",
+    "comment lost between word and ,",
+    "comment lost between , and word",
+  ]
+
+  harmless = behave.check([sample], unchanged, tokenize_control, options)
+  expect harmless.is_clean() and (harmless.planted_gaps, harmless.gaps) == (9, 11)
+}
+
+// As in YAML, a value on a later line than its colon starts in a later column than its key.
+fn tokenize_mapping(text: Str) -> List<Token> {
+  tokens = toy.tokenize(text)
+  code = tokens.filter(token => token.role == :code)
+  for at, colon in code {
+    if colon.kind == ":"
+        and code.get(at - 1) is some(key)
+        and code.get(at + 1) is some(value)
+        and text[colon.end..value.start].has('\n')
+        and column(value, text) <= column(key, text) {
+      fail Misplaced {}
+    }
+  }
+
+  tokens
+}
+
+fn drop_comment_after_colon(text: Str) -> Text {
+  tokens = toy.tokenize(text)
+  for at, token in tokens {
+    if token.role == :comment and tokens.get(at - 1)?.kind == ":" {
+      return "{text[..token.start]}{text[token.end..]}"
+    }
+  }
+
+  text
+}
+
+test "a comment is planted where the next token has to stay to the right of its key" {
+  (sample, gaps) = each(("- name: web\n", 5), ("- - - name: web\n", 7))
+  report = behave.check([sample], drop_comment_after_colon, tokenize_mapping, options)
+  expect report.planted_gaps == report.gaps == gaps
+  expect summary(report) == ["comment lost between : and word"]
+}
