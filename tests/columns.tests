@@ -1,6 +1,8 @@
 // Checks, from outside the package, languages that care which column something starts in.
 
 import behave { Options, Report, Token }
+import ../src/documents { Document }
+import ../src/edits { Edit }
 import ../src/toy
 
 data Misplaced {}
@@ -92,4 +94,92 @@ test "a comment is planted where the next token has to stay to the right of its 
   report = behave.check([sample], drop_comment_after_colon, tokenize_mapping, options)
   expect report.planted_gaps == report.gaps == gaps
   expect summary(report) == ["comment lost between : and word"]
+}
+
+type CommentRule = anywhere | first_column | after_code
+
+// Where a token may start a line, compared with its column in the sample.
+type TokenRule = anywhere | no_further_left | same_column
+
+data Language { comments: CommentRule, tokens: TokenRule, has_newlines: Bool }
+
+fn Language.scan(self, text: Str) -> List<Token> {
+  if @has_newlines { toy.tokenize_lines(text) } else { toy.tokenize(text) }
+}
+
+fn is_placed(token: Token) -> Bool { token.role == :code and token.kind != "newline" }
+
+fn starts_line(token: Token, text: Str) -> Bool {
+  text[..token.start].trim_end_chars(ascii_set(" \t")).bytes.last() is none | some('\n')
+}
+
+fn Language.tokenize(self, text: Str, sample: Str) -> List<Token> {
+  tokens = @scan(text)
+  for comment in tokens.filter(token => token.role == :comment) {
+    if @comments == :first_column and column(comment, text) > 0 { fail Misplaced {} }
+    if @comments == :after_code and starts_line(comment, text) { fail Misplaced {} }
+  }
+
+  originals = @scan(sample).filter(is_placed)
+  for at, token in tokens.filter(is_placed) {
+    if not starts_line(token, text) { continue }
+    shift = column(token, text) - column(originals.get(at) else fail Misplaced {}, sample)
+    if @tokens == :no_further_left and shift < 0 { fail Misplaced {} }
+    if @tokens == :same_column and shift != 0 { fail Misplaced {} }
+  }
+
+  tokens
+}
+
+// Returns whether a comment can be typed into the gap, with the next token in any column.
+fn Language.can_take(self, sample: Document, gap: Size, comment: Text) -> Bool {
+  for before in ["", " ", "\n"] {
+    for indentation in 0..=sample.text.size {
+      change = Edit { gap, filler: "{before}{comment}\n{" ".repeat(indentation)}", comment }
+      text = edits.rewrite(sample, [change])
+      version = Document(text, @tokenize(text, sample.text) catch _ { continue })
+      if version.code == sample.code and version.comments.any(each => each.lexeme.text == comment) {
+        return true
+      }
+    }
+  }
+
+  false
+}
+
+table Piece | text: Str {
+  word      | "aaa "
+  accented  | "é"
+  colon     | ":"
+  tab       | "\t"
+  newline   | "\n"
+  indented  | "\n  "
+}
+
+type Pieces = List<Piece> where it.size <= 8
+
+test "a gap that can take a comment gets one, whatever the rules about columns" (
+  pieces: Pieces,
+  language: Language,
+) {
+  text = "a " + pieces.map(piece => piece.text).join("")
+  sample = Document(text, language.scan(text))
+  styles: List<behave.CommentStyle> = [:line("#"), :block("/*", "*/")]
+  var given = ""
+  _ = behave.check(
+    [text],
+    version => {
+      given.add(version)
+      version
+    },
+    version => language.tokenize(version, text),
+    Options { ..options, comments: styles },
+  ) catch :no_legal_gap(_) {}
+
+  for gap in 0..sample.gaps.size {
+    for style in styles {
+      comment = style.around("probe{gap}x")
+      if language.can_take(sample, gap, comment) { expect given.contains(comment) }
+    }
+  }
 }
