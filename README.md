@@ -97,6 +97,18 @@ A comment is in place if it's between the same two meaningful tokens. It may mov
 
 Where one of several equal tokens in a row is lost or added, nobody can tell which. So a comment that's among or beside them in both texts hasn't moved past any of them, and `[[a] # c\n]` to `[[a # c\n]` is only a lost bracket. Optional tokens don't break a row, or keep a comment from being beside it.
 
+### Where comments are planted
+Each gap gets a trial for each style in each of these placements that's legal there:
+
+- At the end of the line, and on a line of its own that's indented like the next token's line. Any code that followed the gap on its line goes on a new one, with that indentation.
+- On a line of its own just above the next token, if that starts a line. Otherwise at the end of the line, with the next token indented by one more space.
+- For a block comment, against each neighbor and between spaces.
+- Just after each of your `continuations` (below).
+
+If a gap takes no comment of a style in those ways, two more are tried: at the end of the line, and on a line of its own in the first column. In both, the next token starts a line and keeps its old column. That suits languages like YAML, and Debian's control files.
+
+A gap that needs anything else gets no comment. The report's first line says how many gaps got one.
+
 ### Sorted entries
 If your formatter sorts keys or imports, name your language's `brackets`, and give an `:any_order(starts, separator, within)` for each place where it sorts. Use samples that aren't sorted, since only those can show a comment left beside the wrong key. The report's first line then ends with, for example, "Entries were reordered in 12 trials." That count is `report.reordered_trials`.
 

@@ -46,19 +46,14 @@ pub fn try_versions(
     invariant has_all_seen(tally, old tally)
     invariant has_proposed(original, gap, options.comments)
 
-    var is_planted = false
     ways = lone_comments(bench.markers, original, gap, options, format, read)
-    for at, (style, change) in ways {
-      invariant has_all_seen(tally, old tally)
-      invariant every way in ways[..at] { was_proposed(original, way.1) }
+    var planted = try_alone(ways, edit bench, edit tally, format, read)
+    others = options.comments.filter(style => not planted.has(style))
+    last_ways = bench.markers.fallbacks(original, gap, others)
+    planted += try_alone(last_ways, edit bench, edit tally, format, read)
 
-      version = disturb(original, [change], options, format, read) else continue
-      bench.run_trial(version.document, version.changes, :one_comment, edit tally, format, read)
-      coverage.styles.push_unique(style)
-      is_planted = true
-    }
-
-    if is_planted { coverage.planted_gaps += 1 }
+    for style in planted { coverage.styles.push_unique(style) }
+    if not planted.is_empty() { coverage.planted_gaps += 1 }
   }
 
   for style in options.comments {
@@ -88,8 +83,29 @@ pub fn try_versions(
   }
 }
 
-// Returns the comments to try in a gap: each placement, and the first legal way to follow each
-// continuation.
+// Gives each comment that's legal a trial of its own, and returns their styles.
+fn try_alone(
+  ways: [(CommentStyle, Edit)],
+  edit bench: Bench,
+  edit tally: Tally,
+  format: fn(Str) -> Text fails Refusal,
+  read: fn(Str) -> Document fails Refusal | BadTokens,
+) -> List<CommentStyle> {
+  var planted = List<CommentStyle>()
+  for at, (style, change) in ways {
+    invariant has_all_seen(tally, old tally)
+    invariant every way in ways[..at] { was_proposed(bench.original, way.1) }
+
+    version = disturb(bench.original, [change], bench.options, format, read) else continue
+    bench.run_trial(version.document, version.changes, :one_comment, edit tally, format, read)
+    planted.push(style)
+  }
+
+  planted
+}
+
+// Returns the comments to try first in a gap: each placement, and the first legal way to follow
+// each continuation.
 fn lone_comments(
   markers: Markers,
   original: Document,

@@ -201,7 +201,7 @@ pub fn Document.indentation(self, offset: Size) -> Str {
 
 const blanks = ascii_set(" \t")
 
-fn Document.line_start(self, offset: Size) -> Size { @line_starts[@line_of(offset)] }
+pub fn Document.line_start(self, offset: Size) -> Size { @line_starts[@line_of(offset)] }
 
 pub fn Document.line_of(self, offset: Size) -> Size {
   @line_starts.partition_point(start => start <= offset) - 1

@@ -19,6 +19,9 @@ pub type Placement =
   | against_right
   | between_spaces
 
+// Where a comment goes in a gap that takes no other of its style.
+pub type Fallback = end_of_line | first_column
+
 // A marker is the word in a planted comment, such as "probe12x". It has only letters and digits, so
 // that it can't close a comment. The "x" ends the number even if the comment swallows a digit.
 pub type Markers { prefix: Text }
@@ -99,6 +102,30 @@ pub fn Markers.plant(
   Edit { gap, filler, comment }
 }
 
+// Puts a comment in a gap so that the next token starts a line, in the column that it has now.
+pub fn Markers.plant_fallback(
+  self,
+  sample: Document,
+  gap: Size,
+  style: CommentStyle,
+  fallback: Fallback,
+) -> Edit {
+  comment = @comment_for(gap, style)
+  span = sample.gaps[gap]
+  line_start = sample.line_start(span.end)
+  padding =
+    sample.text[line_start..span.end].chars.map(c => if c == '\t' { "\t" } else { " " }).join("")
+  filler = match fallback {
+    :end_of_line => " {comment}\n{padding}"
+    // The gap's own filler stays, since it may be what continues the line.
+    :first_column if line_start >= span.start =>
+      "{sample.text[span.start..line_start]}{comment}\n{sample.text[line_start..span.end]}"
+    :first_column => "\n{comment}\n{padding}"
+  }
+
+  Edit { gap, filler, comment }
+}
+
 fn Markers.comment_for(self, gap: Size, style: CommentStyle) -> Text {
   style.around("{@prefix}{gap}x")
 }
@@ -149,6 +176,23 @@ pub fn Markers.ways_to_plant(
       }
 
       ways.push_unique((style, @plant(sample, gap, style, placement)))
+    }
+  }
+
+  ways
+}
+
+// Returns each different edit to try in a gap that has taken no comment of these styles.
+pub fn Markers.fallbacks(
+  self,
+  sample: Document,
+  gap: Size,
+  styles: [CommentStyle],
+) -> List<(CommentStyle, Edit)> {
+  var ways = List<(CommentStyle, Edit)>()
+  for style in styles {
+    for fallback in Fallback.all {
+      ways.push_unique((style, @plant_fallback(sample, gap, style, fallback)))
     }
   }
 

@@ -26,6 +26,18 @@ test planted {
   "a b", 1, hash, :end_of_line     => none
 }
 
+fn fallen_back(text: Text, gap: Size, fallback: Fallback) -> Text {
+  sample = read_free(text)
+  edits.rewrite(sample, [Markers(text).plant_fallback(sample, gap, hash, fallback)])
+}
+
+test fallen_back {
+  "- é: b", 3, :end_of_line      => "- é: # probe3x\n     b"
+  "\ta\tb", 1, :first_column     => "\ta\n# probe1x\n\t \tb"
+  "  a", 0, :first_column        => "# probe0x\n  a"
+  "a ~\n\n  b", 1, :first_column => "a ~\n\n# probe1x\n  b"
+}
+
 test "every gap gets a comment with its own number" {
   sample = read_free("a=b")
   comments = Markers(sample.text).plant_everywhere(sample, hash, :end_of_line)

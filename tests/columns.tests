@@ -96,6 +96,23 @@ test "a comment is planted where the next token has to stay to the right of its 
   expect summary(report) == ["comment lost between : and word"]
 }
 
+test "a gap only gets the further placements if it takes no other comment of that style" {
+  var seen = Set<Text>()
+  _ = behave.check(
+    ["- name: web"],
+    text => {
+      seen.add(text)
+      text
+    },
+    tokenize_mapping,
+    Options { ..options, comments: [:line("#"), :block("/*", "*/")] },
+  )
+
+  expect seen.keys().filter(text => text.contains("probe") and text.ends_with("\n        web"))
+    == ["- name: # probe3x\n        web", "- name:\n# probe3x\n        web"]
+  expect not seen.any(text => text.contains("\n  name"))
+}
+
 type CommentRule = anywhere | first_column | after_code
 
 // Where a token may start a line, compared with its column in the sample.
