@@ -3,7 +3,9 @@
 import random
 import ./documents { BadTokens, Document, Refusal }
 import ./edits { Edit, Version }
-import ./gap_rules { has_proposed, is_covered, legal_version, was_proposed }
+import ./gap_rules {
+  has_proposed, has_proposed_in, is_covered, legal_version, was_planted, was_proposed,
+}
 import ./layering
 import ./options { Options }
 import ./planting { CommentStyle, Markers, placements }
@@ -46,12 +48,7 @@ pub fn try_versions(
     invariant has_all_seen(tally, old tally)
     invariant has_proposed(original, gap, options.comments)
 
-    ways = lone_comments(bench.markers, original, gap, options, format, read)
-    var planted = try_alone(ways, edit bench, edit tally, format, read)
-    others = options.comments.filter(style => not planted.has(style))
-    last_ways = bench.markers.fallbacks(original, gap, others)
-    planted += try_alone(last_ways, edit bench, edit tally, format, read)
-
+    planted = try_gap(gap, edit bench, edit tally, format, read)
     for style in planted { coverage.styles.push_unique(style) }
     if not planted.is_empty() { coverage.planted_gaps += 1 }
   }
@@ -83,6 +80,29 @@ pub fn try_versions(
   }
 }
 
+// Returns the styles of comment that the gap took.
+fn try_gap(
+  gap: Size,
+  edit bench: Bench,
+  edit tally: Tally,
+  format: fn(Str) -> Text fails Refusal,
+  read: fn(Str) -> Document fails Refusal | BadTokens,
+) -> List<CommentStyle> {
+  proved require bench.markers == Markers(bench.original.text)
+
+  claim if succeeds { has_all_seen(tally, old tally) }
+  claim if succeeds { has_proposed_in(bench.original, gap, bench.options.comments) }
+  claim if succeeds {
+    after disturb returned some(version) { Bench.run_trial(start: version.document) called }
+  }
+
+  ways = lone_comments(bench.markers, bench.original, gap, bench.options, format, read)
+  planted = try_alone(ways, edit bench, edit tally, format, read)
+  missing = bench.options.comments.filter(style => not planted.has(style))
+  fallbacks = bench.markers.fallbacks(bench.original, gap, missing)
+  planted + try_alone(fallbacks, edit bench, edit tally, format, read)
+}
+
 // Gives each comment that's legal a trial of its own, and returns their styles.
 fn try_alone(
   ways: [(CommentStyle, Edit)],
@@ -91,6 +111,23 @@ fn try_alone(
   format: fn(Str) -> Text fails Refusal,
   read: fn(Str) -> Document fails Refusal | BadTokens,
 ) -> List<CommentStyle> {
+  claim if succeeds { has_all_seen(tally, old tally) }
+  claim if succeeds {
+    every way in ways { was_proposed(bench.original, way.1) }
+  }
+
+  claim if succeeds {
+    every style in result {
+      any way in ways {
+        way.0 == style and was_planted(bench.original, way.1.gap, way.1.comment)
+      }
+    }
+  }
+
+  claim if succeeds {
+    after disturb returned some(version) { Bench.run_trial(start: version.document) called }
+  }
+
   var planted = List<CommentStyle>()
   for at, (style, change) in ways {
     invariant has_all_seen(tally, old tally)
@@ -117,6 +154,8 @@ fn lone_comments(
   claim if succeeds {
     every way in markers.ways_to_plant(original, gap, options.comments) { result.has(way) }
   }
+
+  claim if succeeds { markers.are_in_gap(result, gap) }
 
   var ways = markers.ways_to_plant(original, gap, options.comments)
   for continuation in options.continuations {

@@ -4,7 +4,7 @@ import ./disturbing
 import ./documents { BadTokens, Document, Refusal }
 import ./edits { Edit }
 import ./options { Options }
-import ./planting { CommentStyle, Markers, Placement }
+import ./planting { CommentStyle, Fallback, Markers, Placement }
 import ./trials { Bench }
 
 // The sample has had a trial as it is, and comments have been proposed for all of its gaps.
@@ -13,16 +13,34 @@ pub spec fn is_covered(original: Document, styles: [CommentStyle]) -> Bool {
 }
 
 // In each of the first `count` gaps, each style of comment has been proposed alone, in each
-// placement.
+// placement. So has each fallback, unless the gap has taken a comment of that style.
 pub spec fn has_proposed(original: Document, count: Size, styles: [CommentStyle]) -> Bool {
-  every gap in 0..count {
-    every style in styles {
-      every placement: Placement {
-        if suits(placement, style) {
-          was_proposed(original, Markers(original.text).plant(original, gap, style, placement))
-        }
+  every gap in 0..count { has_proposed_in(original, gap, styles) }
+}
+
+pub spec fn has_proposed_in(original: Document, gap: Size, styles: [CommentStyle]) -> Bool {
+  markers = Markers(original.text)
+  has_placements = every style in styles {
+    every placement: Placement {
+      if suits(placement, style) {
+        was_proposed(original, markers.plant(original, gap, style, placement))
       }
     }
+  }
+
+  has_fallbacks = every style in styles {
+    was_planted(original, gap, markers.comment_for(gap, style)) or every fallback: Fallback {
+      was_proposed(original, markers.plant_fallback(original, gap, style, fallback))
+    }
+  }
+
+  has_placements and has_fallbacks
+}
+
+// A version with just this comment, in this gap, has turned out to be legal.
+pub spec fn was_planted(original: Document, gap: Size, comment: Text?) -> Bool {
+  any disturbing.disturb(sample, changes) returned some(_) {
+    sample == original and changes is [change] and change.gap == gap and change.comment == comment
   }
 }
 

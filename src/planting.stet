@@ -79,7 +79,7 @@ pub fn Markers.plant(
   style: CommentStyle,
   placement: Placement,
 ) -> Edit {
-  claim result.gap == gap and result.comment is not none
+  claim result.gap == gap and result.comment == @comment_for(gap, style)
 
   comment = @comment_for(gap, style)
   span = sample.gaps[gap]
@@ -126,7 +126,7 @@ pub fn Markers.plant_fallback(
   Edit { gap, filler, comment }
 }
 
-fn Markers.comment_for(self, gap: Size, style: CommentStyle) -> Text {
+pub fn Markers.comment_for(self, gap: Size, style: CommentStyle) -> Text {
   style.around("{@prefix}{gap}x")
 }
 
@@ -139,6 +139,8 @@ pub fn Markers.ways_to_plant_after(
   gap: Size,
   style: CommentStyle,
 ) -> List<Edit> {
+  claim every way in result { way.gap == gap and way.comment == @comment_for(gap, style) }
+
   comment = @comment_for(gap, style)
   span = sample.gaps[gap]
   line_end = if continuation.ends_with("\r\n") { "\r\n" } else { "\n" }
@@ -154,6 +156,13 @@ pub fn Markers.ways_to_plant_after(
   ways
 }
 
+// Each edit puts a comment of its own style in this gap.
+pub spec fn Markers.are_in_gap(self, ways: [(CommentStyle, Edit)], gap: Size) -> Bool {
+  every way in ways {
+    way.1.gap == gap and way.1.comment == @comment_for(gap, way.0)
+  }
+}
+
 // Returns each different edit that puts a comment in this gap.
 pub fn Markers.ways_to_plant(
   self,
@@ -166,6 +175,8 @@ pub fn Markers.ways_to_plant(
       if suits(placement, style) { result.has((style, @plant(sample, gap, style, placement))) }
     }
   }
+
+  claim @are_in_gap(result, gap)
 
   var ways = List<(CommentStyle, Edit)>()
   for style in styles {
@@ -189,9 +200,19 @@ pub fn Markers.fallbacks(
   gap: Size,
   styles: [CommentStyle],
 ) -> List<(CommentStyle, Edit)> {
+  claim every style in styles {
+    every fallback: Fallback {
+      result.has((style, @plant_fallback(sample, gap, style, fallback)))
+    }
+  }
+
   var ways = List<(CommentStyle, Edit)>()
   for style in styles {
-    for fallback in Fallback.all {
+    for at, fallback in Fallback.all {
+      invariant every earlier in Fallback.all[..at] {
+        ways.has((style, @plant_fallback(sample, gap, style, earlier)))
+      }
+
       ways.push_unique((style, @plant_fallback(sample, gap, style, fallback)))
     }
   }
