@@ -1,6 +1,7 @@
 // Checks, from outside the package, that a sample is tried with CR LF line ends.
 
 import behave { Options, Token }
+import ../src/dialects { Dialect }
 import ../src/toy
 
 const options = Options { comments: [], random_rounds: 0 }
@@ -44,4 +45,40 @@ test "it isn't tried if the CR would be part of that token" {
   )
 
   expect report.is_clean()
+}
+
+table Piece     | text: Str {
+  word          | "a"
+  space         | " "
+  newline       | "\n"
+  crlf          | "\r\n"
+  indented      | "\n  "
+  splice        | "~\n"
+  line_comment  | " # b\n"
+  block_comment | " /* b */ "
+}
+
+type Pieces = List<Piece> where it.size <= 10
+
+test "a sample is tried with CR LF at the end of every line, whichever of them are tokens" (
+  pieces: Pieces,
+  dialect: Dialect,
+  are_newlines_empty: Bool,
+) {
+  drawn = pieces.map(piece => piece.text).join("")
+  var seen = Set<Text>()
+  _ = behave.check(
+    [drawn],
+    text => {
+      seen.add(text)
+      text
+    },
+    text => dialect.tokenize(text).map(token => {
+      is_empty = are_newlines_empty and token.kind == "newline"
+      if is_empty { Token { ..token, end: token.start } } else { token }
+    }),
+    options,
+  )
+
+  expect seen.has(drawn.replace("\r\n", "\n").replace("\n", "\r\n"))
 }
