@@ -25,6 +25,7 @@ There are none.
 - A comment's text has to stay the same, apart from the whitespace at either end of each of its lines. `#note` to `# note` needs an allowance.
 - Comments between the same two tokens have to stay in the same order.
 - The two placements that keep the next token's column are only planted alone, and not in the random or many-comment versions. To keep it, each character before the token on its line becomes a space, but a tab stays a tab. If the token already starts a line, a comment in the first column goes just above it, and the rest of the gap stays.
+- A version with CR LF line ends is "respaced". The random versions have CR LF at some of their line ends too.
 - A comment after a continuation is only planted alone, and not in the random or many-comment versions. Its line and the next take the least legal one of the indentations that are tried for a break. The continuation replaces the gap's whitespace, or follows it if only that is legal.
 - A token that stays is no fault, even if it's optional in only one of the two texts, and even if the pass has other faults.
 - In a pass with a token fault, the texts are lined up by a diff. It's the shortest unless there are hundreds of changes. If it has a choice that README.md's rule for equal tokens in a row doesn't cover, as when `a, a, a` loses `a,`, it may say that a comment there has moved. Faults with only optional tokens between them are listed as one, which quotes those too.

@@ -63,6 +63,7 @@ In a test, write `expect report.findings == []`. Each finding has its `fault`, i
 ### The tokenizer
 - Return every token and comment in order, with its range of bytes. Leave whitespace out, or give it `role: :space`.
 - If line breaks or indentation mean something, return them as tokens, but only where they do: a blank line shouldn't add one. A disturbance is only used if it leaves the tokens as they were.
+- A sample is also tried with CR LF line ends, wherever that keeps its tokens and comments. If a line break is a token, that takes a tokenizer that leaves the CR out of it. A lone CR doesn't end a line.
 - Either of your functions may fail, or run another program. A panic in one ends the check, so to have it reported, pass `text => tasks.isolated(() => format(text))`.
 
 ### Options

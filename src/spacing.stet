@@ -8,7 +8,7 @@ pub type Spacing = tight | one_line | wide | tabs | own_lines | blank_lines | tr
 
 // Returns what this spacing makes of a gap. Those that widen a gap keep its line breaks, so that
 // they're legal in more languages.
-fn Spacing.fill(self, gap: Str) -> Text {
+fn Spacing.fill(self, gap: Str, is_before_lf: Bool) -> Text {
   match self {
     :tight => ""
     :one_line => " "
@@ -17,7 +17,7 @@ fn Spacing.fill(self, gap: Str) -> Text {
     :own_lines => "\n"
     :blank_lines => "\n\n\n{gap}"
     :trailing_spaces => "  {gap}"
-    :crlf => gap.replace("\r", "").replace("\n", "\r\n")
+    :crlf => gap.replace("\r", "").replace("\n", "\r\n") + if is_before_lf { "\r" } else { "" }
   }
 }
 
@@ -38,9 +38,15 @@ fn respace_by(sample: Document, next_spacing: fn() -> Spacing?) -> List<Edit> {
   for gap, span in sample.gaps {
     spacing = next_spacing() else continue
     current = sample.text[span.start..span.end]
-    filler = spacing.fill(current)
+    filler = spacing.fill(current, next_token_starts_with_lf(sample, gap))
     if filler != current { changes.push(Edit { gap, filler }) }
   }
 
   changes
+}
+
+// An LF that follows an empty token isn't that token's, and gets its CR in the gap that it's in.
+fn next_token_starts_with_lf(sample: Document, gap: Size) -> Bool {
+  next_gap = sample.gaps.get(gap + 1) else return false
+  sample.text[sample.gaps[gap].end..next_gap.start].starts_with("\n")
 }
