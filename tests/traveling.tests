@@ -176,3 +176,33 @@ test "planted comments show whether a formatter takes them along" {
   expect report.findings.map(each => "{each.fault.title} {each.sides}")
     == ["comment moved between newline and word"]
 }
+
+// Line breaks are optional tokens here, and an entry may begin with one.
+fn faults_by_line(sample: Text, output: Text) -> List<behave.Fault> {
+  allowed: List<behave.Allowance> = [
+    :optional("newline"),
+    :optional_before(",", `}`),
+    :any_order(["word", "newline"], ",", `{`),
+  ]
+
+  behave
+    .check(
+      [sample],
+      text => if text == sample { output } else { text },
+      toy.tokenize_lines,
+      Options { ..plain, allowed },
+    ).findings
+    .map(each => each.fault)
+}
+
+test faults_by_line {
+  "\{\nb, # about b\na,\n}", "\{\na,\nb, # about b\n}"                   => []
+  "\{\nb, # about b\na,\n}", "\{ # about b\na,\nb,\n}"                   => [:comment_moved]
+  "\{\nb, # about b\na,\n}", "\{\na, # about b\nb,\n}"                   => [:comment_moved]
+
+  "\{\nb, # about b\na # about a\n}", "\{\na, # about a\nb # about b\n}" => []
+  "\{\nb, # about b\na # about a\n}", "\{\na, # about b\nb # about a\n}" => [:comment_moved]
+
+  "\{\nb,\n# about a\na,\n}", "\{\n# about a\na,\nb,\n}"                 => []
+  "\{\nb,\n# about a\na,\n}", "\{\na,\n# about a\nb,\n}"                 => [:comment_moved]
+}
