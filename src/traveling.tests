@@ -4,7 +4,7 @@ import random
 import ./allowances { Allowance }
 import ./entry_changes
 import ./planting { Markers }
-import ./toy { read_free }
+import ./toy { read_free, read_lines }
 
 // A token or a comment, and its line.
 data Item { text: Text, line: Int }
@@ -104,5 +104,34 @@ test "a reordered run is clean just when each comment keeps a role, and its orde
     is_clean = compare(input, output, changes.tokens, reordering, rules).is_empty()
     shown = "{input.text} to {output.text} is clean:"
     expect "{shown} {is_clean}" == "{shown} {can_explain(remarks(before), remarks(after), [])}"
+  }
+}
+
+const by_line: List<Allowance> = [
+  :any_order(["word", "newline"], ",", "("),
+  :optional_before(",", ")"),
+  :optional("newline"),
+]
+
+// The model doesn't know that a line break can be part of a run, and so move the run's edges.
+fn is_at_edge(role: Str) -> Bool { role.ends_with("the run") }
+
+test "a comment trails or leads the same entry if the line breaks are optional tokens" (seed: Int) {
+  var rng = random.new(seed)
+  rules = CommentRules { markers: Markers(""), allowed: by_line, pins_to_lines: false }
+  endings: List<Text> = [")", ", )"]
+  before = lay_out("( a , b , c {endings[rng.below(2)]}", ["/* c */"], edit rng)
+  input = read_lines(written(before))
+  for _ in 0..50 {
+    after = lay_out("( {other_orders[rng.below(5)]} {endings[rng.below(2)]}", ["/* c */"], edit rng)
+    kept = remarks(before)[0].roles.filter(role => remarks(after)[0].roles.has(role))
+    if not kept.is_empty() and kept.all(is_at_edge) { continue }
+
+    output = read_lines(written(after))
+    changes = entry_changes.compare(input, output, rules.allowed, [("(", ")")])
+    reordering = changes.reordering else panic("the order has changed")
+    is_clean = compare(input, output, changes.tokens, reordering, rules).is_empty()
+    shown = "{input.text} to {output.text} is clean:"
+    expect "{shown} {is_clean}" == "{shown} {not kept.is_empty()}"
   }
 }
