@@ -52,7 +52,7 @@ There are none.
 - If a lost heading joins two runs, the fewest entries that would have to move back between them are listed as lost and added.
 - In a pass with several faults, which bracket or heading became which is a guess. A wrong guess can list entries that only moved.
 - In a reordered run, a comment may still pass an optional token or a `:comments_cross` kind, so long as it stays with its entry, or stays before or after the run.
-- A comment that trails the entry just before a run may stay before the run, but doesn't lead its first entry. An empty entry has no line, so a comment past a trailing separator trails the last entry if it's on that entry's line.
+- A comment that trails the entry just before a run may stay before the run, but doesn't lead its first entry. An entry that's empty or just whitespace has no line, so a comment past a trailing separator trails the last entry if it's on that entry's line.
 - In a reordered run, a comment whose entry is lost has moved if it ends up with an entry that was kept, but not if it ends up with one that's new in that run.
 - A kind that's twice in `brackets`, or a bracket that's `:optional`, is a setup error even without `:any_order`.
 - Two comments have to keep their order if they're on the same side of an entry in either text. So one that stays before a run has to come before those that lead its new first entry.

@@ -128,6 +128,7 @@ In a run whose order is unchanged, comments follow the rules under "Comments" ab
 - A comment just after an entry's last token *trails* it. Just past the separator, it trails if it begins on the line where the entry ends, and the next entry doesn't begin on that line.
 - Any other comment just before an entry *leads* it.
 - A comment before the run's first entry may instead stay before the run. One on a later line than its last entry's end may instead stay after the run, on a later line.
+- For these rules, an entry begins and ends on the lines of its first and last tokens that aren't just whitespace, as a line break is. An entry with no such token has no line.
 
 Anything else is "comment moved", and its detail quotes the first token of any entry that it left. Comments on the same side of an entry keep their order. Optional tokens and `:comments_cross` never excuse a move to another entry, and `pins_comments_to_lines` still applies.
 

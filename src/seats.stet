@@ -1,7 +1,8 @@
 // Says which entry a comment goes with, in a pass that has reordered some runs.
 
+import unicode
 import ./alignments { Hunk, Pair }
-import ./documents { Comment, Document, Span }
+import ./documents { Comment, Document, Lexeme, Span }
 import ./outlines { Outline }
 import ./runs { Run }
 
@@ -67,23 +68,27 @@ pub fn find_seats(
   homes: Homes,
   landmarks: [Size],
 ) -> Map<Size, Seat> {
-  chart = Chart(outline, homes, landmarks)
+  chart = Chart(document, outline, homes, landmarks)
   Map.of(document.comments, comment => (comment.span.start, chart.seat(comment, document, homes)))
 }
 
 // What's looked up for each comment. `past_separators` has the places just past one that follows
 // an entry, and `beside` has the runs that each spot is just before or after.
 type Chart {
-  entry_starts: Set<Size> = Set(),
+  // The lines that each entry begins and ends on, under the places where it starts and ends. Tokens
+  // that are just whitespace don't count, so an entry with no others isn't here.
+  first_lines: Map<Size, Size> = Map(),
+  last_lines: Map<Size, Size> = Map(),
+
   past_separators: Set<Size> = Set(),
   landmarks: Map<Home, List<Size>> = Map(),
   beside: Map<Spot, List<Anchor>> = Map(),
 }
 
-fn Chart.new(outline: Outline, homes: Homes, landmarks: [Size]) -> Chart {
+fn Chart.new(document: Document, outline: Outline, homes: Homes, landmarks: [Size]) -> Chart {
   var chart = Chart {}
   for entry in outline.entries().filter(each => each.span.start < each.span.end) {
-    chart.entry_starts.add(entry.span.start)
+    chart.add_lines(entry.span, document)
     if entry.has_separator { chart.past_separators.add(entry.span.end + 1) }
   }
 
@@ -109,6 +114,16 @@ fn Chart.new(outline: Outline, homes: Homes, landmarks: [Size]) -> Chart {
   chart
 }
 
+fn Chart.add_lines(edit self, entry: Span, document: Document) {
+  tokens = document.code[entry.start..entry.end]
+  first = tokens.find_where(is_visible) else return
+  last = tokens.find_last_where(is_visible) else return
+  @first_lines[entry.start] = document.line_of(document.offset_of(entry.start + first))
+  @last_lines[entry.end] = last_line(document, entry.start + last)
+}
+
+fn is_visible(token: Lexeme) -> Bool { not unicode.trim(token.text).is_empty() }
+
 fn Chart.add_anchor(edit self, home: Home, place: Size, anchor: Anchor) {
   @beside.get_or_insert(@spot(home, place), []).push_unique(anchor)
 }
@@ -121,9 +136,8 @@ fn Chart.spot(self, home: Home, place: Size) -> Spot {
 fn Chart.seat(self, comment: Comment, document: Document, homes: Homes) -> Seat {
   line = document.line_of(comment.span.start)
   trails_past_separator = @past_separators.has(comment.place)
-    and last_line(document, comment.place - 2) == line
-    and not (@entry_starts.has(comment.place)
-      and document.line_of(document.offset_of(comment.place)) == line)
+    and @last_lines.get(comment.place - 1) == line
+    and @first_lines.get(comment.place) != line
 
   place = if trails_past_separator { comment.place - 1 } else { comment.place }
   spot = @spot(homes.of_places[place], comment.place)
@@ -131,12 +145,21 @@ fn Chart.seat(self, comment: Comment, document: Document, homes: Homes) -> Seat 
   if @beside.get(spot) is some(nearby) {
     anchors += nearby.filter(anchor => match anchor {
       :before_run(run) => comment.place <= homes.runs[run].span.start
-      :after_run(run) => line > last_line(document, homes.runs[run].span.end - 1)
+      :after_run(run) => @ends_above(homes.runs[run].span, line)
       :at(_) => false
     })
   }
 
   Seat { place, spot, anchors }
+}
+
+// Returns whether each of a run's entries that has a line ends on an earlier one than this.
+fn Chart.ends_above(self, run: Span, line: Size) -> Bool {
+  for place in reverse run.start..=run.end {
+    if @last_lines.get(place) is some(last) { return last < line }
+  }
+
+  true
 }
 
 // Returns the line of a token's last character, which may be the LF that ends that line.

@@ -201,8 +201,12 @@ test faults_by_line {
   "\{\nb, # about b\na,\n}", "\{\na, # about b\nb,\n}"                   => [:comment_moved]
 
   "\{\nb, # about b\na # about a\n}", "\{\na, # about a\nb # about b\n}" => []
-  "\{\nb, # about b\na # about a\n}", "\{\na, # about b\nb # about a\n}" => [:comment_moved]
+  "\{\nb, # about b\na # about a\n}", "\{\na, # about b\nb # about a\n}" => [:comment_moved, :comment_moved]
 
   "\{\nb,\n# about a\na,\n}", "\{\n# about a\na,\nb,\n}"                 => []
   "\{\nb,\n# about a\na,\n}", "\{\na,\n# about a\nb,\n}"                 => [:comment_moved]
+
+  // An entry that's just a line break has no line, so this is on a later one than the last entry.
+  "\{\nb,\na\n, # end\n}", "\{\na,\nb,\n# end\n}"                        => []
+  "\{\nb,\na, # about a\n}", "\{\na,\nb,\n# about a\n}"                  => [:comment_moved]
 }
