@@ -202,3 +202,38 @@ test "when one token is lost or added, a comment has moved just when README.md s
     }
   }
 }
+
+// Some of these are part of others, and some share a marker, as they can after an earlier pass.
+table Remark | text: Str {
+  empty      | "#"
+  short      | "# p"
+  own        | "# p q"
+  planted    | "# probe1x"
+  copied     | "# probe1x q"
+  other      | "# probe2x"
+  merged     | "# probe1x # probe2x"
+}
+
+type Remarks = List<Remark> where it.size <= 4
+
+fn around_word(above: [Remark], below: [Remark]) -> Text {
+  (above.map(each => each.text) + ["a"] + below.map(each => each.text)).join("\n")
+}
+
+test "no comment is said to have become one that went in and came out unchanged" (
+  before: (Remarks, Remarks),
+  after: (Remarks, Remarks),
+) {
+  found = sightings(around_word(before.0, before.1), around_word(after.0, after.1))
+  for remark in before.0 + before.1 {
+    expect found.filter(each => each.detail.ends_with("became `{remark.text}`")).map(summarize)
+      == []
+  }
+}
+
+test "deleting some comments is only ever called losing them" (remarks: List<(Remark, Bool)>) {
+  kept = remarks.filter(each => each.1).map(each => each.0)
+  found = sightings(around_word(remarks.map(each => each.0), []), around_word(kept, []))
+  expect found.is_empty() == (kept.size == remarks.size)
+  expect found.filter(each => each.fault != :comment_lost).map(summarize) == []
+}
