@@ -19,10 +19,12 @@ There are none.
 13. Trimming changes only examples, with their details and offsets. Which findings there are, their order, their counts and the report's first line stay the same.
 14. With `trims_examples`, no single further gap of an example can be put back and keep its finding. Without it, nothing is trimmed.
 15. A gap gets a comment whenever one of the placements that README.md names is legal there.
+16. I'm never told that a comment became one that went in and came out unchanged.
 
 ## Other rules
 - The samples' own comments are checked like the planted ones, and a comment that the formatter adds is a fault.
 - A comment's text has to stay the same, apart from the whitespace at either end of each of its lines. `#note` to `# note` needs an allowance.
+- One of the sample's own comments that's missing has "changed" if a new text stands in its place, or a changed comment there now contains it. Otherwise it's "lost". A comment counts as unchanged if it only changed as I've allowed.
 - Comments between the same two tokens have to stay in the same order.
 - The two placements that keep the next token's column are only planted alone, and not in the random or many-comment versions. To keep it, each character before the token on its line becomes a space, but a tab stays a tab. If the token already starts a line, a comment in the first column goes just above it, and the rest of the gap stays.
 - A version with CR LF line ends is "respaced". The random versions have CR LF at some of their line ends too.

@@ -28,6 +28,11 @@ pub data Standing { name: Name, zone: Size, starts_line: Bool? }
 // One appearance of a name. A comment that was merged with others has several.
 pub data Mention { standing: Standing, comment: Comment, form: Lexeme }
 
+// What a mention has in both texts if it comes out as it went in, wherever that is.
+data Identity { name: Name, form: Lexeme }
+
+fn Mention.identity(self) -> Identity { Identity { name: @standing.name, form: @form } }
+
 pub fn compare(
   input: Document,
   output: Document,
@@ -71,7 +76,9 @@ pub fn differences(
 ) -> List<Sighting> {
   claim if lookalikes.is_empty() { result.is_empty() == agree(before, after) }
 
-  alignment = align(before.map(each => each.standing), after.map(each => each.standing))
+  known = Set.of(before.map(was => was.identity()))
+  variants = unchanged_variants(known, after)
+  alignment = align(before.map(was => was.key(variants)), after.map(now => now.key(variants)))
   missing = alignment.hunks.flat_map(hunk => before[hunk.input.start..hunk.input.end])
   var extra = alignment.hunks.flat_map(hunk => after[hunk.output.start..hunk.output.end])
 
@@ -83,7 +90,7 @@ pub fn differences(
 
     was = before[pair.input]
     now = after[pair.output]
-    if was.standing != now.standing { continue }
+    if was.key(variants) != now.key(variants) { continue }
     if has_passed_a_token(was, now, lookalikes) {
       sightings.push(moved(input, was, output, now, lookalikes))
     }
@@ -91,7 +98,6 @@ pub fn differences(
     if was.form != now.form { sightings.push(changed(input, was, now)) }
   }
 
-  known = Set.of(before.map(was => was.standing.name))
   spec rewritten = sightings.size
   spec unexplained = extra.size
   for done, was in missing {
@@ -101,7 +107,7 @@ pub fn differences(
       sightings.size > 0
     }
 
-    if extra.find_where(now => now.standing.name == was.standing.name) is some(at) {
+    if extra.find_where(now => is_same_comment(was, now, variants)) is some(at) {
       now = extra.remove(at)
       sightings.push(moved(input, was, output, now, lookalikes))
       if was.form != now.form { sightings.push(changed(input, was, now)) }
@@ -115,6 +121,27 @@ pub fn differences(
   }
 
   sightings + extra.map(now => unexpected(input, before, output, now, landmarks))
+}
+
+// An earlier pass may have copied a marker into comments with different texts. This returns those
+// of them that came out unchanged, which have to be known by their texts too.
+fn unchanged_variants(known: Set<Identity>, after: [Mention]) -> Set<Identity> {
+  var texts = Map<Name, Int>()
+  for each in known { texts.increment(each.name) }
+  copied = after.filter(now => texts.get(now.standing.name) is some(count) and count > 1)
+  Set.of(copied.map(now => now.identity())).intersection(known)
+}
+
+fn Mention.variant(self, variants: Set<Identity>) -> Lexeme? {
+  if variants.has(@identity()) { @form } else { none }
+}
+
+fn Mention.key(self, variants: Set<Identity>) -> (Standing, Lexeme?) {
+  (@standing, @variant(variants))
+}
+
+fn is_same_comment(was: Mention, now: Mention, variants: Set<Identity>) -> Bool {
+  now.standing.name == was.standing.name and now.variant(variants) == was.variant(variants)
 }
 
 pub fn landmarks_among(survivors: [Pair], input: Document, allowed: [Allowance]) -> List<Pair> {
@@ -184,19 +211,19 @@ pub fn without_layout(comment: Lexeme) -> Lexeme {
 }
 
 // Returns whether an unknown comment stands where one of the sample's own stood.
-fn is_reworded(was: Mention, now: Mention, known: Set<Name>) -> Bool {
+fn is_reworded(was: Mention, now: Mention, known: Set<Identity>) -> Bool {
   was.standing.name is :own(_)
     and now.standing.name is :own(_)
     and now.standing.zone == was.standing.zone
-    and not known.has(now.standing.name)
+    and not known.has(now.identity())
 }
 
 // Returns whether one of the sample's own comments has become part of a neighbor.
-fn is_merged(was: Mention, now: Mention, known: Set<Name>) -> Bool {
+fn is_merged(was: Mention, now: Mention, known: Set<Identity>) -> Bool {
   was.standing.name is :own(_)
     and now.standing.zone == was.standing.zone
     and now.form.text.contains(was.form.text)
-    and (now.standing.name is :planted(_) or not known.has(now.standing.name))
+    and not known.has(now.identity())
 }
 
 fn changed(input: Document, was: Mention, now: Mention) -> Sighting {

@@ -18,7 +18,8 @@ fn without(comment: Str, text: Str) -> Text {
 
 test "a lost comment hasn't become a planted one that happens to contain it" {
   (comment, sample) = each(("#", "# Title\n#\n# More\na b\n"), ("# p", "# p\nx y\n"))
-  report = behave.check([sample], text => without(comment, text), toy.tokenize, options)
+  chosen = Options { ..options, random_rounds: each(0, 20) }
+  report = behave.check([sample], text => without(comment, text), toy.tokenize, chosen)
   expect report.findings.map(each => (each.fault, each.count)) == [(:comment_lost, report.trials)]
 }
 
