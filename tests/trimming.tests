@@ -225,3 +225,35 @@ test "entries that are reordered while trimming aren't counted" {
   )
   expect inputs(report) == ["d,\tc"] and report.reordered_trials == 1
 }
+
+data Cost { formats: Int = 0, reads: Int = 0 }
+
+// The formatter loses a word if it has a tab on both sides.
+fn report_and_cost(sample: Text, word: Str, options: Options) -> (Report, Cost) {
+  var formats = 0, reads = 0
+  report = behave.check(
+    [sample],
+    text => {
+      formats += 1
+      text.replace("\t{word}\t", "\t")
+    },
+    text => {
+      reads += 1
+      Dialect.hanging.tokenize(text)
+    },
+    options,
+  )
+
+  (report, Cost { formats, reads })
+}
+
+test "trimming is quick where an indented line continues the one above" {
+  sample = List.filled_by(125, at => "key{at} = value{at}\n").join("")
+  word = each("value0", "value100")
+  (report, cost) = report_and_cost(sample, word, plain)
+  expect report.findings.map(each => (each.fault, each.example.trimmed_to)) == [(:token_lost, 2)]
+
+  base = report_and_cost(sample, word, untrimmed(plain)).1
+  expect cost.formats - base.formats <= 200
+  expect cost.reads - base.reads <= 600
+}
