@@ -2,6 +2,7 @@
 
 import ../behave
 import ./dialects { Dialect }
+import ./spacing
 
 table Word      | text: Str {
   word          | "aaa "
@@ -192,4 +193,72 @@ test "no single gap of a trimmed example can be put back, and they're counted ri
         and fewer.all(text => not case.trial(:free, text).any(each => is_kept(finding, each)))
     })
   }
+}
+
+// Which lines can lose their added indentation first: any, only the last, or only the first.
+type Layout = free | hanging | never_dedents
+
+fn Layout.read(self, text: Str) -> Document fails Refusal | BadTokens {
+  if self == :never_dedents {
+    keys = text.lines().filter(line => line.contains("key"))
+    if not keys.map(line => line.size - line.trim_start().size).is_sorted() {
+      fail Refusal { reason: "a key is indented less than the one above" }
+    }
+  }
+
+  (if self == :hanging { Dialect.hanging } else { Dialect.free }).read(text)
+}
+
+table Statement | text: Str {
+  one_line      | "key = VALUE;\n"
+  continued     | "key = a,\n b,\n VALUE,\n c\n"
+  commented     | "# about\nkey = a, # own\n# own\n  VALUE;\n"
+  nested        | "key\n  a = 1,\n    2\n  b =\n    VALUE;\n"
+}
+
+const statements = 80
+
+// The formatter loses a token if each of these statements has had spaces added after its value.
+fn calls_to_trim(layout: Layout, statement: Statement, needed: [Size]) -> Int {
+  text = List.filled_by(statements, at => statement.text.replace("VALUE", "v{at}")).join("")
+  sample = layout.read(text)
+  changes = spacing.respace(sample, :wide)
+  version = edits.apply_all(sample, changes, each => layout.read(each)) else panic("it's legal")
+  options = Options { comments: [] }
+  var bench = Bench(0, sample, options), tally = Tally(), formats = 0, reads = 0
+  bench.run_trial(
+    version,
+    changes,
+    :respaced,
+    edit tally,
+    each => lose_value(each, needed),
+    each => layout.read(each),
+  )
+  trimmed = trim_examples(
+    tally.findings(),
+    tally,
+    [sample],
+    options,
+    each => {
+      formats += 1
+      lose_value(each, needed)
+    },
+    each => {
+      reads += 1
+      layout.read(each)
+    },
+  )
+
+  expect trimmed.map(each => each.example.trimmed_to) == [needed.size]
+  formats + reads
+}
+
+fn lose_value(text: Str, needed: [Size]) -> Text {
+  is_struck = needed.all(at => text.contains("v{at}   "))
+  if is_struck { text.replace("v{needed[0]} ", " ") } else { text }
+}
+
+test "a few gaps are found in a few calls, whichever lines have to be put back first" {
+  needed: List<Size> = each([0], [45], [79], [10, 11, 70])
+  expect calls_to_trim(each(Layout.all), each(Statement.all), needed) <= 150 * needed.size
 }
