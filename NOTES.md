@@ -43,7 +43,7 @@ There are none.
 - A comment's fault is filed under the gap that it came from, an output that doesn't settle under the first difference that its last change made, and a long line under the legal break just before the first overflow.
 - A refusal or an unreadable output is filed under the planted comment if there's just one, and otherwise "between the start and the end".
 - A finding counts each trial once. Its example is the one with the simplest disturbance, then the earliest pass, then the shortest input. It's chosen before any trimming.
-- Trimming goes from the first gap to the last, and round again. Each time that it puts some back, it tries twice as many at once.
+- Trimming starts with the sample's last statement, which is a line and those that are indented under it, and works toward the first. Each time that it puts some gaps back, it tries twice as many at once. Each time that one has to stay, it carries on from the other end. It goes round until no more can be put back.
 - A gap isn't put back if that would change the tokens, spoil a comment that remains, or give a text that the tokenizer refuses or its tokens don't fit. The formatter isn't given such a text, and it's no setup error.
 - A refusal or an unreadable output that the sample shows by itself is "trimmed to 0 gaps".
 - Where a line break is a token, a comment belongs to the gap that it was planted in, and so does the whitespace that came with it, even if a new line break before it has become that token. So the gaps on both sides of the token are put back, and counted, separately.

@@ -176,7 +176,7 @@ If the tokens don't fit one of the formatter's outputs, that's an "unreadable ou
 ### Speed
 Every gap gets its own trials, so the work grows with the square of a sample's size. With the demo's formatter, a thousand one-line samples take about a second, as does one sample of 1,000 tokens, and one of 4,000 takes 12. A line that only a continuation can break costs more: one of 500 words takes 4 seconds. So does sorting: with a formatter that reorders every entry, a sample of 1,000 tokens takes 5 seconds, and one of 4,000 takes about a minute. Many short samples also give clearer examples.
 
-Trimming an example that needs only a few gaps takes some dozens of calls of your formatter, even among thousands of gaps. It takes more for a long line, whose breaks are tried afresh in each version, and at least one call for every gap that's needed. With a bug that needs half of the gaps in a sample of 1,000 tokens, a check took 8 seconds instead of 1.5.
+Trimming an example that needs only a few gaps takes some dozens of calls of your formatter for each of them, even among thousands of gaps, and even if an indented line continues the one above. It takes more for a long line, whose breaks are tried afresh in each version, and at least one call for every gap that's needed. With a bug that needs half of the gaps in a sample of 1,000 tokens, a check took 8 seconds instead of 1.5.
 
 ## What's proved
 **What's tried**

@@ -11,37 +11,50 @@ pub fn shrink<T: Owned>(gaps: [Size], attempt: fn([Size]) -> T?) -> Shrunk<T> {
     result.gaps.size < gaps.size and identical(attempt(result.gaps), result.found)
   }
 
-  claim are_needed(result.gaps, result.gaps.size, attempt)
+  claim are_needed(result.gaps, 0, result.gaps.size, attempt)
 
   var kept = copy gaps, found: T? = none
   loop {
     known = kept.size
 
-    // Most gaps don't matter, so the batch doubles after each success.
-    var at = 0, batch = 1
-    while at < kept.size {
-      invariant at >= 0 and batch >= 1 and kept.size <= known
-      invariant if kept.size == known { are_needed(kept, at, attempt) }
+    // Most gaps don't matter, so the batch doubles after each success. `start..end` are untried.
+    var start = 0, end = kept.size, batch = 1, is_from_end = false
+    while start < end {
+      invariant 0 <= start <= end <= kept.size <= known and batch >= 1
+      invariant if kept.size == known {
+        are_needed(kept, 0, start, attempt) and are_needed(kept, end, known, attempt)
+      }
 
-      count = min(batch, kept.size - at)
+      count = min(batch, end - start)
+      at = if is_from_end { end - count } else { start }
       fewer = kept[..at] + kept[at + count..]
       if attempt(fewer) is some(latest) {
         kept = fewer
         found = latest
+        end -= count
         batch = 2 * count
       } else if count > 1 {
         batch = count / 2
       } else {
-        at += 1
+        // If each gap holds its neighbor in place, they can only go from one of the ends.
+        if is_from_end { end -= 1 } else { start += 1 }
+        is_from_end = not is_from_end
       }
     }
 
-    // A gap may only have been needed because of a later one that has now gone.
+    // A gap may only have been needed because of another that has now gone.
     if kept.size == known { return Shrunk { gaps: kept, found } }
   }
 }
 
-// The attempt finds nothing without any one of the first `count` gaps.
-spec fn are_needed<T: Owned>(gaps: [Size], count: Int, attempt: fn([Size]) -> T?) -> Bool {
-  every at in 0..min(count, gaps.size) { attempt(gaps[..at] + gaps[at + 1..]) is none }
+// The attempt finds nothing without any one of the gaps `start..end`.
+spec fn are_needed<T: Owned>(
+  gaps: [Size],
+  start: Int,
+  end: Int,
+  attempt: fn([Size]) -> T?,
+) -> Bool {
+  every at in 0..gaps.size {
+    if start <= at < end { attempt(gaps[..at] + gaps[at + 1..]) is none }
+  }
 }

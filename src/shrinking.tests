@@ -23,6 +23,27 @@ test "a gap that was only needed because of a later one goes too" {
   expect shrunk.gaps == [1]
 }
 
+test "gaps that can only go from one end take few attempts, whichever end that is" {
+  is_from_end = each(false, true)
+  var attempts = 0
+  shrunk = shrink(up_to(4000), tried => {
+    attempts += 1
+
+    // The even gaps that remain have to be all of the first, or all of the last.
+    chain = tried.filter(gap => gap % 2 == 0)
+    is_legal = chain.is_empty()
+      or if is_from_end {
+        chain.last() == 2 * (chain.size - 1)
+      } else {
+        chain.first() == 4000 - 2 * chain.size
+      }
+
+    if is_legal and tried.has(2501) { true } else { none }
+  })
+
+  expect shrunk.gaps == [2501] and attempts < 100
+}
+
 test "a few gaps among thousands are found in a few attempts" {
   needed: List<Size> = [7, 2000, 3999]
   var attempts = 0

@@ -1,6 +1,6 @@
 // Trims each finding's example to the gaps that matter, once all of the trials are over.
 
-import ./documents { BadTokens, Document, Refusal }
+import ./documents { BadTokens, Document, Refusal, Span }
 import ./edits { Edit }
 import ./options { Options }
 import ./reports { Finding, Pass, Tally }
@@ -56,8 +56,9 @@ fn trim(
   claim differs_only_in_example(result, finding)
   claim result == finding or is_real(result.example, format)
 
-  changed = Set.of(changes.map(change => change.gap)).keys()
-  Shrunk { gaps, found } = shrink(changed, tried => {
+  changed = Set.of(changes.map(change => change.gap))
+  candidates = gaps_in_order(original).filter(gap => changed.has(gap))
+  Shrunk { gaps, found } = shrink(candidates, tried => {
     reproduce(finding, original, changes, tried, options, format, read)
   })
 
@@ -69,6 +70,29 @@ fn trim(
     input_offset,
     output_offset,
   }
+}
+
+// The gaps that lead up to the tokens on one of the sample's lines.
+data Line { depth: Size, gaps: List<Size> }
+
+// Orders a sample's gaps so that any number of the first can usually be put back together. Where
+// indentation continues a line, a line can only lose what it has gained after the next statement
+// has, and before the lines that continue it do. So the last statement comes first, but each line
+// comes before those that are indented under it.
+fn gaps_in_order(sample: Document) -> List<Size> {
+  next_tokens = sample.gaps.map(gap => sample.offset_of(sample.place_at(gap.end)))
+  all = Span { start: 0, end: sample.gaps.size }.positions()
+  var open = List<Line>(), closed = List<Line>()
+  for gaps in all.chunks_by(gap => sample.line_of(next_tokens[gap])) {
+    depth = sample.indentation(next_tokens[gaps[0]]).size
+    while open.last() is some(last) and last.depth >= depth {
+      closed.push(open.remove(open.size - 1))
+    }
+
+    open.push(Line { depth, gaps })
+  }
+
+  (open + closed.reversed()).flat_map(line => line.gaps)
 }
 
 // Makes the changes to just these gaps, formats that version as a trial would, and returns how it

@@ -195,6 +195,12 @@ test "no single gap of a trimmed example can be put back, and they're counted ri
   }
 }
 
+test "the last statement's gaps come first, and a line's come before those indented under it" {
+  // The gap before each word has that word's number.
+  sample = Dialect.free.read("0 1\n 2\n  3\n 4 5\n6\n# 7\n 8\n9")
+  expect gaps_in_order(sample) == [9, 10, 6, 7, 8, 0, 1, 4, 5, 2, 3]
+}
+
 // Which lines can lose their added indentation first: any, only the last, or only the first.
 type Layout = free | hanging | never_dedents
 
@@ -260,5 +266,5 @@ fn lose_value(text: Str, needed: [Size]) -> Text {
 
 test "a few gaps are found in a few calls, whichever lines have to be put back first" {
   needed: List<Size> = each([0], [45], [79], [10, 11, 70])
-  expect calls_to_trim(each(Layout.all), each(Statement.all), needed) <= 150 * needed.size
+  expect calls_to_trim(each(Layout.all), each(Statement.all), needed) <= 200 * needed.size
 }
