@@ -63,7 +63,7 @@ In a test, write `expect report.findings == []`. Each finding has its `fault`, i
 ### The tokenizer
 - Return every token and comment in order, with its range of bytes. Leave whitespace out, or give it `role: :space`.
 - If line breaks or indentation mean something, return them as tokens, but only where they do: a blank line shouldn't add one. A disturbance is only used if it leaves the tokens as they were.
-- A sample is also tried with CR LF line ends, wherever that keeps its tokens and comments. If a line break is a token, that takes a tokenizer that leaves the CR out of it. A lone CR doesn't end a line.
+- A sample is also tried with CR LF line ends, wherever that keeps its tokens and comments. If a line break is a token, that takes a tokenizer that leaves the CR out of it.
 - Either of your functions may fail, or run another program. A panic in one ends the check, so to have it reported, pass `text => tasks.isolated(() => format(text))`.
 
 ### Options
@@ -177,6 +177,12 @@ If the tokens don't fit one of the formatter's outputs, that's an "unreadable ou
 Every gap gets its own trials, so the work grows with the square of a sample's size. With the demo's formatter, a thousand one-line samples take about a second, as does one sample of 1,000 tokens, and one of 4,000 takes 12. A line that only a continuation can break costs more: one of 500 words takes 4 seconds. So does sorting: with a formatter that reorders every entry, a sample of 1,000 tokens takes 5 seconds, and one of 4,000 takes about a minute. Many short samples also give clearer examples.
 
 Trimming an example that needs only a few gaps takes some dozens of calls of your formatter for each of them, even among thousands of gaps, and even if an indented line continues the one above. It takes more for a long line, whose breaks are tried afresh in each version, and at least one call for every gap that's needed. With a bug that needs half of the gaps in a sample of 1,000 tokens, a check took 8 seconds instead of 1.5.
+
+### Limits
+- A long line costs far more if your formatter aligns new lines with a bracket. With `max_width`, the work then grows with the cube of the line's size: one of 2,400 tokens took 155 seconds instead of 10.
+- A block is never re-indented as a whole. So a bug that depends on a block's indentation may need a sample that already has it.
+- A break that needs more than four further spaces isn't found, so a long line that has no other is clean.
+- A lone CR doesn't end a line.
 
 ## What's proved
 **What's tried**
