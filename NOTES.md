@@ -1,7 +1,7 @@
 # Notes
 
 ## Open questions about the spec
-There are none.
+- If entries begin with a line break that's a token, may a comment on its own line above a run's first entry stay before the run? Today it's inside that entry and has to go with it, so `{\n# head\nb,\na\n}` to `{\n# head\na,\nb\n}` is "comment moved". It's clean where line breaks aren't tokens.
 
 ## Rules that must always hold
 1. My formatter is only given a disturbed sample whose meaningful tokens equal the original's, whatever continuations I name.

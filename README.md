@@ -186,7 +186,7 @@ Trimming an example that needs only a few gaps takes some dozens of calls of you
 
 ## What's proved
 **What's tried**
-- Every sample gets a trial as it is. So does every legal gap of it, for each style and placement of a lone comment. The last two placements are only passed over in a gap that took another comment of that style. One is legal exactly when the tokenizer then finds the same tokens and comments, and that one more, and if you allow `:refusal`, the formatter accepts it. Writing the comment and the whitespace around it is only tested, and so is that one of the placements fits a gap that can take a comment. Choosing the comment that follows a continuation is only tested too.
+- Every sample gets a trial as it is. So does every legal gap of it, for each style and placement of a lone comment. The two that keep the next token's column are only passed over in a gap that took another comment of that style. One is legal exactly when the tokenizer then finds the same tokens and comments, and that one more, and if you allow `:refusal`, the formatter accepts it. Writing the comment and the whitespace around it is only tested, and so is that one of the placements fits a gap that can take a comment. Choosing the comment that follows a continuation is only tested too.
 - A trial only starts from a text whose meaningful tokens have the same kinds and spellings as the original's. That no other disturbed text reaches the formatter is only tested.
 - There's no report unless there were more trials than samples. That a respaced version differs from its sample is only tested.
 
