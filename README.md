@@ -183,6 +183,7 @@ Trimming an example that needs only a few gaps takes some dozens of calls of you
 - A block is never re-indented as a whole. So a bug that depends on a block's indentation may need a sample that already has it.
 - A break that needs more than four further spaces isn't found, so a long line that has no other is clean.
 - A lone CR doesn't end a line.
+- If a sorted entry begins with a line break that's a token, a comment after that line break is inside the entry, and has to go with it. So `{\n# head\nb,\na\n}` to `{\n# head\na,\nb\n}` is "comment moved", although it's clean where line breaks aren't tokens.
 
 ## What's proved
 **What's tried**
