@@ -1,20 +1,11 @@
 import sim
 import tasks
 import ./src/toy { tokenize, tokenize_lines }
+import ./tests/helpers {
+  comment_after, record, refuse_comment_after, spellings, summary, unchanged,
+}
 
 const both_styles = Options { comments: [:line("#"), :block("/*", "*/")], random_rounds: 5 }
-
-data Unwelcome {}
-
-fn unchanged(text: Str) -> Text { text }
-
-fn summary(report: Report) -> List<Text> {
-  report.findings.map(finding => "{finding.fault.title} {finding.sides}")
-}
-
-fn spellings(text: Str, tokens: [Token]) -> List<Text> {
-  tokens.filter(token => token.role == :code).map(token => "{text[token.start..token.end]}")
-}
 
 // Writes each token on a line of its own, but forgets a comment that's just before a comma.
 fn forgetful(text: Str) -> Text {
@@ -27,14 +18,7 @@ fn forgetful(text: Str) -> Text {
   lines.reversed().join("\n")
 }
 
-fn has_comment_after_equals(text: Str) -> Bool {
-  tokenize(text).map(token => token.kind).join(" ").contains("= comment")
-}
-
-fn fussy(text: Str) -> Text {
-  if has_comment_after_equals(text) { fail Unwelcome {} }
-  text
-}
+fn fussy(text: Str) -> Text { refuse_comment_after("=", text) }
 
 test "a lost comment is traced to its gap, with an example that repeats it" {
   report = check(["k = [a, 'b', c]"], forgetful, tokenize, both_styles)
@@ -76,10 +60,7 @@ test "the formatter sees only the sample's tokens, and one that changes nothing 
   }
 
   var seen = List<Text>()
-  report = check([sample], text => {
-    seen.push(text)
-    text
-  }, tokenize_lines, options)
+  report = check([sample], text => record(text, edit seen), tokenize_lines, options)
 
   expect report.findings.all(finding => max_width is not none and finding.fault == :long_line)
   for text in seen {
@@ -164,12 +145,9 @@ test "giving comments their own lines is a fault only if they're pinned" {
 }
 
 test "a line comment is planted at each legal gap, and at no other" {
-  var seen = Set<Text>()
+  var seen = List<Text>()
   options = Options { comments: [:line("#")], random_rounds: 0 }
-  report = check(["a b\nc"], text => {
-    seen.add(text)
-    text
-  }, tokenize_lines, options)
+  report = check(["a b\nc"], text => record(text, edit seen), tokenize_lines, options)
 
   expect report.gaps == 5 and report.planted_gaps == 4
   for text in ["# probe0x\na b\nc", "a b # probe2x\nc", "a b\n# probe3x\nc", "a b\nc # probe4x"] {
@@ -201,7 +179,7 @@ test "a formatter's panic is reported, if the caller isolates it" {
   sim.allow_panics(1000)
   report = check(
     ["a = b"],
-    text => tasks.isolated(() => if has_comment_after_equals(text) {
+    text => tasks.isolated(() => if comment_after("=", text) is not none {
       panic("oh")
     } else {
       "{text}"

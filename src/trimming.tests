@@ -1,6 +1,7 @@
 // Draws formatters with bugs, and checks their trimmed reports against the rules.
 
 import ../behave
+import ../tests/helpers { record }
 import ./dialects { Dialect }
 import ./spacing
 
@@ -70,10 +71,7 @@ fn Case.run(self, dialect: Dialect, trims_examples: Bool) -> (behave.Report, Lis
   var given = List<Text>()
   report = behave.check(
     [@sample()],
-    text => {
-      given.push(text)
-      misformat(text, @bugs)
-    },
+    text => misformat(record(text, edit given), @bugs),
     text => dialect.tokenize(text),
     Options { ..@options(), trims_examples },
   ) catch _ {

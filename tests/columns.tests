@@ -1,19 +1,12 @@
 // Checks, from outside the package, languages that care which column something starts in.
 
-import behave { Options, Report, Token }
+import behave { Options, Token }
+import ./helpers { Unwelcome, drop_comment_after, record, summary, texts_tried, unchanged }
 import ../src/documents { Document }
 import ../src/edits { Edit }
 import ../src/toy
 
-data Misplaced {}
-
 const options = Options { comments: [:line("#")], random_rounds: 0 }
-
-fn unchanged(text: Str) -> Text { text }
-
-fn summary(report: Report) -> List<Text> {
-  report.findings.map(finding => "{finding.fault.title} {finding.sides}")
-}
 
 fn column(token: Token, text: Str) -> Int {
   (text[..token.start].cut_last('\n').1 else text[..token.start]).char_count()
@@ -25,8 +18,8 @@ fn tokenize_control(text: Str) -> List<Token> {
   tokens = toy.tokenize(text)
   for token in tokens {
     is_name = token.kind == "word" and text.get(token.end) == ':'
-    if token.role == :comment and column(token, text) > 0 { fail Misplaced {} }
-    if token.role == :code and column(token, text) == 0 and not is_name { fail Misplaced {} }
+    if token.role == :comment and column(token, text) > 0 { fail Unwelcome {} }
+    if token.role == :code and column(token, text) == 0 and not is_name { fail Unwelcome {} }
   }
 
   tokens
@@ -71,43 +64,23 @@ fn tokenize_mapping(text: Str) -> List<Token> {
         and code.get(at + 1) is some(value)
         and text[colon.end..value.start].has('\n')
         and column(value, text) <= column(key, text) {
-      fail Misplaced {}
+      fail Unwelcome {}
     }
   }
 
   tokens
 }
 
-fn drop_comment_after_colon(text: Str) -> Text {
-  tokens = toy.tokenize(text)
-  for at, token in tokens {
-    if token.role == :comment and tokens.get(at - 1)?.kind == ":" {
-      return "{text[..token.start]}{text[token.end..]}"
-    }
-  }
-
-  text
-}
-
 test "a comment is planted where the next token has to stay to the right of its key" {
   (sample, gaps) = each(("- name: web\n", 5), ("- - - name: web\n", 7))
-  report = behave.check([sample], drop_comment_after_colon, tokenize_mapping, options)
+  report = behave.check([sample], text => drop_comment_after(":", text), tokenize_mapping, options)
   expect report.planted_gaps == report.gaps == gaps
   expect summary(report) == ["comment lost between : and word"]
 }
 
 test "a gap only gets the further placements if it takes no other comment of that style" {
-  var seen = Set<Text>()
-  _ = behave.check(
-    ["- name: web"],
-    text => {
-      seen.add(text)
-      text
-    },
-    tokenize_mapping,
-    Options { ..options, comments: [:line("#"), :block("/*", "*/")] },
-  )
-
+  both_styles = Options { ..options, comments: [:line("#"), :block("/*", "*/")] }
+  seen = Set.of(texts_tried(["- name: web"], tokenize_mapping, both_styles))
   expect seen.keys().filter(text => text.contains("probe") and text.ends_with("\n        web"))
     == ["- name: # probe3x\n        web", "- name:\n# probe3x\n        web"]
   expect not seen.any(text => text.contains("\n  name"))
@@ -133,16 +106,16 @@ fn starts_line(token: Token, text: Str) -> Bool {
 fn Language.tokenize(self, text: Str, sample: Str) -> List<Token> {
   tokens = @scan(text)
   for comment in tokens.filter(token => token.role == :comment) {
-    if @comments == :first_column and column(comment, text) > 0 { fail Misplaced {} }
-    if @comments == :after_code and starts_line(comment, text) { fail Misplaced {} }
+    if @comments == :first_column and column(comment, text) > 0 { fail Unwelcome {} }
+    if @comments == :after_code and starts_line(comment, text) { fail Unwelcome {} }
   }
 
   originals = @scan(sample).filter(is_placed)
   for at, token in tokens.filter(is_placed) {
     if not starts_line(token, text) { continue }
-    shift = column(token, text) - column(originals.get(at) else fail Misplaced {}, sample)
-    if @tokens == :no_further_left and shift < 0 { fail Misplaced {} }
-    if @tokens == :same_column and shift != 0 { fail Misplaced {} }
+    shift = column(token, text) - column(originals.get(at) else fail Unwelcome {}, sample)
+    if @tokens == :no_further_left and shift < 0 { fail Unwelcome {} }
+    if @tokens == :same_column and shift != 0 { fail Unwelcome {} }
   }
 
   tokens
@@ -182,13 +155,10 @@ test "a gap that can take a comment gets one, whatever the rules about columns" 
   text = "a " + pieces.map(piece => piece.text).join("")
   sample = Document(text, language.scan(text))
   styles: List<behave.CommentStyle> = [:line("#"), :block("/*", "*/")]
-  var given = ""
+  var given = List<Text>()
   _ = behave.check(
     [text],
-    version => {
-      given.add(version)
-      version
-    },
+    version => record(version, edit given),
     version => language.tokenize(version, text),
     Options { ..options, comments: styles },
   ) catch :no_legal_gap(_) {}
@@ -196,7 +166,9 @@ test "a gap that can take a comment gets one, whatever the rules about columns" 
   for gap in 0..sample.gaps.size {
     for style in styles {
       comment = style.around("probe{gap}x")
-      if language.can_take(sample, gap, comment) { expect given.contains(comment) }
+      if language.can_take(sample, gap, comment) {
+        expect given.any(each => each.contains(comment))
+      }
     }
   }
 }

@@ -1,22 +1,14 @@
 // Checks, from outside the package, languages that take more than an LF to break a line.
 
 import behave { Options, Token }
+import ./helpers { Unwelcome, record, spellings, summary, texts_tried, unchanged }
 import ../src/dialects { Dialect }
-import ../src/documents { Refusal }
 import ../src/shell { backslash }
 import ../src/toy
-
-data Unwelcome {}
 
 const plain = Options { comments: [], max_width: 80 }
 const continued = Options { ..plain, continuations: [backslash] }
 const install = "RUN{" package".repeat(30)}\n"
-
-fn unchanged(text: Str) -> Text { text }
-
-fn summary(report: behave.Report) -> List<Text> {
-  report.findings.map(finding => "{finding.fault.title} {finding.sides}")
-}
 
 const long_line: List<Text> = ["long line between word and word"]
 
@@ -148,24 +140,10 @@ test "a comment that's lost inside a continued command is found, given the conti
   expect report.planted_gaps == report.gaps
 }
 
-fn texts_tried(
-  sample: Text,
-  tokenize: fn(Str) -> List<Token> fails Refusal,
-  options: Options,
-) -> Set<Text> {
-  var seen = Set<Text>()
-  _ = behave.check([sample], text => {
-    seen.add(text)
-    text
-  }, tokenize, options)
-
-  seen
-}
-
 test "each gap gets one more trial for each style and continuation, with the same line ending" {
   options = Options { comments: [:line("#"), :block("/*", "*/")] }
   both = Options { ..options, continuations: [" ~\n", "\r\n"] }
-  seen = texts_tried("a b", text => Dialect.free.tokenize(text), both)
+  seen = texts_tried(["a b"], text => Dialect.free.tokenize(text), both)
   for (gap, (before, after)) in [(0, ("", "a b")), (1, ("a", "b")), (2, ("a b", ""))] {
     for comment in ["# probe{gap}x", "/* probe{gap}x */"] {
       expect seen.has("{before} ~\n{comment}\n{after}")
@@ -178,15 +156,15 @@ test "each gap gets one more trial for each style and continuation, with the sam
 }
 
 test "a comment after a continuation is indented like its line, and further only if it has to be" {
-  expect texts_tried("\ta b\n", shell.tokenize, commented).has("\ta \\\n\t# probe1x\n\tb\n")
+  expect texts_tried(["\ta b\n"], shell.tokenize, commented).has("\ta \\\n\t# probe1x\n\tb\n")
 
   options = Options { ..commented, continuations: ["\r\n"] }
-  expect texts_tried("a b\n", text => Dialect.hanging.tokenize(text), options)
+  expect texts_tried(["a b\n"], text => Dialect.hanging.tokenize(text), options)
     .has("a\r\n # probe1x\r\n b\n")
 }
 
 test "a continuation goes after the line break that ends one of the sample's own comments" {
-  expect texts_tried("# own\na", shell.tokenize, commented).has("# own\n \\\n# probe1x\na")
+  expect texts_tried(["# own\na"], shell.tokenize, commented).has("# own\n \\\n# probe1x\na")
 }
 
 test "a style is legal if it can only follow a continuation" {
@@ -229,11 +207,6 @@ type Pieces = List<Piece> where it.size <= 6
 type Continuations = List<(List<Piece>, Bool)> where it.size <= 2
 type Narrow = Int where 1 <= it <= 6
 
-fn spellings(text: Str) -> List<Text> {
-  code = shell.tokenize(text).filter(token => token.role == :code)
-  code.map(token => "{text[token.start..token.end]}")
-}
-
 test "the formatter sees only the sample's tokens, whatever the continuations" (
   pieces: Pieces,
   drawn: Continuations,
@@ -247,14 +220,18 @@ test "the formatter sees only the sample's tokens, whatever the continuations" (
 
   allowed: List<behave.Allowance> = if may_refuse { [:refusal] } else { [] }
   options = Options { ..commented, continuations, allowed, max_width, random_rounds: 2 }
-  var seen = Set<Text>()
-  findings = behave.check([sample], text => {
-    seen.add(text)
-    text
-  }, shell.tokenize, options).findings catch :no_legal_break(_) {
+  var seen = List<Text>()
+  findings = behave.check(
+    [sample],
+    text => record(text, edit seen),
+    shell.tokenize,
+    options,
+  ).findings catch :no_legal_break(_) {
     List<behave.Finding>()
   }
 
   expect findings.all(finding => finding.fault == :long_line)
-  for text in seen { expect spellings(text) == spellings(sample) }
+  for text in seen {
+    expect spellings(text, shell.tokenize(text)) == spellings(sample, shell.tokenize(sample))
+  }
 }

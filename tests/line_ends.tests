@@ -1,6 +1,7 @@
 // Checks, from outside the package, that a sample is tried with CR LF line ends.
 
 import behave { Options, Token }
+import ./helpers { texts_tried }
 import ../src/dialects { Dialect }
 import ../src/toy
 
@@ -66,13 +67,8 @@ test "a sample is tried with CR LF at the end of every line, whichever of them a
   are_newlines_empty: Bool,
 ) {
   drawn = pieces.map(piece => piece.text).join("")
-  var seen = Set<Text>()
-  _ = behave.check(
+  seen = texts_tried(
     [drawn],
-    text => {
-      seen.add(text)
-      text
-    },
     text => dialect.tokenize(text).map(token => {
       is_empty = are_newlines_empty and token.kind == "newline"
       if is_empty { Token { ..token, end: token.start } } else { token }

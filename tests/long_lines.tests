@@ -1,12 +1,13 @@
 // Checks, from outside the package, which long lines reach the report.
 
 import behave { Options }
+import ./helpers { Unwelcome, summary }
 import ../src/toy
 
 // Returns the findings for a formatter that aims for 80 columns, and always writes `line`.
 fn findings_for(line: Text) -> List<Text> {
   report = behave.check([line], _ => line, toy.tokenize, Options { comments: [], max_width: 80 })
-  report.findings.map(finding => "{finding.fault.title} {finding.sides}")
+  summary(report)
 }
 
 // The width includes the quotes.
@@ -51,8 +52,6 @@ test "a long line counts in every trial that shows it, and keeps the report from
   expect report.findings.map(finding => finding.count) == [report.trials]
   expect not report.is_clean()
 }
-
-data Unwelcome {}
 
 // Returns the faults of a formatter that aims for 20 columns and always writes `line`. It refuses
 // any indentation that isn't a whole number of steps.

@@ -3,43 +3,34 @@
 import behave { Options }
 import sim
 import tasks
+import ./helpers { texts_tried, unchanged }
 import ../src/toy
 
 const plain = Options { comments: [:line("#")] }
 const sample = "k = [a, b, c, d, e, f, g, h];"
 
-// Returns every text that the formatter is given, in order.
-fn texts_tried(samples: [Text], options: Options) -> List<Text> {
-  var seen = List<Text>()
-  _ = behave.check(samples, text => {
-    seen.push(text)
-    text
-  }, toy.tokenize, options)
-
-  seen
-}
-
 test "the same seed gives the same disturbances, and each other seed gives its own" {
   seeds = [0, 1, 2, -1, 1 << 32, Int.min_value(), Int.max_value()]
-  runs = seeds.map(seed => texts_tried([sample], Options { ..plain, seed }))
-  expect runs == seeds.map(seed => texts_tried([sample], Options { ..plain, seed }))
+  runs = seeds.map(seed => texts_tried([sample], toy.tokenize, Options { ..plain, seed }))
+  expect runs == seeds.map(seed => texts_tried([sample], toy.tokenize, Options { ..plain, seed }))
   expect Set.of(runs).size == seeds.size
 }
 
 test "the seed changes nothing but the random rounds" (seed: Int) {
   fixed = Options { ..plain, random_rounds: 0 }
-  expect texts_tried([sample], Options { ..fixed, seed }) == texts_tried([sample], fixed)
+  expect texts_tried([sample], toy.tokenize, Options { ..fixed, seed })
+    == texts_tried([sample], toy.tokenize, fixed)
 }
 
 test "each sample gets random disturbances of its own" {
-  once = Set.of(texts_tried([sample], plain))
-  twice = Set.of(texts_tried([sample, sample], plain))
+  once = Set.of(texts_tried([sample], toy.tokenize, plain))
+  twice = Set.of(texts_tried([sample, sample], toy.tokenize, plain))
   expect twice.has_all(once) and twice.size > once.size
 }
 
 fn trials_with(random_rounds: Size) -> Size {
   options = Options { ..plain, random_rounds }
-  behave.check([sample], text => text, toy.tokenize, options).trials
+  behave.check([sample], unchanged, toy.tokenize, options).trials
 }
 
 test "each random round adds a respaced trial and a mixed one, unless it draws no edits" {

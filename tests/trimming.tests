@@ -1,19 +1,18 @@
 // Checks, from outside the package, how examples are trimmed.
 
-import behave { Options, Report, Token }
+import behave { Options, Report }
+import ./helpers {
+  Unwelcome, comment_after, drop_comment_after, record, refuse_comment_after, summary,
+}
 import ../src/dialects { Dialect }
 import ../src/toy { tokenize }
-
-pub data Unwelcome {}
 
 const plain = Options { comments: [], random_rounds: 0, trims_examples: true }
 const commented = Options { ..plain, comments: [:line("#")] }
 
 fn untrimmed(options: Options) -> Options { Options { ..options, trims_examples: false } }
 
-fn summary(report: Report) -> List<Text> {
-  report.findings.map(each => "{each.fault.title} {each.sides}, in {each.count}")
-}
+fn counts(report: Report) -> List<Size> { report.findings.map(each => each.count) }
 
 fn inputs(report: Report) -> List<Text> { report.findings.map(each => each.example.input) }
 
@@ -22,17 +21,8 @@ fn headings(report: Report) -> List<Text> {
   "{report}".lines().filter(line => line.starts_with("    samples[")).map(line => "{line.trim()}")
 }
 
-fn comment_after(word: Str, text: Str) -> Token? {
-  tokens = tokenize(text)
-  at = try tokens.find_where(token => text[token.start..token.end] == word)
-  next = try tokens.get(at + 1)
-  if next.role == :comment { next } else { none }
-}
-
 fn loses_second_comment(text: Str) -> Text {
-  if comment_after("a", text) is none { return text }
-  lost = comment_after("c", text) else return text
-  "{text[..lost.start]}{text[lost.end..]}"
+  if comment_after("a", text) is none { text } else { drop_comment_after("c", text) }
 }
 
 test "an example keeps the two comments that matter, with their numbers" {
@@ -53,7 +43,8 @@ fn loses_c_after_tab(text: Str) -> Text { text.replace("\tc", "\t") }
 
 test "a respaced example is trimmed, but only if the option is on" {
   report = behave.check(["a b c d"], loses_c_after_tab, tokenize, plain)
-  expect report.trials == 7 and summary(report) == ["token lost between word and word, in 1"]
+  expect report.trials == 7
+  expect summary(report) == ["token lost between word and word"] and counts(report) == [1]
   expect headings(report) == ["samples[0] respaced, trimmed to 1 gap, pass 1"]
 
   finding = report.findings[0]
@@ -65,17 +56,13 @@ test "a respaced example is trimmed, but only if the option is on" {
   expect whole.findings[0].example.trimmed_to is none
 }
 
-fn refuses_comment_after_b(text: Str) -> Text {
-  if comment_after("b", text) is not none { fail Unwelcome {} }
-  text
-}
+fn refuses_comment_after_b(text: Str) -> Text { refuse_comment_after("b", text) }
 
 test "a refusal stays where it was filed, and an example with no gap to spare is as before" {
   report = behave.check(["a b c d"], refuses_comment_after_b, tokenize, commented)
-  expect summary(report) == [
-    "input refused between word and word, in 3",
-    "input refused between the start and the end, in 3",
-  ]
+  expect summary(report)
+    == ["input refused between word and word", "input refused between the start and the end"]
+  expect counts(report) == [3, 3]
   expect inputs(report) == ["a b # probe2x\nc d", "a b\n# probe2x\nc d"]
   expect headings(report) == [
     "samples[0] with one comment planted, pass 1",
@@ -108,13 +95,9 @@ test "a fault on a later pass is trimmed from the version that its trial began w
 }
 
 fn report_and_calls(options: Options) -> (Report, Int) {
-  var calls = 0
-  report = behave.check(["a b c d"], text => {
-    calls += 1
-    text
-  }, tokenize, options)
-
-  (report, calls)
+  var given = List<Text>()
+  report = behave.check(["a b c d"], text => record(text, edit given), tokenize, options)
+  (report, given.size)
 }
 
 test "a clean report costs nothing more" {
@@ -124,13 +107,10 @@ test "a clean report costs nothing more" {
 
 test "a gap isn't put back if the tokens would change, and the formatter never sees that" {
   // If only the second line were indented, it would continue the first.
-  var seen = Set<Text>()
+  var seen = List<Text>()
   report = behave.check(
     ["a\nb"],
-    text => {
-      seen.add(text)
-      text.replace("\n   b", "\n   B")
-    },
+    text => record(text, edit seen).replace("\n   b", "\n   B"),
     text => Dialect.hanging.tokenize(text),
     plain,
   )
@@ -156,7 +136,7 @@ test "a fault that only trimming meets adds no finding" {
     tokenize,
     plain,
   )
-  expect summary(report) == ["token lost between word and word, in 1"]
+  expect summary(report) == ["token lost between word and word"] and counts(report) == [1]
   expect report.trials == 7 and report.findings[0].example.trimmed_to == 2
 }
 

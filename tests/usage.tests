@@ -1,6 +1,7 @@
 // Uses the package from outside, on other kinds of language and bug.
 
 import behave { Options, Token }
+import ./helpers { comment_after, summary }
 import ../src/toy
 
 // As in Python, each line of code starts with its indentation, and ends with an empty token.
@@ -123,24 +124,23 @@ fn drop_bracket(text: Str) -> Text {
   if text.count("]") == 2 { text[..first] + text[first + 1..] } else { text }
 }
 
-fn bracket_findings(format: fn(Str) -> Text) -> List<behave.Finding> {
-  behave.check(["k = [[a]]"], format, toy.tokenize, Options { comments: [:line("#")] }).findings
+fn bracket_report(format: fn(Str) -> Text) -> behave.Report {
+  behave.check(["k = [[a]]"], format, toy.tokenize, Options { comments: [:line("#")] })
 }
 
 test "a comment between two brackets hasn't moved when one of them is lost" {
-  expect bracket_findings(drop_bracket).map(finding => finding.detail) == ["`]` is gone"]
+  expect bracket_report(drop_bracket).findings.map(finding => finding.detail) == ["`]` is gone"]
 }
 
 test "a comment that does move is reported along with a lost bracket" {
-  findings = bracket_findings(text => {
+  report = bracket_report(text => {
     (key, rest) = drop_bracket(text).cut('=')
     value = rest else panic("a setting has an equals sign")
     (lead, comments) = key.cut('k')
     "{lead}k={comments else panic("the key is k")}{value}"
   })
 
-  expect findings.map(finding => "{finding.fault.title} {finding.sides}")
-    == ["token lost between ] and the end", "comment moved between word and ="]
+  expect summary(report) == ["token lost between ] and the end", "comment moved between word and ="]
 }
 
 // Skips the slashes, which it doesn't know.
@@ -150,14 +150,8 @@ fn tokenize_carelessly(text: Str) -> List<Token> {
 
 // Drops a leading zero, and starts a comment just after an equals sign in the wrong way.
 fn garble(text: Str) -> Text {
-  tokens = toy.tokenize(text)
-  for at, token in tokens {
-    if token.role == :comment and tokens.get(at - 1)?.kind == "=" {
-      return "{text[..token.start]}//{text[token.start + 1..]}"
-    }
-  }
-
-  text.replace("01", "1")
+  comment = comment_after("=", text) else return text.replace("01", "1")
+  "{text[..comment.start]}//{text[comment.start + 1..]}"
 }
 
 test "an output that the tokens don't fit is a finding, and the check goes on" {

@@ -1,6 +1,7 @@
 // Checks, from outside the package, that no gap and no sample goes without its trials.
 
 import behave { Options, Token }
+import ./helpers { Unwelcome, drop_comment_after, record, summary, texts_tried, unchanged }
 import ../src/dialects { Dialect }
 import ../src/toy
 
@@ -18,16 +19,6 @@ fn tokenize(text: Str) -> List<Token> { by_spelling(text, toy.tokenize(text)) }
 fn drop_lone_comment(text: Str) -> Text {
   [comment] = toy.tokenize(text).filter(token => token.role == :comment) else return text
   "{text[..comment.start]} {text[comment.end..]}"
-}
-
-fn texts_tried(sample: Str, chosen: Options) -> Set<Text> {
-  var seen = Set<Text>()
-  _ = behave.check([sample], text => {
-    seen.add(text)
-    text
-  }, toy.tokenize, chosen)
-
-  seen
 }
 
 test "every gap of a long sample gets a trial for each style and placement" {
@@ -67,7 +58,7 @@ test "each of many samples is tried, and named in its own findings" {
 }
 
 test "respacing, and planting everywhere, reach every gap of a long sample at once" {
-  seen = texts_tried(words.join(" "), options)
+  seen = Set.of(texts_tried([words.join(" ")], toy.tokenize, options))
   for (edge, between) in [(" ", " "), ("\t", "\t"), ("\n", "\n"), ("\n\n\n", "\n\n\n ")] {
     expect seen.has("{edge}{words.join(between)}{edge}")
   }
@@ -77,10 +68,10 @@ test "respacing, and planting everywhere, reach every gap of a long sample at on
 }
 
 test "random rounds reach every gap of a long sample, in both styles" {
-  seen = texts_tried(words.join(" "), Options { ..options, random_rounds: 100 })
+  seen = texts_tried([words.join(" ")], toy.tokenize, Options { ..options, random_rounds: 100 })
 
   // No other version has both a tab and a comment.
-  mixed = seen.keys().filter(text => text.contains("\t") and text.contains("probe")).join("")
+  mixed = seen.filter(text => text.contains("\t") and text.contains("probe")).join("")
   for gap in 0..=words.size {
     expect mixed.contains("# probe{gap}x") and mixed.contains("/* probe{gap}x")
   }
@@ -90,7 +81,7 @@ test "random rounds reach every gap of a long sample, in both styles" {
 
 test "a sample gets each of the eight spacings, and one that changes nothing is passed over" {
   no_comments = Options { ..options, comments: [] }
-  expect texts_tried("a \n;", no_comments).keys() == [
+  expect Set.of(texts_tried(["a \n;"], toy.tokenize, no_comments)).keys() == [
     "a \n;",
     "a;",
     " a ; ",
@@ -103,26 +94,23 @@ test "a sample gets each of the eight spacings, and one that changes nothing is 
   ]
 
   // This is tight already, and has no line ending to change.
-  expect behave.check(["a;"], text => text, toy.tokenize, no_comments).trials == 1 + 6
+  expect behave.check(["a;"], unchanged, toy.tokenize, no_comments).trials == 1 + 6
 }
 
 test "a placement that's illegal doesn't keep the others from their trials" {
-  var accepted = Set<Text>()
+  var accepted = List<Text>()
   _ = behave.check(
     ["a"],
     text => {
-      if text.contains("/*") and (text.contains(" /*") or text.contains("\n")) {
-        fail toy.Unclosed { what: "line" }
-      }
+      if text.contains("/*") and (text.contains(" /*") or text.contains("\n")) { fail Unwelcome {} }
 
-      accepted.add(text)
-      text
+      record(text, edit accepted)
     },
     toy.tokenize,
     Options { ..options, comments: [:block("/*", "*/")], allowed: [:refusal] },
   )
 
-  expect accepted.keys().filter(text => text.contains("/*"))
+  expect Set.of(accepted).keys().filter(text => text.contains("/*"))
     == ["/* probe0x */a", "/* probe0x */ a", "a/* probe1x */", "/* probe0x */a/* probe1x */"]
 }
 
@@ -130,21 +118,12 @@ test "a placement that's illegal doesn't keep the others from their trials" {
 fn findings_in(sample: Str, dialect: Dialect, style: behave.CommentStyle) -> List<Text> {
   report = behave.check(
     [sample],
-    text => {
-      tokens = dialect.tokenize(text).filter(token => token.role != :space)
-      for at, token in tokens {
-        if token.role == :comment and tokens.get(at - 1)?.kind == "=" {
-          return "{text[..token.start]}{text[token.end..]}"
-        }
-      }
-
-      "{text}"
-    },
+    text => drop_comment_after("=", text),
     text => dialect.tokenize(text),
     Options { ..options, comments: [style] },
   )
 
-  report.findings.map(finding => "{finding.fault.title} {finding.sides}")
+  summary(report)
 }
 
 const lost_after_equals: List<Text> = ["comment lost between = and word"]
