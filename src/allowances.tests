@@ -1,13 +1,8 @@
 import ./token_changes
-import ./toy { read_free }
+import ./toy { read_free, unquoted }
 
 fn is_same(before: Text, after: Text, allowed: List<Allowance>) -> Bool {
   token_changes.compare(read_free(before), read_free(after), allowed).sightings.is_empty()
-}
-
-fn unquoted(lexeme: Lexeme) -> Lexeme {
-  if lexeme.kind != "string" { return lexeme }
-  Lexeme { kind: "word", text: lexeme.text.trim_chars("'") }
 }
 
 test is_same {

@@ -2,8 +2,8 @@
 // A ~ is filler, which means no more than whitespace does.
 
 import scan
-import ./documents { BadTokens, Document, Refusal, Token }
-import ./faults { Sighting }
+import ./documents { BadTokens, Document, Lexeme, Refusal, Sides, Token }
+import ./faults { Fault, Sighting }
 
 pub data Unclosed { what: Text }
 
@@ -69,8 +69,17 @@ pub fn read_lines(text: Str) -> Document fails Refusal | BadTokens {
   Document(text, tokens)
 }
 
-// Shows a sighting in one line, with ^ and $ for the edges of the text.
+// Makes a string the same as the word that's in it, for `:same_after`.
+pub fn unquoted(lexeme: Lexeme) -> Lexeme {
+  if lexeme.kind != "string" { return lexeme }
+  Lexeme { kind: "word", text: lexeme.text.trim_chars("'") }
+}
+
+// Shows a fault with ^ and $ for the edges of the text.
+pub fn in_one_line(fault: Fault, sides: Sides, detail: Str) -> Text {
+  "{fault.title} ({sides.left else "^"} {sides.right else "$"}): {detail}"
+}
+
 pub fn summarize(sighting: Sighting) -> Text {
-  sides = "{sighting.sides.left else "^"} {sighting.sides.right else "$"}"
-  "{sighting.fault.title} ({sides}): {sighting.detail}"
+  in_one_line(sighting.fault, sighting.sides, sighting.detail)
 }

@@ -1,14 +1,15 @@
 // Checks, from outside the package, that comments travel with the entries that are sorted.
 
 import behave { Options }
-import ./sorting { allowing, faults, findings, lines, plain, report_on, summary }
+import ./helpers { summary }
+import ./sorting_helpers { allowing, faults, findings, lines, plain, report_on }
 import ../src/toy
 
 test "a comment has to trail or lead the same entry in both texts" {
   sample = "\{b: 1, # x\n # y\n a: 2}"
   options = each(plain, allowing([:comments_cross(",")]))
   expect faults(sample, "\{# y\n a: 2, b: 1 # x\n}", options) == []
-  expect summary(report_on(sample, "\{# y\n a: 2, # x\n b: 1}", options))
+  expect findings(sample, "\{# y\n a: 2, # x\n b: 1}", options)
     == ["comment moved (, word): `# x` is now between , and word, and has left the entry `b`"]
   expect findings(sample, "\{# y\n a: 2, b: 1}") == ["comment lost (, word): `# x` is gone"]
   expect findings(sample, "\{# y\n a: 2,\n # x\n b: 1}")
@@ -103,9 +104,9 @@ test "optional and crossable tokens only excuse a move that stays with the entry
 test "a pinned comment keeps its kind of line, whether it travels or stays" {
   pinned = Options { ..plain, pins_comments_to_lines: true }
   expect faults("\{b, # x\n a}", "\{a, b # x\n}", pinned) == []
-  expect summary(report_on("\{b, # x\n a}", "\{a, b\n # x\n}", pinned))
+  expect findings("\{b, # x\n a}", "\{a, b\n # x\n}", pinned)
     == ["comment moved (, word): `# x` now starts a line"]
-  expect summary(report_on("\{# x\n b, a}", "\{\n# x\n a, b}", pinned))
+  expect findings("\{# x\n b, a}", "\{\n# x\n a, b}", pinned)
     == ["comment moved (\{ word): `# x` now starts a line"]
 }
 
@@ -134,12 +135,7 @@ test "lines may be sorted within a section, but can't leave it" {
   ]
 
   for (output, details) in cases {
-    report = behave.check(
-      [sample],
-      text => if text == sample { output } else { text },
-      toy.tokenize_lines,
-      by_line,
-    )
+    report = report_on(sample, output, by_line, :lines)
     expect report.findings.map(each => each.detail) == details
   }
 }
@@ -173,8 +169,7 @@ test "planted comments show whether a formatter takes them along" {
   expect behave.check(samples, sort_with_comments, toy.tokenize_lines, options).findings == []
 
   report = behave.check(samples, sort_between_comments, toy.tokenize_lines, options)
-  expect report.findings.map(each => "{each.fault.title} {each.sides}")
-    == ["comment moved between newline and word"]
+  expect summary(report) == ["comment moved between newline and word"]
 }
 
 // Line breaks are optional tokens here, and an entry may begin with one.
@@ -185,14 +180,7 @@ fn faults_by_line(sample: Text, output: Text) -> List<behave.Fault> {
     :any_order(["word", "newline"], ",", `{`),
   ]
 
-  behave
-    .check(
-      [sample],
-      text => if text == sample { output } else { text },
-      toy.tokenize_lines,
-      Options { ..plain, allowed },
-    ).findings
-    .map(each => each.fault)
+  faults(sample, output, Options { ..plain, allowed }, :lines)
 }
 
 test faults_by_line {

@@ -3,7 +3,7 @@
 
 import behave { Fault, Options }
 import random
-import ./sorting { allowing, report_on }
+import ./sorting_helpers { allowing, report_on }
 import ../src/toy
 
 data Item { text: Text, is_comment: Bool, line: Size }

@@ -1,15 +1,14 @@
-// Checks, from outside the package, what's said of formatters that sort.
+// Checks, from outside the package, each rule about sorted entries, with formatters whose outputs
+// are written out here.
 
-import behave { Allowance, Fault, Lexeme, Options, Report }
-import ../src/toy
-
-const brackets: List<(Text, Text)> = [(`{`, `}`), ("[", "]")]
-const keys: Allowance = :any_order(["word"], ",", `{`)
-pub const lines: Allowance = :any_order(["word"], "newline", none)
+import behave { Allowance, Options, Report }
+import ./helpers { unchanged }
+import ./sorting_helpers { allowing, brackets, faults, findings, keys, lines, plain, report_on }
+import ../src/toy { unquoted }
 
 fn setup_error(allowed: List<Allowance>, more_brackets: List<(Text, Text)>) -> Text? {
   options = Options { comments: [], brackets: brackets + more_brackets, allowed }
-  _ = behave.check(["a b"], text => text, toy.tokenize, options) catch error { return "{error}" }
+  _ = behave.check(["a b"], unchanged, toy.tokenize, options) catch error { return "{error}" }
   none
 }
 
@@ -41,29 +40,6 @@ test "several allowances may share a separator, which may be optional at the end
   expect setup_error([keys, lines, items, :optional_before(",", "]")], [("(", ")")]) is none
 }
 
-pub const plain = Options { comments: [], brackets, allowed: [keys], random_rounds: 0 }
-
-pub fn allowing(more: List<Allowance>) -> Options {
-  Options { ..plain, allowed: plain.allowed + more }
-}
-
-// The formatter turns exactly `before` into `after`, and leaves any other text alone.
-pub fn report_on(before: Text, after: Text, options: Options = plain) -> Report {
-  behave.check([before], text => if text == before { after } else { text }, toy.tokenize, options)
-}
-
-pub fn summary(report: Report) -> List<Text> {
-  report.findings.map(each => {
-    "{each.fault.title} ({each.sides.left else "^"} {each.sides.right else "$"}): {each.detail}"
-  })
-}
-
-pub fn findings(before: Text, after: Text) -> List<Text> { summary(report_on(before, after)) }
-
-pub fn faults(before: Text, after: Text, options: Options = plain) -> List<Fault> {
-  report_on(before, after, options).findings.map(each => each.fault)
-}
-
 test "entries may be sorted at any depth, but nothing else may" {
   sample = `{b: [1, 2], a: {d: 0, c: 0}}`
   expect findings(sample, `{a: {c: 0, d: 0}, b: [1, 2]}`) == []
@@ -87,7 +63,7 @@ test "a real fault brings no finding about entries that only moved" {
 test "entries are compared under the other allowances" {
   sample = `{B: 1, a: 2}`
   output = `{a: 2, b: 1,}`
-  expect summary(report_on(sample, output, allowing([:any_case("word")])))
+  expect findings(sample, output, allowing([:any_case("word")]))
     == ["token added (word }): `,` is new"]
   expect faults(sample, output, allowing([:any_case("word"), :optional_before(",", `}`)])) == []
 }
@@ -102,14 +78,6 @@ test "whether a token is optional is decided in the text where it stands" {
 
   // The first entry is equal to both of the output's, and has to leave one for the second.
   expect faults(`{a, a;}`, `{a;, a}`, allowing([:optional_before(";", ",")])) == []
-}
-
-fn unquoted(token: Lexeme) -> Lexeme {
-  if token.kind == "string" {
-    Lexeme { kind: "word", text: token.text.replace("'", "") }
-  } else {
-    token
-  }
 }
 
 test "the runs are the input's, even if an allowed change makes the output's differ" {
