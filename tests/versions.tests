@@ -1,4 +1,5 @@
-// Checks, from outside the package, that no gap and no sample goes without its trials.
+// Checks, from outside the package, which versions of a sample the formatter is given. No gap and
+// no sample goes without its trials, and no text with other tokens gets one.
 
 import behave { Options, Token }
 import ./helpers { Unwelcome, drop_comment_after, record, summary, texts_tried, unchanged }
@@ -138,4 +139,45 @@ test "a line comment is planted after the filler that continues a line" {
 
 test "a block comment is planted where it needs a space on both sides" {
   expect findings_in("k = v\n", :spaced, :block("/*", "*/")) == lost_after_equals
+}
+
+// Returns the simplest disturbance that shows a bug, which needs some comments and some whitespace.
+fn simplest_trigger(comments: Size, whitespace: Text) -> behave.Disturbance {
+  report = behave.check(
+    ["a = [b, c]"],
+    text => if text.count("#") >= comments and text.contains(whitespace) {
+      text.replace("=", ":")
+    } else {
+      text
+    },
+    toy.tokenize,
+    Options { comments: [:line("#")] },
+  )
+  report.findings[0].example.disturbance
+}
+
+test simplest_trigger {
+  0, ""   => :undisturbed
+  1, ""   => :one_comment
+  0, "\t" => :respaced
+  2, ""   => :many_comments
+  1, "\t" => :mixed
+}
+
+// Takes for granted that each line is a whole setting, as it is in any text with the sample's
+// tokens.
+fn trusting(text: Str) -> Text {
+  kinds = toy.tokenize_lines(text).filter(token => token.role == :code).map(token => token.kind)
+  if kinds.join(" ") != "word = word word newline" { panic("this isn't a setting") }
+  text
+}
+
+test "a formatter that may refuse isn't asked about a text with other tokens" {
+  chosen = Options { comments: [:line("#")], allowed: [:refusal] }
+  expect behave.check(["key = one two\n"], trusting, toy.tokenize_lines, chosen).findings == []
+}
+
+test "a formatter isn't asked about a line break that changes the tokens" {
+  chosen = Options { comments: [:line("#")], max_width: 10 }
+  expect behave.check(["key = one two\n"], trusting, toy.tokenize_lines, chosen).findings == []
 }
