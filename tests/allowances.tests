@@ -38,3 +38,15 @@ test "a real token fault doesn't make a semicolon that stays count as lost" {
 
   expect report.findings.map(finding => finding.detail) == ["`01` became `1`"]
 }
+
+// Returns the faults of a formatter that always writes `output`.
+fn faults_in_any_case(sample: Text, output: Text) -> List<behave.Fault> {
+  options = Options { comments: [], allowed: [:any_case("word")], random_rounds: 0 }
+  behave.check([sample], _ => output, toy.tokenize, options).findings.map(each => each.fault)
+}
+
+test faults_in_any_case {
+  "maße", "MASSE" => []
+  "maße", "masse" => []
+  "maße", "mase"  => [:token_changed]
+}

@@ -86,6 +86,32 @@ test "a gap only gets the further placements if it takes no other comment of tha
   expect not seen.any(text => text.contains("\n  name"))
 }
 
+fn refuse_indented_comments(text: Str) -> Text {
+  if toy.tokenize(text).any(token => token.role == :comment and column(token, text) > 0) {
+    fail Unwelcome {}
+  }
+
+  text
+}
+
+test "a formatter's refusals only lead to the further placements if they're allowed" {
+  may_refuse = each(true, false)
+  var given = List<Text>()
+  report = behave.check(
+    [" a b"],
+    text => refuse_indented_comments(record(text, edit given)),
+    toy.tokenize,
+    Options { ..options, allowed: if may_refuse { [:refusal] } else { [] } },
+  )
+
+  expect given.has(" a\n# probe1x\n   b") == may_refuse
+  if may_refuse {
+    expect report.is_clean() and (report.planted_gaps, report.gaps) == (3, 3)
+  } else {
+    expect report.findings.map(each => each.fault) == List.filled(4, behave.Fault.input_refused)
+  }
+}
+
 type CommentRule = anywhere | first_column | after_code
 
 // Where a token may start a line, compared with its column in the sample.

@@ -116,3 +116,33 @@ test "a comment that blocks a break in one trial doesn't hide a long line in ano
   report = behave.check(["aaaaaa bbbbbb"], timid, toy.tokenize, options)
   expect report.findings.map(finding => finding.example.input) == ["aaaaaa bbbbbb/* probe2x */"]
 }
+
+// Returns the findings for a formatter that always writes the sample.
+fn findings_within(max_width: Size, sample: Text, indentation: Str = "") -> List<Text> {
+  options = Options { comments: [], max_width, random_rounds: 0 }
+  summary(
+    behave.check(
+      [sample],
+      _ => sample,
+      text => {
+        if not text.split('\n').list()[1..].all(line => line.starts_with(indentation)) {
+          fail Unwelcome {}
+        }
+
+        toy.tokenize(text)
+      },
+      options,
+    )
+  )
+}
+
+test "a lone CR doesn't end a line" {
+  expect findings_within(12, "aaaa bbbb\rcccc dddd") == ["long line between word and word"]
+  expect findings_within(12, "aaaa bbbb\r\ncccc dddd") == []
+}
+
+test "a break that needs more than four further spaces isn't found" {
+  sample = "aaaaaa bbbbbb cccccc dddddd"
+  expect findings_within(20, sample, spaces(4)) == ["long line between word and word"]
+  expect findings_within(20, sample, spaces(5)) == []
+}

@@ -150,3 +150,23 @@ test "an optional separator that joins entries is reported if they also move" {
   expect faults(`{c, b, a}`, `{c b, a}`, options) == []
   expect faults(`{c, b, a}`, `{a, c b}`, options) == [:token_lost, :token_added]
 }
+
+test "a trial has reordered entries even if its last change only respaced them" {
+  report = behave.check(
+    [`{b, a}`],
+    text => match text {
+      `{b, a}` => `{a,  b}`
+      `{a,  b}` => `{a, b}`
+      else => text
+    },
+    toy.tokenize,
+    plain,
+  )
+  expect report.findings.map(each => each.fault) == [:settles_late]
+  expect report.reordered_trials == 1
+}
+
+test "swapping duplicate keys is only a reordering" {
+  report = report_on(`{a: 1, a: 2}`, `{a: 2, a: 1}`)
+  expect report.is_clean() and report.reordered_trials == 1
+}

@@ -172,15 +172,18 @@ test "planted comments show whether a formatter takes them along" {
   expect summary(report) == ["comment moved between newline and word"]
 }
 
-// Line breaks are optional tokens here, and an entry may begin with one.
-fn faults_by_line(sample: Text, output: Text) -> List<behave.Fault> {
-  allowed: List<behave.Allowance> = [
+// Line breaks are optional here, and an entry may begin with one.
+const with_line_breaks = Options {
+  ..plain,
+  allowed: [
     :optional("newline"),
     :optional_before(",", `}`),
     :any_order(["word", "newline"], ",", `{`),
-  ]
+  ],
+}
 
-  faults(sample, output, Options { ..plain, allowed }, :lines)
+fn faults_by_line(sample: Text, output: Text) -> List<behave.Fault> {
+  faults(sample, output, with_line_breaks, :lines)
 }
 
 test faults_by_line {
@@ -197,4 +200,12 @@ test faults_by_line {
   // An entry that's just a line break has no line, so this is on a later one than the last entry.
   "\{\nb,\na\n, # end\n}", "\{\na,\nb,\n# end\n}"                        => []
   "\{\nb,\na, # about a\n}", "\{\na,\nb,\n# about a\n}"                  => [:comment_moved]
+}
+
+test "a comment after the line break that begins an entry has to go with that entry" {
+  sample = "\{\n# head\nb,\na\n}"
+  output = "\{\n# head\na,\nb\n}"
+  expect summary(report_on(sample, output, with_line_breaks, :lines))
+    == ["comment moved between newline and word"]
+  expect report_on(sample, output, with_line_breaks, :free).is_clean()
 }
