@@ -2,7 +2,7 @@
 
 import random
 import ./documents { BadTokens, Document, Refusal }
-import ./edits { Edit, Version }
+import ./editing { Edit, Version }
 import ./gap_rules {
   has_proposed, has_proposed_in, is_covered, legal_version, was_planted, was_proposed,
 }
@@ -40,7 +40,7 @@ pub fn try_versions(
     invariant has_all_seen(tally, old tally)
 
     version = disturb(original, respace(original, way), options, format, read) else continue
-    bench.run_trial(version.document, version.changes, :respaced, edit tally, format, read)
+    bench.run_trial(version.document, version.edits, :respaced, edit tally, format, read)
   }
 
   // Each comment is tried alone, since a formatter often takes more care when it sees several.
@@ -61,7 +61,7 @@ pub fn try_versions(
 
       comments = bench.markers.plant_everywhere(original, style, placement)
       version = disturb(original, comments, options, format, read) else continue
-      bench.run_trial(version.document, version.changes, :many_comments, edit tally, format, read)
+      bench.run_trial(version.document, version.edits, :many_comments, edit tally, format, read)
     }
   }
 
@@ -71,12 +71,12 @@ pub fn try_versions(
 
     spaces = respace_randomly(original, edit rng)
     respaced = disturb(original, spaces, options, format, read) else continue
-    bench.run_trial(respaced.document, respaced.changes, :respaced, edit tally, format, read)
+    bench.run_trial(respaced.document, respaced.edits, :respaced, edit tally, format, read)
 
     comments = bench.markers.plant_randomly(respaced.document, options.comments, edit rng)
     version = disturb(respaced.document, comments, options, format, read) else continue
-    changes = layering.flatten(original, respaced.document, version.changes)
-    bench.run_trial(version.document, changes, :mixed, edit tally, format, read)
+    edits = layering.flatten(original, respaced.document, version.edits)
+    bench.run_trial(version.document, edits, :mixed, edit tally, format, read)
   }
 }
 
@@ -129,12 +129,12 @@ fn try_alone(
   }
 
   var planted = List<CommentStyle>()
-  for at, (style, change) in ways {
+  for at, (style, gap_edit) in ways {
     invariant has_all_seen(tally, old tally)
     invariant every way in ways[..at] { was_proposed(bench.original, way.1) }
 
-    version = disturb(bench.original, [change], bench.options, format, read) else continue
-    bench.run_trial(version.document, version.changes, :one_comment, edit tally, format, read)
+    version = disturb(bench.original, [gap_edit], bench.options, format, read) else continue
+    bench.run_trial(version.document, version.edits, :one_comment, edit tally, format, read)
     planted.push(style)
   }
 
@@ -161,12 +161,12 @@ fn lone_comments(
   for continuation in options.continuations {
     for style in options.comments {
       candidates = markers.ways_to_plant_after(continuation, original, gap, style)
-      legal = candidates.first_where(change => {
-        edits.apply_all(original, [change], read, text => may_use(text, options, format))
+      legal = candidates.first_where(each => {
+        editing.apply_all(original, [each], read, text => may_use(text, options, format))
           is not none
       })
 
-      if legal is some(change) { ways.push_unique((style, change)) }
+      if legal is some(gap_edit) { ways.push_unique((style, gap_edit)) }
     }
   }
 
@@ -176,17 +176,17 @@ fn lone_comments(
 // Makes the edits that are legal.
 fn disturb(
   original: Document,
-  changes: [Edit],
+  edits: [Edit],
   options: Options,
   format: fn(Str) -> Text fails Refusal,
   read: fn(Str) -> Document fails Refusal | BadTokens,
 ) -> Version? {
   claim if succeeds and result is some(version) { version.document.code == original.code }
-  claim if succeeds and changes is [change] {
-    result?.document == legal_version(original, change, options, format, read)
+  claim if succeeds and edits is [gap_edit] {
+    result?.document == legal_version(original, gap_edit, options, format, read)
   }
 
-  edits.apply_most(original, changes, read, text => may_use(text, options, format))
+  editing.apply_most(original, edits, read, text => may_use(text, options, format))
 }
 
 // If the formatter may refuse a text, it has a say in what's legal.

@@ -2,7 +2,7 @@
 
 import ./disturbing
 import ./documents { BadTokens, Document, Refusal }
-import ./edits { Edit }
+import ./editing { Edit }
 import ./options { Options }
 import ./planting { CommentStyle, Fallback, Markers, Placement }
 import ./trials { Bench }
@@ -39,13 +39,16 @@ pub spec fn has_proposed_in(original: Document, gap: Size, styles: [CommentStyle
 
 // A version with just this comment, in this gap, has turned out to be legal.
 pub spec fn was_planted(original: Document, gap: Size, comment: Text?) -> Bool {
-  any disturbing.disturb(sample, changes) returned some(_) {
-    sample == original and changes is [change] and change.gap == gap and change.comment == comment
+  any disturbing.disturb(sample, edits) returned some(_) {
+    sample == original
+      and edits is [gap_edit]
+      and gap_edit.gap == gap
+      and gap_edit.comment == comment
   }
 }
 
-pub spec fn was_proposed(original: Document, change: Edit) -> Bool {
-  any disturbing.disturb(sample, changes) returned _ { sample == original and changes == [change] }
+pub spec fn was_proposed(original: Document, gap_edit: Edit) -> Bool {
+  any disturbing.disturb(sample, edits) returned _ { sample == original and edits == [gap_edit] }
 }
 
 // A line comment can't have code after it.
@@ -56,16 +59,16 @@ pub spec fn suits(placement: Placement, style: CommentStyle) -> Bool {
 // The sample after one edit, if that changes no token, and adds just the edit's own comment.
 pub spec fn legal_version(
   original: Document,
-  change: Edit,
+  gap_edit: Edit,
   options: Options,
   format: fn(Str) -> Text fails Refusal,
   read: fn(Str) -> Document fails Refusal | BadTokens,
 ) -> Document? {
-  text = edits.rewrite(original, [change])
+  text = editing.rewrite(original, [gap_edit])
   version = read(text) catch _ { return none }
   if options.allowed.has(:refusal) and format(text) fails _ { return none }
 
-  is_legal = version.code == original.code and adds_only(change.comment, original, version)
+  is_legal = version.code == original.code and adds_only(gap_edit.comment, original, version)
   if is_legal { version } else { none }
 }
 

@@ -6,24 +6,24 @@
 // `a\n# c\n`. Such a *stray* token is filler to the sample, whose own token is in the later filler.
 
 import ./documents { Document }
-import ./edits { Edit }
+import ./editing { Edit }
 
 // Returns edits to just the gaps that differ from the sample's.
 pub fn flatten(sample: Document, respaced: Document, planted: [Edit]) -> List<Edit> {
   displaced = strays(sample, respaced)
-  var changes = List<Edit>(), gap = 0
+  var edits = List<Edit>(), gap = 0
   for stretch in stretches(sample, respaced, planted) {
     for piece in stretch {
       var rest = piece.filler[..]
       while piece.comment is none
           and displaced.get(gap) is some(token)
           and rest.cut_text(token) is (before, some(after)) {
-        changes.push(Edit { gap, filler: before })
+        edits.push(Edit { gap, filler: before })
         rest = after
         gap += 1
       }
 
-      changes.push(Edit { gap, filler: rest, comment: piece.comment })
+      edits.push(Edit { gap, filler: rest, comment: piece.comment })
     }
 
     // If planting wrote over a displaced token, it comes back with the gap that follows it.
@@ -31,10 +31,10 @@ pub fn flatten(sample: Document, respaced: Document, planted: [Edit]) -> List<Ed
     gap += 1
   }
 
-  changes
-    .chunks_by(change => change.gap)
-    .filter(each => each.map(change => change.filler).join("") != sample.filler(each[0].gap))
-    .flat_map(each => copy each)
+  edits
+    .chunks_by(each => each.gap)
+    .filter(in_gap => in_gap.map(each => each.filler).join("") != sample.filler(in_gap[0].gap))
+    .flat_map(in_gap => copy in_gap)
 }
 
 // A planted comment, or some of the filler around one.
@@ -43,19 +43,19 @@ data Piece { filler: Text, comment: Text? = none }
 // Returns what the mixed version has between the tokens and comments that kept their order.
 fn stretches(sample: Document, respaced: Document, planted: [Edit]) -> List<List<Piece>> {
   stray = strays(respaced, sample)
-  planted_in = Map.of(planted, change => (change.gap, change))
+  planted_in = Map.of(planted, each => (each.gap, each))
   var found = List<List<Piece>>(), pieces = List<Piece>()
   for gap in 0..respaced.gaps.size {
-    change = planted_in.get(gap) else Edit { gap, filler: respaced.filler(gap) }
-    if change.comment is some(comment)
-        and change.filler.cut_text(comment) is (before, some(after)) {
+    gap_edit = planted_in.get(gap) else Edit { gap, filler: respaced.filler(gap) }
+    if gap_edit.comment is some(comment)
+        and gap_edit.filler.cut_text(comment) is (before, some(after)) {
       pieces.extend([
         Piece { filler: before },
         Piece { filler: comment, comment },
         Piece { filler: after },
       ])
     } else {
-      pieces.push(Piece { filler: change.filler })
+      pieces.push(Piece { filler: gap_edit.filler })
     }
 
     if stray.get(gap) is some(token) {

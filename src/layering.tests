@@ -8,8 +8,8 @@ import ./toy { read_lines }
 fn flattened(sample: Text, respaced: Text, gap: Size, filler: Text) -> List<(Int, Text)> {
   planted = Edit { gap, filler, comment: "/*p*/" }
   flatten(read_lines(sample), read_lines(respaced), [planted])
-    .chunks_by(change => change.gap)
-    .map(each => (Int(each[0].gap), each.map(change => change.filler).join("")))
+    .chunks_by(each => each.gap)
+    .map(in_gap => (Int(in_gap[0].gap), in_gap.map(each => each.filler).join("")))
 }
 
 test flattened {
@@ -51,11 +51,12 @@ test "the flattened edits make the same version from the sample" (
   var rng = random.new(seed)
   for _ in 0..10 {
     spaces = spacing.respace_randomly(sample, edit rng)
-    respaced = edits.apply_most(sample, spaces, text => dialect.read(text)) else continue
+    respaced = editing.apply_most(sample, spaces, text => dialect.read(text)) else continue
     comments = Markers(sample.text).plant_randomly(respaced.document, styles, edit rng)
-    mixed = edits.apply_most(respaced.document, comments, text => dialect.read(text)) else continue
+    mixed =
+      editing.apply_most(respaced.document, comments, text => dialect.read(text)) else continue
 
-    changes = flatten(sample, respaced.document, mixed.changes)
-    expect edits.apply_all(sample, changes, text => dialect.read(text))?.text == mixed.document.text
+    edits = flatten(sample, respaced.document, mixed.edits)
+    expect editing.apply_all(sample, edits, text => dialect.read(text))?.text == mixed.document.text
   }
 }

@@ -2,7 +2,7 @@
 
 import unicode
 import ./documents { BadTokens, Document, Lexeme, Span }
-import ./edits { Edit }
+import ./editing { Edit }
 import ./faults { Sighting }
 
 pub type Columns = Size where it >= 1

@@ -2,7 +2,7 @@
 
 import random
 import ./documents { Document }
-import ./edits { Edit }
+import ./editing { Edit }
 import ./gap_rules { suits }
 import ./long_lines { indentation_steps }
 
@@ -239,8 +239,9 @@ pub fn Markers.plant_randomly(
   share = rng.float()
   var planted = List<Edit>()
   for gap in 0..sample.gaps.size {
-    if rng.chance(share) and rng.choice(@ways_to_plant(sample, gap, styles)) is some((_, change)) {
-      planted.push(change)
+    if rng.chance(share)
+        and rng.choice(@ways_to_plant(sample, gap, styles)) is some((_, gap_edit)) {
+      planted.push(gap_edit)
     }
   }
 

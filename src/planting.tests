@@ -6,7 +6,7 @@ const block = CommentStyle.block("/*", "*/")
 
 fn planted(text: Text, gap: Size, style: CommentStyle, placement: Placement) -> Text? {
   sample = read_lines(text)
-  edits.apply_all(sample, [Markers(text).plant(sample, gap, style, placement)], read_lines)?.text
+  editing.apply_all(sample, [Markers(text).plant(sample, gap, style, placement)], read_lines)?.text
 }
 
 test planted {
@@ -28,7 +28,7 @@ test planted {
 
 fn fallen_back(text: Text, gap: Size, fallback: Fallback) -> Text {
   sample = read_free(text)
-  edits.rewrite(sample, [Markers(text).plant_fallback(sample, gap, hash, fallback)])
+  editing.rewrite(sample, [Markers(text).plant_fallback(sample, gap, hash, fallback)])
 }
 
 test fallen_back {
@@ -41,7 +41,7 @@ test fallen_back {
 test "every gap gets a comment with its own number" {
   sample = read_free("a=b")
   comments = Markers(sample.text).plant_everywhere(sample, hash, :end_of_line)
-  expect edits.apply_all(sample, comments, read_free)?.text
+  expect editing.apply_all(sample, comments, read_free)?.text
     == " # probe0x\na # probe1x\n= # probe2x\nb # probe3x"
 }
 
@@ -56,7 +56,7 @@ test "no two randomly planted comments share a marker" (seed: u32) {
   markers = Markers(sample.text)
   var rng = random.new(seed)
   comments = markers.plant_randomly(sample, [hash, block], edit rng)
-  disturbed = edits.apply_most(sample, comments, read_free)?.document else return
+  disturbed = editing.apply_most(sample, comments, read_free)?.document else return
   found = markers.found_in(disturbed.text)
   expect Set.of(found).size == found.size == disturbed.comments.size - 1
 }
@@ -66,7 +66,7 @@ test "each gap's comment holds its own marker once, which none of the sample's o
   sample = read_free("a ".repeat(120) + own)
   markers = Markers(sample.text)
   comments = markers.plant_everywhere(sample, each(hash, block), :own_line)
-  found = comments.map(change => markers.found_in(change.comment else panic("it plants a comment")))
+  found = comments.map(each => markers.found_in(each.comment else panic("it plants a comment")))
   expect found.all(in_one => in_one.size == 1) and Set.of(found).size == sample.gaps.size
   expect markers.found_in(sample.text).is_empty()
 }
@@ -100,10 +100,10 @@ fn can_take(sample: Document, gap: Size, comment: Text, dialect: Dialect) -> Boo
 }
 
 // A line break before the comment could become the token that should have come after it.
-fn lands_in_gap(sample: Document, change: Edit, dialect: Dialect) -> Bool {
-  version = edits.apply_all(sample, [change], text => dialect.read(text)) else return false
-  version.comments.find_where(comment => change.comment == comment.lexeme.text) is some(at)
-    and at + version.comments[at].place == change.gap
+fn lands_in_gap(sample: Document, gap_edit: Edit, dialect: Dialect) -> Bool {
+  version = editing.apply_all(sample, [gap_edit], text => dialect.read(text)) else return false
+  version.comments.find_where(comment => gap_edit.comment == comment.lexeme.text) is some(at)
+    and at + version.comments[at].place == gap_edit.gap
 }
 
 test "every gap that can take a comment has a placement that fits it" (

@@ -1,7 +1,7 @@
 // Groups what was seen by the kinds of token on either side, and prints it.
 
 import ./documents { Sides }
-import ./edits { Edit }
+import ./editing { Edit }
 import ./faults { Fault, Sighting, quoted }
 
 // These go from the easiest to debug to the hardest.
@@ -66,12 +66,12 @@ pub type Tally {
   entries: Map<(Sides, Fault), Entry> = Map(),
 
   // The edits to its sample that the current trial began with.
-  changes: List<Edit> = [],
+  edits: List<Edit> = [],
 }
   claim every key, entry in @entries { key == (entry.finding.sides, entry.finding.fault) }
 
-// `changes` are those of the example's trial.
-data Entry { finding: Finding, latest_trial: Size, changes: List<Edit> }
+// `edits` are those of the example's trial.
+data Entry { finding: Finding, latest_trial: Size, edits: List<Edit> }
 
 pub fn Tally.new() -> Tally { Tally {} }
 
@@ -90,9 +90,9 @@ pub spec fn Tally.keeps(self, earlier: Tally) -> Bool {
     and every key, _ in earlier.entries { @entries.has(key) }
 }
 
-pub fn Tally.start_trial(edit self, changes: [Edit] = []) {
+pub fn Tally.start_trial(edit self, edits: [Edit] = []) {
   @trials += 1
-  @changes = changes
+  @edits = edits
 }
 
 pub fn Tally.count_reordered_trial(edit self) { @reordered_trials += 1 }
@@ -109,7 +109,7 @@ pub fn Tally.add(edit self, pass: Pass, sighting: Sighting) {
     @entries[key] = Entry {
       finding: finding(pass, sighting, 1),
       latest_trial: @trials,
-      changes: @changes,
+      edits: @edits,
     }
 
     return
@@ -122,7 +122,7 @@ pub fn Tally.add(edit self, pass: Pass, sighting: Sighting) {
 
   if pass.complexity() < entry.finding.example.complexity() {
     entry.finding = finding(pass, sighting, entry.finding.count)
-    entry.changes = @changes
+    entry.edits = @edits
   }
 }
 
@@ -158,9 +158,9 @@ pub fn Tally.findings(self) -> List<Finding> {
 }
 
 // Returns the edits that made the version that a finding's example began with.
-pub fn Tally.changes_behind(self, found: Finding) -> [Edit] {
+pub fn Tally.edits_behind(self, found: Finding) -> [Edit] {
   entry = @entries.get((found.sides, found.fault)) else panic("the finding is this tally's")
-  entry.changes
+  entry.edits
 }
 
 fn grouped(findings: [Finding]) -> List<Finding> {

@@ -31,7 +31,7 @@ test "a finding remembers the edits of its example's trial" {
     if input == "long" { tally.add(pass_on(input), seen(:comment_lost, "]")) }
   }
 
-  expect tally.findings().map(each => tally.changes_behind(each)[0].filler) == ["bb", "long"]
+  expect tally.findings().map(each => tally.edits_behind(each)[0].filler) == ["bb", "long"]
 }
 
 test "an earlier pass is a simpler example than a shorter input" {

@@ -2,7 +2,7 @@
 
 import random
 import ./documents { Document }
-import ./edits { Edit }
+import ./editing { Edit }
 
 pub type Spacing = tight | one_line | wide | tabs | own_lines | blank_lines | trailing_spaces | crlf
 
@@ -34,15 +34,15 @@ pub fn respace_randomly(sample: Document, edit rng: random.Rng) -> List<Edit> {
 }
 
 fn respace_by(sample: Document, next_spacing: fn() -> Spacing?) -> List<Edit> {
-  var changes = List<Edit>()
+  var edits = List<Edit>()
   for gap, span in sample.gaps {
     spacing = next_spacing() else continue
     current = sample.text[span.start..span.end]
     filler = spacing.fill(current, next_token_starts_with_lf(sample, gap))
-    if filler != current { changes.push(Edit { gap, filler }) }
+    if filler != current { edits.push(Edit { gap, filler }) }
   }
 
-  changes
+  edits
 }
 
 // An LF that follows an empty token isn't that token's, and gets its CR in the gap that it's in.

@@ -2,7 +2,7 @@ import ./toy { read_free, read_lines }
 
 fn respaced(spacing: Spacing) -> Text? {
   sample = read_free("a b=#c\nd")
-  edits.apply_most(sample, respace(sample, spacing), read_free)?.document.text
+  editing.apply_most(sample, respace(sample, spacing), read_free)?.document.text
 }
 
 test respaced {
@@ -18,7 +18,7 @@ test respaced {
 
 test "lines aren't joined or split where line breaks matter" {
   sample = read_lines("a = 1\n\nb = 2\n")
-  expect edits.apply_most(sample, respace(sample, :tight), read_lines)?.document.text
+  expect editing.apply_most(sample, respace(sample, :tight), read_lines)?.document.text
     == "a=1\nb=2\n"
 }
 
@@ -26,7 +26,7 @@ test "random respacing changes only whitespace" (seed: u32) {
   sample = read_free("a b = ['x', /* c */ y] # d\ne")
   var rng = random.new(seed)
   disturbed =
-    edits.apply_most(sample, respace_randomly(sample, edit rng), read_free)?.document else return
+    editing.apply_most(sample, respace_randomly(sample, edit rng), read_free)?.document else return
   expect disturbed.text != sample.text
   expect disturbed.text.words().list().join("") == "ab=['x',/*c*/y]#de"
 }

@@ -4,7 +4,7 @@ import ./alignments { Pair }
 import ./comment_changes { CommentRules }
 import ./comment_rules { keeps_comments, keeps_each_comment }
 import ./documents { BadTokens, Document, Refusal, Sides }
-import ./edits { Edit }
+import ./editing { Edit }
 import ./entry_changes { Changes }
 import ./faults { Fault, Sighting, quoted }
 import ./long_lines { BreakSite, Page }
@@ -31,11 +31,11 @@ pub fn Bench.new(sample: Size, take original: Document, options: Options) -> Ben
   Bench { markers: Markers(original.text), original, sample, options }
 }
 
-// `changes` are the edits that made `start` from the sample.
+// `edits` are those that made `start` from the sample.
 pub fn Bench.run_trial(
   edit self,
   start: Document,
-  changes: [Edit],
+  edits: [Edit],
   disturbance: Disturbance,
   edit tally: Tally,
   format: fn(Str) -> Text fails Refusal,
@@ -57,7 +57,7 @@ pub fn Bench.run_trial(
   claim if succeeds { tally.trials == old tally.trials + 1 }
   claim if succeeds { adds_real_examples(tally, old tally, format) }
 
-  tally.start_trial(changes)
+  tally.start_trial(edits)
   history = format_repeatedly(start, @options.max_passes, format, read)
   versions = history.versions
   var is_reordered = false
@@ -360,11 +360,11 @@ fn Bench.can_break(
 // A break is legal if it leaves the tokens as they are, and the formatter accepts the result.
 pub fn is_legal_break(
   document: Document,
-  change: Edit,
+  gap_edit: Edit,
   format: fn(Str) -> Text fails Refusal,
   read: fn(Str) -> Document fails Refusal | BadTokens,
 ) -> Bool {
-  edits.apply_all(document, [change], read, text => is_accepted(text, format)) is not none
+  editing.apply_all(document, [gap_edit], read, text => is_accepted(text, format)) is not none
 }
 
 pub fn is_accepted(text: Str, format: fn(Str) -> Text fails Refusal) -> Bool {

@@ -1,7 +1,7 @@
 // Trims each finding's example to the gaps that matter, once all of the trials are over.
 
 import ./documents { BadTokens, Document, Refusal, Span }
-import ./edits { Edit }
+import ./editing { Edit }
 import ./options { Options }
 import ./reports { Finding, Pass, Tally }
 import ./shrinking { Shrunk, shrink }
@@ -21,7 +21,7 @@ pub fn trim_examples(
 
   findings.map(finding => {
     original = originals[finding.example.sample]
-    trim(finding, original, tally.changes_behind(finding), options, format, read)
+    trim(finding, original, tally.edits_behind(finding), options, format, read)
   })
 }
 
@@ -48,7 +48,7 @@ spec fn differs_only_in_example(trimmed: Finding, finding: Finding) -> Bool {
 fn trim(
   finding: Finding,
   original: Document,
-  changes: [Edit],
+  edits: [Edit],
   options: Options,
   format: fn(Str) -> Text fails Refusal,
   read: fn(Str) -> Document fails Refusal | BadTokens,
@@ -56,10 +56,10 @@ fn trim(
   claim differs_only_in_example(result, finding)
   claim result == finding or is_real(result.example, format)
 
-  changed = Set.of(changes.map(change => change.gap))
-  candidates = gaps_in_order(original).filter(gap => changed.has(gap))
+  edited = Set.of(edits.map(each => each.gap))
+  candidates = gaps_in_order(original).filter(gap => edited.has(gap))
   Shrunk { gaps, found } = shrink(candidates, tried => {
-    reproduce(finding, original, changes, tried, options, format, read)
+    reproduce(finding, original, edits, tried, options, format, read)
   })
 
   Finding { example, detail, input_offset, output_offset, .. } = found else return finding
@@ -95,13 +95,13 @@ fn gaps_in_order(sample: Document) -> List<Size> {
   (open + closed.reversed()).flat_map(line => line.gaps)
 }
 
-// Makes the changes to just these gaps, formats that version as a trial would, and returns how it
+// Makes the edits to just these gaps, formats that version as a trial would, and returns how it
 // shows the finding's fault, if it does. Tokens that don't fit only rule the version out, since
 // trimming mustn't cost the whole report.
 fn reproduce(
   finding: Finding,
   original: Document,
-  all_changes: [Edit],
+  all_edits: [Edit],
   gaps: [Size],
   options: Options,
   format: fn(Str) -> Text fails Refusal,
@@ -110,8 +110,8 @@ fn reproduce(
   claim if result is some(found) { is_real(found.example, format) }
 
   kept = Set.of(gaps)
-  changes = all_changes.filter(change => kept.has(change.gap))
-  version = try (edits.apply_all(original, changes, read) catch _ { return none })
+  edits = all_edits.filter(each => kept.has(each.gap))
+  version = try (editing.apply_all(original, edits, read) catch _ { return none })
 
   // Measuring lines can take a call of the formatter for each break, and shows no other fault.
   max_width = if finding.fault == :long_line { options.max_width } else { none }
@@ -119,14 +119,7 @@ fn reproduce(
   // A bench that was shared would remember a break as legal after the gap that made it so had gone.
   var bench = Bench(finding.example.sample, original, Options { ..options, max_width })
   var scratch = Tally()
-  bench.run_trial(
-    version,
-    changes,
-    finding.example.disturbance,
-    edit scratch,
-    format,
-    read,
-  ) catch _ {
+  bench.run_trial(version, edits, finding.example.disturbance, edit scratch, format, read) catch _ {
     return none
   }
 

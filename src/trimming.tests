@@ -226,13 +226,13 @@ const statements = 80
 fn calls_to_trim(layout: Layout, statement: Statement, needed: [Size]) -> Int {
   text = List.filled_by(statements, at => statement.text.replace("VALUE", "v{at}")).join("")
   sample = layout.read(text)
-  changes = spacing.respace(sample, :wide)
-  version = edits.apply_all(sample, changes, each => layout.read(each)) else panic("it's legal")
+  edits = spacing.respace(sample, :wide)
+  version = editing.apply_all(sample, edits, each => layout.read(each)) else panic("it's legal")
   options = Options { comments: [] }
   var bench = Bench(0, sample, options), tally = Tally(), formats = 0, reads = 0
   bench.run_trial(
     version,
-    changes,
+    edits,
     :respaced,
     edit tally,
     each => lose_value(each, needed),

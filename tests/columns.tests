@@ -3,7 +3,7 @@
 import behave { Options, Token }
 import ./helpers { Unwelcome, drop_comment_after, record, summary, texts_tried, unchanged }
 import ../src/documents { Document }
-import ../src/edits { Edit }
+import ../src/editing { Edit }
 import ../src/toy
 
 const options = Options { comments: [:line("#")], random_rounds: 0 }
@@ -151,8 +151,8 @@ fn Language.tokenize(self, text: Str, sample: Str) -> List<Token> {
 fn Language.can_take(self, sample: Document, gap: Size, comment: Text) -> Bool {
   for before in ["", " ", "\n"] {
     for indentation in 0..=sample.text.size {
-      change = Edit { gap, filler: "{before}{comment}\n{" ".repeat(indentation)}", comment }
-      text = edits.rewrite(sample, [change])
+      gap_edit = Edit { gap, filler: "{before}{comment}\n{" ".repeat(indentation)}", comment }
+      text = editing.rewrite(sample, [gap_edit])
       version = Document(text, @tokenize(text, sample.text) catch _ { continue })
       if version.code == sample.code and version.comments.any(each => each.lexeme.text == comment) {
         return true

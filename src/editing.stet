@@ -7,7 +7,7 @@ import ./gap_rules
 pub data Edit { gap: Size, filler: Text, comment: Text? = none }
 
 // A disturbed text, and the edits that made it.
-pub data Version { document: Document, changes: List<Edit> }
+pub data Version { document: Document, edits: List<Edit> }
 
 // Makes all of the edits, or returns none if the sample would then mean something else. The edits
 // must be in the order of their gaps. Several for one gap are written one after the other.
@@ -37,13 +37,13 @@ pub fn apply_most(
   claim if succeeds and result is some(version) { version.document.code == original.code }
 
   if edits.size == 1 {
-    return Version { document: try apply_all(original, edits, read, accepts), changes: edits }
+    return Version { document: try apply_all(original, edits, read, accepts), edits: edits }
   }
 
   var legal = List<Edit>()
   add_legal(edit legal, original, edits, read, accepts)
   if legal.is_empty() { return none }
-  Version { document: try apply_all(original, legal, read, accepts), changes: legal }
+  Version { document: try apply_all(original, legal, read, accepts), edits: legal }
 }
 
 pub fn accepts_any(_text: Str) -> Bool { true }
@@ -71,17 +71,17 @@ fn add_legal(
 }
 
 pub fn rewrite(original: Document, edits: [Edit]) -> Text {
-  claim if edits is [change] and original.gaps.get(change.gap) is some(gap) {
-    result == original.text[..gap.start] + change.filler + original.text[gap.end..]
+  claim if edits is [gap_edit] and original.gaps.get(gap_edit.gap) is some(gap) {
+    result == original.text[..gap.start] + gap_edit.filler + original.text[gap.end..]
   }
 
   var text = "", copied = 0, previous: Size? = none
-  for change in edits {
-    gap = original.gaps[change.gap]
-    if previous != change.gap { text.add(original.text[copied..gap.start]) }
-    text.add(change.filler)
+  for gap_edit in edits {
+    gap = original.gaps[gap_edit.gap]
+    if previous != gap_edit.gap { text.add(original.text[copied..gap.start]) }
+    text.add(gap_edit.filler)
     copied = gap.end
-    previous = change.gap
+    previous = gap_edit.gap
   }
 
   text.add(original.text[copied..])
@@ -91,24 +91,25 @@ pub fn rewrite(original: Document, edits: [Edit]) -> Text {
 // Returns whether the comments are just the original's and the planted ones, each of them whole.
 // One comment can swallow another without changing any meaningful token.
 fn has_comments(disturbed: Document, original: Document, edits: [Edit]) -> Bool {
-  claim if edits is [change] {
-    result == gap_rules.adds_only(change.comment, original, disturbed)
+  claim if edits is [gap_edit] {
+    result == gap_rules.adds_only(gap_edit.comment, original, disturbed)
   }
 
-  planted = edits.filter_map(change => change.comment)
+  planted = edits.filter_map(each => each.comment)
   planted_set = Set.of(planted)
   found = disturbed.comments.map(comment => comment.lexeme.text)
   own = original.comments.map(comment => comment.lexeme.text)
-  prove if edits is [change] {
-    found.filter(text => planted_set.has(text)).size == found.count(text => change.comment == text)
+  prove if edits is [gap_edit] {
+    found.filter(text => planted_set.has(text)).size
+      == found.count(text => gap_edit.comment == text)
   }
 
-  prove if edits is [change] {
-    every text in found.filter(text => planted_set.has(text)) { change.comment == text }
+  prove if edits is [gap_edit] {
+    every text in found.filter(text => planted_set.has(text)) { gap_edit.comment == text }
   }
 
-  prove if edits is [change] {
-    if change.comment is some(text) { planted == [text] } else { planted.size == 0 }
+  prove if edits is [gap_edit] {
+    if gap_edit.comment is some(text) { planted == [text] } else { planted.size == 0 }
   }
 
   found.filter(text => planted_set.has(text)) == planted

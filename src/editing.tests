@@ -32,7 +32,7 @@ test "illegal edits are left out, and the rest are kept" {
   edits = List.filled_by(sample.gaps.size, gap => Edit { gap, filler: "" })
   version = apply_most(sample, edits, read_free) else panic("some are legal")
   expect version.document.text == "a b=[c,d e]"
-  expect version.changes.map(change => change.gap) == [0, 2, 3, 4, 5, 6, 8, 9]
+  expect version.edits.map(each => each.gap) == [0, 2, 3, 4, 5, 6, 8, 9]
   expect apply_most(sample, edits[1..2], read_free) is none
 }
 
