@@ -38,7 +38,7 @@ pub fn compare(
   output: Document,
   survivors: [Pair],
   rules: CommentRules,
-  lookalikes: [Lookalike] = [],
+  lookalikes: [Lookalike],
 ) -> List<Sighting> {
   spec is_exact =
     lookalikes.is_empty() and pairs_required(survivors, input.code, output.code, rules.allowed)
@@ -47,7 +47,7 @@ pub fn compare(
 
   landmarks = landmarks_among(survivors, input, rules.allowed)
   unsure = unsure_among(lookalikes, input, rules.allowed)
-  sure = without(landmarks, unsure)
+  sure = without_lookalikes(landmarks, unsure)
   before = mentions(input, sure.map(pair => pair.input), rules)
   after = mentions(output, sure.map(pair => pair.output), rules)
   prove if is_exact { agree(before, after) == keeps_comments(input, output, rules) } by {
@@ -58,7 +58,7 @@ pub fn compare(
   differences(input, before, output, after, landmarks, unsure)
 }
 
-pub fn without(landmarks: [Pair], lookalikes: [Lookalike]) -> List<Pair> {
+pub fn without_lookalikes(landmarks: [Pair], lookalikes: [Lookalike]) -> List<Pair> {
   claim if lookalikes.is_empty() { result == landmarks }
 
   if lookalikes.is_empty() { return landmarks }

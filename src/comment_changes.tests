@@ -140,7 +140,8 @@ test "only the whitespace at the ends of a comment's lines is layout" {
 test "a comment may not change its kind" {
   output = Document("# c", [documents.Token { kind: "doc", start: 0, end: 3, role: :comment }])
   rules = CommentRules { markers: Markers(""), allowed: [], pins_to_lines: false }
-  expect compare(read_free("# c"), output, [], rules).map(each => each.fault) == [:comment_changed]
+  expect compare(read_free("# c"), output, [], rules, []).map(each => each.fault)
+    == [:comment_changed]
 }
 
 test "a lost or an added comment is traced to its gap in both texts" {

@@ -37,7 +37,7 @@ pub fn apply_most(
   claim if succeeds and result is some(version) { version.document.code == original.code }
 
   if edits.size == 1 {
-    return Version { document: try apply_all(original, edits, read, accepts), edits: edits }
+    return Version { document: try apply_all(original, edits, read, accepts), edits }
   }
 
   var legal = List<Edit>()

@@ -7,11 +7,11 @@ import ./matching { Comparable }
 import ./outlines { Entry, Listing, Outline, blocks }
 import ./pairings { Clue, keyed, pair_by_clues }
 
-pub data Texts { input: Side, output: Side }
+pub data Texts { input: LabeledText, output: LabeledText }
 
 // Each form has a random label, and `sums` has the total of the labels before each place. A form
 // that's optional anywhere in either text has the label 0, so no allowed change alters a total.
-pub type Side {
+pub type LabeledText {
   pub readonly tokens: List<Comparable>,
   pub readonly outline: Outline,
   sums: List<Int>,
@@ -29,8 +29,16 @@ pub fn Texts.new(
   }
 
   Texts {
-    input: Side { sums: label_sums(before, edit labels, edit rng), tokens: before, outline: input },
-    output: Side { sums: label_sums(after, edit labels, edit rng), tokens: after, outline: output },
+    input: LabeledText {
+      sums: label_sums(before, edit labels, edit rng),
+      tokens: before,
+      outline: input,
+    },
+    output: LabeledText {
+      sums: label_sums(after, edit labels, edit rng),
+      tokens: after,
+      outline: output,
+    },
   }
 }
 
@@ -48,7 +56,7 @@ fn label_sums(
 }
 
 // Parts that are equal apart from their order have the same signature. Others seldom do.
-pub fn Side.signature(self, span: Span) -> Int { @sums[span.end] - @sums[span.start] }
+pub fn LabeledText.signature(self, span: Span) -> Int { @sums[span.end] - @sums[span.start] }
 
 // Returns whether a part is only changed as the other allowances allow, with nothing reordered.
 pub fn Texts.line_up(self, part: Hunk) -> Bool {
@@ -75,7 +83,7 @@ pub fn Texts.pair_listings(self, part: Hunk) -> List<(Listing, Listing)> {
     .map(pair => (before[pair.input], after[pair.output]))
 }
 
-fn Side.outermost(self, span: Span, looks_inside: fn(Listing) -> Bool) -> List<Listing> {
+fn LabeledText.outermost(self, span: Span, looks_inside: fn(Listing) -> Bool) -> List<Listing> {
   var found = List<Listing>(), at = span.start
   while at < span.end {
     if @outline.inner.get(at) is some(listing) and not looks_inside(listing) {
@@ -92,7 +100,7 @@ fn Side.outermost(self, span: Span, looks_inside: fn(Listing) -> Bool) -> List<L
 // The signatures of a part's outermost listings, and how often each occurs at any depth.
 data Census { outermost: Set<Int>, amounts: Map<Int, Int> }
 
-fn Side.census(self, span: Span, outermost: [Int]) -> Census {
+fn LabeledText.census(self, span: Span, outermost: [Int]) -> Census {
   var amounts = Map<Int, Int>()
   for at in span.start..span.end {
     if @outline.inner.get(at) is some(listing) { amounts.increment(@signature(listing.span)) }
@@ -103,7 +111,7 @@ fn Side.census(self, span: Span, outermost: [Int]) -> Census {
 
 // Returns whether a listing's brackets were lost or added, around one that's outermost in the other
 // text. If it has the inner one's keys too, it's likelier to have lost or gained an entry.
-fn Side.is_wrapper(self, listing: Listing, own: Census, other: Census) -> Bool {
+fn LabeledText.is_wrapper(self, listing: Listing, own: Census, other: Census) -> Bool {
   if other.outermost.has(@signature(listing.span)) { return false }
 
   keys = Set.of(listing.entries.map(entry => @first_label(entry)))
@@ -117,7 +125,7 @@ fn Side.is_wrapper(self, listing: Listing, own: Census, other: Census) -> Bool {
   })
 }
 
-fn Side.listing_clues(self, span: Span, listings: [Listing]) -> List<Clue> {
+fn LabeledText.listing_clues(self, span: Span, listings: [Listing]) -> List<Clue> {
   var clues = List<Clue>(), next = span.start
   for item, listing in listings {
     Span { start, end } = listing.span
@@ -174,11 +182,11 @@ fn Texts.fixed_among_faults(self, before: [Entry], after: [Entry]) -> List<Pair>
   pair_by_clues(@input.fixed_clues(before), @output.fixed_clues(after))
 }
 
-fn Side.fixed_signatures(self, entries: [Entry]) -> List<(Size, Int)> {
+fn LabeledText.fixed_signatures(self, entries: [Entry]) -> List<(Size, Int)> {
   keyed(entries, entry => if entry.can_move { none } else { some(@signature(entry.span)) })
 }
 
-fn Side.fixed_clues(self, entries: [Entry]) -> List<Clue> {
+fn LabeledText.fixed_clues(self, entries: [Entry]) -> List<Clue> {
   blocks(entries).flat_map(block => {
     first = entries[block.start]
     if first.can_move {
@@ -190,7 +198,7 @@ fn Side.fixed_clues(self, entries: [Entry]) -> List<Clue> {
 }
 
 // With the signature at both ends, a diff can't spread an unchanged item over its neighbors.
-fn Side.item_clues(self, item: Size, span: Span, details: [Int]) -> List<Clue> {
+fn LabeledText.item_clues(self, item: Size, span: Span, details: [Int]) -> List<Clue> {
   ends: List<Int> = [@signature(span)]
   (ends + details + ends).map(label => Clue { label, item })
 }
@@ -198,16 +206,16 @@ fn Side.item_clues(self, item: Size, span: Span, details: [Int]) -> List<Clue> {
 fn context(labels: [Int]) -> List<Clue> { labels.map(label => Clue { label, item: none }) }
 
 // These are the same for any order of the entries.
-fn Side.entry_labels(self, entries: [Entry]) -> List<Int> {
+fn LabeledText.entry_labels(self, entries: [Entry]) -> List<Int> {
   labels: List<List<Int>> = entries.map(entry => [@first_label(entry), @signature(entry.span)])
   labels.sorted().flat_map(both => both)
 }
 
-fn Side.labels(self, start: Size, end: Size) -> List<Int> {
+fn LabeledText.labels(self, start: Size, end: Size) -> List<Int> {
   Span { start, end }.positions().map(at => @label(at)).filter(label => label != 0)
 }
 
-fn Side.first_label(self, entry: Entry) -> Int {
+fn LabeledText.first_label(self, entry: Entry) -> Int {
   for at in entry.span.start..entry.span.end {
     if @label(at) != 0 { return @label(at) }
   }
@@ -215,4 +223,4 @@ fn Side.first_label(self, entry: Entry) -> Int {
   0
 }
 
-fn Side.label(self, at: Size) -> Int { @sums[at + 1] - @sums[at] }
+fn LabeledText.label(self, at: Size) -> Int { @sums[at + 1] - @sums[at] }

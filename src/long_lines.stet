@@ -169,7 +169,7 @@ fn Page.column_after(self, start: Size, text: Str) -> Size {
 
 // Returns the ways to break the line before a token. Some languages continue a statement by
 // indenting it further, and some only allow a certain step, or none.
-pub fn breaks_before(output: Document, position: Size, continuations: [Text] = []) -> List<Edit> {
+pub fn breaks_before(output: Document, position: Size, continuations: [Text]) -> List<Edit> {
   gap = output.gap_before(position)
   breaks_in(output, gap, "\n") + continuations.flat_map(each => breaks_in(output, gap, each))
 }

@@ -54,7 +54,7 @@ test missed_breaks {
 test "a line with no legal break isn't a fault" {
   output = read_lines("aa /* x */ bb cc dd ee\n")
   expect find(output, page, position => {
-    breaks_before(output, position)
+    breaks_before(output, position, [])
       .any(way => editing.apply_all(output, [way], read_lines) is not none)
   }).is_empty()
 }
@@ -66,7 +66,7 @@ test "the break that's reported is a legal one" {
 
 test "a break goes after any comments, and is indented further" {
   output = read_free("\ta /* x */ b")
-  expect editing.apply_all(output, breaks_before(output, 1)[..1], read_free)?.text
+  expect editing.apply_all(output, breaks_before(output, 1, [])[..1], read_free)?.text
     == "\ta /* x */\n\t b"
 }
 

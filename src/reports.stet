@@ -63,34 +63,34 @@ pub spec fn shows(findings: [Finding], sides: Sides, fault: Fault) -> Bool {
 pub type Tally {
   pub readonly trials: Size = 0,
   pub readonly reordered_trials: Size = 0,
-  entries: Map<(Sides, Fault), Entry> = Map(),
+  tallied: Map<(Sides, Fault), Tallied> = Map(),
 
   // The edits to its sample that the current trial began with.
   edits: List<Edit> = [],
 }
-  claim every key, entry in @entries { key == (entry.finding.sides, entry.finding.fault) }
+  claim every key, found in @tallied { key == (found.finding.sides, found.finding.fault) }
 
-// `edits` are those of the example's trial.
-data Entry { finding: Finding, latest_trial: Size, edits: List<Edit> }
+// A finding as it stands so far. `edits` are those of its example's trial.
+data Tallied { finding: Finding, latest_trial: Size, edits: List<Edit> }
 
 pub fn Tally.new() -> Tally { Tally {} }
 
-pub spec fn Tally.has(self, sides: Sides, fault: Fault) -> Bool { @entries.has((sides, fault)) }
+pub spec fn Tally.has(self, sides: Sides, fault: Fault) -> Bool { @tallied.has((sides, fault)) }
 
 pub spec fn Tally.has_example(self, pass: Pass) -> Bool {
-  any _, entry in @entries { entry.finding.example == pass }
+  any _, found in @tallied { found.finding.example == pass }
 }
 
-pub spec fn Tally.is_clean(self) -> Bool { @entries.size == 0 }
+pub spec fn Tally.is_clean(self) -> Bool { @tallied.size == 0 }
 
 // Nothing that an earlier tally had has been dropped.
 pub spec fn Tally.keeps(self, earlier: Tally) -> Bool {
   @trials >= earlier.trials
-    and @entries.size >= earlier.entries.size
-    and every key, _ in earlier.entries { @entries.has(key) }
+    and @tallied.size >= earlier.tallied.size
+    and every key, _ in earlier.tallied { @tallied.has(key) }
 }
 
-pub fn Tally.start_trial(edit self, edits: [Edit] = []) {
+pub fn Tally.start_trial(edit self, edits: [Edit]) {
   @trials += 1
   @edits = edits
 }
@@ -105,8 +105,8 @@ pub fn Tally.add(edit self, pass: Pass, sighting: Sighting) {
   }
 
   key = (sighting.sides, sighting.fault)
-  edit entry = @entries.get(key) else {
-    @entries[key] = Entry {
+  edit found = @tallied.get(key) else {
+    @tallied[key] = Tallied {
       finding: finding(pass, sighting, 1),
       latest_trial: @trials,
       edits: @edits,
@@ -115,14 +115,14 @@ pub fn Tally.add(edit self, pass: Pass, sighting: Sighting) {
     return
   }
 
-  if entry.latest_trial != @trials {
-    entry.latest_trial = @trials
-    entry.finding.count += 1
+  if found.latest_trial != @trials {
+    found.latest_trial = @trials
+    found.finding.count += 1
   }
 
-  if pass.complexity() < entry.finding.example.complexity() {
-    entry.finding = finding(pass, sighting, entry.finding.count)
-    entry.edits = @edits
+  if pass.complexity() < found.finding.example.complexity() {
+    found.finding = finding(pass, sighting, found.finding.count)
+    found.edits = @edits
   }
 }
 
@@ -153,14 +153,14 @@ pub fn Tally.findings(self) -> List<Finding> {
   claim result.is_empty() == @is_clean()
   claim every each in result { @has_example(each.example) }
 
-  worst_first = @entries.map((_, entry) => entry.finding).sorted_by(each => Int(each.fault))
+  worst_first = @tallied.map((_, found) => found.finding).sorted_by(each => Int(each.fault))
   grouped(worst_first)
 }
 
 // Returns the edits that made the version that a finding's example began with.
-pub fn Tally.edits_behind(self, found: Finding) -> [Edit] {
-  entry = @entries.get((found.sides, found.fault)) else panic("the finding is this tally's")
-  entry.edits
+pub fn Tally.edits_behind(self, reported: Finding) -> [Edit] {
+  found = @tallied.get((reported.sides, reported.fault)) else panic("the finding is this tally's")
+  found.edits
 }
 
 fn grouped(findings: [Finding]) -> List<Finding> {

@@ -15,7 +15,7 @@ test "a finding counts each trial once, and keeps the simplest example" {
     pass_on("bb", :one_comment),
     pass_on("", :mixed),
   ] {
-    tally.start_trial()
+    tally.start_trial([])
     tally.add(pass, seen(:comment_lost, "["))
     tally.add(pass, seen(:comment_lost, "["))
   }
@@ -43,7 +43,7 @@ test "an earlier pass is a simpler example than a shorter input" {
 
 test "findings are grouped by their sides, with the worst group first" {
   var tally = Tally()
-  tally.start_trial()
+  tally.start_trial([])
   tally.add(pass_on("a"), seen(:comment_moved, "="))
   tally.add(pass_on("b"), seen(:long_line, "["))
   tally.add(pass_on("c"), seen(:token_lost, "["))

@@ -3,7 +3,7 @@
 import diff
 import ./alignments { Hunk, Pair }
 import ./documents { Lexeme, Span }
-import ./likeness { Side, Texts }
+import ./likeness { LabeledText, Texts }
 import ./outlines { Entry, Listing, blocks }
 import ./pairings { Partners, keyed }
 
@@ -159,8 +159,8 @@ fn pair_entries(texts: Texts, before: [Entry], after: [Entry], edit known: Verdi
   partners.pairs()
 }
 
-fn first_required(side: Side, entry: Entry) -> Lexeme? {
-  side.tokens[entry.span.start..entry.span.end].first_where(token => not token.is_optional)?.form
+fn first_required(text: LabeledText, entry: Entry) -> Lexeme? {
+  text.tokens[entry.span.start..entry.span.end].first_where(token => not token.is_optional)?.form
 }
 
 // allow(may-not-terminate): each call is for entries one bracket further in than its caller's.

@@ -24,7 +24,7 @@ pub data Seat { place: Size, spot: Spot, anchors: List<Anchor> }
 
 // Returns the anchors at which comments keep their order. An unpaired spot stands for any number of
 // entries, so it isn't one.
-pub fn Seat.sides(self) -> List<Anchor> {
+pub fn Seat.ordered_anchors(self) -> List<Anchor> {
   @anchors.filter(anchor => anchor is not :at(Spot { home: :unpaired(_), .. }))
 }
 
@@ -33,18 +33,18 @@ pub type Homes { of_tokens: List<Home>, of_places: List<Home>, runs: List<Site> 
 
 data Site { span: Span, home: Home }
 
-// `side` picks the text. The outer runs have to come first.
-pub fn Homes.new(code_size: Size, runs: [Run], side: fn(Hunk) -> Span) -> Homes {
+// `span_of` picks the text. The outer runs have to come first.
+pub fn Homes.new(code_size: Size, runs: [Run], span_of: fn(Hunk) -> Span) -> Homes {
   var homes = Homes {
     of_tokens: List.filled(code_size, Home.outside),
     of_places: List.filled(code_size + 1, Home.outside),
   }
 
   for index, run in runs {
-    span = side(run.extent())
+    span = span_of(run.extent())
     homes.runs.push(Site { span, home: homes.of_places[span.start] })
     homes.assign(span, :unpaired(index))
-    for pair in run.pairs { homes.assign(side(pair), :entry(pair)) }
+    for pair in run.pairs { homes.assign(span_of(pair), :entry(pair)) }
   }
 
   homes

@@ -33,20 +33,20 @@ pub fn find_staying(before: [Comparable], after: [Comparable]) -> List<Pair> {
   }
 }
 
-type Side = input | output
+type WhichText = input | output
 
 // A diff makes as many matches as it can, so a token has a half for each text in which it could
 // account for a required token. Two required tokens then make two matches, a required one and an
-// optional one make one, and two optional ones make none. A label stands for a form and a side.
+// optional one make one, and two optional ones make none. A label stands for a form and a text.
 data Half { label: Int, position: Size }
 
-fn halves(tokens: [Comparable], own: Side, edit numbers: Map<Lexeme, Size>) -> List<Half> {
+fn halves(tokens: [Comparable], own: WhichText, edit numbers: Map<Lexeme, Size>) -> List<Half> {
   var found = List<Half>()
   for position, token in tokens {
     form = numbers.get_or_insert(token.form, numbers.size)
-    for side in Side.all {
-      if side != own or not token.is_optional {
-        found.push(Half { label: 2 * form + Int(side), position })
+    for text in WhichText.all {
+      if text != own or not token.is_optional {
+        found.push(Half { label: 2 * form + Int(text), position })
       }
     }
   }

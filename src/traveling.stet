@@ -2,7 +2,8 @@
 
 import ./alignments { Pair }
 import ./comment_changes {
-  CommentRules, Mention, Name, Standing, landmarks_among, mentions, unsure_among, without,
+  CommentRules, Mention, Name, Standing, landmarks_among, mentions, unsure_among,
+  without_lookalikes,
 }
 import ./comment_rules { Content, contents, keeps_each_comment }
 import ./documents { Document, Span }
@@ -27,7 +28,7 @@ pub fn compare(
   after = all_mentions(output, rules)
   landmarks = landmarks_among(tokens.survivors, input, rules.allowed)
   unsure = unsure_among(tokens.lookalikes, input, rules.allowed)
-  seating = Seating(input, output, reordering, without(landmarks, unsure), unsure)
+  seating = Seating(input, output, reordering, without_lookalikes(landmarks, unsure), unsure)
   (input_ranks, output_ranks) = seating.ranks(before, after)
   was = by_rank(before, input_ranks)
   now = by_rank(after, output_ranks)
@@ -118,16 +119,16 @@ fn travelers(all: [Mention], seats: Map<Size, Seat>) -> List<Traveler> {
 // No mention of the input has this zone.
 const astray = 0
 
-// The input's mentions share a zone if they share a side. One of the output's gets its partner's
-// zone, so long as they have an anchor in common.
+// The input's mentions share a zone if they share an ordered anchor. One of the output's gets its
+// partner's zone, so long as they have an anchor in common.
 fn Seating.ranks(self, before: [Mention], after: [Mention]) -> (List<Rank>, List<Rank>) {
   was = travelers(before, @input)
   now = travelers(after, @output)
-  var of_sides = Map<Anchor, Size>(), of_input = List<Size>()
+  var of_anchors = Map<Anchor, Size>(), of_input = List<Size>()
   for each in was {
-    sides = each.seat.sides()
-    zone = highest(sides, of_sides) else (of_input.size + 1)
-    for side in sides { of_sides[side] = zone }
+    anchors = each.seat.ordered_anchors()
+    zone = highest(anchors, of_anchors) else (of_input.size + 1)
+    for anchor in anchors { of_anchors[anchor] = zone }
     of_input.push(zone)
   }
 
@@ -149,13 +150,13 @@ fn Seating.ranks(self, before: [Mention], after: [Mention]) -> (List<Rank>, List
   (ranked(was, of_input), ranked(now, of_output))
 }
 
-// Sorting by zone mustn't undo a swap of two comments that share a side.
+// Sorting by zone mustn't undo a swap of two comments that share an ordered anchor.
 fn ranked(all: [Traveler], zones: [Size]) -> List<Rank> {
   var latest = Map<Anchor, Size>(), ranks = List<Rank>()
   for at, zone in zones {
-    sides = all[at].seat.sides()
-    order = max(zone, highest(sides, latest) else zone)
-    for side in sides { latest[side] = order }
+    anchors = all[at].seat.ordered_anchors()
+    order = max(zone, highest(anchors, latest) else zone)
+    for anchor in anchors { latest[anchor] = order }
     ranks.push(Rank { zone, order })
   }
 

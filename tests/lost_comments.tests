@@ -5,7 +5,7 @@ import ../src/toy
 
 const options = Options { comments: [:line("#")], random_rounds: 0 }
 
-fn without(comment: Str, text: Str) -> Text {
+fn drop_comment(comment: Str, text: Str) -> Text {
   var kept = copy text
   for token in reverse toy.tokenize(text) {
     if text[token.start..token.end].trim() == comment {
@@ -19,7 +19,7 @@ fn without(comment: Str, text: Str) -> Text {
 test "a lost comment hasn't become a planted one that happens to contain it" {
   (comment, sample) = each(("#", "# Title\n#\n# More\na b\n"), ("# p", "# p\nx y\n"))
   chosen = Options { ..options, random_rounds: each(0, 20) }
-  report = behave.check([sample], text => without(comment, text), toy.tokenize, chosen)
+  report = behave.check([sample], text => drop_comment(comment, text), toy.tokenize, chosen)
   expect report.findings.map(each => (each.fault, each.count)) == [(:comment_lost, report.trials)]
 }
 
