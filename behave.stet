@@ -8,6 +8,7 @@
 pub module
 
 import ./src/allowances
+import ./src/callbacks { Formatter, Reader }
 import ./src/disturbing
 import ./src/documents { Document, Refusal }
 import ./src/faults { quoted }
@@ -142,12 +143,8 @@ pub fn check<E: Shown>(
   }
 }
 
-fn check_samples(
-  samples: [Text],
-  options: Options,
-  format: fn(Str) -> Text fails Refusal,
-  read: fn(Str) -> Document fails Refusal | BadTokens,
-) -> Report fails SetupError | BadTokens {
+fn check_samples(samples: [Text], options: Options, format: Formatter, read: Reader) -> Report
+    fails SetupError | BadTokens {
   claim if succeeds and trimming.trim_examples never called {
     trials.shows_all_seen(result.findings)
   }
@@ -229,23 +226,14 @@ fn check_samples(
 }
 
 // Reads a sample, and fails if either the tokenizer or the formatter refuses it.
-fn read_if_accepted(
-  sample: Str,
-  format: fn(Str) -> Text fails Refusal,
-  read: fn(Str) -> Document fails Refusal | BadTokens,
-) -> Document {
+fn read_if_accepted(sample: Str, format: Formatter, read: Reader) -> Document {
   document = read(sample)
   _ = format(sample)
   document
 }
 
 // Returns whether a continuation is a legal break in any gap of a sample.
-fn can_continue(
-  sample: Document,
-  continuation: Str,
-  format: fn(Str) -> Text fails Refusal,
-  read: fn(Str) -> Document fails Refusal | BadTokens,
-) -> Bool {
+fn can_continue(sample: Document, continuation: Str, format: Formatter, read: Reader) -> Bool {
   for gap in 0..sample.gaps.size {
     ways = long_lines.breaks_in(sample, gap, continuation)
     if ways.any(way => trials.is_legal_break(sample, way, format, read)) { return true }

@@ -1,7 +1,8 @@
 // Decides which versions of a sample the formatter is tried on.
 
 import random
-import ./documents { BadTokens, Document, Refusal }
+import ./callbacks { Formatter, Reader, is_accepted }
+import ./documents { BadTokens, Document }
 import ./editing { Edit, Version }
 import ./gap_rules {
   has_proposed, has_proposed_in, is_covered, legal_version, was_planted, was_proposed,
@@ -11,7 +12,7 @@ import ./options { Options }
 import ./planting { CommentStyle, Markers, placements }
 import ./reports { Tally }
 import ./spacing { Spacing, respace, respace_randomly }
-import ./trials { Bench, has_all_seen, is_accepted }
+import ./trials { Bench, has_all_seen }
 
 // In how many gaps a comment turned out to be legal, and in which styles.
 pub data Coverage { planted_gaps: Size = 0, styles: List<CommentStyle> = [] }
@@ -22,8 +23,8 @@ pub fn try_versions(
   options: Options,
   edit tally: Tally,
   edit coverage: Coverage,
-  format: fn(Str) -> Text fails Refusal,
-  read: fn(Str) -> Document fails Refusal | BadTokens,
+  format: Formatter,
+  read: Reader,
 ) fails BadTokens {
   claim if succeeds {
     has_all_seen(tally, old tally) and tally.trials > old tally.trials
@@ -85,8 +86,8 @@ fn try_gap(
   gap: Size,
   edit bench: Bench,
   edit tally: Tally,
-  format: fn(Str) -> Text fails Refusal,
-  read: fn(Str) -> Document fails Refusal | BadTokens,
+  format: Formatter,
+  read: Reader,
 ) -> List<CommentStyle> {
   proved require bench.markers == Markers(bench.original.text)
 
@@ -108,8 +109,8 @@ fn try_alone(
   ways: [(CommentStyle, Edit)],
   edit bench: Bench,
   edit tally: Tally,
-  format: fn(Str) -> Text fails Refusal,
-  read: fn(Str) -> Document fails Refusal | BadTokens,
+  format: Formatter,
+  read: Reader,
 ) -> List<CommentStyle> {
   claim if succeeds { has_all_seen(tally, old tally) }
   claim if succeeds {
@@ -148,8 +149,8 @@ fn lone_comments(
   original: Document,
   gap: Size,
   options: Options,
-  format: fn(Str) -> Text fails Refusal,
-  read: fn(Str) -> Document fails Refusal | BadTokens,
+  format: Formatter,
+  read: Reader,
 ) -> List<(CommentStyle, Edit)> {
   claim if succeeds {
     every way in markers.ways_to_plant(original, gap, options.comments) { result.has(way) }
@@ -178,8 +179,8 @@ fn disturb(
   original: Document,
   edits: [Edit],
   options: Options,
-  format: fn(Str) -> Text fails Refusal,
-  read: fn(Str) -> Document fails Refusal | BadTokens,
+  format: Formatter,
+  read: Reader,
 ) -> Version? {
   claim if succeeds and result is some(version) { version.document.code == original.code }
   claim if succeeds and edits is [gap_edit] {
@@ -190,6 +191,6 @@ fn disturb(
 }
 
 // If the formatter may refuse a text, it has a say in what's legal.
-fn may_use(text: Str, options: Options, format: fn(Str) -> Text fails Refusal) -> Bool {
+fn may_use(text: Str, options: Options, format: Formatter) -> Bool {
   not options.allowed.has(:refusal) or is_accepted(text, format)
 }

@@ -1,5 +1,6 @@
 // Rewrites the gaps of a sample, and lets the user's tokenizer decide whether that was legal.
 
+import ./callbacks { Reader }
 import ./documents { BadTokens, Document, Refusal }
 import ./gap_rules
 
@@ -17,7 +18,7 @@ pub data Version { document: Document, edits: List<Edit> }
 pub fn apply_all(
   original: Document,
   edits: [Edit],
-  read: fn(Str) -> Document fails Refusal | BadTokens,
+  read: Reader,
   accepts: fn(Str) -> Bool = accepts_any,
 ) -> Document? {
   claim if succeeds and result is some(disturbed) { disturbed.code == original.code }
@@ -31,7 +32,7 @@ pub fn apply_all(
 pub fn apply_most(
   original: Document,
   edits: [Edit],
-  read: fn(Str) -> Document fails Refusal | BadTokens,
+  read: Reader,
   accepts: fn(Str) -> Bool = accepts_any,
 ) -> Version? {
   claim if succeeds and result is some(version) { version.document.code == original.code }
@@ -53,7 +54,7 @@ fn add_legal(
   edit legal: List<Edit>,
   original: Document,
   candidates: [Edit],
-  read: fn(Str) -> Document fails Refusal | BadTokens,
+  read: Reader,
   accepts: fn(Str) -> Bool,
 ) fails BadTokens {
   decreases candidates.size

@@ -1,7 +1,8 @@
 // Which comments have to be tried in a sample, and which of them are legal, for claims to use.
 
+import ./callbacks { Formatter, Reader }
 import ./disturbing
-import ./documents { BadTokens, Document, Refusal }
+import ./documents { Document }
 import ./editing { Edit }
 import ./options { Options }
 import ./planting { CommentStyle, Fallback, Markers, Placement }
@@ -61,8 +62,8 @@ pub spec fn legal_version(
   original: Document,
   gap_edit: Edit,
   options: Options,
-  format: fn(Str) -> Text fails Refusal,
-  read: fn(Str) -> Document fails Refusal | BadTokens,
+  format: Formatter,
+  read: Reader,
 ) -> Document? {
   text = editing.rewrite(original, [gap_edit])
   version = read(text) catch _ { return none }

@@ -1,6 +1,7 @@
 // Formats one version of a sample until it settles, and inspects every pass.
 
 import ./alignments { Pair }
+import ./callbacks { Formatter, Reader, is_accepted }
 import ./comment_changes { CommentRules }
 import ./comment_rules { keeps_comments, keeps_each_comment }
 import ./documents { BadTokens, Document, Refusal, Sides }
@@ -38,8 +39,8 @@ pub fn Bench.run_trial(
   edits: [Edit],
   disturbance: Disturbance,
   edit tally: Tally,
-  format: fn(Str) -> Text fails Refusal,
-  read: fn(Str) -> Document fails Refusal | BadTokens,
+  format: Formatter,
+  read: Reader,
 ) fails BadTokens {
   proved require start.code == @original.code
 
@@ -90,19 +91,15 @@ pub spec fn behaves(
   start: Document,
   markers: Markers,
   options: Options,
-  format: fn(Str) -> Text fails Refusal,
-  read: fn(Str) -> Document fails Refusal | BadTokens,
+  format: Formatter,
+  read: Reader,
 ) -> Bool {
   settled_output(start, format, read) is some(output)
     and is_faithful(start, output, markers, options)
 }
 
 // The first pass's output, if it can be read and a second pass gives the same.
-spec fn settled_output(
-  start: Document,
-  format: fn(Str) -> Text fails Refusal,
-  read: fn(Str) -> Document fails Refusal | BadTokens,
-) -> Document? {
+spec fn settled_output(start: Document, format: Formatter, read: Reader) -> Document? {
   first = format(start.text) catch _ { return none }
   output = read(first) catch _ { return none }
   second = format(output.text) catch _ { return none }
@@ -147,16 +144,12 @@ pub spec fn has_all_seen(tally: Tally, earlier: Tally) -> Bool {
 }
 
 // The formatter gives this answer for this input.
-pub spec fn is_real(pass: Pass, format: fn(Str) -> Text fails Refusal) -> Bool {
+pub spec fn is_real(pass: Pass, format: Formatter) -> Bool {
   answer = format(pass.input) catch _ { return pass.output is none }
   pass.output == answer
 }
 
-spec fn adds_real_examples(
-  tally: Tally,
-  earlier: Tally,
-  format: fn(Str) -> Text fails Refusal,
-) -> Bool {
+spec fn adds_real_examples(tally: Tally, earlier: Tally, format: Formatter) -> Bool {
   every pass: Pass {
     if tally.has_example(pass) { earlier.has_example(pass) or is_real(pass, format) }
   }
@@ -193,13 +186,13 @@ type Ending =
   | garbled(BadTokens)
 
 // Each version is what the formatter makes of the one before it.
-spec fn is_chain(versions: [Document], format: fn(Str) -> Text fails Refusal) -> Bool {
+spec fn is_chain(versions: [Document], format: Formatter) -> Bool {
   every at in 1..versions.size {
     format(versions[at - 1].text) returns text and text == versions[at].text
   }
 }
 
-spec fn History.is_real(self, format: fn(Str) -> Text fails Refusal) -> Bool {
+spec fn History.is_real(self, format: Formatter) -> Bool {
   last = @versions.last() else return false
   is_chain(@versions, format) and match @ending {
     :stable | :unstable(_, _) => true
@@ -212,8 +205,8 @@ spec fn History.is_real(self, format: fn(Str) -> Text fails Refusal) -> Bool {
 fn format_repeatedly(
   start: Document,
   max_passes: PassLimit,
-  format: fn(Str) -> Text fails Refusal,
-  read: fn(Str) -> Document fails Refusal | BadTokens,
+  format: Formatter,
+  read: Reader,
 ) -> History {
   claim (result.ending is :stable) == (settled_output(start, format, read) is not none)
   claim if settled_output(start, format, read) is some(output) {
@@ -271,8 +264,8 @@ fn Bench.inspect(
   input: Document,
   output: Document,
   is_refused: Bool,
-  format: fn(Str) -> Text fails Refusal,
-  read: fn(Str) -> Document fails Refusal | BadTokens,
+  format: Formatter,
+  read: Reader,
 ) -> Inspection {
   claim if succeeds and result.sightings.is_empty() {
     is_excusable(input, output, @markers, @options)
@@ -345,8 +338,8 @@ fn Bench.can_break(
   output: Document,
   is_refused: Bool,
   position: Size,
-  format: fn(Str) -> Text fails Refusal,
-  read: fn(Str) -> Document fails Refusal | BadTokens,
+  format: Formatter,
+  read: Reader,
 ) -> Bool {
   site = BreakSite(@original, output, is_refused, position)
   if @legal_breaks.get(site) is some(remembered) { return remembered }
@@ -358,18 +351,8 @@ fn Bench.can_break(
 }
 
 // A break is legal if it leaves the tokens as they are, and the formatter accepts the result.
-pub fn is_legal_break(
-  document: Document,
-  gap_edit: Edit,
-  format: fn(Str) -> Text fails Refusal,
-  read: fn(Str) -> Document fails Refusal | BadTokens,
-) -> Bool {
+pub fn is_legal_break(document: Document, gap_edit: Edit, format: Formatter, read: Reader) -> Bool {
   editing.apply_all(document, [gap_edit], read, text => is_accepted(text, format)) is not none
-}
-
-pub fn is_accepted(text: Str, format: fn(Str) -> Text fails Refusal) -> Bool {
-  _ = format(text) catch _ { return false }
-  true
 }
 
 // Returns where in the input to look for the output's token at `position`.

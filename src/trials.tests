@@ -1,7 +1,7 @@
 import ./reports { Finding }
 import ./toy { read_free }
 
-fn trial(text: Text, format: fn(Str) -> Text fails Refusal) -> List<Finding> {
+fn trial(text: Text, format: Formatter) -> List<Finding> {
   original = read_free(text)
   var bench = Bench(0, original, Options { comments: [], max_width: 20 }), tally = Tally()
   bench.run_trial(original, [], :undisturbed, edit tally, format, read_free)

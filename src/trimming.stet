@@ -1,5 +1,6 @@
 // Trims each finding's example to the gaps that matter, once all of the trials are over.
 
+import ./callbacks { Formatter, Reader }
 import ./documents { BadTokens, Document, Refusal, Span }
 import ./editing { Edit }
 import ./options { Options }
@@ -12,8 +13,8 @@ pub fn trim_examples(
   tally: Tally,
   originals: [Document],
   options: Options,
-  format: fn(Str) -> Text fails Refusal,
-  read: fn(Str) -> Document fails Refusal | BadTokens,
+  format: Formatter,
+  read: Reader,
 ) -> List<Finding> {
   claim differ_only_in_examples(result, findings)
   claim every at, trimmed in result { trimmed == findings[at] or is_real(trimmed.example, format) }
@@ -50,8 +51,8 @@ fn trim(
   original: Document,
   edits: [Edit],
   options: Options,
-  format: fn(Str) -> Text fails Refusal,
-  read: fn(Str) -> Document fails Refusal | BadTokens,
+  format: Formatter,
+  read: Reader,
 ) -> Finding {
   claim differs_only_in_example(result, finding)
   claim result == finding or is_real(result.example, format)
@@ -104,8 +105,8 @@ fn reproduce(
   all_edits: [Edit],
   gaps: [Size],
   options: Options,
-  format: fn(Str) -> Text fails Refusal,
-  read: fn(Str) -> Document fails Refusal | BadTokens,
+  format: Formatter,
+  read: Reader,
 ) -> Finding? {
   claim if result is some(found) { is_real(found.example, format) }
 
