@@ -13,6 +13,7 @@ import ./src/disturbing
 import ./src/documents { Document, Refusal }
 import ./src/faults { quoted }
 import ./src/gap_rules { is_covered }
+import ./src/line_breaks { can_continue }
 import ./src/long_lines
 import ./src/options as settings
 import ./src/planting
@@ -230,14 +231,4 @@ fn read_if_accepted(sample: Str, format: Formatter, read: Reader) -> Document {
   document = read(sample)
   _ = format(sample)
   document
-}
-
-// Returns whether a continuation is a legal break in any gap of a sample.
-fn can_continue(sample: Document, continuation: Str, format: Formatter, read: Reader) -> Bool {
-  for gap in 0..sample.gaps.size {
-    ways = long_lines.breaks_in(sample, gap, continuation)
-    if ways.any(way => trials.is_legal_break(sample, way, format, read)) { return true }
-  }
-
-  false
 }

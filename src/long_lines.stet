@@ -1,8 +1,7 @@
 // Finds the lines that are too long, and that the formatter could have broken.
 
 import unicode
-import ./documents { BadTokens, Document, Lexeme, Span }
-import ./editing { Edit }
+import ./documents { BadTokens, Document, Span }
 import ./faults { Sighting }
 
 pub type Columns = Size where it >= 1
@@ -165,53 +164,4 @@ fn Page.column_after(self, start: Size, text: Str) -> Size {
   }
 
   column
-}
-
-// Returns the ways to break the line before a token. Some languages continue a statement by
-// indenting it further, and some only allow a certain step, or none.
-pub fn breaks_before(output: Document, position: Size, continuations: [Text]) -> List<Edit> {
-  gap = output.gap_before(position)
-  breaks_in(output, gap, "\n") + continuations.flat_map(each => breaks_in(output, gap, each))
-}
-
-pub fn breaks_in(document: Document, gap: Size, line_end: Str) -> List<Edit> {
-  indentation = document.indentation(document.gaps[gap].end)
-  indentation_steps.map(step => Edit { gap, filler: "{line_end}{indentation}{step}" })
-}
-
-pub const indentation_steps: List<Text> = [" ", "  ", "    ", "\t", ""]
-
-// What's taken to decide whether a line may be broken before a token.
-pub data BreakSite {
-  position: Size,
-  left: Lexeme,
-  between: Text,
-  right: Lexeme,
-  indentation: Text,
-
-  // These stand for the rest of the output, where brackets or a comment may make the difference.
-  // The first two are -1, 0 or 1, for fewer than the sample has, as many, or more. Exact counts
-  // could differ in every trial, and then no answer would be shared.
-  token_growth: Int,
-  comment_growth: Int,
-  is_refused: Bool,
-}
-
-pub fn BreakSite.new(
-  sample: Document,
-  output: Document,
-  is_refused: Bool,
-  position: Size,
-) -> BreakSite {
-  start = output.offset_of(position)
-  BreakSite {
-    position,
-    left: output.code[position - 1],
-    between: output.text[output.code_spans[position - 1].end..start],
-    right: output.code[position],
-    indentation: output.indentation(start),
-    token_growth: (output.code.size - sample.code.size).sign(),
-    comment_growth: (output.comments.size - sample.comments.size).sign(),
-    is_refused,
-  }
 }

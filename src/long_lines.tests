@@ -1,3 +1,5 @@
+import ./editing
+import ./line_breaks { breaks_before }
 import ./toy { read_free, read_lines }
 
 const page = Page { max_width: 10, tab_width: 4 }
@@ -62,12 +64,6 @@ test "a line with no legal break isn't a fault" {
 test "the break that's reported is a legal one" {
   expect find(read_free("aa bb cc dd"), page, position => position == 2)
     == [LongLine { width: 11, missed_break: 2 }]
-}
-
-test "a break goes after any comments, and is indented further" {
-  output = read_free("\ta /* x */ b")
-  expect editing.apply_all(output, breaks_before(output, 1, [])[..1], read_free)?.text
-    == "\ta /* x */\n\t b"
 }
 
 test "indentation that's a token takes from the room, and an empty token isn't a piece" {

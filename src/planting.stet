@@ -4,7 +4,7 @@ import random
 import ./documents { Document }
 import ./editing { Edit }
 import ./gap_rules { suits }
-import ./long_lines { indentation_steps }
+import ./line_breaks { indentation_steps }
 
 // How the language writes a comment, as in `:line("#")` or `:block("/*", "*/")`.
 pub type CommentStyle = line(Text) | block(Text, Text)

@@ -1,14 +1,15 @@
 // Formats one version of a sample until it settles, and inspects every pass.
 
 import ./alignments { Pair }
-import ./callbacks { Formatter, Reader, is_accepted }
+import ./callbacks { Formatter, Reader }
 import ./comment_changes { CommentRules }
 import ./comment_rules { keeps_comments, keeps_each_comment }
 import ./documents { BadTokens, Document, Refusal, Sides }
 import ./editing { Edit }
 import ./entry_changes { Changes }
 import ./faults { Fault, Sighting, quoted }
-import ./long_lines { BreakSite, Page }
+import ./line_breaks { KnownBreaks }
+import ./long_lines { Page }
 import ./options { Options, PassLimit }
 import ./planting { Markers }
 import ./reports { Disturbance, Finding, Pass, Tally, shows }
@@ -22,14 +23,12 @@ pub type Bench {
   pub readonly markers: Markers,
   pub readonly options: Options,
   sample: Size,
-
-  // Asking the formatter about every break of every output would make the work grow with the cube
-  // of a sample's size, so outputs that are alike at a break share the answer.
-  legal_breaks: Map<BreakSite, Bool> = Map(),
+  breaks: KnownBreaks,
 }
 
 pub fn Bench.new(sample: Size, take original: Document, options: Options) -> Bench {
-  Bench { markers: Markers(original.text), original, sample, options }
+  breaks = KnownBreaks(original, options.continuations)
+  Bench { markers: Markers(original.text), original, sample, options, breaks }
 }
 
 // `edits` are those that made `start` from the sample.
@@ -321,7 +320,7 @@ fn Bench.inspect(
   if @options.max_width is some(max_width) {
     page = Page { max_width, tab_width: @options.tab_width }
     lines = long_lines.find(output, page, position => {
-      @can_break(output, is_refused, position, format, read)
+      @breaks.can_break(output, is_refused, position, format, read)
     })
 
     for line in lines {
@@ -331,28 +330,6 @@ fn Bench.inspect(
   }
 
   Inspection { sightings, is_reordered: reordering is not none }
-}
-
-fn Bench.can_break(
-  edit self,
-  output: Document,
-  is_refused: Bool,
-  position: Size,
-  format: Formatter,
-  read: Reader,
-) -> Bool {
-  site = BreakSite(@original, output, is_refused, position)
-  if @legal_breaks.get(site) is some(remembered) { return remembered }
-
-  ways = long_lines.breaks_before(output, position, @options.continuations)
-  is_legal = ways.any(way => is_legal_break(output, way, format, read))
-  @legal_breaks[site] = is_legal
-  is_legal
-}
-
-// A break is legal if it leaves the tokens as they are, and the formatter accepts the result.
-pub fn is_legal_break(document: Document, gap_edit: Edit, format: Formatter, read: Reader) -> Bool {
-  editing.apply_all(document, [gap_edit], read, text => is_accepted(text, format)) is not none
 }
 
 // Returns where in the input to look for the output's token at `position`.

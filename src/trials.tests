@@ -81,25 +81,6 @@ test "a line isn't too long if the formatter would refuse it broken" {
   }).is_empty()
 }
 
-// Whether this takes a line break depends on its position, and on the token on each side of it.
-fn picky(text: Str) -> Text fails Refusal {
-  (first_line, rest) = text.cut('\n')
-  next_line = rest else return text
-  if first_line.size == 1 or first_line.ends_with("x") or next_line.trim().starts_with("y") {
-    fail Refusal { reason: "no break here" }
-  }
-
-  text
-}
-
-test "a remembered answer about a break is the one that the formatter would give" {
-  var bench = Bench(0, read_free("a a a"), Options { comments: [] })
-  for line in ["a a a", "a x a", "a a y", "a a a", "a x a"] {
-    expect not bench.can_break(read_free(line), false, 1, picky, read_free)
-    expect bench.can_break(read_free(line), false, 2, picky, read_free) == (line == "a a a")
-  }
-}
-
 // Things besides its two tokens that can make a formatter refuse a line break.
 type Objection = after_comment | any_comment | indented | no_brackets | whole_output
 
