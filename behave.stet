@@ -19,6 +19,7 @@ import ./src/options as settings
 import ./src/planting
 import ./src/reports { Tally }
 import ./src/sorting
+import ./src/trial_rules { has_all_seen, shows_all_seen, were_all_clean }
 import ./src/trials
 import ./src/trimming
 
@@ -102,18 +103,16 @@ pub fn check<E: Shown>(
 ) -> Report fails SetupError {
   // Every fault that's seen, in any trial of any sample, reaches the report. Trimming sees faults
   // that aren't a trial's, so it has to start from all that were seen, and change only examples.
-  claim if succeeds and trimming.trim_examples never called {
-    trials.shows_all_seen(result.findings)
-  }
+  claim if succeeds and trimming.trim_examples never called { shows_all_seen(result.findings) }
 
   claim before trimming.trim_examples(findings) {
-    options.trims_examples and trials.shows_all_seen(findings)
+    options.trims_examples and shows_all_seen(findings)
   }
 
   claim if succeeds { trimming.keeps_findings(result.findings) }
 
   // So a report is only clean if each trial was, which takes a formatter that `behaves`.
-  claim if succeeds and result.is_clean() { trials.were_all_clean() }
+  claim if succeeds and result.is_clean() { were_all_clean() }
 
   // No sample and no gap is passed over.
   claim if succeeds {
@@ -146,16 +145,14 @@ pub fn check<E: Shown>(
 
 fn check_samples(samples: [Text], options: Options, format: Formatter, read: Reader) -> Report
     fails SetupError | BadTokens {
-  claim if succeeds and trimming.trim_examples never called {
-    trials.shows_all_seen(result.findings)
-  }
+  claim if succeeds and trimming.trim_examples never called { shows_all_seen(result.findings) }
 
   claim before trimming.trim_examples(findings) {
-    options.trims_examples and trials.shows_all_seen(findings)
+    options.trims_examples and shows_all_seen(findings)
   }
 
   claim if succeeds { trimming.keeps_findings(result.findings) }
-  claim if succeeds and result.is_clean() { trials.were_all_clean() }
+  claim if succeeds and result.is_clean() { were_all_clean() }
 
   claim if succeeds {
     every sample in samples {
@@ -199,7 +196,7 @@ fn check_samples(samples: [Text], options: Options, format: Formatter, read: Rea
 
   var tally = Tally(), coverage = disturbing.Coverage {}
   for index, original in originals {
-    invariant trials.has_all_seen(tally, Tally()) and tally.trials >= index
+    invariant has_all_seen(tally, Tally()) and tally.trials >= index
     invariant every done in originals[..index] { is_covered(done, options.comments) }
 
     disturbing.try_versions(index, original, options, edit tally, edit coverage, format, read)

@@ -12,7 +12,8 @@ import ./options { Options }
 import ./planting { CommentStyle, Markers, placements }
 import ./reports { Tally }
 import ./spacing { Spacing, respace, respace_randomly }
-import ./trials { Bench, has_all_seen }
+import ./trial_rules { has_all_seen }
+import ./trials { Bench }
 
 // In how many gaps a comment turned out to be legal, and in which styles.
 pub data Coverage { planted_gaps: Size = 0, styles: List<CommentStyle> = [] }

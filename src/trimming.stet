@@ -6,7 +6,8 @@ import ./editing { Edit }
 import ./options { Options }
 import ./reports { Finding, Pass, Tally }
 import ./shrinking { Shrunk, shrink }
-import ./trials { Bench, is_real }
+import ./trial_rules { is_real }
+import ./trials { Bench }
 
 pub fn trim_examples(
   findings: [Finding],
