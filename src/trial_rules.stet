@@ -4,11 +4,13 @@ import ./callbacks { Formatter, Reader }
 import ./comment_changes { CommentRules }
 import ./comment_rules { keeps_comments, keeps_each_comment }
 import ./documents { Document }
+import ./endings
 import ./options { Options }
+import ./passes { History }
 import ./planting { Markers }
 import ./reports { Finding, Pass, Tally, shows }
 import ./token_rules { keeps_amounts, keeps_tokens, may_sort }
-import ./trials { Bench, History }
+import ./trials { Bench }
 
 // The formatter accepts this text, writes a faithful one, and then leaves that alone.
 pub spec fn behaves(
@@ -66,7 +68,7 @@ pub spec fn has_all_seen(tally: Tally, earlier: Tally) -> Bool {
     every each in seen.sightings { tally.has(each.sides, each.fault) }
   }
 
-  has_endings = every Bench.judge_ending returned ending {
+  has_endings = every endings.judge returned ending {
     if ending is some((_, each)) { tally.has(each.sides, each.fault) }
   }
 
@@ -84,7 +86,7 @@ pub spec fn shows_all_seen(findings: [Finding]) -> Bool {
     every each in seen.sightings { shows(findings, each.sides, each.fault) }
   }
 
-  has_endings = every Bench.judge_ending returned ending {
+  has_endings = every endings.judge returned ending {
     if ending is some((_, each)) { shows(findings, each.sides, each.fault) }
   }
 

@@ -3,20 +3,20 @@
 import ./alignments { Pair }
 import ./callbacks { Formatter, Reader }
 import ./comment_changes { CommentRules }
-import ./documents { BadTokens, Document, Refusal, Sides }
+import ./documents { BadTokens, Document, Refusal }
 import ./editing { Edit }
+import ./endings
 import ./entry_changes { Changes }
-import ./faults { Fault, Sighting, quoted }
+import ./faults { Fault, Sighting }
 import ./line_breaks { KnownBreaks }
 import ./long_lines { Page }
-import ./options { Options, PassLimit }
+import ./options { Options }
+import ./passes { format_repeatedly }
 import ./planting { Markers }
 import ./reports { Disturbance, Finding, Pass, Tally }
-import ./settling
 import ./traveling
 import ./trial_rules {
-  adds_real_examples, behaves, has_all_seen, is_excusable, is_faithful, is_real_history,
-  settled_output,
+  adds_real_examples, behaves, has_all_seen, is_excusable, is_faithful, settled_output,
 }
 
 // What the trials of one sample share.
@@ -76,80 +76,18 @@ pub fn Bench.run_trial(
       if is_faithful(versions[0], versions[1], @markers, @options) { tally.is_clean() }
     }
 
+    input = versions[number - 1]
+    output = versions[number]
     is_refused = number == versions.size - 1 and history.ending is :refused(_)
-    seen = @inspect(versions[number - 1], versions[number], is_refused, format, read)
-    pass = @pass(disturbance, number, versions[number - 1].text, versions[number].text)
+    seen = @inspect(input, output, is_refused, format, read)
+    pass = Pass { sample: @sample, disturbance, number, input: input.text, output: output.text }
     tally.add_all(pass, seen.sightings)
     if seen.is_reordered { is_reordered = true }
   }
 
   if is_reordered { tally.count_reordered_trial() }
-  if @judge_ending(history, disturbance) is some((pass, sighting)) { tally.add(pass, sighting) }
-}
-
-// `versions` has the disturbed sample and then each pass's output, apart from a final one that only
-// confirmed the one before it.
-pub data History { versions: List<Document>, ending: Ending }
-
-pub type Ending =
-  | stable
-  | unstable(Fault, Text)
-  | refused(Refusal)
-  | unreadable(Text, Refusal)
-  // The tokenizer's answer doesn't fit an output.
-  | garbled(BadTokens)
-
-fn format_repeatedly(
-  start: Document,
-  max_passes: PassLimit,
-  format: Formatter,
-  read: Reader,
-) -> History {
-  claim (result.ending is :stable) == (settled_output(start, format, read) is not none)
-  claim if settled_output(start, format, read) is some(output) {
-    result.versions == [start, output]
-  }
-
-  claim is_real_history(result, format)
-
-  var versions: List<Document> = [start], earlier = List<Text>()
-  loop {
-    invariant versions.size == earlier.size + 1 and versions[0] == start
-    invariant if earlier.size == 1 {
-      format(start.text) returns first
-        and first == earlier[0]
-        and read(first) returns output
-        and output == versions[1]
-    }
-
-    invariant if earlier.size > 1 { settled_output(start, format, read) is none }
-
-    text = format(versions[versions.size - 1].text) catch refusal {
-      return History { versions, ending: :refused(refusal) }
-    }
-
-    course = settling.course(earlier, text)
-    if course is not :settled(_) {
-      output = read(text) catch problem {
-        ending: Ending = match problem {
-          Refusal(refusal) => :unreadable(text, refusal)
-          BadTokens(bad) => :garbled(bad)
-        }
-
-        return History { versions, ending }
-      }
-
-      versions.push(output)
-    }
-
-    if course is not :undecided or earlier.size + 1 == max_passes {
-      (fault, detail) = settling.verdict(earlier, text)
-        else return History { versions, ending: :stable }
-
-      return History { versions, ending: :unstable(fault, detail) }
-    }
-
-    earlier.push(text)
+  if endings.judge(history, @markers, @sample, disturbance) is some((pass, sighting)) {
+    tally.add(pass, sighting)
   }
 }
 
@@ -234,52 +172,4 @@ fn Bench.inspect(
 fn source_offset(input: Document, survivors: [Pair], position: Size) -> Size {
   nearest = survivors.get(survivors.partition_point(pair => pair.output < position))
   input.offset_of(nearest?.input else input.code.size)
-}
-
-fn Bench.judge_ending(self, history: History, disturbance: Disturbance) -> (Pass, Sighting)? {
-  completed = history.versions.size - 1
-  last = history.versions[completed]
-  match history.ending {
-    :stable => none
-    :unstable(fault, detail) => {
-      input = history.versions[completed - 1]
-      pass = @pass(disturbance, completed, input.text, last.text)
-      (pass, settling.locate(fault, detail, input, last.text))
-    }
-    :refused(refusal) => {
-      fault: Fault = if completed == 0 { :input_refused } else { :output_refused }
-      (
-        @pass(disturbance, completed + 1, last.text, none),
-        @failure(fault, quoted(refusal.reason), last),
-      )
-    }
-    :unreadable(output, refusal) => {
-      pass = @pass(disturbance, completed + 1, last.text, output)
-      (pass, @failure(:unreadable_output, quoted(refusal.reason), last))
-    }
-    :garbled(bad) => {
-      pass = @pass(disturbance, completed + 1, last.text, bad.text)
-      detail = "the tokens don't fit it: the tokenizer {bad.flaw.wording}, at byte {bad.offset}"
-
-      // A bad token may start outside the text, or inside a character.
-      output_offset = bad.text.slice(0, bad.offset)?.size else 0
-      (pass, Sighting { ..@failure(:unreadable_output, detail, last), output_offset })
-    }
-  }
-}
-
-fn Bench.pass(self, disturbance: Disturbance, number: Size, input: Str, output: Str?) -> Pass {
-  Pass { sample: @sample, disturbance, number, input, output }
-}
-
-// A failure has no position. It's filed under the planted comment if there's just one, and
-// otherwise under the whole text.
-fn Bench.failure(self, fault: Fault, detail: Str, input: Document) -> Sighting {
-  planted = input.comments.filter(comment => not @markers.found_in(comment.lexeme.text).is_empty())
-  (sides, input_offset) = match planted {
-    [only] => (input.sides_at(only.place), only.span.start)
-    else => (Sides { left: none, right: none }, 0)
-  }
-
-  Sighting { fault, sides, detail, input_offset, output_offset: 0 }
 }
