@@ -5,6 +5,7 @@ import ./comment_changes { CommentRules }
 import ./comment_rules { keeps_comments, keeps_each_comment }
 import ./documents { Document }
 import ./endings
+import ./inspecting
 import ./options { Options }
 import ./passes { History }
 import ./planting { Markers }
@@ -64,7 +65,7 @@ pub spec fn is_excusable(
 // A tally has all that an earlier one had, and each fault that has been seen since. So it's only
 // clean if each trial since was.
 pub spec fn has_all_seen(tally: Tally, earlier: Tally) -> Bool {
-  has_passes = every Bench.inspect returned seen {
+  has_passes = every inspecting.inspect returned seen {
     every each in seen.sightings { tally.has(each.sides, each.fault) }
   }
 
@@ -82,7 +83,7 @@ pub spec fn were_all_clean() -> Bool {
 
 // Each fault that has been seen in a pass, or in how a trial ended, has a finding.
 pub spec fn shows_all_seen(findings: [Finding]) -> Bool {
-  has_passes = every Bench.inspect returned seen {
+  has_passes = every inspecting.inspect returned seen {
     every each in seen.sightings { shows(findings, each.sides, each.fault) }
   }
 

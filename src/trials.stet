@@ -1,20 +1,16 @@
-// Formats one version of a sample until it settles, and inspects every pass.
+// Runs a trial, which formats one version of a sample and tallies the faults of every pass.
 
-import ./alignments { Pair }
 import ./callbacks { Formatter, Reader }
-import ./comment_changes { CommentRules }
 import ./documents { BadTokens, Document, Refusal }
 import ./editing { Edit }
 import ./endings
-import ./entry_changes { Changes }
-import ./faults { Fault, Sighting }
+import ./faults { Fault }
+import ./inspecting { inspect }
 import ./line_breaks { KnownBreaks }
-import ./long_lines { Page }
 import ./options { Options }
 import ./passes { format_repeatedly }
 import ./planting { Markers }
 import ./reports { Disturbance, Finding, Pass, Tally }
-import ./traveling
 import ./trial_rules {
   adds_real_examples, behaves, has_all_seen, is_excusable, is_faithful, settled_output,
 }
@@ -79,7 +75,10 @@ pub fn Bench.run_trial(
     input = versions[number - 1]
     output = versions[number]
     is_refused = number == versions.size - 1 and history.ending is :refused(_)
-    seen = @inspect(input, output, is_refused, format, read)
+    seen = inspect(input, output, @markers, @options, position => {
+      @breaks.can_break(output, is_refused, position, format, read)
+    })
+
     pass = Pass { sample: @sample, disturbance, number, input: input.text, output: output.text }
     tally.add_all(pass, seen.sightings)
     if seen.is_reordered { is_reordered = true }
@@ -89,87 +88,4 @@ pub fn Bench.run_trial(
   if endings.judge(history, @markers, @sample, disturbance) is some((pass, sighting)) {
     tally.add(pass, sighting)
   }
-}
-
-pub data Inspection { sightings: List<Sighting>, is_reordered: Bool }
-
-// `is_refused` says whether the formatter went on to refuse this output.
-fn Bench.inspect(
-  edit self,
-  input: Document,
-  output: Document,
-  is_refused: Bool,
-  format: Formatter,
-  read: Reader,
-) -> Inspection {
-  claim if succeeds and result.sightings.is_empty() {
-    is_excusable(input, output, @markers, @options)
-  }
-
-  claim if succeeds and @options.max_width is none {
-    if is_faithful(input, output, @markers, @options) { result.sightings.is_empty() }
-  }
-
-  // Nothing that's found in the tokens, the comments or the lines is left out.
-  claim if succeeds {
-    every entry_changes.compare returned changes {
-      every each in changes.tokens.sightings { result.sightings.has(each) }
-    }
-  }
-
-  claim if succeeds {
-    every comment_changes.compare returned found {
-      every each in found { result.sightings.has(each) }
-    }
-  }
-
-  claim if succeeds {
-    every traveling.compare returned found {
-      every each in found { result.sightings.has(each) }
-    }
-  }
-
-  claim if succeeds {
-    every long_lines.find returned lines {
-      every line in lines {
-        any each in result.sightings {
-          each.fault == :long_line and each.sides == output.sides_at(line.missed_break)
-        }
-      }
-    }
-  }
-
-  allowed = @options.allowed
-  Changes { tokens, reordering } = entry_changes.compare(input, output, allowed, @options.brackets)
-  rules = CommentRules {
-    markers: @markers,
-    allowed,
-    pins_to_lines: @options.pins_comments_to_lines,
-  }
-
-  comments = match reordering {
-    some(runs) => traveling.compare(input, output, tokens, runs, rules)
-    none => comment_changes.compare(input, output, tokens.survivors, rules, tokens.lookalikes)
-  }
-
-  var sightings = tokens.sightings + comments
-  if @options.max_width is some(max_width) {
-    page = Page { max_width, tab_width: @options.tab_width }
-    lines = long_lines.find(output, page, position => {
-      @breaks.can_break(output, is_refused, position, format, read)
-    })
-
-    for line in lines {
-      input_offset = source_offset(input, tokens.survivors, line.missed_break)
-      sightings.push(line.sighting(output, page, input_offset))
-    }
-  }
-
-  Inspection { sightings, is_reordered: reordering is not none }
-}
-
-// Returns where in the input to look for the output's token at `position`.
-fn source_offset(input: Document, survivors: [Pair], position: Size) -> Size {
-  nearest = survivors.get(survivors.partition_point(pair => pair.output < position))
-  input.offset_of(nearest?.input else input.code.size)
 }
