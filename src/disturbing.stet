@@ -9,7 +9,7 @@ import ./gap_rules {
 }
 import ./layering
 import ./options { Options }
-import ./planting { CommentStyle, Markers, placements }
+import ./planting { CommentStyle, Markers, Proposal, placements }
 import ./reports { Tally }
 import ./spacing { Spacing, respace, respace_randomly }
 import ./trial_rules { has_all_seen }
@@ -58,7 +58,7 @@ pub fn try_versions(
   for style in options.comments {
     invariant has_all_seen(tally, old tally)
 
-    for placement in placements(style) {
+    for placement in placements(style, :usual) {
       invariant has_all_seen(tally, old tally)
 
       comments = bench.markers.plant_everywhere(original, style, placement)
@@ -98,16 +98,16 @@ fn try_gap(
     after disturb returned some(version) { Bench.run_trial(start: version.document) called }
   }
 
-  ways = lone_comments(bench.markers, bench.original, gap, bench.options, format, read)
-  planted = try_alone(ways, edit bench, edit tally, format, read)
+  proposals = lone_comments(bench.markers, bench.original, gap, bench.options, format, read)
+  planted = try_alone(proposals, edit bench, edit tally, format, read)
   missing = bench.options.comments.filter(style => not planted.has(style))
-  fallbacks = bench.markers.fallbacks(bench.original, gap, missing)
+  fallbacks = bench.markers.propose(bench.original, gap, missing, :fallback)
   planted + try_alone(fallbacks, edit bench, edit tally, format, read)
 }
 
 // Gives each comment that's legal a trial of its own, and returns their styles.
 fn try_alone(
-  ways: [(CommentStyle, Edit)],
+  proposals: [Proposal],
   edit bench: Bench,
   edit tally: Tally,
   format: Formatter,
@@ -115,13 +115,14 @@ fn try_alone(
 ) -> List<CommentStyle> {
   claim if succeeds { has_all_seen(tally, old tally) }
   claim if succeeds {
-    every way in ways { was_proposed(bench.original, way.1) }
+    every each in proposals { was_proposed(bench.original, each.gap_edit) }
   }
 
   claim if succeeds {
     every style in result {
-      any way in ways {
-        way.0 == style and was_planted(bench.original, way.1.gap, way.1.comment)
+      any each in proposals {
+        each.style == style
+          and was_planted(bench.original, each.gap_edit.gap, each.gap_edit.comment)
       }
     }
   }
@@ -131,13 +132,13 @@ fn try_alone(
   }
 
   var planted = List<CommentStyle>()
-  for at, (style, gap_edit) in ways {
+  for at, each in proposals {
     invariant has_all_seen(tally, old tally)
-    invariant every way in ways[..at] { was_proposed(bench.original, way.1) }
+    invariant every each in proposals[..at] { was_proposed(bench.original, each.gap_edit) }
 
-    version = disturb(bench.original, [gap_edit], bench.options, format, read) else continue
+    version = disturb(bench.original, [each.gap_edit], bench.options, format, read) else continue
     bench.run_trial(version.document, version.edits, :one_comment, edit tally, format, read)
-    planted.push(style)
+    planted.push(each.style)
   }
 
   planted
@@ -152,14 +153,14 @@ fn lone_comments(
   options: Options,
   format: Formatter,
   read: Reader,
-) -> List<(CommentStyle, Edit)> {
+) -> List<Proposal> {
   claim if succeeds {
-    every way in markers.ways_to_plant(original, gap, options.comments) { result.has(way) }
+    every each in markers.propose(original, gap, options.comments, :usual) { result.has(each) }
   }
 
   claim if succeeds { markers.are_in_gap(result, gap) }
 
-  var ways = markers.ways_to_plant(original, gap, options.comments)
+  var proposals = markers.propose(original, gap, options.comments, :usual)
   for continuation in options.continuations {
     for style in options.comments {
       candidates = markers.ways_to_plant_after(continuation, original, gap, style)
@@ -168,11 +169,11 @@ fn lone_comments(
           is not none
       })
 
-      if legal is some(gap_edit) { ways.push_unique((style, gap_edit)) }
+      if legal is some(gap_edit) { proposals.push_unique(Proposal { style, gap_edit }) }
     }
   }
 
-  ways
+  proposals
 }
 
 // Makes the edits that are legal.

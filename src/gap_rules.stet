@@ -5,7 +5,7 @@ import ./disturbing
 import ./documents { Document }
 import ./editing { Edit }
 import ./options { Options }
-import ./planting { CommentStyle, Fallback, Markers, Placement }
+import ./planting { CommentStyle, Markers, Placement, Tier }
 import ./trials { Bench }
 
 // The sample has had a trial as it is, and comments have been proposed for all of its gaps.
@@ -14,7 +14,7 @@ pub spec fn is_covered(original: Document, styles: [CommentStyle]) -> Bool {
 }
 
 // In each of the first `count` gaps, each style of comment has been proposed alone, in each
-// placement. So has each fallback, unless the gap has taken a comment of that style.
+// usual placement. So has each fallback, unless the gap has taken a comment of that style.
 pub spec fn has_proposed(original: Document, count: Size, styles: [CommentStyle]) -> Bool {
   every gap in 0..count { has_proposed_in(original, gap, styles) }
 }
@@ -23,15 +23,17 @@ pub spec fn has_proposed_in(original: Document, gap: Size, styles: [CommentStyle
   markers = Markers(original.text)
   has_placements = every style in styles {
     every placement: Placement {
-      if suits(placement, style) {
+      if suits(placement, style) and tier_of(placement) == :usual {
         was_proposed(original, markers.plant(original, gap, style, placement))
       }
     }
   }
 
   has_fallbacks = every style in styles {
-    was_planted(original, gap, markers.comment_for(gap, style)) or every fallback: Fallback {
-      was_proposed(original, markers.plant_fallback(original, gap, style, fallback))
+    was_planted(original, gap, markers.comment_for(gap, style)) or every placement: Placement {
+      if tier_of(placement) == :fallback {
+        was_proposed(original, markers.plant(original, gap, style, placement))
+      }
     }
   }
 
@@ -54,7 +56,11 @@ pub spec fn was_proposed(original: Document, gap_edit: Edit) -> Bool {
 
 // A line comment can't have code after it.
 pub spec fn suits(placement: Placement, style: CommentStyle) -> Bool {
-  style is :block(_, _) or placement is :end_of_line | :own_line | :above_next
+  style is :block(_, _) or placement is not :against_left | :against_right | :between_spaces
+}
+
+pub spec fn tier_of(placement: Placement) -> Tier {
+  if placement is :aligned_after_code | :aligned_first_column { :fallback } else { :usual }
 }
 
 // The sample after one edit, if that changes no token, and adds just the edit's own comment.

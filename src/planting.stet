@@ -3,7 +3,7 @@
 import random
 import ./documents { Document }
 import ./editing { Edit }
-import ./gap_rules { suits }
+import ./gap_rules { suits, tier_of }
 import ./line_breaks { indentation_steps }
 
 // How the language writes a comment, as in `:line("#")` or `:block("/*", "*/")`.
@@ -18,9 +18,16 @@ pub type Placement =
   | against_left
   | against_right
   | between_spaces
+  // These two start a line with the next token, in the column that it has now. The comment is at
+  // the end of the line above, or in the first column of a line of its own.
+  | aligned_after_code
+  | aligned_first_column
 
-// Where a comment goes in a gap that takes no other of its style.
-pub type Fallback = end_of_line | first_column
+// The fallbacks are only tried in a gap that takes no usual placement of a style.
+pub type Tier = usual | fallback
+
+// An edit that plants a comment in this style.
+pub data Proposal { style: CommentStyle, gap_edit: Edit }
 
 // A marker is the word in a planted comment, such as "probe12x". It has only letters and digits, so
 // that it can't close a comment. The "x" ends the number even if the comment swallows a digit.
@@ -60,12 +67,17 @@ pub fn CommentStyle.around(self, words: Str) -> Text {
 }
 
 // A comment that the code continues after has to have an end.
-pub fn placements(style: CommentStyle) -> List<Placement> {
-  claim every placement: Placement { result.has(placement) == suits(placement, style) }
+pub fn placements(style: CommentStyle, tier: Tier) -> List<Placement> {
+  claim every placement: Placement {
+    result.has(placement) == (suits(placement, style) and tier_of(placement) == tier)
+  }
 
+  if tier == :fallback { return [:aligned_after_code, :aligned_first_column] }
   match style {
     :line(_) => [:end_of_line, :own_line, :above_next]
-    :block(_, _) => Placement.all
+    :block(_, _) => {
+      [:end_of_line, :own_line, :above_next, :against_left, :against_right, :between_spaces]
+    }
   }
 }
 
@@ -83,7 +95,7 @@ pub fn Markers.plant(
 
   comment = @comment_for(gap, style)
   span = sample.gaps[gap]
-  space = sample.text[span.start..span.end]
+  space = sample.filler(gap)
   indentation = sample.indentation(span.end)
   break_before = if sample.starts_line(span.start) { "" } else { "\n" }
   break_after: Text = if sample.ends_line(span.start) { space } else { "\n{indentation}" }
@@ -97,33 +109,21 @@ pub fn Markers.plant(
     :against_right => "{space}{comment}"
     :between_spaces if next_starts_line => "{space}{comment} "
     :between_spaces => " {comment} "
+    :aligned_after_code => " {comment}\n{padding_to(span.end, sample)}"
+    :aligned_first_column => match Size.of(sample.line_start(span.end) - span.start) {
+      // The line starts in the gap, whose own filler stays, since it may be what continues a line.
+      some(start) => "{space[..start]}{comment}\n{space[start..]}"
+      none => "\n{comment}\n{padding_to(span.end, sample)}"
+    }
   }
 
   Edit { gap, filler, comment }
 }
 
-// Puts a comment in a gap so that the next token starts a line, in the column that it has now.
-pub fn Markers.plant_fallback(
-  self,
-  sample: Document,
-  gap: Size,
-  style: CommentStyle,
-  fallback: Fallback,
-) -> Edit {
-  comment = @comment_for(gap, style)
-  span = sample.gaps[gap]
-  line_start = sample.line_start(span.end)
-  padding =
-    sample.text[line_start..span.end].chars.map(c => if c == '\t' { "\t" } else { " " }).join("")
-  filler = match fallback {
-    :end_of_line => " {comment}\n{padding}"
-    // The gap's own filler stays, since it may be what continues the line.
-    :first_column if line_start >= span.start =>
-      "{sample.text[span.start..line_start]}{comment}\n{sample.text[line_start..span.end]}"
-    :first_column => "\n{comment}\n{padding}"
-  }
-
-  Edit { gap, filler, comment }
+// Returns the indentation that reaches the column of `offset`.
+fn padding_to(offset: Size, sample: Document) -> Text {
+  before = sample.text[sample.line_start(offset)..offset]
+  before.chars.map(c => if c == '\t' { "\t" } else { " " }).join("")
 }
 
 pub fn Markers.comment_for(self, gap: Size, style: CommentStyle) -> Text {
@@ -142,12 +142,11 @@ pub fn Markers.ways_to_plant_after(
   claim every way in result { way.gap == gap and way.comment == @comment_for(gap, style) }
 
   comment = @comment_for(gap, style)
-  span = sample.gaps[gap]
   line_end = if continuation.ends_with("\r\n") { "\r\n" } else { "\n" }
   var ways = List<Edit>()
-  for kept in ["", sample.text[span.start..span.end]] {
+  for kept in ["", sample.filler(gap)] {
     for step in indentation_steps.sorted_by(each => each.size) {
-      indentation = "{sample.indentation(span.end)}{step}"
+      indentation = "{sample.indentation(sample.gaps[gap].end)}{step}"
       filler = "{kept}{continuation}{indentation}{comment}{line_end}{indentation}"
       ways.push_unique(Edit { gap, filler, comment })
     }
@@ -156,68 +155,44 @@ pub fn Markers.ways_to_plant_after(
   ways
 }
 
-// Each edit puts a comment of its own style in this gap.
-pub spec fn Markers.are_in_gap(self, ways: [(CommentStyle, Edit)], gap: Size) -> Bool {
-  every way in ways {
-    way.1.gap == gap and way.1.comment == @comment_for(gap, way.0)
+// Each proposal puts a comment of its own style in this gap.
+pub spec fn Markers.are_in_gap(self, proposals: [Proposal], gap: Size) -> Bool {
+  every each in proposals {
+    each.gap_edit.gap == gap and each.gap_edit.comment == @comment_for(gap, each.style)
   }
 }
 
-// Returns each different edit that puts a comment in this gap.
-pub fn Markers.ways_to_plant(
+// Returns each different way to put a comment in this gap, with the placements of one tier.
+pub fn Markers.propose(
   self,
   sample: Document,
   gap: Size,
   styles: [CommentStyle],
-) -> List<(CommentStyle, Edit)> {
+  tier: Tier,
+) -> List<Proposal> {
   claim every style in styles {
     every placement: Placement {
-      if suits(placement, style) { result.has((style, @plant(sample, gap, style, placement))) }
+      if suits(placement, style) and tier_of(placement) == tier {
+        result.has(Proposal { style, gap_edit: @plant(sample, gap, style, placement) })
+      }
     }
   }
 
   claim @are_in_gap(result, gap)
 
-  var ways = List<(CommentStyle, Edit)>()
+  var proposals = List<Proposal>()
   for style in styles {
-    suitable = placements(style)
+    suitable = placements(style, tier)
     for at, placement in suitable {
       invariant every earlier in suitable[..at] {
-        ways.has((style, @plant(sample, gap, style, earlier)))
+        proposals.has(Proposal { style, gap_edit: @plant(sample, gap, style, earlier) })
       }
 
-      ways.push_unique((style, @plant(sample, gap, style, placement)))
+      proposals.push_unique(Proposal { style, gap_edit: @plant(sample, gap, style, placement) })
     }
   }
 
-  ways
-}
-
-// Returns each different edit to try in a gap that has taken no comment of these styles.
-pub fn Markers.fallbacks(
-  self,
-  sample: Document,
-  gap: Size,
-  styles: [CommentStyle],
-) -> List<(CommentStyle, Edit)> {
-  claim every style in styles {
-    every fallback: Fallback {
-      result.has((style, @plant_fallback(sample, gap, style, fallback)))
-    }
-  }
-
-  var ways = List<(CommentStyle, Edit)>()
-  for style in styles {
-    for at, fallback in Fallback.all {
-      invariant every earlier in Fallback.all[..at] {
-        ways.has((style, @plant_fallback(sample, gap, style, earlier)))
-      }
-
-      ways.push_unique((style, @plant_fallback(sample, gap, style, fallback)))
-    }
-  }
-
-  ways
+  proposals
 }
 
 pub fn Markers.plant_everywhere(
@@ -239,9 +214,8 @@ pub fn Markers.plant_randomly(
   share = rng.float()
   var planted = List<Edit>()
   for gap in 0..sample.gaps.size {
-    if rng.chance(share)
-        and rng.choice(@ways_to_plant(sample, gap, styles)) is some((_, gap_edit)) {
-      planted.push(gap_edit)
+    if rng.chance(share) and rng.choice(@propose(sample, gap, styles, :usual)) is some(chosen) {
+      planted.push(chosen.gap_edit)
     }
   }
 

@@ -26,16 +26,16 @@ test planted {
   "a b", 1, hash, :end_of_line     => none
 }
 
-fn fallen_back(text: Text, gap: Size, fallback: Fallback) -> Text {
+fn fallen_back(text: Text, gap: Size, placement: Placement) -> Text {
   sample = read_free(text)
-  editing.rewrite(sample, [Markers(text).plant_fallback(sample, gap, hash, fallback)])
+  editing.rewrite(sample, [Markers(text).plant(sample, gap, hash, placement)])
 }
 
 test fallen_back {
-  "- é: b", 3, :end_of_line      => "- é: # probe3x\n     b"
-  "\ta\tb", 1, :first_column     => "\ta\n# probe1x\n\t \tb"
-  "  a", 0, :first_column        => "# probe0x\n  a"
-  "a ~\n\n  b", 1, :first_column => "a ~\n\n# probe1x\n  b"
+  "- é: b", 3, :aligned_after_code       => "- é: # probe3x\n     b"
+  "\ta\tb", 1, :aligned_first_column     => "\ta\n# probe1x\n\t \tb"
+  "  a", 0, :aligned_first_column        => "# probe0x\n  a"
+  "a ~\n\n  b", 1, :aligned_first_column => "a ~\n\n# probe1x\n  b"
 }
 
 test "every gap gets a comment with its own number" {
@@ -85,7 +85,7 @@ type Pieces = List<Piece> where it.size <= 8
 
 // Returns whether the comment can be typed into the gap, at any point and with any whitespace.
 fn can_take(sample: Document, gap: Size, comment: Text, dialect: Dialect) -> Bool {
-  space = sample.text[sample.gaps[gap].start..sample.gaps[gap].end]
+  space = sample.filler(gap)
   paddings: List<Text> = ["", " ", "\n", "\n{" ".repeat(sample.text.size)}"]
   for cut in 0..=space.size {
     for before in paddings {
@@ -114,8 +114,8 @@ test "every gap that can take a comment has a placement that fits it" (
   style = each(hash, block)
   for gap in 0..sample.gaps.size {
     if can_take(sample, gap, style.around("new"), dialect) {
-      ways = Markers(sample.text).ways_to_plant(sample, gap, [style])
-      expect ways.any(way => lands_in_gap(sample, way.1, dialect))
+      proposals = Markers(sample.text).propose(sample, gap, [style], :usual)
+      expect proposals.any(each => lands_in_gap(sample, each.gap_edit, dialect))
     }
   }
 }

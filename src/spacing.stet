@@ -35,9 +35,9 @@ pub fn respace_randomly(sample: Document, edit rng: random.Rng) -> List<Edit> {
 
 fn respace_by(sample: Document, next_spacing: fn() -> Spacing?) -> List<Edit> {
   var edits = List<Edit>()
-  for gap, span in sample.gaps {
+  for gap in 0..sample.gaps.size {
     spacing = next_spacing() else continue
-    current = sample.text[span.start..span.end]
+    current = sample.filler(gap)
     filler = spacing.fill(current, next_token_starts_with_lf(sample, gap))
     if filler != current { edits.push(Edit { gap, filler }) }
   }
