@@ -165,8 +165,7 @@ fn lone_comments(
     for style in options.comments {
       candidates = markers.ways_to_plant_after(continuation, original, gap, style)
       legal = candidates.first_where(each => {
-        editing.apply_all(original, [each], read, text => may_use(text, options, format))
-          is not none
+        apply_legal(original, [each], options, format, read) is not none
       })
 
       if legal is some(gap_edit) { proposals.push_unique(Proposal { style, gap_edit }) }
@@ -176,7 +175,8 @@ fn lone_comments(
   proposals
 }
 
-// Makes the edits that are legal.
+// Makes a version for a trial. The claims follow its calls, and say that each version it returns
+// gets one, so code that only asks what's legal calls `apply_legal` instead.
 fn disturb(
   original: Document,
   edits: [Edit],
@@ -189,10 +189,18 @@ fn disturb(
     result?.document == legal_version(original, gap_edit, options, format, read)
   }
 
-  editing.apply_most(original, edits, read, text => may_use(text, options, format))
+  apply_legal(original, edits, options, format, read)
 }
 
-// If the formatter may refuse a text, it has a say in what's legal.
-fn may_use(text: Str, options: Options, format: Formatter) -> Bool {
-  not options.allowed.has(:refusal) or is_accepted(text, format)
+// Makes the edits that are legal. If the formatter may refuse a text, it has a say in that.
+fn apply_legal(
+  original: Document,
+  edits: [Edit],
+  options: Options,
+  format: Formatter,
+  read: Reader,
+) -> Version? {
+  editing.apply_most(original, edits, read, text => {
+    not options.allowed.has(:refusal) or is_accepted(text, format)
+  })
 }
