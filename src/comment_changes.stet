@@ -2,36 +2,15 @@
 
 part proofs/comment_changes
 
-import unicode
-import ./alignments { Pair, align }
-import ./allowances { Allowance, canonical }
-import ./comment_rules {
-  Appearance, appearances, appearances_in, is_in_place, is_kept, keeps_comments, wording,
-}
-import ./documents { Comment, Document, Lexeme }
-import ./faults { Fault, Sighting, quoted }
+import ./alignments { Alignment, Pair, align }
+import ./allowances { Allowance }
+import ./comment_rules { appearances, is_in_place, is_kept, keeps_comments }
+import ./documents { Document, Lexeme }
+import ./faults { Fault, Sighting }
 import ./lookalikes { Lookalike }
-import ./planting { Markers }
+import ./mentions { CommentRules, Mention, describe_all, find_mentions, is_ascending, splits }
+import ./naming { Name, Names, origin }
 import ./token_rules { pairs_required }
-
-pub data CommentRules { markers: Markers, allowed: List<Allowance>, pins_to_lines: Bool }
-
-// A planted comment is known by its marker, and one of the sample's own by its text.
-pub type Name = planted(Text) | own(Lexeme)
-
-// What has to stay the same. Unless entries were reordered, `zone` is the number of landmarks
-// before the comment. Those are the tokens that are in both texts, and that a comment may not
-// cross. Lookalikes aren't counted, since whether a comment has passed one depends on both of its
-// places. `starts_line` is none unless comments are pinned to their lines.
-pub data Standing { name: Name, zone: Size, starts_line: Bool? }
-
-// One appearance of a name. A comment that was merged with others has several.
-pub data Mention { standing: Standing, comment: Comment, form: Lexeme }
-
-// What a mention has in both texts if it comes out as it went in, wherever that is.
-data Identity { name: Name, form: Lexeme }
-
-fn Mention.identity(self) -> Identity { Identity { name: @standing.name, form: @form } }
 
 pub fn compare(
   input: Document,
@@ -48,100 +27,14 @@ pub fn compare(
   landmarks = landmarks_among(survivors, input, rules.allowed)
   unsure = unsure_among(lookalikes, input, rules.allowed)
   sure = without_lookalikes(landmarks, unsure)
-  before = mentions(input, sure.map(pair => pair.input), rules)
-  after = mentions(output, sure.map(pair => pair.output), rules)
+  before = find_mentions(input, sure.map(pair => pair.input), rules)
+  after = find_mentions(output, sure.map(pair => pair.output), rules)
   prove if is_exact { agree(before, after) == keeps_comments(input, output, rules) } by {
     landmarks_decide(survivors, landmarks, input, output, rules.allowed)
     mentions_decide(input, before, output, after, landmarks, rules)
   }
 
   differences(input, before, output, after, landmarks, unsure)
-}
-
-pub fn without_lookalikes(landmarks: [Pair], lookalikes: [Lookalike]) -> List<Pair> {
-  claim if lookalikes.is_empty() { result == landmarks }
-
-  if lookalikes.is_empty() { return landmarks }
-  left_out = Set.of(lookalikes.map(each => each.pair))
-  landmarks.filter(pair => not left_out.has(pair))
-}
-
-pub fn differences(
-  input: Document,
-  before: [Mention],
-  output: Document,
-  after: [Mention],
-  landmarks: [Pair],
-  lookalikes: [Lookalike],
-) -> List<Sighting> {
-  claim if lookalikes.is_empty() { result.is_empty() == agree(before, after) }
-
-  known = Set.of(before.map(was => was.identity()))
-  variants = unchanged_variants(known, after)
-  alignment = align(before.map(was => was.key(variants)), after.map(now => now.key(variants)))
-  missing = alignment.hunks.flat_map(hunk => before[hunk.input.start..hunk.input.end])
-  var extra = alignment.hunks.flat_map(hunk => after[hunk.output.start..hunk.output.end])
-
-  var sightings = List<Sighting>()
-  for done, pair in alignment.pairs {
-    invariant if alignment.hunks.is_empty() and lookalikes.is_empty() {
-      sightings.is_empty() == every at in 0..done { before[at].form == after[at].form }
-    }
-
-    was = before[pair.input]
-    now = after[pair.output]
-    if was.key(variants) != now.key(variants) { continue }
-    if has_passed_a_token(was, now, lookalikes) {
-      sightings.push(moved(input, was, output, now, lookalikes))
-    }
-
-    if was.form != now.form { sightings.push(changed(input, was, now)) }
-  }
-
-  spec rewritten = sightings.size
-  spec unexplained = extra.size
-  for done, was in missing {
-    invariant if done == 0 {
-      sightings.size == rewritten and extra.size == unexplained
-    } else {
-      sightings.size > 0
-    }
-
-    if extra.find_where(now => is_same_comment(was, now, variants)) is some(at) {
-      now = extra.remove(at)
-      sightings.push(moved(input, was, output, now, lookalikes))
-      if was.form != now.form { sightings.push(changed(input, was, now)) }
-    } else if extra.find_where(now => is_reworded(was, now, known)) is some(at) {
-      sightings.push(changed(input, was, extra.remove(at)))
-    } else if after.first_where(now => is_merged(was, now, known)) is some(now) {
-      sightings.push(changed(input, was, now))
-    } else {
-      sightings.push(lost(input, was, output, landmarks))
-    }
-  }
-
-  sightings + extra.map(now => unexpected(input, before, output, now, landmarks))
-}
-
-// An earlier pass may have copied a marker into comments with different texts. This returns those
-// of them that came out unchanged, which have to be known by their texts too.
-fn unchanged_variants(known: Set<Identity>, after: [Mention]) -> Set<Identity> {
-  var texts = Map<Name, Int>()
-  for each in known { texts.increment(each.name) }
-  copied = after.filter(now => texts.get(now.standing.name) is some(count) and count > 1)
-  Set.of(copied.map(now => now.identity())).intersection(known)
-}
-
-fn Mention.variant(self, variants: Set<Identity>) -> Lexeme? {
-  if variants.has(@identity()) { @form } else { none }
-}
-
-fn Mention.key(self, variants: Set<Identity>) -> (Standing, Lexeme?) {
-  (@standing, @variant(variants))
-}
-
-fn is_same_comment(was: Mention, now: Mention, variants: Set<Identity>) -> Bool {
-  now.standing.name == was.standing.name and now.variant(variants) == was.variant(variants)
 }
 
 pub fn landmarks_among(survivors: [Pair], input: Document, allowed: [Allowance]) -> List<Pair> {
@@ -162,106 +55,164 @@ fn may_cross(kind: Str, allowed: [Allowance]) -> Bool {
   allowed.any(allowance => allowance is :comments_cross(crossed) and crossed == kind)
 }
 
-pub fn mentions(document: Document, landmarks: [Size], rules: CommentRules) -> List<Mention> {
-  claim if is_ascending(landmarks) {
-    describe_all(result, appearances(document.comments, rules.markers), document, landmarks, rules)
+pub fn without_lookalikes(landmarks: [Pair], lookalikes: [Lookalike]) -> List<Pair> {
+  claim if lookalikes.is_empty() { result == landmarks }
+
+  if lookalikes.is_empty() { return landmarks }
+  left_out = Set.of(lookalikes.map(each => each.pair))
+  landmarks.filter(pair => not left_out.has(pair))
+}
+
+// Returns the faults of the mentions that line up, then of the missing ones, and then of the extra
+// ones.
+pub fn differences(
+  input: Document,
+  before: [Mention],
+  output: Document,
+  after: [Mention],
+  landmarks: [Pair],
+  lookalikes: [Lookalike],
+) -> List<Sighting> {
+  claim if lookalikes.is_empty() { result.is_empty() == agree(before, after) }
+
+  scene = Scene { input, before, output, after, landmarks, lookalikes }
+  names = Names(before, after)
+  lineup = line_up(before, after, names)
+  scene.check_in_step(lineup.in_step) + scene.explain(lineup.missing, lineup.extra, names)
+}
+
+// `in_step` pairs the mentions that are the same comment, in the same place and order. The input's
+// others are `missing`, and the output's are `extra`.
+data Lineup { in_step: List<Pair>, missing: List<Mention>, extra: List<Extra> }
+
+// The name is worked out once, since it's compared with that of each missing mention.
+data Extra { name: Name, mention: Mention }
+
+fn line_up(before: [Mention], after: [Mention], names: Names) -> Lineup {
+  was = before.map(each => (names.of(each), each.zone, each.starts_line))
+  now = after.map(each => (names.of(each), each.zone, each.starts_line))
+  Alignment { pairs, hunks } = align(was, now)
+  extra = hunks.flat_map(hunk => hunk.output.positions())
+  Lineup {
+    // `align` also pairs the items that were replaced one for one. Those are in its hunks too, and
+    // a comment hasn't become another just because that one took its turn.
+    in_step: pairs.filter(pair => was[pair.input] == now[pair.output]),
+    missing: hunks.flat_map(hunk => before[hunk.input.start..hunk.input.end]),
+    extra: extra.map(at => Extra { name: now[at].0, mention: after[at] }),
+  }
+}
+
+// What it takes to say where a fault is, in both texts of a pass.
+type Scene {
+  input: read Document,
+  before: [Mention],
+  output: read Document,
+  after: [Mention],
+  landmarks: [Pair],
+  lookalikes: [Lookalike],
+}
+
+// A comment that lines up may still have been reworded, or have passed a lookalike.
+fn Scene.check_in_step(self, pairs: [Pair]) -> List<Sighting> {
+  var sightings = List<Sighting>()
+  for pair in pairs {
+    was = @before[pair.input]
+    now = @after[pair.output]
+    if @has_passed_a_token(was, now) { sightings.push(@moved(was, now)) }
+    if was.form != now.form { sightings.push(@changed(was, now)) }
   }
 
-  var found = List<Mention>()
-  for at, comment in document.comments {
-    invariant if is_ascending(landmarks) {
-      describe_all(
-        found,
-        appearances(document.comments[..at], rules.markers),
-        document,
-        landmarks,
-        rules,
-      )
+  sightings
+}
+
+// Each extra mention may account for one that's missing. Those that don't are faults of their own.
+fn Scene.explain(
+  self,
+  missing: [Mention],
+  take extra: List<Extra>,
+  names: Names,
+) -> List<Sighting> {
+  var sightings = List<Sighting>()
+  for was in missing { sightings.append(@explain_missing(was, edit extra, names)) }
+  sightings + @list_extra(extra)
+}
+
+// Says what became of a missing mention, and removes the extra one that accounts for it.
+fn Scene.explain_missing(
+  self,
+  was: Mention,
+  edit extra: List<Extra>,
+  names: Names,
+) -> List<Sighting> {
+  name = names.of(was)
+  if extra.find_where(now => now.name == name) is some(at) {
+    now = extra.remove(at).mention
+    if was.form == now.form { return [@moved(was, now)] }
+    return [@moved(was, now), @changed(was, now)]
+  }
+
+  // A planted comment's marker would have shown what became of it. For the others it's a guess.
+  if was.marker is none {
+    if extra.find_where(now => is_reworded(was, now.mention, names)) is some(at) {
+      return [@changed(was, extra.remove(at).mention)]
     }
 
-    found.append(mentions_in(comment, document, landmarks, rules))
+    if @after.first_where(now => is_merged(was, now, names)) is some(now) {
+      return [@changed(was, now)]
+    }
   }
 
-  found
-}
-
-fn mentions_in(
-  comment: Comment,
-  document: Document,
-  landmarks: [Size],
-  rules: CommentRules,
-) -> List<Mention> {
-  claim if is_ascending(landmarks) {
-    describe_all(result, appearances_in(comment, rules.markers), document, landmarks, rules)
-  }
-
-  form = canonical(without_layout(comment.lexeme), rules.allowed)
-  var names = rules.markers.found_in(comment.lexeme.text).map(marker => Name.planted(marker))
-  if names.is_empty() { names.push(:own(form)) }
-
-  zone = landmarks.partition_point(position => position < comment.place)
-  starts_line = if rules.pins_to_lines { document.starts_line(comment.span.start) } else { none }
-  names.map(name => Mention { standing: Standing { name, zone, starts_line }, comment, form })
-}
-
-// The indentation and line endings inside a comment are layout, like those around it.
-pub fn without_layout(comment: Lexeme) -> Lexeme {
-  lines = comment.text.lines().map(line => unicode.trim(line))
-  Lexeme { kind: comment.kind, text: lines.join("\n") }
+  [@lost(was)]
 }
 
 // Returns whether an unknown comment stands where one of the sample's own stood.
-fn is_reworded(was: Mention, now: Mention, known: Set<Identity>) -> Bool {
-  was.standing.name is :own(_)
-    and now.standing.name is :own(_)
-    and now.standing.zone == was.standing.zone
-    and not known.has(now.identity())
+fn is_reworded(was: Mention, now: Mention, names: Names) -> Bool {
+  now.marker is none and now.zone == was.zone and names.is_new(now)
 }
 
 // Returns whether one of the sample's own comments has become part of a neighbor.
-fn is_merged(was: Mention, now: Mention, known: Set<Identity>) -> Bool {
-  was.standing.name is :own(_)
-    and now.standing.zone == was.standing.zone
-    and now.form.text.contains(was.form.text)
-    and not known.has(now.identity())
+fn is_merged(was: Mention, now: Mention, names: Names) -> Bool {
+  now.zone == was.zone and now.form.text.contains(was.form.text) and names.is_new(now)
 }
 
-fn changed(input: Document, was: Mention, now: Mention) -> Sighting {
-  was.sighting(input, :comment_changed, "became {now.quoted()}", now.comment.span.start)
+fn Scene.list_extra(self, extra: [Extra]) -> List<Sighting> {
+  if extra.is_empty() { return [] }
+  origins = @before.map(origin)
+  extra.map(now => match origins.find(origin(now.mention)) {
+    some(at) => @repeated(@before[at], now.mention)
+    none => @added(now.mention)
+  })
 }
 
-fn has_passed_a_token(was: Mention, now: Mention, lookalikes: [Lookalike]) -> Bool {
-  now.standing.zone != was.standing.zone
-    or lookalikes.any(each => each.is_passed(was.comment.place, now.comment.place))
+fn Scene.has_passed_a_token(self, was: Mention, now: Mention) -> Bool {
+  now.zone != was.zone
+    or @lookalikes.any(each => each.is_passed(was.comment.place, now.comment.place))
 }
 
-fn moved(
-  input: Document,
-  was: Mention,
-  output: Document,
-  now: Mention,
-  lookalikes: [Lookalike],
-) -> Sighting {
-  how = if has_passed_a_token(was, now, lookalikes) {
-    "is now {output.sides_at(now.comment.place)}"
-  } else if now.standing.starts_line == was.standing.starts_line {
+fn Scene.moved(self, was: Mention, now: Mention) -> Sighting {
+  how = if @has_passed_a_token(was, now) {
+    "is now {@output.sides_at(now.comment.place)}"
+  } else if now.starts_line == was.starts_line {
     "changed places with another comment"
-  } else if now.standing.starts_line == true {
+  } else if now.starts_line == true {
     "now starts a line"
   } else {
     "no longer starts a line"
   }
 
-  was.sighting(input, :comment_moved, how, now.comment.span.start)
+  @sighting(was, :comment_moved, how, now.comment.span.start)
 }
 
-fn lost(input: Document, was: Mention, output: Document, landmarks: [Pair]) -> Sighting {
-  was.sighting(
-    input,
-    :comment_lost,
-    "is gone",
-    expected_offset(was.comment.place, output, landmarks),
-  )
+fn Scene.changed(self, was: Mention, now: Mention) -> Sighting {
+  @sighting(was, :comment_changed, "became {now.quoted()}", now.comment.span.start)
+}
+
+fn Scene.repeated(self, was: Mention, now: Mention) -> Sighting {
+  @sighting(was, :comment_repeated, "has an extra copy", now.comment.span.start)
+}
+
+fn Scene.lost(self, was: Mention) -> Sighting {
+  @sighting(was, :comment_lost, "is gone", expected_offset(was.comment.place, @output, @landmarks))
 }
 
 // Returns where in the output to look for one of the input's places.
@@ -270,44 +221,25 @@ pub fn expected_offset(place: Size, output: Document, landmarks: [Pair]) -> Size
   output.offset_of(landmarks.get(next)?.output else output.code.size)
 }
 
-// Describes a comment of the output that none in the input accounts for.
-fn unexpected(
-  input: Document,
-  before: [Mention],
-  output: Document,
-  now: Mention,
-  landmarks: [Pair],
-) -> Sighting {
-  if before.first_where(each => each.standing.name == now.standing.name) is some(was) {
-    return was.sighting(input, :comment_repeated, "has an extra copy", now.comment.span.start)
-  }
-
-  next = landmarks.partition_point(pair => pair.output < now.comment.place)
-  place = landmarks.get(next)?.input else input.code.size
+fn Scene.added(self, now: Mention) -> Sighting {
+  next = @landmarks.partition_point(pair => pair.output < now.comment.place)
+  place = @landmarks.get(next)?.input else @input.code.size
   Sighting {
     fault: :comment_added,
-    sides: output.sides_at(now.comment.place),
+    sides: @output.sides_at(now.comment.place),
     detail: "{now.quoted()} is new",
-    input_offset: input.offset_of(place),
+    input_offset: @input.offset_of(place),
     output_offset: now.comment.span.start,
   }
 }
 
 // A fault belongs to the gap that the comment came from, since that's the one that's mishandled.
-fn Mention.sighting(
-  self,
-  input: Document,
-  fault: Fault,
-  how: Str,
-  output_offset: Size,
-) -> Sighting {
+fn Scene.sighting(self, was: Mention, fault: Fault, how: Str, output_offset: Size) -> Sighting {
   Sighting {
     fault,
-    sides: input.sides_at(@comment.place),
-    detail: "{@quoted()} {how}",
-    input_offset: @comment.span.start,
+    sides: @input.sides_at(was.comment.place),
+    detail: "{was.quoted()} {how}",
+    input_offset: was.comment.span.start,
     output_offset,
   }
 }
-
-fn Mention.quoted(self) -> Text { quoted(@comment.lexeme.text) }

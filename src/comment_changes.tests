@@ -1,3 +1,4 @@
+import ./planting { Markers }
 import ./token_changes
 import ./toy { read_free, summarize }
 

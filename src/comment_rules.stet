@@ -5,8 +5,8 @@
 part proofs/comment_rules
 
 import ./allowances { Allowance }
-import ./comment_changes { CommentRules, without_layout }
 import ./documents { Comment, Document, Lexeme }
+import ./mentions { CommentRules, without_layout }
 import ./planting { Markers }
 import ./token_rules { form_of, lined_up }
 

@@ -1,11 +1,12 @@
 // Finds the faults of one pass, in its tokens, its comments and its lines.
 
 import ./alignments { Pair }
-import ./comment_changes { CommentRules }
+import ./comment_changes
 import ./documents { BadTokens, Document }
 import ./entry_changes { Changes }
 import ./faults { Sighting }
 import ./long_lines { Page }
+import ./mentions { CommentRules }
 import ./options { Options }
 import ./planting { Markers }
 import ./traveling

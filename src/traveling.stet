@@ -1,15 +1,14 @@
 // Follows each comment through a pass that has reordered some runs.
 
 import ./alignments { Pair }
-import ./comment_changes {
-  CommentRules, Mention, Name, Standing, landmarks_among, mentions, unsure_among,
-  without_lookalikes,
-}
+import ./comment_changes { landmarks_among, unsure_among, without_lookalikes }
 import ./comment_rules { Content, contents, keeps_each_comment }
 import ./documents { Document, Span }
 import ./entry_changes { Reordering }
 import ./faults { Sighting, quoted }
 import ./lookalikes { Lookalike }
+import ./mentions { CommentRules, Mention, find_mentions }
+import ./naming { Name, origin }
 import ./pairings { Partners, keyed }
 import ./runs { Run }
 import ./seats { Anchor, Home, Homes, Seat, find_seats, home_of }
@@ -53,16 +52,13 @@ pub fn compare(
 fn all_mentions(document: Document, rules: CommentRules) -> List<Mention> {
   claim contents_of(result) == contents(document, rules)
 
-  mentions(document, [], rules)
+  find_mentions(document, [], rules)
 }
 
 spec fn contents_of(all: [Mention]) -> [Content] { all.map(each => content_of(each)) }
 
 spec fn content_of(mention: Mention) -> Content {
-  Content {
-    marker: if mention.standing.name is :planted(marker) { marker } else { none },
-    wording: mention.form,
-  }
+  Content { marker: mention.marker, wording: mention.form }
 }
 
 // Once the mentions are sorted by `order`, the two texts should have the same ones in each zone.
@@ -72,8 +68,7 @@ fn by_rank(all: [Mention], ranks: [Rank]) -> List<Mention> {
   claim is_permutation(contents_of(result), contents_of(all))
 
   ordered = List.filled_by(all.size, at => {
-    standing = Standing { ..all[at].standing, zone: ranks[at].zone }
-    (ranks[at].order, Mention { ..all[at], standing })
+    (ranks[at].order, Mention { ..all[at], zone: ranks[at].zone })
   })
 
   ordered.sorted_by(each => each.0).map(each => each.1)
@@ -107,13 +102,10 @@ fn seat_at(seats: Map<Size, Seat>, offset: Size) -> read Seat {
   seats.get(offset) else panic("each comment has a seat")
 }
 
-data Traveler { name: Name, seat: Seat }
+data Traveler { origin: Name, seat: Seat }
 
 fn travelers(all: [Mention], seats: Map<Size, Seat>) -> List<Traveler> {
-  all.map(each => Traveler {
-    name: each.standing.name,
-    seat: seat_at(seats, each.comment.span.start),
-  })
+  all.map(each => Traveler { origin: origin(each), seat: seat_at(seats, each.comment.span.start) })
 }
 
 // No mention of the input has this zone.
@@ -139,10 +131,10 @@ fn Seating.ranks(self, before: [Mention], after: [Mention]) -> (List<Rank>, List
     for anchor in each.seat.anchors { vacated[anchor] = of_input[at] }
   }
 
-  known = Set.of(was.map(each => each.name))
+  known = Set.of(was.map(each => each.origin))
   of_output = List.filled_by(now.size, at => match partners.of_output[at] {
     some(partner) => of_input[partner]
-    none if known.has(now[at].name) => astray
+    none if known.has(now[at].origin) => astray
     // It may be the new wording of a comment that stood there.
     none => highest(now[at].seat.anchors, vacated) else astray
   })
@@ -192,7 +184,7 @@ fn Seating.partners(self, was: [Traveler], now: [Traveler]) -> Partners {
 // Of several equal comments at the edge of a run, those nearest to the entry come first.
 fn candidates(all: [Traveler], way: Way) -> List<(Size, (Name, Anchor))> {
   found = keyed(all, each => {
-    some((each.name, try each.seat.anchors.first_where(anchor => way_of(anchor) == way)))
+    some((each.origin, try each.seat.anchors.first_where(anchor => way_of(anchor) == way)))
   })
 
   found.sorted_by(((at, _)) => {

@@ -1,11 +1,11 @@
 // What a trial has to find and to report, for claims to use.
 
 import ./callbacks { Formatter, Reader }
-import ./comment_changes { CommentRules }
 import ./comment_rules { keeps_comments, keeps_each_comment }
 import ./documents { Document }
 import ./endings
 import ./inspecting
+import ./mentions { CommentRules }
 import ./options { Options }
 import ./passes { History }
 import ./planting { Markers }

@@ -1,55 +1,14 @@
 part of comment_changes
 
-spec fn is_ascending(positions: [Size]) -> Bool {
-  every j in 0..positions.size {
-    every i in 0..j { positions[i] < positions[j] }
-  }
-}
-
-// Just the first `count` landmarks come before `place`.
-spec fn splits(landmarks: [Size], count: Int, place: Int) -> Bool {
-  0 <= count <= landmarks.size
-    and every at, position in landmarks { (at < count) == (position < place) }
-}
-
-spec fn describes(
-  mention: Mention,
-  appearance: Appearance,
-  document: Document,
-  landmarks: [Size],
-  rules: CommentRules,
-) -> Bool {
-  comment = appearance.comment
-  is_named = match mention.standing.name {
-    :planted(marker) => appearance.marker == marker
-    :own(form) => appearance.marker is none and form == mention.form
-  }
-
-  is_named
-    and mention.form == wording(comment, rules.allowed)
-    and splits(landmarks, mention.standing.zone, comment.place)
-    and if rules.pins_to_lines {
-      mention.standing.starts_line == document.starts_line(comment.span.start)
-    } else {
-      mention.standing.starts_line is none
-    }
-}
-
-spec fn describe_all(
-  found: [Mention],
-  expected: [Appearance],
-  document: Document,
-  landmarks: [Size],
-  rules: CommentRules,
-) -> Bool {
-  found.size == expected.size
-    and every at, mention in found { describes(mention, expected[at], document, landmarks, rules) }
-}
-
 spec fn agree(before: [Mention], after: [Mention]) -> Bool {
-  before.size == after.size and every at, was in before {
-    was.standing == after[at].standing and was.form == after[at].form
-  }
+  before.size == after.size and every at, was in before { is_match(was, after[at]) }
+}
+
+spec fn is_match(was: Mention, now: Mention) -> Bool {
+  was.marker == now.marker
+    and was.form == now.form
+    and was.zone == now.zone
+    and was.starts_line == now.starts_line
 }
 
 // A comment is in place just when it's on the same side of each of these landmarks.
@@ -141,16 +100,16 @@ proof fn mentions_decide(
   now = appearances(output.comments, rules.markers)
   if before.size == after.size {
     prove every at in 0..before.size {
-      (before[at].standing == after[at].standing and before[at].form == after[at].form)
+      is_match(before[at], after[at])
         == (was[at].marker == now[at].marker
           and is_kept(input, was[at].comment, output, now[at].comment, rules))
     } by {
       counting_finds_crossings(
         landmarks,
         was[at].comment.place,
-        before[at].standing.zone,
+        before[at].zone,
         now[at].comment.place,
-        after[at].standing.zone,
+        after[at].zone,
       )
     }
   }
