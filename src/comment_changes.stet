@@ -89,8 +89,8 @@ data Lineup { in_step: List<Pair>, missing: List<Mention>, extra: List<Extra> }
 data Extra { name: Name, mention: Mention }
 
 fn line_up(before: [Mention], after: [Mention], names: Names) -> Lineup {
-  was = before.map(each => (names.of(each), each.zone, each.starts_line))
-  now = after.map(each => (names.of(each), each.zone, each.starts_line))
+  was = before.map(each => (names.of(each), each.location, each.starts_line))
+  now = after.map(each => (names.of(each), each.location, each.starts_line))
   Alignment { pairs, hunks } = align(was, now)
   extra = hunks.flat_map(hunk => hunk.output.positions())
   Lineup {
@@ -167,12 +167,12 @@ fn Scene.explain_missing(
 
 // Returns whether an unknown comment stands where one of the sample's own stood.
 fn is_reworded(was: Mention, now: Mention, names: Names) -> Bool {
-  now.marker is none and now.zone == was.zone and names.is_new(now)
+  now.marker is none and now.location == was.location and names.is_new(now)
 }
 
 // Returns whether one of the sample's own comments has become part of a neighbor.
 fn is_merged(was: Mention, now: Mention, names: Names) -> Bool {
-  now.zone == was.zone and now.form.text.contains(was.form.text) and names.is_new(now)
+  now.location == was.location and now.form.text.contains(was.form.text) and names.is_new(now)
 }
 
 fn Scene.list_extra(self, extra: [Extra]) -> List<Sighting> {
@@ -185,7 +185,7 @@ fn Scene.list_extra(self, extra: [Extra]) -> List<Sighting> {
 }
 
 fn Scene.has_passed_a_token(self, was: Mention, now: Mention) -> Bool {
-  now.zone != was.zone
+  now.location != was.location
     or @lookalikes.any(each => each.is_passed(was.comment.place, now.comment.place))
 }
 

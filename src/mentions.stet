@@ -11,6 +11,17 @@ import ./planting { Markers }
 
 pub data CommentRules { markers: Markers, allowed: List<Allowance>, pins_to_lines: Bool }
 
+// Where a comment is, in terms that mean the same in both texts of a pass.
+pub type Location =
+  // After this many landmarks. Those are the tokens that are in both texts, and that a comment may
+  // not cross. Lookalikes aren't counted, since whether a comment has passed one depends on both of
+  // its places.
+  | zone(Size)
+
+  // If entries were reordered, the landmarks are too, so they can't be counted. traveling then
+  // numbers the groups of comments that belong together, such as those that lead one entry.
+  | group(Size)
+
 // A comment is mentioned once for each marker in it, so one that was merged with others has several
 // mentions. One of the sample's own is mentioned once, with no marker.
 pub data Mention {
@@ -18,11 +29,7 @@ pub data Mention {
 
   // Its kind and text, without their layout or what the formatter is allowed to change.
   form: Lexeme,
-
-  // Unless entries were reordered, this is the number of landmarks before the comment. Those are
-  // the tokens that are in both texts, and that a comment may not cross. Lookalikes aren't counted,
-  // since whether a comment has passed one depends on both of its places.
-  zone: Size,
+  location: Location,
 
   // This is none unless comments are pinned to their lines.
   starts_line: Bool?,
@@ -66,14 +73,14 @@ fn mentions_in(
   }
 
   form = canonical(without_layout(comment.lexeme), rules.allowed)
-  zone = landmarks.partition_point(position => position < comment.place)
+  location = Location.zone(landmarks.partition_point(position => position < comment.place))
   starts_line = if rules.pins_to_lines { document.starts_line(comment.span.start) } else { none }
   markers = rules.markers.found_in(comment.lexeme.text)
   if markers.is_empty() {
-    return [Mention { marker: none, form, zone, starts_line, comment }]
+    return [Mention { marker: none, form, location, starts_line, comment }]
   }
 
-  markers.map(marker => Mention { marker, form, zone, starts_line, comment })
+  markers.map(marker => Mention { marker, form, location, starts_line, comment })
 }
 
 // The indentation and line endings inside a comment are layout, like those around it.

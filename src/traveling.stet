@@ -49,6 +49,7 @@ pub fn compare(
   })
 }
 
+// There are no landmarks to count here. `by_rank` gives each mention its location.
 fn all_mentions(document: Document, rules: CommentRules) -> List<Mention> {
   claim contents_of(result) == contents(document, rules)
 
@@ -61,14 +62,14 @@ spec fn content_of(mention: Mention) -> Content {
   Content { marker: mention.marker, wording: mention.form }
 }
 
-// Once the mentions are sorted by `order`, the two texts should have the same ones in each zone.
-data Rank { zone: Size, order: Size }
+// Once the mentions are sorted by `order`, the two texts should have the same ones in each group.
+data Rank { group: Size, order: Size }
 
 fn by_rank(all: [Mention], ranks: [Rank]) -> List<Mention> {
   claim is_permutation(contents_of(result), contents_of(all))
 
   ordered = List.filled_by(all.size, at => {
-    (ranks[at].order, Mention { ..all[at], zone: ranks[at].zone })
+    (ranks[at].order, Mention { ..all[at], location: :group(ranks[at].group) })
   })
 
   ordered.sorted_by(each => each.0).map(each => each.1)
@@ -108,20 +109,20 @@ fn travelers(all: [Mention], seats: Map<Size, Seat>) -> List<Traveler> {
   all.map(each => Traveler { origin: origin(each), seat: seat_at(seats, each.comment.span.start) })
 }
 
-// No mention of the input has this zone.
+// No mention of the input is in this group.
 const astray = 0
 
-// The input's mentions share a zone if they share an ordered anchor. One of the output's gets its
-// partner's zone, so long as they have an anchor in common.
+// The input's mentions share a group if they share an ordered anchor. One of the output's gets its
+// partner's group, so long as they have an anchor in common.
 fn Seating.ranks(self, before: [Mention], after: [Mention]) -> (List<Rank>, List<Rank>) {
   was = travelers(before, @input)
   now = travelers(after, @output)
   var of_anchors = Map<Anchor, Size>(), of_input = List<Size>()
   for each in was {
     anchors = each.seat.ordered_anchors()
-    zone = highest(anchors, of_anchors) else (of_input.size + 1)
-    for anchor in anchors { of_anchors[anchor] = zone }
-    of_input.push(zone)
+    group = highest(anchors, of_anchors) else (of_input.size + 1)
+    for anchor in anchors { of_anchors[anchor] = group }
+    of_input.push(group)
   }
 
   partners = @partners(was, now)
@@ -142,14 +143,14 @@ fn Seating.ranks(self, before: [Mention], after: [Mention]) -> (List<Rank>, List
   (ranked(was, of_input), ranked(now, of_output))
 }
 
-// Sorting by zone mustn't undo a swap of two comments that share an ordered anchor.
-fn ranked(all: [Traveler], zones: [Size]) -> List<Rank> {
+// Sorting by group mustn't undo a swap of two comments that share an ordered anchor.
+fn ranked(all: [Traveler], groups: [Size]) -> List<Rank> {
   var latest = Map<Anchor, Size>(), ranks = List<Rank>()
-  for at, zone in zones {
+  for at, group in groups {
     anchors = all[at].seat.ordered_anchors()
-    order = max(zone, highest(anchors, latest) else zone)
+    order = max(group, highest(anchors, latest) else group)
     for anchor in anchors { latest[anchor] = order }
-    ranks.push(Rank { zone, order })
+    ranks.push(Rank { group, order })
   }
 
   ranks

@@ -7,7 +7,7 @@ spec fn agree(before: [Mention], after: [Mention]) -> Bool {
 spec fn is_match(was: Mention, now: Mention) -> Bool {
   was.marker == now.marker
     and was.form == now.form
-    and was.zone == now.zone
+    and was.location == now.location
     and was.starts_line == now.starts_line
 }
 
@@ -104,13 +104,9 @@ proof fn mentions_decide(
         == (was[at].marker == now[at].marker
           and is_kept(input, was[at].comment, output, now[at].comment, rules))
     } by {
-      counting_finds_crossings(
-        landmarks,
-        was[at].comment.place,
-        before[at].zone,
-        now[at].comment.place,
-        after[at].zone,
-      )
+      if before[at].location is :zone(from) and after[at].location is :zone(to) {
+        counting_finds_crossings(landmarks, was[at].comment.place, from, now[at].comment.place, to)
+      }
     }
   }
 }

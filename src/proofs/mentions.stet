@@ -22,7 +22,8 @@ spec fn describes(
   comment = appearance.comment
   mention.marker == appearance.marker
     and mention.form == wording(comment, rules.allowed)
-    and splits(landmarks, mention.zone, comment.place)
+    and mention.location is :zone(zone)
+    and splits(landmarks, zone, comment.place)
     and if rules.pins_to_lines {
       mention.starts_line == document.starts_line(comment.span.start)
     } else {
