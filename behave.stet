@@ -9,17 +9,17 @@ pub module
 
 import ./src/allowances
 import ./src/callbacks { Formatter, Reader }
-import ./src/disturbing
+import ./src/disturbing { Coverage }
 import ./src/documents { Document, Refusal }
-import ./src/faults { quoted }
+import ./src/faults
 import ./src/gap_rules { is_covered }
-import ./src/line_breaks { can_continue }
 import ./src/long_lines
 import ./src/options as settings
 import ./src/planting
 import ./src/reports { Tally }
+import ./src/setup
 import ./src/sorting
-import ./src/trial_rules { has_all_seen, shows_all_seen, were_all_clean }
+import ./src/trial_rules { shows_all_seen, were_all_clean }
 import ./src/trials
 import ./src/trimming
 
@@ -29,6 +29,7 @@ pub type Lexeme = documents.Lexeme
 pub type BadTokens = documents.BadTokens
 pub type Flaw = documents.Flaw
 
+pub type SetupError = setup.SetupError
 pub type Options = settings.Options
 pub type CommentStyle = planting.CommentStyle
 pub type Allowance = allowances.Allowance
@@ -43,50 +44,6 @@ pub type Fault = faults.Fault
 pub type Sides = documents.Sides
 pub type Pass = reports.Pass
 pub type Disturbance = reports.Disturbance
-
-// Something that keeps the formatter from being judged at all.
-pub type SetupError =
-  | no_samples
-
-  // The tokenizer or the formatter fails on a sample as it was given.
-  | bad_sample(index: Size, reason: Text)
-
-  // The tokens don't fit a text that the formatter didn't write.
-  | bad_tokens(BadTokens)
-
-  // No gap of any sample could take a comment in this style, so it wouldn't have been tested.
-  | no_legal_gap(CommentStyle)
-
-  // A continuation doesn't end in LF.
-  | bad_continuation(Text)
-
-  // A continuation is a legal break in no gap of any sample, so it wouldn't have been tested.
-  | no_legal_break(Text)
-
-  // `brackets` or an `:any_order` allowance makes no sense.
-  | bad_sorting(BadSorting)
-
-  // No disturbance of any sample was legal.
-  | nothing_disturbed
-
-SetupError is Shown {
-  fn text(self) -> Text {
-    match self {
-      :no_samples => "there are no samples"
-      :bad_sample(index, reason) => "samples[{index}] was refused as it is: {reason}"
-      :nothing_disturbed => "no sample could be disturbed; does the tokenizer call whitespace code?"
-      :bad_tokens(bad) => {
-        "the tokenizer {bad.flaw.wording}, at byte {bad.offset} of {quoted(bad.text)}"
-      }
-      :bad_sorting(mistake) => "{mistake}"
-      :no_legal_gap(style) => "no gap in the samples can take {quoted(style.around("a comment"))}"
-      :bad_continuation(continuation) => "the continuation {quoted(continuation)} doesn't end in LF"
-      :no_legal_break(continuation) => {
-        "no gap in the samples can be broken by the continuation {quoted(continuation)}"
-      }
-    }
-  }
-}
 
 // Tries `format` on each sample and on disturbed versions of it, and reports what went wrong.
 //
@@ -143,89 +100,34 @@ pub fn check<E: Shown>(
   }
 }
 
+// This is apart from `check` because a closure can only be written as an argument, and every step
+// needs the same two.
 fn check_samples(samples: [Text], options: Options, format: Formatter, read: Reader) -> Report
     fails SetupError | BadTokens {
-  claim if succeeds and trimming.trim_examples never called { shows_all_seen(result.findings) }
-
-  claim before trimming.trim_examples(findings) {
-    options.trims_examples and shows_all_seen(findings)
-  }
-
-  claim if succeeds { trimming.keeps_findings(result.findings) }
-  claim if succeeds and result.is_clean() { were_all_clean() }
-
-  claim if succeeds {
-    every sample in samples {
-      any original: Document {
-        original.text == sample and is_covered(original, options.comments)
-      }
-    }
-  }
-
-  claim if succeeds {
-    after disturbing.disturb returned some(version) {
-      trials.Bench.run_trial(start: version.document) called
-    }
-  }
-
-  claim if succeeds { result.trials > samples.size > 0 }
-
-  if samples.is_empty() { fail :no_samples }
-  if options.continuations.first_where(each => not each.ends_with("\n")) is some(continuation) {
-    fail :bad_continuation(continuation)
-  }
-
-  sorting.check_setup(options.brackets, options.allowed) catch mistake {
-    fail :bad_sorting(mistake)
-  }
-
-  // They're all read first, so that a mistake in the last doesn't waste a long run.
-  originals = List.filled_by(samples.size, index => {
-    read_if_accepted(samples[index], format, read) catch Refusal(refusal) {
-      fail SetupError.bad_sample(index, refusal.reason)
-    }
-  })
-
-  prove every index, sample in samples { originals[index].text == sample }
-
-  for continuation in options.continuations {
-    if not originals.any(original => can_continue(original, continuation, format, read)) {
-      fail :no_legal_break(continuation)
-    }
-  }
-
-  var tally = Tally(), coverage = disturbing.Coverage {}
-  for index, original in originals {
-    invariant has_all_seen(tally, Tally()) and tally.trials >= index
-    invariant every done in originals[..index] { is_covered(done, options.comments) }
-
-    disturbing.try_versions(index, original, options, edit tally, edit coverage, format, read)
-  }
-
-  if options.comments.first_where(style => not coverage.styles.has(style)) is some(style) {
-    fail :no_legal_gap(style)
-  }
-
-  if tally.trials == samples.size { fail :nothing_disturbed }
+  originals = setup.read_samples(samples, options, format, read)
+  (tally, coverage) = disturbing.try_samples(originals, options, format, read)
+  setup.check_coverage(tally, coverage, samples.size, options)
 
   var findings = tally.findings()
   if options.trims_examples {
     findings = trimming.trim_examples(findings, tally, originals, options, format, read)
   }
 
+  report_of(findings, tally, coverage, options)
+}
+
+fn report_of(
+  take findings: List<Finding>,
+  tally: Tally,
+  coverage: Coverage,
+  options: Options,
+) -> Report {
   may_sort = not sorting.sortings(options.allowed).is_empty()
   Report {
     findings,
     trials: tally.trials,
-    gaps: originals.sum(original => original.gaps.size),
+    gaps: coverage.gaps,
     planted_gaps: coverage.planted_gaps,
     reordered_trials: if may_sort { tally.reordered_trials } else { none },
   }
-}
-
-// Reads a sample, and fails if either the tokenizer or the formatter refuses it.
-fn read_if_accepted(sample: Str, format: Formatter, read: Reader) -> Document {
-  document = read(sample)
-  _ = format(sample)
-  document
 }

@@ -15,10 +15,28 @@ import ./spacing { Spacing, respace, respace_randomly }
 import ./trial_rules { has_all_seen }
 import ./trials { Bench }
 
-// In how many gaps a comment turned out to be legal, and in which styles.
-pub data Coverage { planted_gaps: Size = 0, styles: List<CommentStyle> = [] }
+// How many gaps were tried, in how many a comment turned out to be legal, and in which styles.
+pub data Coverage { gaps: Size = 0, planted_gaps: Size = 0, styles: List<CommentStyle> = [] }
 
-pub fn try_versions(
+// Runs all of the trials.
+pub fn try_samples(
+  originals: [Document],
+  options: Options,
+  format: Formatter,
+  read: Reader,
+) -> (Tally, Coverage) fails BadTokens {
+  var tally = Tally(), coverage = Coverage {}
+  for index, original in originals {
+    invariant has_all_seen(tally, Tally()) and tally.trials >= index
+    invariant every done in originals[..index] { is_covered(done, options.comments) }
+
+    try_versions(index, original, options, edit tally, edit coverage, format, read)
+  }
+
+  (tally, coverage)
+}
+
+fn try_versions(
   sample: Size,
   original: Document,
   options: Options,
@@ -52,6 +70,7 @@ pub fn try_versions(
 
     planted = try_gap(gap, edit bench, edit tally, format, read)
     for style in planted { coverage.styles.push_unique(style) }
+    coverage.gaps += 1
     if not planted.is_empty() { coverage.planted_gaps += 1 }
   }
 

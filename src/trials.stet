@@ -1,16 +1,15 @@
 // Runs a trial, which formats one version of a sample and tallies the faults of every pass.
 
 import ./callbacks { Formatter, Reader }
-import ./documents { BadTokens, Document, Refusal }
+import ./documents { BadTokens, Document }
 import ./editing { Edit }
 import ./endings
-import ./faults { Fault }
 import ./inspecting { inspect }
 import ./line_breaks { KnownBreaks }
 import ./options { Options }
 import ./passes { format_repeatedly }
 import ./planting { Markers }
-import ./reports { Disturbance, Finding, Pass, Tally }
+import ./reports { Disturbance, Pass, Tally }
 import ./trial_rules {
   adds_real_examples, behaves, has_all_seen, is_excusable, is_faithful, settled_output,
 }

@@ -1,3 +1,5 @@
+import ./documents { Refusal }
+import ./faults { Fault }
 import ./reports { Finding }
 import ./toy { read_free }
 

@@ -1,7 +1,7 @@
 // Trims each finding's example to the gaps that matter, once all of the trials are over.
 
 import ./callbacks { Formatter, Reader }
-import ./documents { BadTokens, Document, Refusal, Span }
+import ./documents { Document, Span }
 import ./editing { Edit }
 import ./options { Options }
 import ./reports { Finding, Pass, Tally }

@@ -3,6 +3,7 @@
 import ../behave
 import ../tests/helpers { record }
 import ./dialects { Dialect }
+import ./documents { BadTokens, Refusal }
 import ./spacing
 
 table Word      | text: Str {
