@@ -89,6 +89,15 @@ data Lineup { in_step: List<Pair>, missing: List<Mention>, extra: List<Extra> }
 data Extra { name: Name, mention: Mention }
 
 fn line_up(before: [Mention], after: [Mention], names: Names) -> Lineup {
+  spec is_complete = result.missing.is_empty() and result.extra.is_empty()
+
+  claim if agree(before, after) { is_complete }
+  claim if is_complete {
+    result.in_step.size == before.size == after.size and every at, pair in result.in_step {
+      pair.input == at and pair.output == at and stand_alike(before[at], after[at])
+    }
+  }
+
   was = before.map(each => (names.of(each), each.location, each.starts_line))
   now = after.map(each => (names.of(each), each.location, each.starts_line))
   Alignment { pairs, hunks } = align(was, now)
@@ -114,8 +123,16 @@ type Scene {
 
 // A comment that lines up may still have been reworded, or have passed a lookalike.
 fn Scene.check_in_step(self, pairs: [Pair]) -> List<Sighting> {
+  claim if @lookalikes.is_empty() {
+    result.is_empty() == every pair in pairs { is_as_it_was(@before, @after, pair) }
+  }
+
   var sightings = List<Sighting>()
-  for pair in pairs {
+  for done, pair in pairs {
+    invariant if @lookalikes.is_empty() {
+      sightings.is_empty() == every each in pairs[..done] { is_as_it_was(@before, @after, each) }
+    }
+
     was = @before[pair.input]
     now = @after[pair.output]
     if @has_passed_a_token(was, now) { sightings.push(@moved(was, now)) }
@@ -132,6 +149,8 @@ fn Scene.explain(
   take extra: List<Extra>,
   names: Names,
 ) -> List<Sighting> {
+  claim result.is_empty() == (missing.is_empty() and extra.is_empty())
+
   var sightings = List<Sighting>()
   for was in missing { sightings.append(@explain_missing(was, edit extra, names)) }
   sightings + @list_extra(extra)

@@ -5,7 +5,8 @@ import ./callbacks { Formatter, Reader, is_accepted }
 import ./documents { BadTokens, Document }
 import ./editing { Edit, Version }
 import ./gap_rules {
-  has_proposed, has_proposed_in, is_covered, legal_version, was_planted, was_proposed,
+  has_proposed, has_proposed_in, has_proposed_tier, is_covered, legal_version, was_planted,
+  was_proposed,
 }
 import ./layering
 import ./options { Options }
@@ -25,6 +26,10 @@ pub fn try_samples(
   format: Formatter,
   read: Reader,
 ) -> (Tally, Coverage) fails BadTokens {
+  claim if succeeds {
+    every original in originals { is_covered(original, options.comments) }
+  }
+
   var tally = Tally(), coverage = Coverage {}
   for index, original in originals {
     invariant has_all_seen(tally, Tally()) and tally.trials >= index
@@ -119,9 +124,16 @@ fn try_gap(
 
   proposals = lone_comments(bench.markers, bench.original, gap, bench.options, format, read)
   planted = try_alone(proposals, edit bench, edit tally, format, read)
+  prove every style in bench.options.comments {
+    has_proposed_tier(bench.original, gap, style, :usual)
+  }
+
   missing = bench.options.comments.filter(style => not planted.has(style))
   fallbacks = bench.markers.propose(bench.original, gap, missing, :fallback)
-  planted + try_alone(fallbacks, edit bench, edit tally, format, read)
+  planted_later = try_alone(fallbacks, edit bench, edit tally, format, read)
+  prove every style in missing { has_proposed_tier(bench.original, gap, style, :fallback) }
+
+  planted + planted_later
 }
 
 // Gives each comment that's legal a trial of its own, and returns their styles.
@@ -153,7 +165,7 @@ fn try_alone(
   var planted = List<CommentStyle>()
   for at, each in proposals {
     invariant has_all_seen(tally, old tally)
-    invariant every each in proposals[..at] { was_proposed(bench.original, each.gap_edit) }
+    invariant every done in proposals[..at] { was_proposed(bench.original, done.gap_edit) }
 
     version = disturb(bench.original, [each.gap_edit], bench.options, format, read) else continue
     bench.run_trial(version.document, version.edits, :one_comment, edit tally, format, read)

@@ -20,24 +20,26 @@ pub spec fn has_proposed(original: Document, count: Size, styles: [CommentStyle]
 }
 
 pub spec fn has_proposed_in(original: Document, gap: Size, styles: [CommentStyle]) -> Bool {
-  markers = Markers(original.text)
-  has_placements = every style in styles {
-    every placement: Placement {
-      if suits(placement, style) and tier_of(placement) == :usual {
-        was_proposed(original, markers.plant(original, gap, style, placement))
-      }
-    }
-  }
-
+  has_usual = every style in styles { has_proposed_tier(original, gap, style, :usual) }
   has_fallbacks = every style in styles {
-    was_planted(original, gap, markers.comment_for(gap, style)) or every placement: Placement {
-      if tier_of(placement) == :fallback {
-        was_proposed(original, markers.plant(original, gap, style, placement))
-      }
-    }
+    was_planted(original, gap, Markers(original.text).comment_for(gap, style))
+      or has_proposed_tier(original, gap, style, :fallback)
   }
 
-  has_placements and has_fallbacks
+  has_usual and has_fallbacks
+}
+
+pub spec fn has_proposed_tier(
+  original: Document,
+  gap: Size,
+  style: CommentStyle,
+  tier: Tier,
+) -> Bool {
+  every placement: Placement {
+    if suits(placement, style) and tier_of(placement) == tier {
+      was_proposed(original, Markers(original.text).plant(original, gap, style, placement))
+    }
+  }
 }
 
 // A version with just this comment, in this gap, has turned out to be legal.

@@ -62,6 +62,10 @@ pub fn read_samples(
   format: Formatter,
   read: Reader,
 ) -> List<Document> fails SetupError | BadTokens {
+  claim if succeeds {
+    result.size == samples.size and every index, sample in samples { result[index].text == sample }
+  }
+
   if samples.is_empty() { fail :no_samples }
   if options.continuations.first_where(each => not each.ends_with("\n")) is some(continuation) {
     fail :bad_continuation(continuation)
@@ -76,8 +80,6 @@ pub fn read_samples(
       fail SetupError.bad_sample(index, refusal.reason)
     }
   })
-
-  prove every index, sample in samples { originals[index].text == sample }
 
   for continuation in options.continuations {
     if not originals.any(original => can_continue(original, continuation, format, read)) {

@@ -5,10 +5,18 @@ spec fn agree(before: [Mention], after: [Mention]) -> Bool {
 }
 
 spec fn is_match(was: Mention, now: Mention) -> Bool {
-  was.marker == now.marker
-    and was.form == now.form
+  stand_alike(was, now) and was.form == now.form
+}
+
+spec fn stand_alike(was: Mention, now: Mention) -> Bool {
+  was.marker == now.marker and was.location == now.location and was.starts_line == now.starts_line
+}
+
+spec fn is_as_it_was(before: [Mention], after: [Mention], pair: Pair) -> Bool {
+  before.get(pair.input) is some(was)
+    and after.get(pair.output) is some(now)
     and was.location == now.location
-    and was.starts_line == now.starts_line
+    and was.form == now.form
 }
 
 // A comment is in place just when it's on the same side of each of these landmarks.
