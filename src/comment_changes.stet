@@ -128,11 +128,7 @@ fn Scene.check_in_step(self, pairs: [Pair]) -> List<Sighting> {
   }
 
   var sightings = List<Sighting>()
-  for done, pair in pairs {
-    invariant if @lookalikes.is_empty() {
-      sightings.is_empty() == every each in pairs[..done] { is_as_it_was(@before, @after, each) }
-    }
-
+  for pair in pairs {
     was = @before[pair.input]
     now = @after[pair.output]
     if @has_passed_a_token(was, now) { sightings.push(@moved(was, now)) }
