@@ -1,10 +1,24 @@
 # behave
 
-Does the formatter behave? Give this package your formatter, a tokenizer and a few sample texts. It respaces the samples, plants a numbered comment in each legal gap, and formats every version until the output settles. It reports lost or changed tokens, lost or wandering comments, outputs that don't settle and avoidably long lines, grouped by the kinds of token on either side.
+This is a Stet package for people who write formatters. A formatter often works on tidy files, and then eats a comment in an odd place, or changes its mind on a second pass. This package finds such bugs for you.
 
-## Using it
+You give it your formatter, a tokenizer and a few sample texts. It makes many versions of each sample, by changing the whitespace and by planting numbered comments between the tokens, and it formats each version until the output settles. It then reports lost or changed tokens, lost or wandering comments, outputs that don't settle and avoidably long lines.
 
-Add it to your project with `stet add PATH/TO/THIS/FOLDER tools/behave`. It needs no permissions. This whole program checks a formatter with a classic bug:
+## Running a check
+
+To see it work, run the demo from this folder. It finds three bugs in a formatter for settings, and then checks the mended formatter.
+
+```sh
+stet run demo/main.stet
+```
+
+To check a formatter of your own, add the package to your project. It needs no permissions.
+
+```sh
+stet add PATH/TO/THIS/FOLDER tools/behave
+```
+
+Then call `behave.check`. This whole program checks a formatter with a classic bug:
 
 ```stet
 import scan
@@ -40,7 +54,7 @@ fn main() -> u8 {
 }
 ```
 
-It prints:
+Save it as src/main.stet, and run `stet run src/main.stet`. It prints:
 
 ```text
 2 findings in 54 trials. Comments were planted in 4 of 4 gaps.
@@ -58,27 +72,38 @@ between word and comma
     out: `tea\n# probe1x,\nmilk`
 ```
 
-In a test, write `expect report.findings == []`. Each finding has its `fault`, its `sides` and an `example`, whose `input` is a whole text that shows the bug. demo/main.stet is a larger program, which finds three bugs in a formatter for settings.
+The formatter has pulled the comma up into the comment. In a test, write `expect report.findings == []`.
 
-### The tokenizer
+### Reading the report
+- A *gap* is the space between two tokens or comments, or at either end of a sample.
+- A *trial* formats one version of a sample again and again, and each of those calls is a *pass*.
+- A *finding* is one kind of fault between two kinds of token. It has its `fault`, its `sides` and an `example`, whose `input` is a whole text that shows the bug.
+- A report is *clean* if it has no findings.
+
+If `check` can't judge your formatter at all, as when your tokenizer refuses a sample, it fails with a `SetupError` that says why.
+
+### Writing the tokenizer
 - Return every token and comment in order, with its range of bytes. Leave whitespace out, or give it `role: :space`.
 - If line breaks or indentation mean something, return them as tokens, but only where they do: a blank line shouldn't add one. A disturbance is only used if it leaves the tokens as they were.
-- A sample is also tried with CR LF line ends, wherever that keeps its tokens and comments. If a line break is a token, that takes a tokenizer that leaves the CR out of it.
 - Either of your functions may fail, or run another program. A panic in one ends the check, so to have it reported, pass `text => tasks.isolated(() => format(text))`.
 
 ### Options
+Only `comments` is required. The quoted sections are under "The rules in detail".
+
 | Option | Default | Meaning |
 |-|-|-|
 | `comments` | required | The styles to plant, such as `[:line("--"), :block("/*", "*/")]`, or `[]` for a language with none |
 | `max_width` | `none` | The longest line that the formatter aims for. With `none`, lines aren't measured |
 | `tab_width` | 4 | Columns between tab stops, from 1 to 1,000 |
-| `continuations` | `[]` | Other ways to break a line, such as `[" \\\n"]` or `["\r\n"]` (below) |
-| `brackets` | `[]` | Pairs of opening and closing kinds, such as `[("open", "close")]`, for sorted entries (below) |
-| `allowed` | `[]` | What the formatter may change (below) |
+| `continuations` | `[]` | Other ways to break a line, such as `[" \\\n"]` or `["\r\n"]` (see "Continued lines") |
+| `brackets` | `[]` | Pairs of opening and closing kinds, such as `[("open", "close")]`, for "Sorted entries" |
+| `allowed` | `[]` | What the formatter may change (see the next table) |
 | `pins_comments_to_lines` | `false` | Also report a comment that moves from after code to the start of a line, or back |
 | `max_passes` | 8 | How many passes to try before saying that an output keeps changing |
 | `random_rounds`, `seed` | 20, 0 | How many random disturbances each sample gets, and which |
-| `trims_examples` | `false` | Trim each finding's example to the gaps that matter (below) |
+| `trims_examples` | `false` | Trim each finding's example to the gaps that matter (see "Trimmed examples") |
+
+Any change to a token is a fault unless you list it in `allowed`. The names in quotes are kinds of token, as your tokenizer gives them.
 
 | Allowance | The formatter may |
 |-|-|
@@ -93,10 +118,89 @@ In a test, write `expect report.findings == []`. Each finding has its `fault`, i
 
 Nothing allows a comment to be lost or repeated.
 
+## What you can rely on
+
+The first list is proved for every input, the second is checked each time that you call `check`, and everything else is only tested.
+
+The proofs about your formatter's and your tokenizer's answers are for functions without effects. If yours use ports or run another program, those proofs rest on their giving the same answer for the same text.
+
+### What is proved
+**What gets tried**
+- Every sample gets a trial as it is.
+- Every gap gets a trial for each style and placement of a lone comment that's legal there, apart from the placement after a continuation. The two placements that keep the next token's column are only passed over in a gap that took another comment of that style.
+- Such a comment is legal exactly when the tokenizer then finds the same tokens and comments, and that one more. If you allow `:refusal`, the formatter also has to accept the text.
+- A trial only starts from a text whose meaningful tokens have the same kinds and spellings as the sample's.
+- There's no report unless there were more trials than samples.
+
+**What a clean report means**
+- Every fault that's seen in a trial reaches the report, under its kind and its sides. A report is only clean if every trial was.
+- A trial is only clean if the formatter accepts the text, the tokenizer accepts the output, and a second pass gives the same output. The output also has to keep the tokens and the comments, unless the pass may have sorted (see below).
+- Without a `max_width`, a trial that does all of that, and keeps its tokens and comments, never spoils a clean report.
+- The tokens and comments that are compared are the ones in your tokenizer's answer.
+
+**Tokens and comments, unless the pass may have sorted**
+- A pass has a token fault exactly when its input and output differ by more than your allowances excuse. They agree if leaving out some of their optional tokens makes them the same, except that one of two trailing commas can't be added or removed. src/token_rules.stet states that rule in full.
+- With nothing allowed, any difference in the tokens is a fault. Unless you allow a `:same_after`, the tokens whose kinds you haven't made optional or given any case have to come out exactly as they went in, and in order.
+- A pass that keeps its tokens has a comment fault exactly when its output doesn't have the input's comments and no others, in order, each unchanged and in place, apart from what you've allowed. src/comment_rules.stet states that rule in full.
+- So in a clean pass, each planted comment's number comes out as many times as it went in. It's also on the same side of every token that isn't optional or allowed to be crossed.
+
+**Sorting**
+- A pass *may have sorted* only if you allow `:any_order`, and your other allowances don't explain what happened to its tokens. In any other pass, the tokens are compared just as they are with no `brackets`, and no entries are taken to be reordered.
+- A pass that may have sorted is only clean if each comment comes out as often as it went in, with its wording and its number, and no other comment comes out.
+
+**Long lines**
+- Given a line's pieces and its room, it's judged too long exactly when the rule under "Long lines" says so. If each piece would fit, the line never passes with more than one and a half times its room.
+
+**Trimming**
+- Nothing is trimmed unless you ask. Trimming keeps the findings, their order, their kinds, their sides and their counts. A finding whose `trimmed_to` is `none` is just as it was.
+- A trimmed example's output is what your formatter gives for its input, or `none` if it refuses that.
+- Trimming only starts from texts that have the meaningful tokens of one of the samples.
+- The search for the gaps that matter doesn't stop until it has tried putting back each remaining gap alone, and been told that none of those keeps the finding.
+
+### What is checked on every call
+- The tokens fit their text.
+- Each comment style and each continuation is legal somewhere.
+- Before a pass that may have sorted is called clean, its tokens are counted, to see that none was lost or added apart from optional ones.
+
+### What is only tested
+Anything that isn't listed above is only tested. These are the main parts.
+
+**What gets tried**
+- Your functions and your options are handed on to the trials as you gave them.
+- A planted comment and the whitespace around it are written as described, and each number goes in just once. One of the placements fits any gap that can take a comment, and a comment is tried after each continuation.
+- The respaced, random and many-comment versions are made as described, and a respaced version differs from its sample.
+- Outside the trials too, your formatter is never given a disturbed text that has other tokens.
+
+**Tokens and comments**
+- A single comment is read correctly, which means finding the numbers in it, trimming its lines and telling whether it starts a line. The proofs take that as given, as they do the `unicode` library's case folding.
+- In a pass with a token fault, the right changes are listed, and the allowed ones are left out. The right things are said about its comments too, including those among equal tokens in a row.
+- Further faults are found in the later passes of an output that doesn't settle.
+
+**Sorting**
+- Tokens stay in their entries, entries stay in their runs and comments stay with their entries, or you're told. A correct sort is clean. The tests compare these with models that try every order.
+- The right faults are listed, pinned comments keep their kind of line, and a mistake in `brackets` or `:any_order` is a setup error.
+
+**Long lines**
+- Every line is looked at, and its legal breaks are found, with or without a continuation.
+- Its pieces and its room are measured correctly, and the right break is reported.
+
+**Trimming**
+- A trimmed example comes from its own sample and shows its finding's fault. Its detail, offsets, pass number and count of gaps are right.
+- An example has no gap to spare. For that, every example has to be searched, the search has to be given the right gaps and a right answer about each version, and the report has to show the version where it stopped.
+
+**The report**
+- Each change is called the right kind of fault, and is filed under the right sides.
+- The report's counts, its text and its untrimmed examples are right.
+
+## The rules in detail
+
 ### Comments
 A comment is in place if it's between the same two meaningful tokens. It may move past an optional token, such as a trailing comma, even if that token stays, so `a # c\n;` may become `a; # c` under `:optional(";")`. To hold it to its line too, set `pins_comments_to_lines`. Your tokenizer decides which gaps are legal, and a formatter that refuses one is at fault unless you allow `:refusal`.
 
 Where one of several equal tokens in a row is lost or added, nobody can tell which. So a comment that's among or beside them in both texts hasn't moved past any of them, and `[[a] # c\n]` to `[[a # c\n]` is only a lost bracket. Optional tokens don't break a row, or keep a comment from being beside it.
+
+### Line ends
+A sample is also tried with CR LF line ends, wherever that keeps its tokens and comments. If a line break is a token, that takes a tokenizer that leaves the CR out of it.
 
 ### Where comments are planted
 Each gap gets a trial for each style in each of these placements that's legal there:
@@ -166,7 +270,7 @@ The example keeps the name of its disturbance. If any gap was put back, it also 
 samples[0] with many comments planted, trimmed to 2 gaps, pass 1
 ```
 
-### When it fails
+### Setup errors
 `check` fails with a `SetupError` if it can't judge the formatter: there are no samples, one is refused as it is, the tokens don't fit a text that the formatter didn't write, a comment style or a continuation is legal nowhere, a continuation doesn't end in LF, or nothing could be disturbed.
 
 It also fails, with `:bad_sorting`, if a kind appears twice in `brackets`, a `within` isn't an opening kind there, two `:any_order` allowances share a `within`, `starts` is empty, a separator is a bracket, or a separator or a bracket is also allowed as `:optional`.
@@ -184,45 +288,3 @@ Trimming an example that needs only a few gaps takes some dozens of calls of you
 - A break that needs more than four further spaces isn't found, so a long line that has no other is clean.
 - A lone CR doesn't end a line.
 - If a sorted entry begins with a line break that's a token, a comment after that line break is inside the entry, and has to go with it. So `{\n# head\nb,\na\n}` to `{\n# head\na,\nb\n}` is "comment moved", although it's clean where line breaks aren't tokens.
-
-## What's proved
-**What's tried**
-- Every sample gets a trial as it is. So does every legal gap of it, for each style and placement of a lone comment. The two that keep the next token's column are only passed over in a gap that took another comment of that style. One is legal exactly when the tokenizer then finds the same tokens and comments, and that one more, and if you allow `:refusal`, the formatter accepts it. Writing the comment and the whitespace around it is only tested, and so is that one of the placements fits a gap that can take a comment. Choosing the comment that follows a continuation is only tested too.
-- A trial only starts from a text whose meaningful tokens have the same kinds and spellings as the original's. That no other disturbed text reaches the formatter is only tested.
-- There's no report unless there were more trials than samples. That a respaced version differs from its sample is only tested.
-
-**What a clean report means**
-- Every fault that's seen in a trial reaches the report, under its kind and its sides. A report is only clean if every trial was.
-- A trial is only clean if the formatter accepts the text, the tokenizer accepts the output, the output keeps the tokens and the comments, and a second pass gives the same output. Without a `max_width`, a trial in which all that holds never spoils a clean report, with or without `:any_order`.
-- Under `:any_order`, a pass whose tokens aren't in order can be clean too. "Sorting" below covers those passes. "Keeping tokens" and "Keeping comments" cover all the others.
-
-**Keeping tokens**
-- A pass has a token fault exactly when its input and output differ by more than the allowances excuse. They agree if leaving out some of their optional tokens makes them the same, except that one of two trailing commas can't be added or removed. src/token_rules.stet says what each allowance excuses, apart from the code that applies them. Both use the `unicode` library's case folding.
-- With nothing allowed, that's any difference. Unless you allow a `:same_after`, the tokens whose kinds you haven't made optional or given any case have to come out exactly as they went in, and in order.
-- Which changes are listed for a pass that has a token fault is only tested, and so is that the allowed ones are left out of that list.
-
-**Keeping comments**
-- A pass that keeps its tokens has a comment fault exactly when its output doesn't have the input's comments and no others, in order, each unchanged and in place, apart from what you've allowed (src/comment_rules.stet).
-- So in a clean pass, each planted comment's number comes out as many times as it went in. Unless entries were reordered, it's also on the same side of every token that isn't optional or allowed to be crossed.
-- Reading a single comment is only tested: finding the numbers in it, trimming its lines, and telling whether it starts a line. So is that each number goes in just once, and what's said about comments in a pass that has a token fault too, which includes the rule for equal tokens in a row. Such a pass is never clean.
-
-**Sorting**
-- Without `:any_order`, or if a pass keeps its tokens in order under your other allowances, its tokens are compared just as they are with no `brackets`, and no run is taken to be reordered.
-- Any other pass is only clean if each comment comes out as often as it went in, with its wording and its number, and no other comment comes out.
-- That such a pass loses or adds no token, apart from optional ones, is checked by counting them each time, before it's called clean.
-- That tokens stay in their entries, that entries stay in their runs and that comments stay with their entries are only tested, and so is that a correct sort is clean. Those are compared with models that try every order. Which faults are listed, pinned comments and the setup errors are only tested too.
-
-**Long lines**
-- Given its pieces, a line is judged too long exactly when the rule under "Long lines" above says so. If its pieces would each fit, it never passes with more than one and a half times its room. That every line is looked at is only tested, and so are finding its legal breaks, with or without a continuation, splitting it into pieces, measuring those and the room, and choosing the break to report.
-
-**Trimming**
-- Nothing is trimmed unless you ask. Trimming keeps the findings, their order, their kinds, their sides and their counts. A finding that doesn't say "trimmed" is just as it was.
-- A trimmed example's output is what your formatter gives for its input, or none if it refuses that. That it shows the finding's fault is only tested, and so are its detail, offsets, pass number and count of gaps.
-- Like a trial, trimming only starts from texts that have a sample's meaningful tokens. That it's the example's own sample is only tested.
-- That an example has no gap to spare is only partly proved. The proved part is the search, which doesn't stop until it has tried putting back each remaining gap alone, and none kept the finding. It's only tested that every example is searched, that the search is given the right gaps and a right answer about each version, and that the report shows the version where it stopped.
-
-The tokens and comments that are compared are proved to be the ones in the tokenizer's answer. What's said above about the answers of your two functions is proved for functions without effects. If yours use ports or run another program, it rests on their giving the same answer for the same text.
-
-It's checked on every call that the tokens fit their text, and that each comment style and each continuation is legal somewhere.
-
-Everything else is only tested. That includes the respaced, random and many-comment versions, handing your functions and options on to the trials, which kind of fault a change is called and where it's filed, further faults in the later passes of an output that doesn't settle, and the report's counts, text and untrimmed examples.
