@@ -1,4 +1,8 @@
 // Decides which versions of a sample the formatter is tried on.
+//
+// Several functions here repeat the parts of `check`'s claims that they're responsible for, and
+// their loops repeat them as invariants. The proof needs that, since it can't follow so many nested
+// loops at once.
 
 import random
 import ./callbacks { Formatter, Reader, is_accepted }
